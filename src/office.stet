@@ -1,0 +1,72 @@
+// The charting office's connection: a line of text for each command, over TCP. A command that
+// changes something is answered only once the change is on disk.
+import error
+import json
+import net
+import server/auth_throttle
+import server/config
+import server/listener
+import server/rules
+import ./state { Refusal, database }
+import ./trip { Flaw, Trip }
+
+const max_sign_in_size = 1_024
+const max_line_size = 1 << 20
+
+pub const options: listener.Options = listener.Options {
+  idle_timeout: 5m,
+  request_read_timeout: 30s,
+  shutdown_timeout: 4s,
+}
+
+data UnknownCommand {}
+
+pub fn handle_connection(edit connection: listener.Connection, tokens: config.Tokens) {
+  connection.mark_idle()
+  if not sign_in(edit connection, tokens) { return connection.send("ERR not signed in\n") }
+  connection.send("OK\n")
+  loop {
+    connection.mark_idle()
+    line = connection.read_line(max_line_size)
+    reply = run_command(line) catch e {
+      match e {
+        // The client may be speaking another protocol, so its later lines mustn't run.
+        UnknownCommand(_) => return connection.send("ERR unknown command\n")
+        json.Error(problem) => "ERR {problem}"
+        Flaw(flaw) => "ERR {flaw.message}"
+        Refusal(refusal) => "ERR {refusal.message}"
+        error.Error(failure) => {
+          Log.line("can't save a change: {failure}")
+          "ERR that may not have been saved, so send it again"
+        }
+      }
+    }
+
+    connection.send("{reply}\n")
+  }
+}
+
+// The protocol has no message for most ways that a connection ends.
+pub fn send_goodbye(socket: net.Conn, reason: listener.EndReason) {
+  if reason is :too_long { _ = Net.write(socket, "ERR the line is too long\n") }
+}
+
+fn sign_in(edit connection: listener.Connection, tokens: config.Tokens) -> Bool {
+  line = connection.read_line(max_sign_in_size)
+  token = line.strip_prefix("auth ")?.utf8() else return false
+  auth_throttle.verify_token_text(connection.socket, token, tokens) is :valid(_)
+}
+
+fn run_command(line: [u8]) -> Text {
+  text = line.utf8() else fail UnknownCommand {}
+  match text.cut(' ') {
+    ("trip", some(body)) => add_trip(json.decode_strict<Trip>(body))
+    else => fail UnknownCommand {}
+  }
+}
+
+fn add_trip(trip: Trip) -> Text {
+  if trip.flaw() is some(flaw) { fail flaw }
+  database.change(rules.no_caller(), (state, _) => state.add_trip(trip))
+  "OK"
+}

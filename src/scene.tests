@@ -1,0 +1,27 @@
+// Helpers for the tests that run the real main on a simulated network, disk and clock. A scene
+// begins on 2027-03-01, just after 09:00 UTC.
+import server/scenarios { close, write_bytes }
+import ./main
+
+pub const token = "0123456789abcdef0123456789abcdef"
+
+// The train does a kilometer a minute.
+pub const sample_trip = `trip {"name":"T1","stops":[`
+  + `{"station":"ASH","km":0,"arrives":"2027-03-01T09:00:00Z"},`
+  + `{"station":"BIRCH","km":10,"arrives":"2027-03-01T09:10:00Z"}],`
+  + `"conductors":[{"name":"ann","coaches":["A"]},{"name":"bo","coaches":["B"]}]}`
+
+pub fn with_server(scene: fn()) {
+  scenarios.run(
+    main.main,
+    settings: ["OFFICE_TOKENS=office:{token}", "--listen", "127.0.0.1:8090"],
+    scene,
+  )
+}
+
+// Signs in on a new connection, sends one command and returns its reply.
+pub fn office(command: Str, connection: Str = "office") -> Text {
+  reply = write_bytes(connection, "auth {token}\n{command}\n", 10s).bytes().utf8_lossy()
+  close(connection)
+  reply.trim_prefix("OK\n").trim_end()
+}
