@@ -19,3 +19,12 @@ pub fn chart_of(
     ),
   }
 }
+
+// A chart whose passengers have names that no other edition's have.
+pub fn crowded_chart(edition: Edition, status: Status, passengers: u16) -> Chart {
+  chart_of(
+    edition,
+    status,
+    List.filled_by(passengers, i => (u16(i), "Passenger {i} of edition {edition}")),
+  )
+}

@@ -1,0 +1,93 @@
+// Cutting a chart or a correction into blocks, and putting the blocks together again.
+import bytes { Bytes }
+import sha256
+import ./chart { Chart, Correction, Edition }
+
+// A handheld reports once in each round, and each report is answered by one burst of blocks.
+pub const round_time = 2s
+pub const block_size = 512
+pub const burst_blocks = 8
+
+pub type Update = whole(Chart) | correction(Correction)
+pub Update is Bytes
+
+// Every block names its transfer, so the blocks of two editions can't be mixed.
+pub data Transfer {
+  stop: u8,        // its place in the trip's list of stops
+  base: Edition?,  // the edition that it corrects, or none for a whole chart
+  edition: Edition,
+  block_count: u16,
+  digest: [u8; 32],
+}
+
+pub data Block { transfer: Transfer, index: u16, bytes: List<u8> }
+
+// An update that's ready to send.
+pub type Parcel { pub readonly transfer: Transfer, payload: List<u8> }
+
+pub fn Parcel.new(stop: u8, update: Update) -> Parcel {
+  payload = bytes.encode(update)
+  transfer = Transfer {
+    stop,
+    base: if update is :correction(change) { change.base.edition } else { none },
+    edition: match update {
+      :whole(whole) => whole.label.edition
+      :correction(change) => change.label.edition
+    },
+    block_count: u16(payload.size.ceil_div(block_size)),
+    digest: sha256.sha256(payload),
+  }
+
+  Parcel { transfer, payload }
+}
+
+pub fn Parcel.block(self, index: u16) -> Block? {
+  start = Int(index) * block_size
+  if start >= @payload.size { return none }
+  Block { transfer: @transfer, index, bytes: @payload[start..].first_items(block_size) }
+}
+
+// The blocks that have arrived so far, in any order.
+pub type Assembly { pub readonly transfer: Transfer, pub readonly parts: List<List<u8>?> }
+  claim @parts.size == @transfer.block_count
+
+pub fn Assembly.new(transfer: Transfer) -> Assembly {
+  claim result.transfer == transfer and result.parts.all(part => part is none)
+
+  Assembly { transfer, parts: List.filled(transfer.block_count, none) }
+}
+
+// Ignores a block of any other transfer.
+pub fn Assembly.add(edit self, block: Block) {
+  claim @transfer == old @transfer
+  claim every i, part in @parts {
+    if block.transfer == @transfer and i == block.index {
+      part == block.bytes
+    } else {
+      part == (old @parts)[i]
+    }
+  }
+
+  if block.transfer == @transfer and block.index < @parts.size { @parts[block.index] = block.bytes }
+}
+
+// Returns the first blocks that are missing, as many as fit in a burst.
+pub fn Assembly.wanted(self) -> List<u16> {
+  var indexes = List<u16>()
+  for index, part in @parts {
+    if part is none and indexes.size < burst_blocks { indexes.push(u16(index)) }
+  }
+
+  indexes
+}
+
+// Returns none until every block is here, and they add up to what was sent.
+pub fn Assembly.payload(self) -> List<u8>? {
+  claim if result is some(payload) {
+    @parts.all(part => part is not none) and sha256.sha256(payload) == @transfer.digest
+  }
+
+  if @parts.any(part => part is none) { return none }
+  payload = @parts.filter_map(part => part).join([])
+  if sha256.sha256(payload) == @transfer.digest { payload } else { none }
+}
