@@ -1,4 +1,5 @@
 // The chart of who boards at one station, and the corrections from one edition of it to another.
+import bytes { Bytes }
 import ./units { Name }
 
 pub type Edition = u16 where it >= 1
@@ -16,6 +17,7 @@ pub type PassengerName = Text
     "must be 1 to 100 bytes, with no control characters"
 
 pub data Chart { label: Label, seats: Map<Seat, Passenger> }
+pub Chart is Bytes
 
 // Returns the part of the chart that a conductor of these coaches gets.
 pub fn Chart.for_coaches(self, coaches: [Name]) -> Chart {

@@ -7,6 +7,9 @@ import server/auth_throttle
 import server/config
 import server/listener
 import server/rules
+import /share/chart { Chart }
+import /share/units { Name }
+import ./publication { Mistake }
 import ./state { Refusal, database }
 import ./trip { Flaw, Trip }
 
@@ -34,6 +37,7 @@ pub fn handle_connection(edit connection: listener.Connection, tokens: config.To
         UnknownCommand(_) => return connection.send("ERR unknown command\n")
         json.Error(problem) => "ERR {problem}"
         Flaw(flaw) => "ERR {flaw.message}"
+        Mistake(mistake) => "ERR {mistake.message}"
         Refusal(refusal) => "ERR {refusal.message}"
         error.Error(failure) => {
           Log.line("can't save a change: {failure}")
@@ -61,12 +65,26 @@ fn run_command(line: [u8]) -> Text {
   text = line.utf8() else fail UnknownCommand {}
   match text.cut(' ') {
     ("trip", some(body)) => add_trip(json.decode_strict<Trip>(body))
+    ("chart", some(body)) => publish(publication.read_chart(body))
+    ("end", some(name)) => end_trip(trip_name(name))
     else => fail UnknownCommand {}
   }
 }
 
+fn trip_name(text: Str) -> Name { Name.of(text) else fail Refusal.no_such_trip }
+
 fn add_trip(trip: Trip) -> Text {
   if trip.flaw() is some(flaw) { fail flaw }
   database.change(rules.no_caller(), (state, _) => state.add_trip(trip))
+  "OK"
+}
+
+fn end_trip(name: Name) -> Text {
+  database.change(rules.no_caller(), (state, _) => state.end_trip(name))
+  "OK"
+}
+
+fn publish(whole: Chart) -> Text {
+  database.change(rules.no_caller(), (state, _) => state.publish(whole))
   "OK"
 }

@@ -1,5 +1,6 @@
+import tasks
 import server/scenarios { power_loss, start, write_bytes }
-import ./scene { office, sample_trip, token, with_server }
+import ./scene { chart_command, office, sample_trip, token, with_server }
 
 with scenarios
 
@@ -38,5 +39,66 @@ test "a line that isn't a command closes the connection" {
   with_server(() => {
     reply = write_bytes("office", "auth {token}\nhello\n{sample_trip}\n", 5s)
     expect reply.bytes() == "OK\nERR unknown command\n" and reply.is_closed()
+  })
+}
+
+test "editions only move forward, and stop at the final one" {
+  with_server(() => {
+    expect office(sample_trip) == "OK"
+    for _ in 0..2 { expect office(chart_command(2, "09:05", ["Asha"])) == "OK" }
+    expect office(chart_command(2, "09:05", ["Ben"]))
+      == "ERR that edition was published with different contents"
+    expect office(chart_command(1, "09:05", [])) == "ERR a later edition has been published"
+    expect office(chart_command(3, none, ["Ben"])) == "OK"
+    expect office(chart_command(4, none, [])) == "ERR the final chart has been published"
+  })
+}
+
+test "a chart that makes no sense is refused" {
+  with_server(() => {
+    command = chart_command(1, none, ["Asha"])
+    expect office(command) == "ERR there's no such trip"
+    expect office(sample_trip) == "OK"
+    expect office(command.replace("BIRCH", "OAK")) == "ERR the trip doesn't stop there"
+    expect office(command.replace(`"B"`, `"A"`)) == "ERR a seat is listed twice"
+    expect office(command.replace(`"B"`, `"C"`)) == "ERR a seat is in a coach that has no conductor"
+    expect office(command.replace("final", "provisional"))
+      == "ERR a provisional chart needs a final_due"
+    expect office(chart_command(1, "09:05", []).replace("provisional", "final"))
+      == "ERR a final chart has no final_due"
+    expect office(command.replace(`"status":"final",`, "")).starts_with(`ERR "status"`)
+  })
+}
+
+test "a trip that has ended leaves no charts for the next one of its name" {
+  with_server(() => {
+    for command in [sample_trip, chart_command(1, none, ["Asha"]), "end T1"] {
+      expect office(command) == "OK"
+    }
+
+    expect office("end T1") == "ERR there's no such trip"
+    for command in [sample_trip, chart_command(1, "09:05", ["Ben"])] {
+      expect office(command) == "OK"
+    }
+  })
+}
+
+test "when two clerks publish the same edition at once, only one succeeds" {
+  with_server(() => {
+    expect office(sample_trip) == "OK"
+    replies = simulate(only: [], () => {
+      tasks.map_index(2, i => office(chart_command(1, "09:05", ["Guest {i}"]), "clerk-{i}"))
+    })
+
+    expect replies.sorted() == ["ERR that edition was published with different contents", "OK"]
+  })
+}
+
+test "whatever fails, a confirmed chart is kept, and an unconfirmed one can be sent again" {
+  with_server(() => {
+    expect office(sample_trip) == "OK"
+    command = chart_command(1, none, ["Asha"])
+    if simulate(() => office(command)) != "OK" { expect office(command) == "OK" }
+    expect office(chart_command(2, none, [])) == "ERR the final chart has been published"
   })
 }

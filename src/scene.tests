@@ -25,3 +25,21 @@ pub fn office(command: Str, connection: Str = "office") -> Text {
   close(connection)
   reply.trim_prefix("OK\n").trim_end()
 }
+
+// The command that publishes BIRCH's chart, with these passengers in coach A, and Zed in coach B.
+// The chart is final unless it has a time, such as "09:05", when the final one is due.
+pub fn chart_command(edition: Int, final_due: Str?, passengers: [Text]) -> Text {
+  status = if final_due is some(due) {
+    "\"provisional\",\"final_due\":\"2027-03-01T{due}:00Z\""
+  } else {
+    `"final"`
+  }
+
+  var seats: List<Text> = [`{"coach":"B","seat":1,"name":"Zed","to":"ELM"}`]
+  for i, name in passengers {
+    seats.push("\{\"coach\":\"A\",\"seat\":{i + 1},\"name\":\"{name}\",\"to\":\"ELM\"}")
+  }
+
+  `chart {"trip":"T1","station":"BIRCH",`
+    + "\"edition\":{edition},\"status\":{status},\"seats\":[{seats.join(",")}]}"
+}

@@ -1,22 +1,42 @@
 // The stored data, and the rules that every change to it has to follow.
 import server/saved_state
 import server/store
+import /share/chart { Chart, Edition, Label }
+import /share/transfer { Parcel }
 import /share/units { Name }
 import ./trip { Trip }
 
 const max_trips = 10_000
 
+// A handheld whose edition is older than these gets a whole chart in place of a correction.
+const editions_kept = 32
+
 pub table Refusal | message: Str {
   trip_exists     | "a different trip has that name"
   too_many_trips  | "there are too many trips, so end some"
+  no_such_trip    | "there's no such trip"
+  no_such_station | "the trip doesn't stop there"
+  no_conductor    | "a seat is in a coach that has no conductor"
+  edition_exists  | "that edition was published with different contents"
+  old_edition     | "a later edition has been published"
+  already_final   | "the final chart has been published"
 }
 
 // A name can be used again once its trip has ended, but a serial number never is.
 pub data Run { serial: Int, trip: Trip }
 
+// What planning needs to know of a station's newest chart, without reading its seats.
+pub data Latest {
+  label: Label,
+  block_counts: Map<Name, u16>,  // the size of each conductor's part
+}
+
+// A stop is known by its place in its trip's list.
 pub type State {
   runs: store.Table<Name, Run> = store.Table(max_rows: max_trips),
   last_serial: Int = 0,
+  editions: store.Table<(Name, Int, Edition), Chart> = store.Table(),
+  latest: store.Table<(Name, Int), Latest> = store.Table(),
 }
 
 pub State is store.Tables
@@ -24,8 +44,24 @@ pub State is store.Tables
 pub const database = saved_state.Database<State>.new()
 
 pub State is saved_state.Stored {
-  fn rules(_before: State, _after: State, edit _tx: saved_state.Tx) {}
+  fn rules(before: State, after: State, edit tx: saved_state.Tx) {
+    // A correction names its base by label, so a label has to mean one set of seats.
+    editions_are_fixed =
+      after.editions.all_changes(before.editions, (_, was, now) => was is none or now is none)
+    tx.guard_rule("a published edition is never edited", editions_are_fixed)
+
+    editions_advance = after.latest.all_changes(before.latest, (_, was, now) => {
+      (some(earlier), some(later)) = (was, now) else return true
+      later.label.edition > earlier.label.edition and earlier.label.status is not :final
+    })
+
+    tx.guard_rule("edition numbers rise until the final one", editions_advance)
+  }
 }
+
+// ## Trips
+
+pub fn State.run(self, trip: Name) -> Run fails Refusal { @runs.get(trip) else fail :no_such_trip }
 
 // Adding the same trip again changes nothing, so the office can repeat an unanswered request.
 pub fn State.add_trip(edit self, trip: Trip) fails Refusal {
@@ -37,4 +73,50 @@ pub fn State.add_trip(edit self, trip: Trip) fails Refusal {
   if @runs.size() >= max_trips { fail :too_many_trips }
   @last_serial += 1
   @runs.insert(trip.name, Run { serial: @last_serial, trip })
+}
+
+// Forgets the trip and its passengers.
+pub fn State.end_trip(edit self, trip: Name) fails Refusal {
+  if not @runs.has(trip) { fail :no_such_trip }
+  @runs.remove(trip)
+  for key in @editions.all().under(trip).keys() { @editions.remove(key) }
+  for key in @latest.all().under(trip).keys() { @latest.remove(key) }
+}
+
+// ## Charts
+
+pub fn State.newest(self, trip: Name, stop: Int) -> Latest? { @latest.get((trip, stop)) }
+
+pub fn State.edition(self, trip: Name, stop: Int, number: Edition) -> Chart? {
+  @editions.get((trip, stop, number))
+}
+
+// Publishing the same edition again changes nothing.
+pub fn State.publish(edit self, whole: Chart) fails Refusal {
+  label = whole.label
+  trip = @run(label.trip).trip
+  stop = trip.stops.find_where(it => it.station == label.station) else fail :no_such_station
+  if @edition(trip.name, stop, label.edition) is some(published) {
+    if published != whole { fail :edition_exists }
+    return
+  }
+
+  if @newest(trip.name, stop) is some(newest) {
+    if newest.label.edition > label.edition { fail :old_edition }
+    if newest.label.status is :final { fail :already_final }
+  }
+
+  staffed = Set.of(trip.conductors.flat_map(conductor => conductor.coaches))
+  if whole.seats.any((seat, _) => not staffed.has(seat.coach)) { fail :no_conductor }
+
+  block_counts = Map.of(trip.conductors, conductor => {
+    parcel = Parcel(u8(stop), :whole(whole.for_coaches(conductor.coaches)))
+    (conductor.name, parcel.transfer.block_count)
+  })
+
+  @latest.put((trip.name, stop), Latest { label, block_counts })
+  @editions.insert((trip.name, stop, label.edition), whole)
+
+  kept = @editions.all().under((trip.name, stop)).keys()
+  if kept.size > editions_kept { @editions.remove(kept[0]) }
 }
