@@ -1,0 +1,120 @@
+// Decides, for each chart that a handheld lacks, whether to wait for the final edition.
+//
+// A point on the way ahead is measured in the bytes that could be delivered before it, so a dead
+// zone has no length at all, and working backward from a station steps straight over it.
+
+// The time allowed for noticing that a final chart has come, or that it hasn't.
+const reaction_time = 30s
+
+// A piece of the line ahead: when the train enters it, and what it's expected to deliver.
+pub data Stretch { entered: Moment, bytes: Size }
+
+pub data Need {
+  stretches: Size,  // how many stretches lie wholly before the station
+  bytes: Size,
+  final_due: Moment?,  // none if there's nothing to wait for
+}
+
+pub type Decision = wait | send_now
+
+// `needs` are in the order of their stations, which is the order that they're sent in.
+pub fn decide(ahead: [Stretch], needs: [Need], now: Moment) -> List<Decision> {
+  claim result.size == needs.size
+
+  // It waits whenever there's room to, and at no other time.
+  claim every i in 0..needs.size {
+    (result[i] is :wait) == has_room_to_wait(ahead, needs, i, now)
+  }
+
+  var decisions = List.filled(needs.size, Decision.send_now)
+
+  // The last point at which this chart can start, if it and all the later ones are to be in time.
+  var last_start = Int.max_value()
+  for i in reverse 0..needs.size {
+    invariant decisions.size == needs.size
+    invariant every k in i..needs.size {
+      (decisions[k] is :wait) == has_room_to_wait(ahead, needs, k, now)
+    }
+
+    invariant every j in i..needs.size { last_start <= spare(ahead, needs, i, j) }
+    invariant if i == needs.size {
+      last_start == Int.max_value()
+    } else {
+      any j in i..needs.size { last_start == spare(ahead, needs, i, j) }
+    }
+
+    need = needs[i]
+    at_station = ahead.first_items(need.stretches).sum(it => it.bytes)
+    last_start = min(last_start, at_station) - need.bytes
+
+    // A final chart can't start until it's published, or until the earlier stations have theirs.
+    can_wait = need.final_due is some(due)
+      and bytes_gone_by(ahead, max(due, now) + reaction_time) <= last_start
+      and needs[..i].sum(it => it.bytes) <= last_start
+    decisions[i] = if can_wait { :wait } else { :send_now }
+  }
+
+  decisions
+}
+
+// A stretch is gone as soon as the train has entered it.
+fn bytes_gone_by(ahead: [Stretch], time: Moment) -> Int {
+  claim result == gone_by(ahead, time)
+
+  ahead.sum(it => if it.entered < time { it.bytes } else { 0 })
+}
+
+// ## What's proved
+
+spec fn gone_by(ahead: [Stretch], time: Moment) -> Int {
+  ahead.sum(it => if it.entered < time { it.bytes } else { 0 })
+}
+
+// What's left of the way to station `last`, once the charts from `first` through `last` are sent.
+spec fn spare(ahead: [Stretch], needs: [Need], first: Int, last: Int) -> Int {
+  ahead.first_items(needs[last].stretches).sum(it => it.bytes)
+    - needs[first..last + 1].sum(it => it.bytes)
+}
+
+spec fn has_room_to_wait(ahead: [Stretch], needs: [Need], i: Int, now: Moment) -> Bool {
+  due = needs[i].final_due else return false
+  start = max(gone_by(ahead, max(due, now) + reaction_time), needs[..i].sum(it => it.bytes))
+  every j in i..needs.size { start <= spare(ahead, needs, i, j) }
+}
+
+// What the stretches that begin at `time` or later can deliver.
+spec fn delivered_from(stretches: [Stretch], time: Moment) -> Int {
+  stretches.sum(it => if it.entered >= time { it.bytes } else { 0 })
+}
+
+// Waiting never makes a chart late, whether that's the awaited one (`later == awaited`) or one that
+// has to follow it. They all fit between the final chart's publication and their own station.
+pub proof fn waiting_is_never_late(
+  ahead: [Stretch],
+  needs: [Need],
+  now: Moment,
+  awaited: Int,
+  later: Int,
+) {
+  require 0 <= awaited <= later < needs.size
+  require decide(ahead, needs, now)[awaited] is :wait
+
+  claim needs[awaited].final_due is some(due)
+    and needs[awaited..later + 1].sum(it => it.bytes)
+      <= delivered_from(ahead.first_items(needs[later].stretches), max(due, now))
+
+  if needs[awaited].final_due is some(due) {
+    gone_or_usable(ahead, needs[later].stretches, max(due, now), max(due, now) + reaction_time)
+  }
+}
+
+proof fn gone_or_usable(ahead: [Stretch], count: Size, published: Moment, noticed: Moment) {
+  require published <= noticed
+
+  claim ahead.first_items(count).sum(it => it.bytes)
+    <= gone_by(ahead, noticed) + delivered_from(ahead.first_items(count), published)
+
+  if ahead.size > 0 {
+    gone_or_usable(ahead[..ahead.size - 1], count, published, noticed)
+  }
+}
