@@ -1,6 +1,7 @@
-// Charts for tests.
+// Charts and messages for tests.
 import ./chart { Chart, Edition, Label, Passenger, Seat, Status }
 import ./units { Name }
+import ./wire { Heard, Report }
 
 pub const provisional: Status = :provisional(Moment.epoch())
 
@@ -27,4 +28,14 @@ pub fn crowded_chart(edition: Edition, status: Status, passengers: u16) -> Chart
     status,
     List.filled_by(passengers, i => (u16(i), "Passenger {i} of edition {edition}")),
   )
+}
+
+pub const first_report = Report {
+  boot: 1,
+  round: 1,
+  token: 0,
+  position: none,
+  heard: Heard {},
+  ready: [],
+  progress: none,
 }

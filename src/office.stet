@@ -9,6 +9,7 @@ import server/listener
 import server/rules
 import /share/chart { Chart }
 import /share/units { Name }
+import /share/wire { Credential }
 import ./publication { Mistake }
 import ./state { Refusal, database }
 import ./trip { Flaw, Trip }
@@ -66,6 +67,10 @@ fn run_command(line: [u8]) -> Text {
   match text.cut(' ') {
     ("trip", some(body)) => add_trip(json.decode_strict<Trip>(body))
     ("chart", some(body)) => publish(publication.read_chart(body))
+    ("key", some(words)) => {
+      [trip, conductor] = words.words().list() else fail UnknownCommand {}
+      issue_key(trip_name(trip), conductor)
+    }
     ("end", some(name)) => end_trip(trip_name(name))
     else => fail UnknownCommand {}
   }
@@ -87,4 +92,10 @@ fn end_trip(name: Name) -> Text {
 fn publish(whole: Chart) -> Text {
   database.change(rules.no_caller(), (state, _) => state.publish(whole))
   "OK"
+}
+
+fn issue_key(trip: Name, conductor: Str) -> Text {
+  credential = Credential.random()
+  database.change(rules.no_caller(), (state, _) => state.issue_key(trip, conductor, credential))
+  "OK {credential.hex()}"
 }

@@ -1,6 +1,6 @@
 import tasks
 import server/scenarios { power_loss, start, write_bytes }
-import ./scene { chart_command, office, sample_trip, token, with_server }
+import ./scene { chart_command, new_key, office, sample_trip, token, with_server }
 
 with scenarios
 
@@ -100,5 +100,14 @@ test "whatever fails, a confirmed chart is kept, and an unconfirmed one can be s
     command = chart_command(1, none, ["Asha"])
     if simulate(() => office(command)) != "OK" { expect office(command) == "OK" }
     expect office(chart_command(2, none, [])) == "ERR the final chart has been published"
+  })
+}
+
+test "keys are issued only for a trip's own conductors, and each is new" {
+  with_server(() => {
+    expect office("key T1 ann") == "ERR there's no such trip"
+    expect office(sample_trip) == "OK"
+    expect office("key T1 cy") == "ERR the trip has no such conductor"
+    expect new_key("ann").secret != new_key("ann").secret
   })
 }

@@ -1,6 +1,7 @@
 // Helpers for the tests that run the real main on a simulated network, disk and clock. A scene
 // begins on 2027-03-01, just after 09:00 UTC.
 import server/scenarios { close, write_bytes }
+import /share/wire { Credential }
 import ./main
 
 pub const token = "0123456789abcdef0123456789abcdef"
@@ -42,4 +43,9 @@ pub fn chart_command(edition: Int, final_due: Str?, passengers: [Text]) -> Text 
 
   `chart {"trip":"T1","station":"BIRCH",`
     + "\"edition\":{edition},\"status\":{status},\"seats\":[{seats.join(",")}]}"
+}
+
+pub fn new_key(conductor: Str) -> Credential {
+  Credential.from_hex(office("key T1 {conductor}").trim_prefix("OK "))
+    else panic("no key was issued")
 }

@@ -1,25 +1,28 @@
 // The stored data, and the rules that every change to it has to follow.
+import codec
 import server/saved_state
 import server/store
 import /share/chart { Chart, Edition, Label }
 import /share/transfer { Parcel }
 import /share/units { Name }
-import ./trip { Trip }
+import /share/wire { Credential }
+import ./trip { Conductor, Trip }
 
 const max_trips = 10_000
 
 // A handheld whose edition is older than these gets a whole chart in place of a correction.
 const editions_kept = 32
 
-pub table Refusal | message: Str {
-  trip_exists     | "a different trip has that name"
-  too_many_trips  | "there are too many trips, so end some"
-  no_such_trip    | "there's no such trip"
-  no_such_station | "the trip doesn't stop there"
-  no_conductor    | "a seat is in a coach that has no conductor"
-  edition_exists  | "that edition was published with different contents"
-  old_edition     | "a later edition has been published"
-  already_final   | "the final chart has been published"
+pub table Refusal   | message: Str {
+  trip_exists       | "a different trip has that name"
+  too_many_trips    | "there are too many trips, so end some"
+  no_such_trip      | "there's no such trip"
+  no_such_station   | "the trip doesn't stop there"
+  no_such_conductor | "the trip has no such conductor"
+  unstaffed_coach   | "a seat is in a coach that has no conductor"
+  edition_exists    | "that edition was published with different contents"
+  old_edition       | "a later edition has been published"
+  already_final     | "the final chart has been published"
 }
 
 // A name can be used again once its trip has ended, but a serial number never is.
@@ -31,12 +34,21 @@ pub data Latest {
   block_counts: Map<Name, u16>,  // the size of each conductor's part
 }
 
+pub data Handheld { trip: Name, conductor: Conductor, credential: Credential }
+
+data HandheldIndexes { trip: store.Index<Name> }
+
+HandheldIndexes is store.Indexes<Text, Handheld> {
+  fn add_keys(edit self, _id: Text, handheld: Handheld) { @trip.add(handheld.trip) }
+}
+
 // A stop is known by its place in its trip's list.
 pub type State {
   runs: store.Table<Name, Run> = store.Table(max_rows: max_trips),
   last_serial: Int = 0,
   editions: store.Table<(Name, Int, Edition), Chart> = store.Table(),
   latest: store.Table<(Name, Int), Latest> = store.Table(),
+  handhelds: store.Table<Text, Handheld, store.InMemory, HandheldIndexes> = store.Table(),
 }
 
 pub State is store.Tables
@@ -75,12 +87,13 @@ pub fn State.add_trip(edit self, trip: Trip) fails Refusal {
   @runs.insert(trip.name, Run { serial: @last_serial, trip })
 }
 
-// Forgets the trip and its passengers.
+// Forgets the trip, its passengers and its keys.
 pub fn State.end_trip(edit self, trip: Name) fails Refusal {
   if not @runs.has(trip) { fail :no_such_trip }
   @runs.remove(trip)
   for key in @editions.all().under(trip).keys() { @editions.remove(key) }
   for key in @latest.all().under(trip).keys() { @latest.remove(key) }
+  for id in @handhelds.all_with_key(it => it.trip, trip).keys() { @handhelds.remove(id) }
 }
 
 // ## Charts
@@ -107,7 +120,7 @@ pub fn State.publish(edit self, whole: Chart) fails Refusal {
   }
 
   staffed = Set.of(trip.conductors.flat_map(conductor => conductor.coaches))
-  if whole.seats.any((seat, _) => not staffed.has(seat.coach)) { fail :no_conductor }
+  if whole.seats.any((seat, _) => not staffed.has(seat.coach)) { fail :unstaffed_coach }
 
   block_counts = Map.of(trip.conductors, conductor => {
     parcel = Parcel(u8(stop), :whole(whole.for_coaches(conductor.coaches)))
@@ -119,4 +132,26 @@ pub fn State.publish(edit self, whole: Chart) fails Refusal {
 
   kept = @editions.all().under((trip.name, stop)).keys()
   if kept.size > editions_kept { @editions.remove(kept[0]) }
+}
+
+// ## Handhelds
+
+pub fn State.handheld(self, id: [u8]) -> Handheld? { @handhelds.get(codec.hex(id)) }
+
+pub fn State.handheld_of(self, trip: Name, conductor: Str) -> Handheld? {
+  @handhelds
+    .all_with_key(it => it.trip, trip)
+    .values()
+    .first_where(it => it.conductor.name == conductor)
+}
+
+// This revokes the conductor's earlier key, as is needed when a handheld is lost.
+pub fn State.issue_key(edit self, trip: Name, name: Str, credential: Credential) fails Refusal {
+  crew = @run(trip).trip.conductors
+  conductor = crew.first_where(it => it.name == name) else fail :no_such_conductor
+  if @handheld_of(trip, name) is some(earlier) {
+    @handhelds.remove(codec.hex(earlier.credential.id))
+  }
+
+  @handhelds.insert(codec.hex(credential.id), Handheld { trip, conductor, credential })
 }

@@ -1,0 +1,80 @@
+// The datagrams that pass between a handheld and the server. Each is the handheld's id, a Message
+// in Stet's binary format, and the first 16 bytes of an HMAC-SHA-256 of both.
+import bytes { Bytes }
+import codec
+import sha256
+import ./chart { Edition }
+import ./transfer { Block, Transfer, burst_blocks }
+import ./units { Meters }
+
+pub const max_datagram_size = 1_200
+const id_size = 8
+const secret_size = 32
+const signature_size = 16
+
+// The newest round that a handheld has heard anything of, with a bit for each datagram that came.
+pub data Heard { round: u32 = 0, slots: u8 = 0 }
+
+// Asking for these blocks acknowledges every other block before them.
+pub data Progress { transfer: Transfer, wanted: List<u16> } where wanted.size <= burst_blocks
+
+// A report says all that the handheld has, so any of them can be lost, and the server can restart.
+pub data Report {
+  boot: u32,          // chosen at random whenever the handheld starts
+  round: u32,         // counts the reports since then
+  token: u64,         // from the server's latest challenge
+  position: Meters?,  // none without a recent fix
+  heard: Heard,
+  // the complete edition that it has for each stop, up to the last such stop
+  ready: List<Edition?>,
+  progress: Progress?,  // the unfinished transfer that it last had a block of
+}
+
+pub type Content =
+  | challenge(token: u64)  // Repeat this, to show that the report was new and its address is real.
+  | idle                   // There's nothing to send.
+  | probe(List<u8>)        // This is padding, which measures the signal.
+  | block(Block)
+
+pub type Slot = u8 where it < burst_blocks
+
+// One datagram of the burst that answers a report.
+pub data Reply { boot: u32, round: u32, slot: Slot, content: Content }
+
+pub type Message = report(Report) | reply(Reply)
+Message is Bytes
+
+// One conductor's key, for one trip.
+pub data Credential { id: List<u8>, secret: List<u8> }
+  where id.size == id_size, secret.size == secret_size
+
+pub fn Credential.random() -> Credential {
+  Credential { id: Random.bytes(id_size), secret: Random.bytes(secret_size) }
+}
+
+pub fn Credential.hex(self) -> Text { codec.hex(@id + @secret) }
+
+pub fn Credential.from_hex(text: Str) -> Credential? {
+  raw = try codec.from_hex(text)
+  if raw.size != id_size + secret_size { return none }
+  Credential { id: raw[..id_size], secret: raw[id_size..] }
+}
+
+fn Credential.signature(self, signed: [u8]) -> List<u8> {
+  copy sha256.hmac_bytes(@secret, signed)[..signature_size]
+}
+
+pub fn Credential.seal(self, message: Message) -> List<u8> {
+  signed = @id + bytes.encode(message)
+  signed + @signature(signed)
+}
+
+// Says whose key to try. It's only a claim until `open` succeeds.
+pub fn claimed_id(datagram: [u8]) -> [u8] { datagram.first_items(id_size) }
+
+pub fn Credential.open(self, datagram: [u8]) -> Message? {
+  if datagram.size < id_size + signature_size { return none }
+  signed = datagram[..datagram.size - signature_size]
+  if not sha256.constant_time_eq(@signature(signed), datagram[signed.size..]) { return none }
+  bytes.try_decode<Message>(signed[id_size..])
+}
