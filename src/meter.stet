@@ -1,0 +1,67 @@
+// Turns one handheld's reports into samples for the signal map.
+//
+// Nothing is heard from inside a dead zone. It shows afterward, as a gap in the round numbers
+// between two positions. A handheld that's switched off counts no rounds, and so leaves no gap.
+import /share/transfer { burst_blocks }
+import /share/units { Meters }
+import /share/wire { Heard, Report }
+import ./coverage { Sample, Tally, cell_length }
+
+data Round { number: u32, position: Meters, was_full_burst: Bool = false }
+
+// `tally` is for the cell that the last round was in.
+pub type Meter { last: Round? = none, tally: Tally = Tally {} }
+
+pub fn Meter.new() -> Meter { Meter {} }
+
+// Returns a sample for each cell that the train has left since the last report.
+pub fn Meter.observe(edit self, report: Report) -> List<Sample> {
+  previous =
+    replace(edit @last, report.position.map(position => Round { number: report.round, position }))
+  last = previous else return []
+  @count_round(last, report.heard)
+
+  var samples = List<Sample>(), cell = last.position / cell_length
+  position = report.position else {
+    @leave(cell, edit samples)
+    return samples
+  }
+
+  // The lost rounds are spread evenly over the way between the two reports.
+  lost = Int(report.round) - last.number - 1
+  traveled = position - last.position
+  var placed = 0
+  while cell != position / cell_length {
+    edge = cell_length * if traveled > 0 { cell + 1 } else { cell }
+    lost_before_edge = lost * (edge - last.position) / traveled
+    @tally.rounds += lost_before_edge - placed
+    placed = lost_before_edge
+    @leave(cell, edit samples)
+    cell += traveled.sign()
+  }
+
+  @tally.rounds += lost - placed
+  samples
+}
+
+fn Meter.count_round(edit self, round: Round, heard: Heard) {
+  @tally.rounds += 1
+  if heard.round != round.number or heard.slots == 0 { return }
+  @tally.answered += 1
+  if round.was_full_burst {
+    @tally.bursts += 1
+    @tally.blocks += heard.slots.count_ones()
+  }
+}
+
+fn Meter.leave(edit self, cell: Size, edit samples: List<Sample>) {
+  tally = replace(edit @tally, Tally {})
+  if tally.rounds > 0 { samples.push(Sample { cell, tally }) }
+}
+
+// One small reply doesn't show how much the signal can carry, so each cell gets a full burst.
+pub fn Meter.needs_probe(self) -> Bool { @last is not none and @tally.bursts == 0 }
+
+pub fn Meter.note_sent(edit self, datagrams: Size) {
+  if edit @last is some(round) { round.was_full_burst = datagrams == burst_blocks }
+}
