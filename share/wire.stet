@@ -25,9 +25,9 @@ pub data Report {
   token: u64,         // from the server's latest challenge
   position: Meters?,  // none without a recent fix
   heard: Heard,
-  // the complete edition that it has for each stop, up to the last such stop
+  // the complete edition that it has for each stop, as far as it knows of any
   ready: List<Edition?>,
-  progress: Progress?,  // the unfinished transfer that it last had a block of
+  progress: Progress?,  // the transfer that it last had a block of, if unfinished
 }
 
 pub type Content =

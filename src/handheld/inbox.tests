@@ -1,0 +1,77 @@
+import /share/samples { crowded_chart, provisional }
+import /share/transfer { Parcel }
+import /share/wire { Content }
+
+fn edition(number: Edition) -> Chart {
+  crowded_chart(number, if number == 3 { :final } else { provisional }, 20)
+}
+
+fn blocks_of(update: Update) -> List<Block> {
+  parcel = Parcel(1, update)
+  List.filled_by(parcel.transfer.block_count, i => parcel.block(u16(i)) else panic("it's in range"))
+}
+
+fn whole(number: Edition) -> List<Block> { blocks_of(:whole(edition(number))) }
+
+fn corrections(from: Edition, to: Edition) -> List<Block> {
+  blocks_of(:correction(chart.correction(edition(from), edition(to))))
+}
+
+fn reply(content: Content) -> Reply { Reply { boot: 1, round: 1, slot: 0, content } }
+
+fn Inbox.feed(edit self, blocks: [Block]) -> List<Chart> {
+  var charts = List<Chart>()
+  for block in blocks {
+    if @receive(reply(:block(block))) is some(ready) { charts.push(ready) }
+  }
+
+  charts
+}
+
+test "a chart is neither shown nor reported until its last block" {
+  var inbox = Inbox(1), blocks = whole(1)
+  missing = blocks.remove(each(0..blocks.size))
+  expect inbox.feed(blocks + blocks).is_empty()
+  report = inbox.report(none)
+  expect report.ready == [none, none] and report.progress?.wanted == [missing.index]
+  expect inbox.feed([missing]) == [edition(1)]
+  expect inbox.report(none).ready == [none, 1]
+}
+
+test "the provisional chart stays ready until all of its correction has come" {
+  var inbox = Inbox(1)
+  expect inbox.feed(whole(1) + corrections(1, 3)[1..]) == [edition(1)]
+  expect inbox.trays[1].ready == edition(1)
+  expect inbox.feed(corrections(1, 3)[..1]) == [edition(3)]
+}
+
+test "a correction for an edition that the handheld doesn't have is ignored" {
+  var inbox = Inbox(1)
+  expect inbox.feed(corrections(2, 3) + whole(1) + corrections(2, 3)) == [edition(1)]
+}
+
+test "a late block of an older edition doesn't cost a newer one its progress" {
+  var inbox = Inbox(1)
+  expect inbox.feed(whole(2)[..1] + whole(1)[..1] + whole(2)[1..]) == [edition(2)]
+}
+
+test "a report says which datagrams of the newest round were heard" {
+  var inbox = Inbox(1)
+  _ = inbox.receive(Reply { ..reply(:idle), round: 2, slot: 3 })
+  _ = inbox.receive(Reply { ..reply(:challenge(5)), round: 2 })
+  _ = inbox.receive(Reply { ..reply(:challenge(6)), round: 1, slot: 1 })
+  _ = inbox.receive(Reply { ..reply(:challenge(7)), round: 9, boot: 2 })
+  report = inbox.report(none)
+  expect report.heard == Heard { round: 2, slots: 0b1001 } and report.token == 5
+}
+
+test "in any order of blocks, only real editions are shown, and each is newer" (picks: List<u8>) {
+  pool = whole(1) + whole(2) + corrections(1, 2) + corrections(1, 3) + corrections(2, 3)
+  var inbox = Inbox(1), newest = 0
+  for shown in inbox.feed(picks.map(n => pool[Int(n) % pool.size]) + whole(3)) {
+    expect shown == edition(shown.label.edition) and shown.label.edition > newest
+    newest = shown.label.edition
+  }
+
+  expect newest == 3
+}
