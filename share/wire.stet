@@ -30,6 +30,13 @@ pub data Report {
   progress: Progress?,  // the transfer that it last had a block of, if unfinished
 }
 
+pub fn Report.edition_for(self, stop: Int) -> Edition? { try @ready.get(stop) }
+
+pub fn Report.progress_for(self, stop: Int) -> Progress? {
+  progress = try @progress
+  if progress.transfer.stop == stop { progress } else { none }
+}
+
 pub type Content =
   | challenge(token: u64)  // Repeat this, to show that the report was new and its address is real.
   | idle                   // There's nothing to send.

@@ -6,6 +6,7 @@ import /share/chart { Chart, Edition, Label }
 import /share/transfer { Parcel }
 import /share/units { Name }
 import /share/wire { Credential }
+import ./coverage { History, Sample, SignalMap, cell_length }
 import ./trip { Conductor, Trip }
 
 const max_trips = 10_000
@@ -42,6 +43,9 @@ HandheldIndexes is store.Indexes<Text, Handheld> {
   fn add_keys(edit self, _id: Text, handheld: Handheld) { @trip.add(handheld.trip) }
 }
 
+// A cell's likely rate is saved beside its history, since every report reads a whole line of them.
+data LikelyRate { bytes_per_second: Size }
+
 // A stop is known by its place in its trip's list.
 pub type State {
   runs: store.Table<Name, Run> = store.Table(max_rows: max_trips),
@@ -49,9 +53,13 @@ pub type State {
   editions: store.Table<(Name, Int, Edition), Chart> = store.Table(),
   latest: store.Table<(Name, Int), Latest> = store.Table(),
   handhelds: store.Table<Text, Handheld, store.InMemory, HandheldIndexes> = store.Table(),
+  histories: store.Table<Int, History> = store.Table(),
+  rates: store.Table<Int, LikelyRate> = store.Table(),
 }
 
 pub State is store.Tables
+
+pub fn State.new() -> State { State {} }
 
 pub const database = saved_state.Database<State>.new()
 
@@ -138,6 +146,10 @@ pub fn State.publish(edit self, whole: Chart) fails Refusal {
 
 pub fn State.handheld(self, id: [u8]) -> Handheld? { @handhelds.get(codec.hex(id)) }
 
+pub fn State.run_of(self, handheld: Handheld) -> Run {
+  @runs.get(handheld.trip) else panic("a key ends with its trip")
+}
+
 pub fn State.handheld_of(self, trip: Name, conductor: Str) -> Handheld? {
   @handhelds
     .all_with_key(it => it.trip, trip)
@@ -154,4 +166,28 @@ pub fn State.issue_key(edit self, trip: Name, name: Str, credential: Credential)
   }
 
   @handhelds.insert(codec.hex(credential.id), Handheld { trip, conductor, credential })
+}
+
+// ## The signal map
+
+pub fn State.learn(edit self, trip_serial: Int, samples: [Sample]) {
+  for sample in samples {
+    var history = @histories.get(sample.cell) else History {}
+    history.record(trip_serial, sample.tally)
+    @rates.put(sample.cell, LikelyRate { bytes_per_second: history.likely_rate() })
+    @histories.put(sample.cell, history)
+  }
+}
+
+// Returns the map of the cells that the trip runs through, and of their neighbors.
+pub fn State.signal_along(self, trip: Trip) -> SignalMap {
+  origin = trip.stops[0].position() / cell_length
+  terminus = trip.stops[trip.stops.size - 1].position() / cell_length
+  var rates = List<Size>()
+  for row in @rates.all().from(min(origin, terminus) - 1).through(max(origin, terminus) + 1) {
+    rates.grow_to(row.key(), 0)
+    rates.push(row.value().bytes_per_second)
+  }
+
+  SignalMap { rates }
 }

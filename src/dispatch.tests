@@ -1,0 +1,130 @@
+// These join the dispatcher to a handheld's inbox, with no network between them.
+import /share/chart { Chart, Label, Passenger, Seat, Status }
+import /share/samples { crowded_chart }
+import /share/units { Kilometers, Meters, Name }
+import /share/wire { Credential, Reply }
+import ./coverage { Sample, Tally }
+import ./handheld/inbox { Inbox }
+import ./trip { Conductor, Stop, Trip }
+
+const ann = Handheld {
+  trip: "T1",
+  conductor: Conductor { name: "ann", coaches: ["A"] },
+  credential: Credential { id: List.filled(8, 0), secret: List.filled(32, 0) },
+}
+
+fn minute(n: Int) -> Moment { Moment.epoch() + 1m * n }
+fn due(n: Int) -> Status { :provisional(minute(n)) }
+
+fn stop_at(station: Name, km: Int) -> Stop {
+  Stop { station, km: Kilometers.units(km * 1_000), arrives: minute(km), departs: none }
+}
+
+// The train does a kilometer a minute. An earlier trip had signal for the first `signal_km`.
+fn railway(signal_km: Size) -> State {
+  var state = State.new()
+  state.add_trip(Trip {
+    name: "T1",
+    stops: [stop_at("ASH", 0), stop_at("BIRCH", 20), stop_at("CEDAR", 30)],
+    conductors: [ann.conductor, Conductor { name: "bo", coaches: ["B"] }],
+  })
+
+  tally = Tally { rounds: 15, answered: 15, bursts: 1, blocks: 8 }
+  state.learn(0, List.filled_by(signal_km * 2, cell => Sample { cell, tally }))
+  state
+}
+
+// Plays one round at that kilometer and minute. Returns the charts that it made ready.
+fn exchange(state: State, edit inbox: Inbox, km: Int) -> List<Chart> {
+  report = inbox.report(Meters(km * 1_000))
+  var charts = List<Chart>()
+  for block in next_blocks(state, ann, report, minute(km)) {
+    reply = Reply { boot: 1, round: report.round, slot: 0, content: :block(block) }
+    if inbox.receive(reply) is some(ready) { charts.push(ready) }
+  }
+
+  charts
+}
+
+fn relabeled(whole: Chart, edition: Edition, status: Status, station: Name = "BIRCH") -> Chart {
+  Chart { ..whole, label: Label { trip: "T1", station, edition, status } }
+}
+
+test "it waits for a final chart that's due while there's signal, and then sends only that" {
+  var state = railway(signal_km: 10), inbox = Inbox(1)
+  state.publish(crowded_chart(1, due(5), 10))
+  expect exchange(state, edit inbox, 1).is_empty()
+  state.publish(crowded_chart(2, :final, 10))
+  expect exchange(state, edit inbox, 5) == [crowded_chart(2, :final, 10)]
+}
+
+test "it sends the provisional chart at once if the final is due in a dead or unknown stretch" {
+  var state = railway(signal_km: each(0, 10)), inbox = Inbox(1)
+  state.publish(crowded_chart(1, due(12), 10))
+  expect exchange(state, edit inbox, 1) == [crowded_chart(1, due(12), 10)]
+}
+
+test "it stops waiting for an overdue final chart before the signal ends" {
+  var state = railway(signal_km: 10), inbox = Inbox(1)
+  state.publish(crowded_chart(1, due(5), 10))
+  expect exchange(state, edit inbox, 8).is_empty()
+  expect exchange(state, edit inbox, 9).size == 1
+}
+
+test "it doesn't wait when it doesn't know where the train is" {
+  var state = railway(signal_km: 30), inbox = Inbox(1)
+  state.publish(crowded_chart(1, due(5), 10))
+  expect standings(state, ann, inbox.report(none), minute(1))
+    == [:unpublished, :sending, :unpublished]
+}
+
+test "a chart is still sent after its station" {
+  var state = railway(signal_km: 30), inbox = Inbox(1)
+  state.publish(crowded_chart(1, due(25), 10))
+  expect exchange(state, edit inbox, 21).size == 1
+}
+
+test "a small change to a large chart takes one block, unless its base has been dropped" {
+  var state = railway(signal_km: 0), inbox = Inbox(1)
+  first = crowded_chart(1, due(12), 80)
+  state.publish(first)
+  expect exchange(state, edit inbox, 1) == [first]
+
+  whole_size = Int(Parcel(1, :whole(first)).transfer.block_count)
+  (newest, blocks) = each((32, 1), (33, whole_size))
+  for number in 2..=newest { state.publish(relabeled(first, Edition(number), due(12))) }
+  expect next_blocks(state, ann, inbox.report(2_000), minute(2)).size == blocks
+  expect exchange(state, edit inbox, 2) == [relabeled(first, Edition(newest), due(12))]
+}
+
+test "a transfer finishes even though a new edition comes out in every round" {
+  var state = railway(signal_km: 0), inbox = Inbox(1), charts = List<Chart>()
+  for number in 1..=4 {
+    state.publish(crowded_chart(Edition(number), due(12), 300))
+    charts.append(exchange(state, edit inbox, 1))
+  }
+
+  expect charts == [crowded_chart(1, due(12), 300)]
+}
+
+test "a later station's missing chart goes before a correction" {
+  var state = railway(signal_km: 0), inbox = Inbox(1)
+  first = crowded_chart(1, due(12), 10)
+  state.publish(first)
+  _ = exchange(state, edit inbox, 1)
+  state.publish(relabeled(first, 2, :final))
+  state.publish(relabeled(first, 1, due(25), "CEDAR"))
+  expect exchange(state, edit inbox, 2) == [relabeled(first, 1, due(25), "CEDAR")]
+  expect exchange(state, edit inbox, 2) == [relabeled(first, 2, :final)]
+}
+
+test "another coach's passengers are in neither a chart nor its correction" {
+  var state = railway(signal_km: 0), inbox = Inbox(1)
+  for number in 1..=2 {
+    own = crowded_chart(Edition(number), due(12), 3)
+    var whole = copy own
+    whole.seats.put(Seat { coach: "B", number: u16(number) }, Passenger { name: "Zed", to: "ELM" })
+    state.publish(whole)
+    expect exchange(state, edit inbox, 1) == [own]
+  }
+}
