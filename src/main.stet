@@ -1,7 +1,7 @@
 // charts --listen HOST:PORT [--data DIR]
 //
-// Sends conductors their seating charts before the signal runs out. The charting office connects
-// over TCP, with a token from OFFICE_TOKENS.
+// Sends conductors their seating charts before the signal runs out. Handhelds report over UDP.
+// The charting office connects to the same port over TCP, with a token from OFFICE_TOKENS.
 import cli
 import net
 import system
@@ -10,6 +10,8 @@ import server/config
 import server/listener
 import server/saved_state
 import ./office
+import ./radio
+import ./session { Sessions }
 import ./state { database }
 
 data Options is cli.Cli {
@@ -18,6 +20,7 @@ data Options is cli.Cli {
 }
 
 fn serve(address: net.Address, tokens: config.Tokens) {
+  socket = net.listen_udp(address.host, address.port)
   has_listened = listener.serve(
     address.host,
     address.port,
@@ -25,6 +28,7 @@ fn serve(address: net.Address, tokens: config.Tokens) {
     port => Console.line("listening on {address.line_with_port(port)}"),
     connection => office.handle_connection(edit connection, tokens),
     office.send_goodbye,
+    background: () => radio.serve(socket),
   )
   if not has_listened { tasks.quit(1) }
 }
@@ -32,9 +36,14 @@ fn serve(address: net.Address, tokens: config.Tokens) {
 fn main() {
   system.private_file_modes()  // The data has passengers' names.
   options = cli.read<Options>("charts")
+  if options.listen.port == 0 {
+    fail cli.invalid("charts", "--listen needs a port for TCP and UDP to share")
+  }
+
   tokens = config.tokens_from_env("OFFICE_TOKENS")
   data: Path = options.data?.path() else "data"
-  with saved_state.Store = database.open_in(data, saved_state.Options {}) {
+  with saved_state.Store = database.open_in(data, saved_state.Options {}),
+      Sessions = session.new_registry() {
     database.upkeep().run(() => serve(options.listen, tokens))
   }
 }

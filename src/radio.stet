@@ -1,0 +1,95 @@
+// The handhelds' side of the server. It sends nothing unasked: each report gets one burst.
+import net
+import shared_state
+import tasks
+import server/rules
+import /share/transfer { block_size, burst_blocks }
+import /share/wire { Content, Credential, Reply, Report, Slot, max_datagram_size }
+import ./coverage { Sample }
+import ./dispatch
+import ./session { Contact, Session, Sessions }
+import ./state { Handheld, State, database }
+
+data Datagram { sender: net.Peer, bytes: List<u8> }
+
+// Gives each datagram a task of its own, until it's canceled.
+pub fn serve(socket: net.Socket) {
+  tasks.workers<Datagram>(
+    limits: tasks.request_limits,
+    () => next_datagram(socket),
+    datagram => answer(socket, datagram),
+  )
+  if not tasks.is_canceled() { panic("the UDP socket failed") }
+}
+
+fn next_datagram(socket: net.Socket) -> tasks.Next<Datagram> {
+  var bytes = List<u8>()
+  match Udp.receive(socket, edit bytes, max_datagram_size) {
+    :ok(_, sender) => :ok(Datagram { sender, bytes })
+    :refused | :timed_out => :not_yet
+    :closed | :canceled | :malformed => :done
+  }
+}
+
+// Anything but a signed report is met with silence.
+fn answer(socket: net.Socket, datagram: Datagram) {
+  state = database.state()
+  handheld = state.handheld(wire.claimed_id(datagram.bytes)) else return
+  credential = handheld.credential
+  some(:report(report)) = credential.open(datagram.bytes) else return
+  endpoint = datagram.sender.endpoint() else return
+
+  contact = Contact { report, address: "{endpoint}", at: Clock.now() }
+  admission = shared_state.change(Sessions, (registry, _) => {
+    if not registry.sessions.has(credential.id) { registry.sessions.put(credential.id, Session()) }
+    registry.sessions.at_to_edit(credential.id).admit(contact)
+  })
+
+  match admission {
+    :stale => {}
+    :challenged(token) => send(socket, datagram.sender, credential, report, [:challenge(token)])
+    :admitted(samples) => {
+      trip_serial = state.run_of(handheld).serial
+      burst = burst_for(state, handheld, contact)
+      send(socket, datagram.sender, credential, report, burst)
+      learn(trip_serial, samples)  // This comes last, so that no chart waits for the disk.
+    }
+  }
+}
+
+fn burst_for(state: State, handheld: Handheld, contact: Contact) -> List<Content> {
+  blocks = dispatch.next_blocks(state, handheld, contact.report, contact.at)
+  size = shared_state.change(Sessions, (registry, _) => {
+    edit meter = registry.sessions.at_to_edit(handheld.credential.id).meter
+    count = if meter.needs_probe() { burst_blocks } else { blocks.size }
+    meter.note_sent(count)
+    count
+  })
+
+  if size == 0 { return [:idle] }
+
+  var burst = blocks.map(block => Content.block(block))
+  burst.grow_to(size, :probe(List.filled(block_size, 0)))
+  burst
+}
+
+// A datagram that can't be sent is like one that's lost: the next report asks for it again.
+fn send(
+  socket: net.Socket,
+  to: net.Peer,
+  credential: Credential,
+  report: Report,
+  burst: [Content],
+) {
+  for slot, content in burst {
+    reply = Reply { boot: report.boot, round: report.round, slot: Slot(slot), content }
+    _ = Udp.reply(socket, to, credential.seal(:reply(reply)))
+  }
+}
+
+fn learn(trip_serial: Int, samples: [Sample]) {
+  if samples.is_empty() { return }
+  database.change(rules.no_caller(), (state, _) => state.learn(trip_serial, samples)) catch e {
+    Log.line("can't save a signal measurement: {e}")
+  }
+}

@@ -1,0 +1,145 @@
+// These play a handheld by hand, against the real server.
+import server/scenarios {
+  checkpoint, kill, send_sigterm, set_disk_fault, start, udp_connect_to, write_bytes,
+}
+import /share/samples { first_report }
+import /share/units { Meters }
+import ./handheld/inbox { Inbox }
+import ./scene { chart_command, new_key, office, sample_trip, with_server }
+
+with scenarios
+
+type Phone { name: Text, key: Credential, inbox: Inbox = Inbox(1), last_sent: List<u8> = [] }
+
+// Sends a datagram from the named socket, and returns all that come back.
+fn transmit(name: Str, datagram: [u8]) -> List<List<u8>> {
+  udp_connect_to(name, 8090)
+  var replies = List<List<u8>>(), next = write_bytes(name, datagram, 100ms).bytes()
+  while not next.is_empty() {
+    replies.push(next)
+    next = write_bytes(name, [], 100ms).bytes()
+  }
+
+  replies
+}
+
+fn Phone.contents(self, datagrams: [List<u8>]) -> List<Reply> {
+  datagrams.map(datagram => {
+    some(:reply(reply)) = @key.open(datagram) else panic("that isn't a reply")
+    reply
+  })
+}
+
+// Plays one round, and returns the kind of each datagram that answered it.
+fn Phone.round(edit self, position: Meters? = none) -> List<Text> {
+  @last_sent = @key.seal(:report(@inbox.report(position)))
+  replies = @contents(transmit(@name, @last_sent))
+  for reply in replies { _ = @inbox.receive(reply) }
+  replies.map(reply => "{reply.content.name}")
+}
+
+fn Phone.passengers(self) -> List<Text> {
+  ready = @inbox.trays[1].ready else panic("no chart is ready")
+  ready.seats.values().map(passenger => "{passenger.name}")
+}
+
+fn greeted_phone(conductor: Str) -> Phone {
+  var phone = Phone { name: conductor, key: new_key(conductor) }
+  expect phone.round() == ["challenge"]
+  phone
+}
+
+fn with_chart(scene: fn()) {
+  with_server(() => {
+    for command in [sample_trip, chart_command(1, "09:05", ["Asha"])] {
+      expect office(command) == "OK"
+    }
+
+    scene()
+  })
+}
+
+test "conductors who report at once each get their own coach, as the office publishes" {
+  with_chart(() => {
+    var phones = [greeted_phone("ann"), greeted_phone("bo")]
+    simulate(only: [], () => {
+      _ = tasks.all(
+        () => tasks.each(edit phones, (_, phone) => { _ = phone.round() }),
+        () => { expect office(chart_command(2, none, ["Ben"])) == "OK" },
+      )
+    })
+
+    for edit phone in phones { _ = phone.round() }
+    expect phones[0].passengers() == ["Ben"] and phones[1].passengers() == ["Zed"]
+  })
+}
+
+test "a stranger, a forger and the holder of a revoked key get no reply" {
+  with_chart(() => {
+    revoked = new_key("ann")
+    key = new_key("ann")
+    forged = Credential { ..key, secret: revoked.secret }
+    expect transmit("x", "hello").is_empty()
+    expect transmit("x", revoked.seal(:report(first_report))).is_empty()
+    expect transmit("x", forged.seal(:report(first_report))).is_empty()
+
+    [challenge] = transmit("x", key.seal(:report(first_report))) else panic("no challenge")
+    expect transmit("x", challenge).is_empty()
+    expect office("end T1") == "OK"
+    expect transmit("x", key.seal(:report(first_report))).is_empty()
+  })
+}
+
+test "a replayed report gets at most one datagram, which is smaller than itself" {
+  with_chart(() => {
+    var phone = greeted_phone("ann")
+    expect phone.round() == ["block"]
+    recorded = copy phone.last_sent
+    for name in ["ann", "spy"] { expect transmit(name, recorded).is_empty() }
+
+    phone.inbox = Inbox(2)  // The handheld restarts, and so do its round numbers.
+    expect phone.round() == ["challenge"] and phone.round() == ["block"]
+    for name in ["ann", "spy"] {
+      expect transmit(name, recorded) is [reply] and reply.size < recorded.size
+    }
+
+    expect phone.round() == ["idle"]
+  })
+}
+
+test "a handheld carries on after its address changes or the server restarts" {
+  with_chart(() => {
+    var phone = greeted_phone("ann")
+    expect phone.round() == ["block"]
+    expect office(chart_command(2, none, ["Ben"])) == "OK"
+    if each(true, false) {
+      phone.name = "elsewhere"
+    } else {
+      kill()
+      start([])
+    }
+
+    expect phone.round() == ["challenge"] and phone.round() == ["block"]
+    expect phone.passengers() == ["Ben"]
+  })
+}
+
+test "each cell is probed once, and a full disk doesn't hold up a chart" {
+  with_chart(() => {
+    var phone = greeted_phone("ann")
+    expect phone.round(100).join(" ") == "block" + " probe".repeat(7)
+    expect phone.round(200) == ["idle"]
+    expect office(chart_command(2, none, ["Ben"])) == "OK"
+    set_disk_fault(:full)
+    expect phone.round(600).size == 8 and phone.passengers() == ["Ben"]
+  })
+}
+
+test "a shutdown doesn't wait for the handhelds" {
+  with_chart(() => {
+    _ = greeted_phone("ann")
+    since = checkpoint()
+    send_sigterm()
+    expect since.exit_codes() == [0] and checkpoint().at - since.at < 1_000
+  })
+}

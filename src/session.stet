@@ -1,0 +1,54 @@
+// What the server remembers of a handheld between reports. None of it is saved.
+//
+// A signature doesn't show that a report is new, or that it came from the address on it. So a
+// handheld is served only once it has repeated a token that was sent to that address.
+import bytes
+import sha256
+import shared_state { SharedState, Table, Visitor }
+import /share/wire { Report }
+import ./coverage { Sample }
+import ./meter { Meter }
+
+pub data Contact { report: Report, address: Text, at: Moment }
+
+// `nonce` changes whenever a token is first accepted, so no earlier token can be accepted again.
+pub type Session { nonce: List<u8>, pub readonly last: Contact? = none, pub meter: Meter = Meter() }
+
+pub fn Session.new() -> Session { Session { nonce: Random.bytes(16) } }
+
+pub type Admission = admitted(List<Sample>) | challenged(token: u64) | stale
+
+pub fn Session.admit(edit self, contact: Contact) -> Admission {
+  report = contact.report
+  earlier = if @last is some(last) and last.report.boot == report.boot { copy @last } else { none }
+  if earlier is some(last) and report.round <= last.report.round { return :stale }
+
+  is_known =
+    earlier is some(last) and last.address == contact.address and last.report.token == report.token
+  if not is_known {
+    token = @token_for(contact)
+    if report.token != token { return :challenged(token) }
+    @nonce = Random.bytes(16)
+  }
+
+  // The meter outlasts a change of address, which often comes just after a dead zone.
+  if earlier is none { @meter = Meter() }
+  @last = contact
+  :admitted(@meter.observe(report))
+}
+
+fn Session.token_for(self, contact: Contact) -> u64 {
+  mac = sha256.hmac_bytes(@nonce, bytes.encode((contact.address, contact.report.boot)))
+  mac.be64(0) else panic("an HMAC has 32 bytes")
+}
+
+// Each session is kept under its handheld's id.
+pub type Registry { pub sessions: Table<List<u8>, Session> = Table() }
+
+fn Registry.visit_tables(edit self, edit visitor: Visitor) { @sessions.visit(edit visitor) }
+
+pub shared port Sessions = SharedState<Registry>
+
+pub fn new_registry() -> SharedState<Registry> {
+  shared_state.new(Registry {}, Registry.visit_tables)
+}
