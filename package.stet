@@ -5,3 +5,7 @@ limits src/main.stet
   may listen on $--listen
   may read $BACKUP_SENT
   may edit $--data, data
+
+limits src/handheld/main.stet
+  may connect to $--server
+  may edit $--charts

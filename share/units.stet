@@ -15,5 +15,13 @@ pub type Kilometers = Decimal(3) where 0 <= it <= 10_000
 
 pub fn meters(distance: Kilometers) -> Meters { distance.units }
 
+// Reads kilometers with any number of places, to the nearest meter.
+pub fn read_position(text: [u8]) -> Meters? {
+  km = try text.trim().to_float()
+  Meters.of(try (km * 1_000.0).round().to_int())
+}
+
 expect is_name("12951-mon") and not is_name("") and not is_name("../x") and not is_name("a b")
 expect meters(12.5) == 12_500
+expect read_position("12.3456\r") == 12_346
+expect ["", "-1", "10001", "nan", "1e99"].all(text => read_position(text) is none)

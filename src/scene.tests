@@ -2,6 +2,7 @@
 // begins on 2027-03-01, just after 09:00 UTC.
 import server/scenarios { close, write_bytes }
 import /share/wire { Credential }
+import ./handheld/main as handheld
 import ./main
 
 pub const token = "0123456789abcdef0123456789abcdef"
@@ -15,7 +16,8 @@ pub const sample_trip = `trip {"name":"T1","stops":[`
 pub fn with_server(scene: fn()) {
   scenarios.run(
     main.main,
-    settings: ["OFFICE_TOKENS=office:{token}", "--listen", "127.0.0.1:8090"],
+    settings: ["OFFICE_TOKENS=office:{token}", "--listen", "0.0.0.0:8090"],
+    other_programs: _ => handheld.main(),
     scene,
   )
 }

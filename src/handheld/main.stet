@@ -1,0 +1,105 @@
+// handheld --server HOST:PORT --charts DIR
+//
+// The conductor's end of the protocol. It reads the train's position from standard input, in
+// kilometers with one on each line, and saves each chart once it's ready. Its key is HANDHELD_KEY.
+import cli
+import io
+import net
+import settings
+import system
+import tasks
+import /share/chart { Chart }
+import /share/transfer { round_time }
+import /share/units { Meters }
+import /share/wire { Credential, max_datagram_size }
+import ./inbox { Inbox }
+
+// An old position would have the server counting on signal that's already behind the train.
+const max_fix_age = 10s
+
+data Options is cli.Cli {
+  server: settings.Peer,  // the chart server
+  charts: cli.File,       // the folder to save charts in
+}
+
+type Receiver { latest: (Meters, MonotonicTime)? = none }
+
+shared port Gps = Receiver { set_position, position }
+
+fn Receiver.set_position(edit self, position: Meters, now: MonotonicTime) {
+  @latest = (position, now)
+}
+
+fn Receiver.position(self, now: MonotonicTime) -> Meters? {
+  (position, taken) = try @latest
+  if now - taken <= max_fix_age { position } else { none }
+}
+
+// If the input ends, the handheld goes on without a position.
+fn read_positions() {
+  io.each_stdin_line(line => {
+    position =
+      units.read_position(line) else return Log.line("ignoring a position that isn't 0 to 10000 km")
+    Gps.set_position(position, Clock.monotonic())
+  }) catch e {
+    Log.line("can't read positions: {e}")
+  }
+
+  _ = tasks.sleep(forever)
+}
+
+fn save(folder: Path, ready: Chart) {
+  io.save("{folder}/{ready.label.trip}.{ready.label.station}.txt", ready.page())
+  Console.print(ready.label.heading())
+}
+
+// Reports once a round. Returns if the socket stops working, as it may when the network changes.
+fn report_on(socket: net.Socket, key: Credential, edit inbox: Inbox, folder: Path) {
+  loop {
+    round_end = Clock.monotonic() + round_time
+    report = inbox.report(Gps.position(Clock.monotonic()))
+    if Udp.write(socket, key.seal(:report(report))) is not :sent { return }
+
+    while Clock.monotonic() < round_end {
+      var datagram = List<u8>()
+      match tasks.limit_waits(
+        round_end - Clock.monotonic(),
+        () => Udp.receive(socket, edit datagram, max_datagram_size),
+      ) {
+        :ok(_, _) => {}
+        :refused | :timed_out => continue
+        :closed | :canceled | :malformed => return
+      }
+
+      some(:reply(reply)) = key.open(datagram) else continue
+
+      // If this fails, the program ends before it can report the chart as ready.
+      if inbox.receive(reply) is some(ready) { save(folder, ready) }
+    }
+  }
+}
+
+fn stay_in_touch(server: settings.Peer, key: Credential, folder: Path) {
+  var inbox = Inbox(u32(Random.below(1 << 32)))
+  loop {
+    if Udp.connect(server.host, server.port) is :ok(socket) {
+      report_on(socket, key, edit inbox, folder)
+    } else {
+      _ = inbox.report(none)  // The round still counts, since the gap is what shows a dead zone.
+    }
+
+    if tasks.sleep(round_time) is not :woke { return }
+  }
+}
+
+fn main() {
+  system.private_file_modes()  // The charts have passengers' names.
+  options = cli.read<Options>("handheld")
+  key = Credential.from_hex(settings.secret("HANDHELD_KEY")?.expose() else "")
+    else fail cli.invalid("handheld", "HANDHELD_KEY has to be a key from the office")
+  folder = options.charts.path()
+  io.make_folders(folder)
+  with Gps = Receiver {} {
+    tasks.cancel_when(() => stay_in_touch(options.server, key, folder), read_positions)
+  }
+}

@@ -1,0 +1,108 @@
+// Whole journeys, with the real server and the real handheld on two simulated machines. The train
+// leaves ASH at 09:00 and reaches BIRCH, 10 km on, at 09:10.
+import server/scenarios { HostProcess, heal_network, host, partition, power_loss, start, wait }
+import ./scene { chart_command, new_key, office, sample_trip, with_server }
+
+with scenarios
+
+fn switch_on() -> HostProcess {
+  host("train").start_command(
+    "HANDHELD_KEY={new_key("ann").hex()} --server server:8090 --charts charts",
+    program: "handheld",
+  )
+}
+
+// Runs at a kilometer a minute, with or without signal.
+fn ride(handheld: HostProcess, from_km: Int, to_km: Int, has_signal: Bool) {
+  if has_signal { heal_network() } else { partition([host("train")]) }
+  for tenth in from_km * 10..to_km * 10 {
+    handheld.type_text("{tenth / 10}.{tenth % 10}\n")
+    wait(6s)
+  }
+}
+
+// A first trip finds no signal from 5 km to 10 km. After a power failure, a second one leaves at
+// 09:11, and the scene gets its handheld.
+fn on_second_trip(scene: fn(HostProcess)) {
+  with_server(() => {
+    expect office(sample_trip) == "OK"
+    first = switch_on()
+    ride(first, 0, 5, has_signal: true)
+    ride(first, 5, 10, has_signal: false)
+    ride(first, 10, 11, has_signal: true)
+    first.signal(:kill)
+    expect office("end T1") == "OK"
+
+    power_loss()
+    start([])
+    expect office(sample_trip.replace("09:10", "09:21").replace("09:00", "09:11")) == "OK"
+    second = switch_on()
+    ride(second, 0, 1, has_signal: true)
+    scene(second)
+  })
+}
+
+const provisional_heading =
+  "PROVISIONAL chart for BIRCH, trip T1, edition 1 (corrections to follow)\n"
+
+const final_heading = "FINAL chart for BIRCH, trip T1, edition 2\n"
+
+fn saved_page() -> Text? { host("train").read_file("charts/T1.BIRCH.txt") }
+
+test "on a line it doesn't know, the server sends the provisional chart at once" {
+  with_server(() => {
+    for command in [sample_trip, chart_command(1, "09:02", ["Asha"])] {
+      expect office(command) == "OK"
+    }
+
+    handheld = switch_on()
+    ride(handheld, 0, 1, has_signal: true)
+    expect saved_page() == provisional_heading + "A 1\tAsha\tto ELM\n"
+  })
+}
+
+test "a final chart that's due before the dead zone is waited for" {
+  on_second_trip(handheld => {
+    expect office(chart_command(1, "09:14", ["Asha"])) == "OK"
+    ride(handheld, 1, 3, has_signal: true)
+    expect office(chart_command(2, none, ["Ben"])) == "OK"
+    ride(handheld, 3, 4, has_signal: true)
+    expect handheld.stdout() == final_heading
+  })
+}
+
+test "if the final is due in the dead zone, the provisional goes now and is corrected afterward" {
+  on_second_trip(handheld => {
+    expect office(chart_command(1, "09:18", ["Asha", "Chen"])) == "OK"
+    ride(handheld, 1, 2, has_signal: true)
+    expect handheld.stdout() == provisional_heading
+
+    ride(handheld, 2, 5, has_signal: true)
+    ride(handheld, 5, 7, has_signal: false)
+    expect office(chart_command(2, none, ["Ben"])) == "OK"
+    ride(handheld, 7, 10, has_signal: false)
+    expect saved_page() == provisional_heading + "A 1\tAsha\tto ELM\nA 2\tChen\tto ELM\n"
+
+    ride(handheld, 10, 11, has_signal: true)
+    expect saved_page() == final_heading + "A 1\tBen\tto ELM\n"
+  })
+}
+
+test "if the final never comes, a large provisional chart still beats the dead zone" {
+  on_second_trip(handheld => {
+    expect office(chart_command(1, "09:13", List.filled(500, "A passenger's name"))) == "OK"
+    ride(handheld, 1, 2, has_signal: true)
+    expect saved_page() is none
+    ride(handheld, 2, 5, has_signal: true)
+    expect saved_page()?.lines().size == 501
+  })
+}
+
+test "the waiting ends if the handheld loses its position" {
+  on_second_trip(handheld => {
+    expect office(chart_command(1, "09:14", ["Asha"])) == "OK"
+    handheld.close_input()
+    wait(10s)
+    expect handheld.stdout() == provisional_heading
+  })
+}
