@@ -106,3 +106,11 @@ test "the waiting ends if the handheld loses its position" {
     expect handheld.stdout() == provisional_heading
   })
 }
+
+test "the map shows the dead zone that the first trip found" {
+  on_second_trip(_ => {
+    map = office("map")
+    expect map.contains(`"to_km":4.500,"bytes_per_second":2048}`)
+    expect map.contains(`{"from_km":5.000,"to_km":10.000,"bytes_per_second":0}`)
+  })
+}

@@ -3,6 +3,7 @@
 import error
 import json
 import net
+import shared_state
 import server/auth_throttle
 import server/config
 import server/listener
@@ -10,7 +11,9 @@ import server/rules
 import /share/chart { Chart }
 import /share/units { Name }
 import /share/wire { Credential }
+import ./overview
 import ./publication { Mistake }
+import ./session { Sessions }
 import ./state { Refusal, database }
 import ./trip { Flaw, Trip }
 
@@ -71,6 +74,8 @@ fn run_command(line: [u8]) -> Text {
       [trip, conductor] = words.words().list() else fail UnknownCommand {}
       issue_key(trip_name(trip), conductor)
     }
+    ("status", some(name)) => "OK {overview.trip_status(database.state(), trip_name(name))}"
+    ("map", none) => "OK {overview.signal_map(database.state())}"
     ("end", some(name)) => end_trip(trip_name(name))
     else => fail UnknownCommand {}
   }
@@ -86,6 +91,7 @@ fn add_trip(trip: Trip) -> Text {
 
 fn end_trip(name: Name) -> Text {
   database.change(rules.no_caller(), (state, _) => state.end_trip(name))
+  forget_revoked_sessions()
   "OK"
 }
 
@@ -97,5 +103,15 @@ fn publish(whole: Chart) -> Text {
 fn issue_key(trip: Name, conductor: Str) -> Text {
   credential = Credential.random()
   database.change(rules.no_caller(), (state, _) => state.issue_key(trip, conductor, credential))
+  forget_revoked_sessions()
   "OK {credential.hex()}"
+}
+
+// This only frees memory. A report's key is looked up before its session is.
+fn forget_revoked_sessions() {
+  saved = database.state()
+  shared_state.change(
+    Sessions,
+    (registry, _) => registry.sessions.retain((id, _) => saved.handheld(id) is not none),
+  )
 }

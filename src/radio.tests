@@ -143,3 +143,24 @@ test "a shutdown doesn't wait for the handhelds" {
     expect since.exit_codes() == [0] and checkpoint().at - since.at < 1_000
   })
 }
+
+test "the office sees a chart as ready only once the handheld has acknowledged all of it" {
+  with_chart(() => {
+    var phone = greeted_phone("ann")
+    expect office("status T1")
+      == `OK [{"conductor":"ann","charts":[]},{"conductor":"bo","charts":[]}]`
+    expect office(chart_command(2, "09:05", List.filled(200, "Asha"))) == "OK"
+    for _ in 0..2 {
+      expect phone.round().has("block")
+      expect office("status T1").contains(`{"station":"BIRCH","state":"sending"}`)
+    }
+
+    expect phone.round() == ["idle"]
+    expect office("status T1").contains(`"state":"ready","has":{"provisional":2}}`)
+    expect office(chart_command(3, none, ["Ben"])) == "OK"
+    expect phone.round() == ["block"]
+    expect office("status T1").contains(`"state":"correcting","has":{"provisional":2}}`)
+    expect phone.round() == ["idle"]
+    expect office("status T1").contains(`"state":"ready","has":{"final":3}}`)
+  })
+}

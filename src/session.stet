@@ -52,3 +52,7 @@ pub shared port Sessions = SharedState<Registry>
 pub fn new_registry() -> SharedState<Registry> {
   shared_state.new(Registry {}, Registry.visit_tables)
 }
+
+pub fn last_contact(id: List<u8>) -> Contact? {
+  shared_state.read(Sessions, registry => copy (try registry.sessions.get(id)).last)
+}

@@ -191,3 +191,8 @@ pub fn State.signal_along(self, trip: Trip) -> SignalMap {
 
   SignalMap { rates }
 }
+
+// Returns each measured cell and its rate, in order along the line.
+pub fn State.likely_rates(self) -> List<(Int, Size)> {
+  @rates.all().map(row => (row.key(), row.value().bytes_per_second))
+}

@@ -1,0 +1,72 @@
+// What the office can see: the signal map, and the charts that each conductor has.
+import json { Json }
+import /share/chart { Edition }
+import /share/units { Kilometers, Name }
+import ./coverage { cell_length }
+import ./dispatch { Standing }
+import ./session { Contact }
+import ./state { Handheld, State }
+
+// The last cell ends just past the limit on Kilometers.
+type Edge = Decimal(3)
+
+data Span is Json { from_km: Edge, to_km: Edge, bytes_per_second: Size }
+
+// Lists the measured cells, with neighbors of the same rate joined.
+pub fn signal_map(state: State) -> Text {
+  var spans = List<Span>()
+  for (cell, bytes_per_second) in state.likely_rates() {
+    from_km = Edge.units(cell * cell_length)
+    to_km = Edge.units((cell + 1) * cell_length)
+    if edit spans.last() is some(span)
+        and span.to_km == from_km
+        and span.bytes_per_second == bytes_per_second {
+      span.to_km = to_km
+    } else {
+      spans.push(Span { from_km, to_km, bytes_per_second })
+    }
+  }
+
+  json.encode(spans)
+}
+
+type Held = provisional(Edition) | final(Edition)
+data ChartStatus { station: Name, state: Standing, has: Held? }
+
+data ConductorStatus is Json {
+  conductor: Name,
+  heard: Moment? = none,
+  km: Kilometers? = none,
+  charts: List<ChartStatus> = [],
+}
+
+// A chart counts as delivered only when the handheld has said so, and not when it has been sent.
+pub fn trip_status(state: State, trip: Name) -> Text {
+  json.encode(state.run(trip).trip.conductors.map(conductor => {
+    unheard = ConductorStatus { conductor: conductor.name }
+    handheld = state.handheld_of(trip, conductor.name) else return unheard
+    conductor_status(
+      state,
+      handheld,
+      session.last_contact(handheld.credential.id) else return unheard,
+    )
+  }))
+}
+
+fn conductor_status(state: State, handheld: Handheld, contact: Contact) -> ConductorStatus {
+  report = contact.report
+  standings = dispatch.standings(state, handheld, report, contact.at)
+  var charts = List<ChartStatus>()
+  for i, stop in state.run_of(handheld).trip.stops {
+    newest = state.newest(handheld.trip, i)?.label
+    has = report.edition_for(i).map(edition => {
+      is_final = newest is some(label) and label.edition == edition and label.status is :final
+      if is_final { Held.final(edition) } else { Held.provisional(edition) }
+    })
+
+    charts.push(ChartStatus { station: stop.station, state: standings[i], has })
+  }
+
+  km = report.position.map(meters => Kilometers.units(meters))
+  ConductorStatus { conductor: handheld.conductor.name, heard: contact.at, km, charts }
+}
