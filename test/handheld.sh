@@ -1,0 +1,36 @@
+#!/usr/bin/env bash
+set -e
+# Runs the built server and the built handheld together, as the README's example does.
+trap 'kill $(jobs -p); wait' EXIT
+
+# Waits up to 30 seconds for the text to be in the file.
+await() {
+  for _ in $(seq 300); do
+    if grep -qs "$1" "$2"; then return; fi
+    sleep 0.1
+  done
+  echo "$2 never had $1" >&2
+  return 1
+}
+
+ask() {
+  echo "$1" >&3
+  read -r answer value <&3
+  [ "$answer" = OK ]
+}
+
+token=0123456789abcdef0123456789abcdef
+OFFICE_TOKENS=office:$token "$PROGRAM" --listen "127.0.0.1:$PORT" > server.out &
+await listening server.out
+
+exec 3<> "/dev/tcp/127.0.0.1/$PORT"
+ask "auth $token"
+ask 'trip {"name":"T1","stops":[{"station":"ASH","km":0,"arrives":"2027-03-01T09:00:00Z"},{"station":"BIRCH","km":42.5,"arrives":"2027-03-01T09:40:00Z"}],"conductors":[{"name":"ann","coaches":["A"]}]}'
+ask 'key T1 ann'
+HANDHELD_KEY=$value "$BIN/handheld" --server "127.0.0.1:$PORT" --charts charts <<< 1.25 &
+
+ask 'chart {"trip":"T1","station":"BIRCH","edition":1,"status":"provisional","final_due":"2027-03-01T09:30:00Z","seats":[{"coach":"A","seat":7,"name":"Asha Rao","to":"ELM"}]}'
+await '^PROVISIONAL' charts/T1.BIRCH.txt
+ask 'chart {"trip":"T1","station":"BIRCH","edition":2,"status":"final","seats":[{"coach":"A","seat":8,"name":"Asha Rao","to":"ELM"}]}'
+await '^FINAL' charts/T1.BIRCH.txt
+printf 'FINAL chart for BIRCH, trip T1, edition 2\nA 8\tAsha Rao\tto ELM\n' | cmp - charts/T1.BIRCH.txt
