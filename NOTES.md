@@ -11,3 +11,28 @@
 4. A chart with a part missing is never shown or reported as ready.
 5. The server never counts on signal where no earlier trip found any.
 6. A conductor gets the passengers of their own coaches only, and a stranger gets nothing.
+
+## Other rules
+
+### The map
+- A cell's likely rate is the lower quartile of the last eight trips through it, in either direction. A trip counts once, however many handhelds it has.
+- Plans count on half the lowest rate of a cell and its two neighbors.
+- A dead zone is learned when a handheld reports from its far side without having restarted. So signal that's lost for good at the very end of a line stays on the map until a report comes from beyond it.
+- A measurement that can't be saved is logged and dropped, and charts still go out.
+
+### Waiting and sending
+- A chart is due when the train reaches its boarding station. It's still sent after that.
+- The forecast runs from the reported position at the timetable's pace. It never leaves a stop early, skips its halts when it's late, and expects no delivery while standing.
+- The final chart is assumed to be as large as the newest provisional one, which also says when it's due.
+- An overdue final chart is waited for until 30 s before the last point at which the provisional one could start.
+- Nothing is waited for without a position. A handheld drops one that's over 10 s old.
+- Missing charts go first, and then corrections, each in the order of the stations. Corrections are never held back for the final chart.
+- A transfer that's under way is finished before a newer edition of that chart is sent.
+- A whole chart replaces a correction if it takes fewer blocks, or if the handheld's edition isn't among the last 32.
+
+### The office and the handheld
+- The office numbers the editions, from 1 to 65,535. They have to rise, and may skip.
+- A trip can't be edited, and is kept until it's ended. Its name can then be used again, with new keys.
+- A chart is refused if any seat is in a coach with no conductor. Two conductors may share a coach.
+- After a restart, `status` shows nothing for a conductor until their next report.
+- A restarted handheld keeps its files, and fetches its charts again. It exits if it can't save one.
