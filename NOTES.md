@@ -17,7 +17,7 @@
 ### The map
 - A cell's likely rate is the lower quartile of the last eight trips through it, in either direction. A trip counts once, however many handhelds it has.
 - Plans count on half the lowest rate of a cell and its two neighbors.
-- A dead zone is learned when a handheld reports from its far side without having restarted. So signal that's lost for good at the very end of a line stays on the map until a report comes from beyond it.
+- A dead zone is learned when a handheld reports from its far side without having restarted. When a trip is ended, the rest of its route after its last report counts as dead for that trip, even if it was canceled partway.
 - A measurement that can't be saved is logged and dropped, and charts still go out.
 
 ### Waiting and sending

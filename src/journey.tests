@@ -114,3 +114,12 @@ test "the map shows the dead zone that the first trip found" {
     expect map.contains(`{"from_km":5.000,"to_km":10.000,"bytes_per_second":0}`)
   })
 }
+
+test "signal that's lost all the way to the terminus leaves the map when the trip ends" {
+  on_second_trip(handheld => {
+    ride(handheld, 1, 3, has_signal: true)
+    ride(handheld, 3, 10, has_signal: false)
+    expect office("end T1") == "OK"
+    expect office("map").contains(`{"from_km":3.000,"to_km":10.500,"bytes_per_second":0}`)
+  })
+}

@@ -6,6 +6,7 @@ import /share/transfer { burst_blocks }
 import /share/units { Meters }
 import /share/wire { Heard, Report }
 import ./coverage { Sample, Tally, cell_length }
+import ./trip { Trip }
 
 data Round { number: u32, position: Meters, was_full_burst: Bool = false }
 
@@ -64,4 +65,20 @@ pub fn Meter.needs_probe(self) -> Bool { @last is not none and @tally.bursts == 
 
 pub fn Meter.note_sent(edit self, datagrams: Size) {
   if edit @last is some(round) { round.was_full_burst = datagrams == burst_blocks }
+}
+
+// No report ever comes from beyond a dead zone that lasts to the terminus. So when a trip ends, the
+// cells after the last position that was heard count as dead.
+pub fn final_silence(trip: Trip, last_heard: Meters) -> List<Sample> {
+  heard = last_heard / cell_length
+  origin = trip.origin() / cell_length
+  terminus = trip.terminus() / cell_length
+  var samples = List<Sample>()
+  for cell in min(origin, terminus)..=max(origin, terminus) {
+    if (cell - heard).sign() == trip.direction() {
+      samples.push(Sample { cell, tally: Tally { rounds: 1 } })
+    }
+  }
+
+  samples
 }

@@ -11,6 +11,7 @@ import server/rules
 import /share/chart { Chart }
 import /share/units { Name }
 import /share/wire { Credential }
+import ./meter
 import ./overview
 import ./publication { Mistake }
 import ./session { Sessions }
@@ -90,7 +91,20 @@ fn add_trip(trip: Trip) -> Text {
 }
 
 fn end_trip(name: Name) -> Text {
-  database.change(rules.no_caller(), (state, _) => state.end_trip(name))
+  saved = database.state()
+  run = saved.run(name)
+  contacts = run.trip.conductors.filter_map(conductor => {
+    session.last_contact((try saved.handheld_of(name, conductor.name)).credential.id)
+  })
+
+  last_heard = contacts.max_by(contact => contact.at)?.report.position
+  database.change(rules.no_caller(), (state, _) => {
+    state.end_trip(name)
+    if last_heard is some(position) {
+      state.learn(run.serial, meter.final_silence(run.trip, position))
+    }
+  })
+
   forget_revoked_sessions()
   "OK"
 }

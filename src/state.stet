@@ -181,8 +181,8 @@ pub fn State.learn(edit self, trip_serial: Int, samples: [Sample]) {
 
 // Returns the map of the cells that the trip runs through, and of their neighbors.
 pub fn State.signal_along(self, trip: Trip) -> SignalMap {
-  origin = trip.stops[0].position() / cell_length
-  terminus = trip.stops[trip.stops.size - 1].position() / cell_length
+  origin = trip.origin() / cell_length
+  terminus = trip.terminus() / cell_length
   var rates = List<Size>()
   for row in @rates.all().from(min(origin, terminus) - 1).through(max(origin, terminus) + 1) {
     rates.grow_to(row.key(), 0)

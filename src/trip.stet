@@ -49,7 +49,10 @@ pub fn Trip.flaw(self) -> Flaw? {
 
 fn has_repeats(names: [Name]) -> Bool { Set.of(names).size < names.size }
 
+pub fn Trip.origin(self) -> Meters { @stops[0].position() }
+pub fn Trip.terminus(self) -> Meters { @stops[@stops.size - 1].position() }
+
 // Returns 1 if the train runs away from the start of the line, and -1 if it runs toward it.
 pub fn Trip.direction(self) -> Int {
-  if @stops[@stops.size - 1].km < @stops[0].km { -1 } else { 1 }
+  if @terminus() < @origin() { -1 } else { 1 }
 }
