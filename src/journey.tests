@@ -1,16 +1,9 @@
 // Whole journeys, with the real server and the real handheld on two simulated machines. The train
 // leaves ASH at 09:00 and reaches BIRCH, 10 km on, at 09:10.
 import server/scenarios { HostProcess, heal_network, host, partition, power_loss, start, wait }
-import ./scene { chart_command, new_key, office, sample_trip, with_server }
+import ./scene { chart_command, new_key, office, sample_trip, switch_on, with_server }
 
 with scenarios
-
-fn switch_on() -> HostProcess {
-  host("train").start_command(
-    "HANDHELD_KEY={new_key("ann").hex()} --server server:8090 --charts charts",
-    program: "handheld",
-  )
-}
 
 // Runs at a kilometer a minute, with or without signal.
 fn ride(handheld: HostProcess, from_km: Int, to_km: Int, has_signal: Bool) {
@@ -26,7 +19,7 @@ fn ride(handheld: HostProcess, from_km: Int, to_km: Int, has_signal: Bool) {
 fn on_second_trip(scene: fn(HostProcess)) {
   with_server(() => {
     expect office(sample_trip) == "OK"
-    first = switch_on()
+    first = switch_on(new_key("ann"))
     ride(first, 0, 5, has_signal: true)
     ride(first, 5, 10, has_signal: false)
     ride(first, 10, 11, has_signal: true)
@@ -36,7 +29,7 @@ fn on_second_trip(scene: fn(HostProcess)) {
     power_loss()
     start([])
     expect office(sample_trip.replace("09:10", "09:21").replace("09:00", "09:11")) == "OK"
-    second = switch_on()
+    second = switch_on(new_key("ann"))
     ride(second, 0, 1, has_signal: true)
     scene(second)
   })
@@ -55,7 +48,7 @@ test "on a line it doesn't know, the server sends the provisional chart at once"
       expect office(command) == "OK"
     }
 
-    handheld = switch_on()
+    handheld = switch_on(new_key("ann"))
     ride(handheld, 0, 1, has_signal: true)
     expect saved_page() == provisional_heading + "A 1\tAsha\tto ELM\n"
   })

@@ -1,6 +1,6 @@
 // Helpers for the tests that run the real main on a simulated network, disk and clock. A scene
 // begins on 2027-03-01, just after 09:00 UTC.
-import server/scenarios { close, write_bytes }
+import server/scenarios { HostProcess, close, host, write_bytes }
 import /share/wire { Credential }
 import ./handheld/main as handheld
 import ./main
@@ -50,4 +50,12 @@ pub fn chart_command(edition: Int, final_due: Str?, passengers: [Text]) -> Text 
 pub fn new_key(conductor: Str) -> Credential {
   Credential.from_hex(office("key T1 {conductor}").trim_prefix("OK "))
     else panic("no key was issued")
+}
+
+// Starts the real handheld on the machine "train", with its charts in the folder "charts".
+pub fn switch_on(key: Credential) -> HostProcess {
+  host("train").start_command(
+    "HANDHELD_KEY={key.hex()} --server server:8090 --charts charts",
+    program: "handheld",
+  )
 }
