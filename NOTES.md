@@ -11,6 +11,8 @@
 4. A chart with a part missing is never shown or reported as ready.
 5. The server never counts on signal where no earlier trip found any.
 6. A conductor gets the passengers of their own coaches only, and a stranger gets nothing.
+7. Once a handheld is started for today's trip, no other trip's chart is among its charts. A folder shows only the charts fetched with the key that it was last started with.
+8. Restarting a handheld with the same key never costs it a chart, even with no signal.
 
 ## Other rules
 

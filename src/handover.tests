@@ -1,5 +1,5 @@
 // One folder of charts, as the real handheld is started with one key after another.
-import server/scenarios { host, partition, wait }
+import server/scenarios { heal_network, host, partition, wait }
 import /share/wire { Credential }
 import ./scene { chart_command, new_key, office, sample_trip, switch_on, with_server }
 
@@ -27,6 +27,11 @@ fn run_with(key: Credential) {
   wait(10s)
   expect handheld.exit_code() is none
   handheld.signal(:kill)
+}
+
+fn cut_power() {
+  host("train").power_loss()
+  host("train").start()
 }
 
 fn publish_final(passenger: Str) { expect office(chart_command(1, none, [passenger])) == "OK" }
@@ -75,5 +80,97 @@ test "a daily train's folder has only the day's chart, with or without signal" {
 
     run_with(next_day())
     expect_files([("earlier/T1.BIRCH.txt", tuesday)])
+  })
+}
+
+// ## Any history of starts
+
+type TripName = t1 | t2
+type Station = ash | birch
+
+type KeyChoice =
+  | same
+  | replaced            // a new key for the same trip
+  | new_trip(TripName)  // The trip is ended, and this one is added.
+  | previous            // the last key but one, which may have been revoked
+
+// One run of the handheld, and what the office does before it.
+data Shift {
+  key: KeyChoice,
+  published: (Station, Bool)?,  // the station that gets a chart, and whether it's final
+  has_signal: Bool,
+  ends_in_power_loss: Bool,
+}
+
+type Shifts = List<Shift> where it.size <= 6
+
+// What the server has to give. No two of the charts that it ever has are alike.
+type Depot {
+  trip: Text = "T1",
+  valid_key: Credential,
+  pages: Map<Text, Text> = Map(),
+  charts_published: Int = 0,
+}
+
+fn Depot.issue_key(edit self) -> Credential {
+  @valid_key = new_key("ann", trip: @trip)
+  @valid_key
+}
+
+fn Depot.begin_trip(edit self, name: TripName) -> Credential {
+  expect office("end {@trip}") == "OK"
+  @trip = name.name.upper_ascii()
+  @pages.clear()
+  expect office(sample_trip.replace("T1", @trip)) == "OK"
+  @issue_key()
+}
+
+fn Depot.publish(edit self, at: Station, is_final: Bool) {
+  station = at.name.upper_ascii()
+  name = "{@trip}.{station}.txt"
+  if @pages.get(name) is some(page) and page.starts_with("FINAL") { return }
+
+  @charts_published += 1
+  edition = @charts_published
+  command = chart_command(edition, if is_final { none } else { "09:05" }, ["Guest"])
+  expect office(command.replace("T1", @trip).replace("BIRCH", station)) == "OK"
+  subject = "chart for {station}, trip {@trip}, edition {edition}"
+  heading = if is_final {
+    "FINAL {subject}"
+  } else {
+    "PROVISIONAL {subject} (corrections to follow)"
+  }
+
+  @pages.put(name, "{heading}\nA 1\tGuest\tto ELM\n")
+}
+
+test "a folder shows just what its last key fetched, and the rest is in earlier" (shifts: Shifts) {
+  with_server(() => {
+    expect office(sample_trip) == "OK"
+    var depot = Depot { valid_key: new_key("ann") }
+    var key = copy depot.valid_key, previous_key = copy key
+    var shown = Map<Text, Text>(), earlier = Map<Text, Text>()
+    for shift in shifts {
+      next_key = match shift.key {
+        :same => copy key
+        :replaced => depot.issue_key()
+        :new_trip(name) => depot.begin_trip(name)
+        :previous => copy previous_key
+      }
+
+      if shift.published is some((station, is_final)) { depot.publish(station, is_final) }
+      if next_key != key {
+        previous_key = replace(edit key, next_key)
+        for name, page in shown { earlier.put("earlier/{name}", page) }
+        shown.clear()
+      }
+
+      if shift.has_signal and key == depot.valid_key { shown = copy depot.pages }
+
+      if shift.has_signal { heal_network() } else { partition([host("train")]) }
+      run_with(key)
+      if shift.ends_in_power_loss { cut_power() }
+      expect_files((shown.entry_list() + earlier.entry_list()).map(file => (file.key, file.value)))
+    }
   })
 }

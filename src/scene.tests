@@ -47,8 +47,8 @@ pub fn chart_command(edition: Int, final_due: Str?, passengers: [Text]) -> Text 
     + "\"edition\":{edition},\"status\":{status},\"seats\":[{seats.join(",")}]}"
 }
 
-pub fn new_key(conductor: Str) -> Credential {
-  Credential.from_hex(office("key T1 {conductor}").trim_prefix("OK "))
+pub fn new_key(conductor: Str, trip: Str = "T1") -> Credential {
+  Credential.from_hex(office("key {trip} {conductor}").trim_prefix("OK "))
     else panic("no key was issued")
 }
 
