@@ -1,8 +1,7 @@
 # Notes
 
 ## Open questions
-- **Can a final chart be amended?** For now it can't. The office is refused any edition after a final one, so a chart that says FINAL is never out of date.
-- **Is the network private?** We assume so. Datagrams are signed, but neither they nor the office's connection are encrypted, and both carry passengers' names.
+None.
 
 ## Rules that must always hold
 1. A provisional chart always says that it's provisional.
@@ -34,7 +33,14 @@
 
 ### The office and the handheld
 - The office numbers the editions, from 1 to 65,535. They have to rise, and may skip.
+- A final chart can't be amended. The office is refused any edition after a final one.
 - A trip can't be edited, and is kept until it's ended. Its name can then be used again, with new keys.
 - A chart is refused if any seat is in a coach with no conductor. Two conductors may share a coach.
 - After a restart, `status` shows nothing for a conductor until their next report.
-- A restarted handheld keeps its files, and fetches its charts again. It exits if it can't save one.
+- A restarted handheld fetches its charts again. It exits if it can't save one.
+
+### The handheld's folder
+- A file is a chart if it's named `TRIP.STATION.txt` and begins with a heading for that trip and station. A copy under another name is the conductor's own, and so is a symbolic link.
+- A start with another key fails if a file with a chart's name can't be read, or if `earlier` is a symbolic link.
+- The folder changes keys only once every chart has been moved. Until then, the old key keeps those that are left.
+- Charts in `earlier` are never brought back or cleared out, even if their key is used again.

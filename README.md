@@ -27,6 +27,14 @@ The handheld reads positions from its input, in kilometers, and runs until it's 
     PROVISIONAL chart for BIRCH, trip T1, edition 1 (corrections to follow)
     A 7	Asha Rao	to ELM
 
+## The handheld's folder
+
+A folder serves one key at a time, and a handheld learns of a new trip only by being started with its key. Until then, it still shows the last trip's charts.
+
+Started with the same key, the handheld keeps its charts. Started with any other, even a new one for the same trip, it first moves them into the subfolder `earlier`, replacing any of the same name there. That needs no signal, and files that aren't charts stay put. If it can't move one, it says why and exits with 1, and the next start finishes the job.
+
+The hidden file `.key-fingerprint` has a hash of the folder's key, and never its secret. Without that file, the charts count as another key's.
+
 ## The office's commands
 
 Each is one line, and is answered by one line that begins with `OK` or `ERR`. An `OK` means that the change is on disk. It's safe to send a trip or a chart twice.

@@ -1,5 +1,7 @@
 // One folder of charts, as the real handheld is started with one key after another.
-import server/scenarios { heal_network, host, partition, wait }
+import codec
+import io
+import server/scenarios { count_writes_containing, heal_network, host, partition, wait }
 import /share/wire { Credential }
 import ./scene { chart_command, new_key, office, sample_trip, switch_on, with_server }
 
@@ -80,6 +82,71 @@ test "a daily train's folder has only the day's chart, with or without signal" {
 
     run_with(next_day())
     expect_files([("earlier/T1.BIRCH.txt", tuesday)])
+  })
+}
+
+test "a replaced key's chart is moved, and then fetched again" {
+  after_monday(_ => {
+    key = new_key("ann")
+    partition([host("train")])
+    _ = switch_on(key)
+    wait(10s)
+    expect_files([("earlier/T1.BIRCH.txt", monday)])
+
+    heal_network()
+    wait(10s)
+    expect_files([("T1.BIRCH.txt", monday), ("earlier/T1.BIRCH.txt", monday)])
+  })
+}
+
+test "pages with no record of their key are moved, and the conductor's own files stay" {
+  with_server(() => {
+    cedar = "PROVISIONAL chart for CEDAR, trip T2, edition 3 (corrections to follow)\n"
+    own: List<(Text, Text)> = [
+      ("shopping.txt", "milk"),
+      ("my.notes.txt", "milk"),
+      ("T1.ASH.txt", ""),
+      ("T1.copy.txt", monday),
+      ("T1.BIRCH.txt.bak", monday),
+      ("T1.ELM.txt/T1.BIRCH.txt", monday),
+      ("earlier/notes.txt", "tea"),
+    ]
+    for (name, text) in own + [("T1.BIRCH.txt", monday), ("T2.CEDAR.txt", cedar)] {
+      host("train").write_file("charts/{name}", text)
+    }
+
+    run_with(Credential.random())
+    expect_files(own + [("earlier/T1.BIRCH.txt", monday), ("earlier/T2.CEDAR.txt", cedar)])
+  })
+}
+
+test "the key's secret is never written" {
+  with_server(() => {
+    secret = "thirty-two bytes that are secret"
+    host("train").write_file("charts/T1.BIRCH.txt", monday)
+    run_with(Credential { id: Random.bytes(8), secret: copy secret.bytes })
+    for spelling in [secret, codec.hex(secret), codec.hex(secret).upper_ascii()] {
+      expect count_writes_containing(spelling, on: host("train")) == 0
+    }
+  })
+}
+
+test "a handheld that can't move a chart says why, and the next start finishes the job" {
+  after_monday(_ => {
+    key = next_day()
+    status = office("status T1")
+    host("train").write_file("charts/earlier", "in the way")
+    handheld = switch_on(key)
+    expect handheld.wait_for_exit(10s) == 1
+    expect handheld.stderr()
+      == "handheld: can't get the folder ready for this key: \"charts/earlier\": it isn't a folder\n"
+    expect office("status T1") == status
+    expect_files([("T1.BIRCH.txt", monday), ("earlier", "in the way")])
+
+    host("train").run_function(() => io.remove("charts/earlier"))
+    run_with(key)
+    expect_files([("earlier/T1.BIRCH.txt", monday)])
+    expect office("status T1") != status
   })
 }
 

@@ -12,6 +12,7 @@ import /share/chart { Chart }
 import /share/transfer { round_time }
 import /share/units { Meters }
 import /share/wire { Credential, max_datagram_size }
+import ./folder { Folder }
 import ./inbox { Inbox }
 
 // An old position would have the server counting on signal that's already behind the train.
@@ -48,13 +49,13 @@ fn read_positions() {
   _ = tasks.sleep(forever)
 }
 
-fn save(folder: Path, ready: Chart) {
-  io.save("{folder}/{ready.label.trip}.{ready.label.station}.txt", ready.page())
+fn save(charts: Folder, ready: Chart) {
+  charts.save(ready)
   Console.print(ready.label.heading())
 }
 
 // Reports once a round. Returns if the socket stops working, as it may when the network changes.
-fn report_on(socket: net.Socket, key: Credential, edit inbox: Inbox, folder: Path) {
+fn report_on(socket: net.Socket, key: Credential, edit inbox: Inbox, charts: Folder) {
   loop {
     round_end = Clock.monotonic() + round_time
     report = inbox.report(Gps.position(Clock.monotonic()))
@@ -74,16 +75,16 @@ fn report_on(socket: net.Socket, key: Credential, edit inbox: Inbox, folder: Pat
       some(:reply(reply)) = key.open(datagram) else continue
 
       // If this fails, the program ends before it can report the chart as ready.
-      if inbox.receive(reply) is some(ready) { save(folder, ready) }
+      if inbox.receive(reply) is some(ready) { save(charts, ready) }
     }
   }
 }
 
-fn stay_in_touch(server: settings.Peer, key: Credential, folder: Path) {
+fn stay_in_touch(server: settings.Peer, key: Credential, charts: Folder) {
   var inbox = Inbox(u32(Random.below(1 << 32)))
   loop {
     if Udp.connect(server.host, server.port) is :ok(socket) {
-      report_on(socket, key, edit inbox, folder)
+      report_on(socket, key, edit inbox, charts)
     } else {
       _ = inbox.report(none)  // The round still counts, since the gap is what shows a dead zone.
     }
@@ -92,14 +93,18 @@ fn stay_in_touch(server: settings.Peer, key: Credential, folder: Path) {
   }
 }
 
-fn main() {
+fn main() -> u8 {
   system.private_file_modes()  // The charts have passengers' names.
   options = cli.read<Options>("handheld")
   key = Credential.from_hex(settings.secret("HANDHELD_KEY")?.expose() else "")
     else fail cli.invalid("handheld", "HANDHELD_KEY has to be a key from the office")
-  folder = options.charts.path()
-  io.make_folders(folder)
-  with Gps = Receiver {} {
-    tasks.cancel_when(() => stay_in_touch(options.server, key, folder), read_positions)
+  charts = folder.open(options.charts.path(), key) catch e {
+    return io.report(1, "handheld: can't get the folder ready for this key: {e}")
   }
+
+  with Gps = Receiver {} {
+    tasks.cancel_when(() => stay_in_touch(options.server, key, charts), read_positions)
+  }
+
+  0
 }

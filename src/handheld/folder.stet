@@ -1,0 +1,63 @@
+// The conductor's folder of charts, which serves one key at a time. A trip's name is used again, so
+// a page can't say which day it's for. A hidden file says which key fetched the folder's pages.
+import codec
+import io
+import sha256
+import /share/chart { Chart }
+import /share/units { Name }
+import /share/wire { Credential }
+
+// Only `open` makes one, so no chart can be saved beside another key's.
+pub type Folder { path: Path }
+
+// Makes the folder this key's. Any other key's charts are moved into the subfolder `earlier`.
+pub fn open(path: Path, key: Credential) -> Folder {
+  io.make_folders(path)
+  owner = fingerprint(key)
+  if not belongs_to(path, owner) {
+    put_charts_away(io.Folder.open_to_edit(path))
+    io.save(owner_file(path), owner)  // This comes last, so a start that's cut short is redone.
+  }
+
+  Folder { path }
+}
+
+pub fn Folder.save(self, ready: Chart) {
+  io.save("{@path}/{ready.label.trip}.{ready.label.station}.txt", ready.page())
+}
+
+// This tells keys apart, and doesn't give away their secrets.
+fn fingerprint(key: Credential) -> Text { codec.hex(sha256.sha256(key.id + key.secret)) + "\n" }
+
+fn owner_file(folder: Path) -> Path { "{folder}/.key-fingerprint" }
+
+fn belongs_to(folder: Path, owner: Str) -> Bool {
+  recorded = io.read(owner_file(folder)) catch io.Error { reason: :missing, .. } { return false }
+  recorded == owner.bytes
+}
+
+fn put_charts_away(folder: io.Folder) {
+  charts = folder.list_names().filter(name => is_chart(folder, name))
+  if not charts.is_empty() { folder.make_folders("earlier") }
+  for name in charts {
+    folder.rename(name, "earlier/{name}", durable: false)
+    folder.remove(name, durable: false)  // A rename does nothing if both names link to one file.
+  }
+
+  // These also cover the moves of a start that was killed before it got this far.
+  folder.sync("earlier")
+  folder.sync()
+}
+
+// A conductor's own file may be named like a chart, so its heading has to agree with its name.
+fn is_chart(folder: io.Folder, name: Str) -> Bool {
+  [trip, station, "txt"] = name.split('.').list() else return false
+  if Name.of(trip) is none or Name.of(station) is none { return false }
+  if folder.stat(name)?.kind is not some(:file) { return false }
+
+  file = folder.open(name)
+  ["FINAL", "PROVISIONAL"].any(status => {
+    opening = "{status} chart for {station}, trip {trip}, edition "
+    file.read_exact(0, opening.size) is some(found) and found == opening.bytes
+  })
+}
