@@ -150,6 +150,21 @@ test "a handheld that can't move a chart says why, and the next start finishes t
   })
 }
 
+test "a handheld that was left running adds no chart to a folder that another key has taken" {
+  with_server(() => {
+    for command in [sample_trip, sample_trip.replace("T1", "T2")] { expect office(command) == "OK" }
+    left_running = switch_on(new_key("ann"))
+    wait(10s)
+    _ = switch_on(new_key("ann", trip: "T2"))
+    wait(10s)
+
+    publish_final("Monday Passenger")
+    wait(10s)
+    expect_files([])
+    expect left_running.exit_code() == 1
+  })
+}
+
 // ## Any history of starts
 
 type TripName = t1 | t2
