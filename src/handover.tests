@@ -1,6 +1,7 @@
 // One folder of charts, as the real handheld is started with one key after another.
 import codec
 import io
+import sim
 import server/scenarios { count_writes_containing, heal_network, host, partition, wait }
 import /share/wire { Credential }
 import ./scene { chart_command, new_key, office, sample_trip, switch_on, with_server }
@@ -162,6 +163,34 @@ test "a handheld that was left running adds no chart to a folder that another ke
     wait(10s)
     expect_files([])
     expect left_running.exit_code() == 1
+  })
+}
+
+test "wherever one handheld is in its work when another starts, their charts are never mixed" {
+  with_server(() => {
+    chart = chart_command(1, none, ["Asha"])
+    for command in [sample_trip, chart] {
+      expect office(command) == "OK" and office(command.replace("T1", "T2")) == "OK"
+    }
+
+    keys = [new_key("ann"), new_key("ann", trip: "T2")]
+    operation = each(1..=60)
+    (_, second) = sim.pause_at_file_operation(
+      operation,
+      1m,
+      () => {
+        _ = switch_on(keys[0])
+        wait(10s)
+      },
+      _ => {
+        _ = switch_on(keys[1])
+        wait(10s)
+      },
+    )
+
+    if operation == 60 { expect second is none }  // So no operation was left out.
+    wait(10s)
+    expect visible_files().count((name, _) => not name.starts_with("earlier/")) == 1
   })
 }
 
