@@ -44,3 +44,4 @@ None.
 - A start with another key fails if a file with a chart's name can't be read, or if `earlier` is a symbolic link.
 - The folder changes keys only once every chart has been moved. Until then, the old key keeps those that are left.
 - Charts in `earlier` are never brought back or cleared out, even if their key is used again.
+- A handheld that's still running when another key takes its folder exits with a failure at its next chart, without saving it.

@@ -163,6 +163,7 @@ test "a handheld that was left running adds no chart to a folder that another ke
     wait(10s)
     expect_files([])
     expect left_running.exit_code() == 1
+    expect left_running.stderr().contains("the folder of charts no longer belongs to this key")
   })
 }
 

@@ -8,21 +8,31 @@ import /share/units { Name }
 import /share/wire { Credential }
 
 // Only `open` makes one, so no chart can be saved beside another key's.
-pub type Folder { path: Path }
+pub type Folder { path: Path, owner: Text }
+
+pub data Taken {}
+
+pub Taken is Shown {
+  fn text(self) -> LogLine { "the folder of charts no longer belongs to this key" }
+}
 
 // Makes the folder this key's. Any other key's charts are moved into the subfolder `earlier`.
 pub fn open(path: Path, key: Credential) -> Folder {
   io.make_folders(path)
+  _lock = io.lock("{path}/")
   owner = fingerprint(key)
   if not belongs_to(path, owner) {
     put_charts_away(io.Folder.open_to_edit(path))
     io.save(owner_file(path), owner)  // This comes last, so a start that's cut short is redone.
   }
 
-  Folder { path }
+  Folder { path, owner }
 }
 
+// Fails if another handheld has since been started on the folder, with another key.
 pub fn Folder.save(self, ready: Chart) {
+  _lock = io.lock("{@path}/")
+  if not belongs_to(@path, @owner) { fail Taken {} }
   io.save("{@path}/{ready.label.trip}.{ready.label.station}.txt", ready.page())
 }
 
