@@ -65,5 +65,6 @@ The limits are 10,000 km, 10,000 trips that haven't been ended, 200 stops and 32
 | No partial chart is ready | A handheld's chart changes only when every block of one transfer has come, and only to a newer edition. Its reports name only those charts. | The office's status, and saving the file. Each transfer's SHA-256 is checked at run time. |
 | No faith in unknown signal | A cell has a rate only if some trip got an answer there, and a stretch is expected to deliver only if its cell has a rate. | Measuring rates, saving them, and matching stretches to cells |
 | Only your own passengers | A conductor's part of a chart has exactly the seats of the coaches that it's cut for. | That it's cut for the right conductor, and that forged, replayed and revoked reports get no chart |
+| Only this key's charts | No report is sent until the folder has been opened for a key. That tries to move charts only if the folder was found not to be that key's, and records the key only after the move has succeeded. | Telling keys apart, telling charts from other files, and the move itself, including crashes, power failures and two handhelds at once. That the secret is never written. |
 
 An estimate can be wrong. If signal fails where earlier trips had it, a chart that was waited for can still be late.

@@ -18,6 +18,12 @@ pub Taken is Shown {
 
 // Makes the folder this key's. Any other key's charts are moved into the subfolder `earlier`.
 pub fn open(path: Path, key: Credential) -> Folder {
+  // Charts are moved exactly when the folder isn't this key's, and before it's marked as this
+  // key's.
+  claim if succeeds { belongs_to returned true or put_charts_away returned _ }
+  claim before put_charts_away(_) { last belongs_to returned false }
+  claim before io.save(_, _) { put_charts_away returned _ }
+
   io.make_folders(path)
   _lock = io.lock("{path}/")
   owner = fingerprint(key)

@@ -93,6 +93,9 @@ fn stay_in_touch(server: settings.Peer, key: Credential, charts: Folder) {
   }
 }
 
+// No report goes out while the folder may still have another key's charts.
+claim before Udp.write(_, _) { folder.open returned _ }
+
 fn main() -> u8 {
   system.private_file_modes()  // The charts have passengers' names.
   options = cli.read<Options>("handheld")
