@@ -34,3 +34,17 @@ await '^PROVISIONAL' charts/T1.BIRCH.txt
 ask 'chart {"trip":"T1","station":"BIRCH","edition":2,"status":"final","seats":[{"coach":"A","seat":8,"name":"Asha Rao","to":"ELM"}]}'
 await '^FINAL' charts/T1.BIRCH.txt
 printf 'FINAL chart for BIRCH, trip T1, edition 2\nA 8\tAsha Rao\tto ELM\n' | cmp - charts/T1.BIRCH.txt
+
+# A new key clears the folder, with a full chart for each stop of the longest trip in it.
+kill $!
+wait $! || true
+seats=$(printf "A %d\t$(printf 'x%.0s' $(seq 100))\tto ELM\n" $(seq 2000))
+for stop in $(seq 200); do
+  printf 'FINAL chart for S%d, trip T0, edition 1\n%s\n' "$stop" "$seats" > "charts/T0.S$stop.txt"
+done
+cp -r charts before
+ask 'key T1 ann'
+HANDHELD_KEY=$value "$BIN/handheld" --server "127.0.0.1:$PORT" --charts charts <<< 1.25 > second.out &
+await '^FINAL' second.out
+[ "$(echo charts/*)" = 'charts/T1.BIRCH.txt charts/earlier' ]
+diff -r --exclude '.*' before charts/earlier
