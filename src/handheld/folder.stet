@@ -18,8 +18,8 @@ pub Taken is Shown {
 
 // Makes the folder this key's. Any other key's charts are moved into the subfolder `earlier`.
 pub fn open(path: Path, key: Credential) -> Folder {
-  // Charts are moved exactly when the folder isn't this key's, and before it's marked as this
-  // key's.
+  // Charts move exactly when the folder isn't this key's, and before the key is recorded. So a
+  // start that's cut short is redone.
   claim if succeeds { belongs_to returned true or put_charts_away returned _ }
   claim before put_charts_away(_) { last belongs_to returned false }
   claim before io.save(_, _) { put_charts_away returned _ }
@@ -29,7 +29,7 @@ pub fn open(path: Path, key: Credential) -> Folder {
   owner = fingerprint(key)
   if not belongs_to(path, owner) {
     put_charts_away(io.Folder.open_to_edit(path))
-    io.save(owner_file(path), owner)  // This comes last, so a start that's cut short is redone.
+    io.save(owner_file(path), owner)
   }
 
   Folder { path, owner }

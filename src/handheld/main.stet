@@ -93,7 +93,8 @@ fn stay_in_touch(server: settings.Peer, key: Credential, charts: Folder) {
   }
 }
 
-// No report goes out while the folder may still have another key's charts.
+// No report is signed or sent while the folder may still have another key's charts.
+claim before Credential.seal(_, _) { folder.open returned _ }
 claim before Udp.write(_, _) { folder.open returned _ }
 
 fn main() -> u8 {
