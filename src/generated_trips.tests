@@ -1,0 +1,209 @@
+// Generated trips, which join the dispatcher to a handheld's inbox with no network between them.
+// A scout maps a line with patchy signal, and then a train with three charts to fetch runs on it.
+import /share/chart { Chart, Edition, Label, Passenger, Seat, Status }
+import /share/samples { crowded_chart }
+import /share/transfer { burst_blocks, round_time }
+import /share/units { Kilometers, Meters, Name }
+import /share/wire { Content, Credential, Reply }
+import ./dispatch
+import ./handheld/inbox { Inbox }
+import ./meter { Meter }
+import ./state { Handheld, State }
+import ./trip { Conductor, Stop, Trip }
+
+// A zone passes one report in `period`, and the first `slots` datagrams of each burst. Zones are
+// 1.3 km long, so their edges fall inside cells.
+data Zone { lost_slots: Slots, period: Period }
+type Slots = Int where 0 <= it <= 8
+type Period = Int where 1 <= it <= 3
+
+const zone_length = 1_300
+const clear = Zone { lost_slots: 0, period: 1 }
+const dead = Zone { lost_slots: 8, period: 1 }
+
+// The way to one station, and that station's chart.
+data Leg {
+  planned_speed: Speed,
+  pace: Pace,  // how fast the train really goes
+  halt: Halt,  // before it sets off
+  passengers: Passengers,
+  promised: Minute,    // when the final chart is due
+  published: Minute?,  // when it really comes
+}
+
+table Speed | meters_per_round: Int {
+  local     | 30
+  express   | 60
+  branch    | 20
+}
+
+table Pace | percent: Int {
+  on_time  | 100
+  slow     | 60
+  fast     | 150
+  racing   | 200
+}
+
+table Passengers | count: u16 {
+  few            | 10
+  nobody         | 0
+  many           | 150
+  crowd          | 500
+}
+
+type Halt = Int where 0 <= it <= 3  // in minutes
+type Minute = Int where 0 <= it <= 12
+
+data Journey { runs_down: Bool, scout_ran_down: Bool, delay: Minute, legs: [Leg; 3] }
+
+const stations: List<Name> = ["ASH", "BIRCH", "CEDAR", "DEAN"]
+const positions: List<Meters> = [200, 4_900, 7_750, 12_900]
+
+const ann = Handheld {
+  trip: "T1",
+  conductor: Conductor { name: "ann", coaches: ["A"] },
+  credential: Credential { id: List.filled(8, 0), secret: List.filled(32, 0) },
+}
+
+fn minute(n: Int) -> Moment { Moment.epoch() + 1m * n }
+
+fn Journey.timetable(self) -> Trip {
+  route = if @runs_down { positions.reversed() } else { copy positions }
+  var stops = List<Stop>(), arrives = minute(0)
+  for i, station in stations {
+    departs = arrives + if 1 <= i < @legs.size { 1m * @legs[i].halt } else { 0s }
+    stops.push(Stop { station, km: Kilometers.units(route[i]), arrives, departs })
+    if @legs.get(i) is some(leg) {
+      length = (route[i + 1] - route[i]).abs()
+      arrives = departs + round_time * length / leg.planned_speed.meters_per_round
+    }
+  }
+
+  Trip { name: "T1", stops, conductors: [ann.conductor, Conductor { name: "bo", coaches: ["B"] }] }
+}
+
+// Ann's part of the chart at the end of a leg. Edition 2 is the final one.
+fn Journey.own_chart(self, leg: Int, edition: Edition) -> Chart {
+  status: Status = if edition == 2 { :final } else { :provisional(minute(@legs[leg].promised)) }
+  Chart {
+    ..crowded_chart(edition, status, @legs[leg].passengers.count),
+    label: Label { trip: "T1", station: stations[leg + 1], edition, status },
+  }
+}
+
+fn Journey.publish(self, edit state: State, leg: Int, edition: Edition) {
+  var whole = @own_chart(leg, edition)
+  whole.seats.put(Seat { coach: "B", number: edition }, Passenger { name: "Zed", to: "ELM" })
+  state.publish(whole)
+}
+
+// One handheld on one journey. Each list has an item for each leg's chart.
+type Rider {
+  journey: Journey,
+  now: Moment,
+  is_scout: Bool = false,
+  inbox: Inbox = Inbox(1),
+  meter: Meter = Meter(),
+  was_awaited: [Bool; 3] = [false; 3],
+  was_in_time: [Bool; 3] = [false; 3],
+}
+
+fn Rider.chart(self, leg: Int) -> Chart? { copy (try @inbox.trays.get(leg + 1)).ready }
+
+fn Rider.round(edit self, edit state: State, position: Meters, zone: Zone) {
+  @now += round_time
+  for i, leg in @journey.legs {
+    is_provisional = state.newest("T1", i + 1)?.label.edition == 1
+    if is_provisional and leg.published is some(time) and minute(time) <= @now {
+      @journey.publish(edit state, i, 2)
+    }
+  }
+
+  report = @inbox.report(position)
+  if zone.lost_slots == burst_blocks or Int(report.round) % zone.period != 0 { return }
+  state.learn(if @is_scout { 1 } else { 2 }, @meter.observe(report))
+  for stop, standing in dispatch.standings(state, ann, report, @now) {
+    if standing is :waiting { @was_awaited[stop - 1] = true }
+  }
+
+  var burst = dispatch.next_blocks(state, ann, report, @now).map(block => Content.block(block))
+  if @meter.needs_probe() { burst.grow_to(burst_blocks, :idle) } else { burst.grow_to(1, :idle) }
+  @meter.note_sent(burst.size)
+  for slot, content in burst.first_items(burst_blocks - zone.lost_slots) {
+    reply = Reply { boot: 1, round: report.round, slot: u8(slot), content }
+    if @inbox.receive(reply) is some(shown) {
+      leg = (stations.find(shown.label.station) else panic("no such station")) - 1
+      expect shown == @journey.own_chart(leg, shown.label.edition)
+    }
+  }
+}
+
+// The train never leaves a stop early, and otherwise pays no heed to the timetable.
+fn Rider.ride(edit self, edit state: State, zones: [Zone]) {
+  stops = @journey.timetable().stops
+  for i, leg in copy @journey.legs {
+    (from, to) = (stops[i].position(), stops[i + 1].position())
+    while @now < stops[i].departure() { @round(edit state, from, zones[from / zone_length]) }
+
+    step = leg.planned_speed.meters_per_round * leg.pace.percent / 100
+    for n in 0..(to - from).abs().ceil_div(step) {
+      position = from + n * step * (to - from).sign()
+      @round(edit state, position, zones[position / zone_length])
+    }
+
+    @was_in_time[i] = @chart(i) is not none
+  }
+}
+
+fn run(journey: Journey, zones: [Zone]) -> (State, Rider) {
+  var state = State.new()
+  state.add_trip(journey.timetable())
+  var scout = Rider {
+    journey: Journey { ..journey, runs_down: journey.scout_ran_down },
+    now: minute(0),
+    is_scout: true,
+  }
+
+  scout.ride(edit state, zones)
+
+  for leg in 0..journey.legs.size { journey.publish(edit state, leg, 1) }
+  var rider = Rider { journey, now: minute(journey.delay) }
+  rider.ride(edit state, zones)
+  (state, rider)
+}
+
+test "waiting for one chart makes neither it nor a later one late, and all are right in the end" (
+  journey: Journey,
+  zones: [Zone; 10],
+) {
+  var (state, rider) = run(journey, zones)
+  for leg in 0..journey.legs.size {
+    if rider.was_awaited[..leg + 1].has(true) { expect rider.was_in_time[leg] }
+  }
+
+  // At the terminus there's signal, and time for the last final chart to come.
+  rider.now = max(rider.now, minute(12))
+  terminus = journey.timetable().terminus()
+  for _ in 0..30 { rider.round(edit state, terminus, clear) }
+  for i, leg in journey.legs {
+    expect rider.chart(i) == journey.own_chart(i, if leg.published is none { 1 } else { 2 })
+  }
+}
+
+// The test above says little unless its trains do wait, so these are made to.
+test "charts that are awaited to the last chance all beat the dead zone, either way, at any pace" {
+  leg = Leg {
+    planned_speed: :local,
+    pace: each(Pace.all),
+    halt: 0,
+    passengers: each(Passengers.few, Passengers.crowd),
+    promised: 1,
+    published: none,
+  }
+
+  runs_down = each(false, true)
+  zones = List.filled(3, clear) + List.filled(7, dead)
+  journey = Journey { runs_down, scout_ran_down: not runs_down, delay: 0, legs: [leg; 3] }
+  (_, rider) = run(journey, if runs_down { zones.reversed() } else { zones })
+  expect rider.was_awaited == [true; 3] and rider.was_in_time == [true; 3]
+}
