@@ -23,9 +23,18 @@ pub data Transfer {
 pub data Block { transfer: Transfer, index: u16, bytes: List<u8> }
 
 // An update that's ready to send.
-pub type Parcel { pub readonly transfer: Transfer, payload: List<u8> }
+pub type Parcel { pub readonly transfer: Transfer, pub readonly payload: List<u8> }
+  claim @transfer.block_count == @payload.size.ceil_div(block_size)
+  claim @transfer.digest == sha256.sha256(@payload)
 
 pub fn Parcel.new(stop: u8, update: Update) -> Parcel {
+  claim bytes.spells(result.payload, update) and result.transfer.stop == stop
+  claim match update {
+    :whole(whole) => result.transfer.base is none and result.transfer.edition == whole.label.edition
+    :correction(change) => result.transfer.base == change.base.edition
+      and result.transfer.edition == change.label.edition
+  }
+
   payload = bytes.encode(update)
   transfer = Transfer {
     stop,
@@ -42,9 +51,25 @@ pub fn Parcel.new(stop: u8, update: Update) -> Parcel {
 }
 
 pub fn Parcel.block(self, index: u16) -> Block? {
+  claim (result is not none) == (index < @transfer.block_count)
+  claim if result is some(block) { block.index == index and @has_block(block) }
+
   start = Int(index) * block_size
   if start >= @payload.size { return none }
   Block { transfer: @transfer, index, bytes: @payload[start..].first_items(block_size) }
+}
+
+pub spec fn Parcel.has_block(self, block: Block) -> Bool {
+  block.transfer == @transfer
+    and block.index < @transfer.block_count
+    and block.bytes == piece(@payload, block.index)
+}
+
+// The bytes that go in one block.
+pub spec fn piece(payload: [u8], index: Int) -> [u8] {
+  payload.first_items(max(index + 1, 0) * block_size)[
+    min(max(index, 0) * block_size, payload.size)..
+  ]
 }
 
 // The blocks that have arrived so far, in any order.
@@ -73,8 +98,16 @@ pub fn Assembly.add(edit self, block: Block) {
 
 // Returns the first blocks that are missing, as many as fit in a burst.
 pub fn Assembly.wanted(self) -> List<u16> {
+  claim result.size == min(@parts.count(part => part is none), burst_blocks)
+  claim every index in result { index < @parts.size and @parts[index] is none }
+  claim every i in 1..result.size { result[i - 1] < result[i] }
+
   var indexes = List<u16>()
   for index, part in @parts {
+    invariant indexes.size == min(@parts[..index].count(it => it is none), burst_blocks)
+    invariant every earlier in indexes { earlier < index and @parts[earlier] is none }
+    invariant every i in 1..indexes.size { indexes[i - 1] < indexes[i] }
+
     if part is none and indexes.size < burst_blocks { indexes.push(u16(index)) }
   }
 
@@ -83,11 +116,34 @@ pub fn Assembly.wanted(self) -> List<u16> {
 
 // Returns none until every block is here, and they add up to what was sent.
 pub fn Assembly.payload(self) -> List<u8>? {
+  claim (result is not none)
+    == (@parts.all(part => part is not none)
+      and sha256.sha256_of(joined(@parts)) == @transfer.digest)
   claim if result is some(payload) {
-    @parts.all(part => part is not none) and sha256.sha256(payload) == @transfer.digest
+    payload == joined(@parts) and sha256.sha256(payload) == @transfer.digest
   }
 
   if @parts.any(part => part is none) { return none }
   payload = @parts.filter_map(part => part).join([])
   if sha256.sha256(payload) == @transfer.digest { payload } else { none }
+}
+
+pub spec fn joined(parts: [List<u8>?]) -> [u8] { parts.filter_map(part => part).join([]) }
+
+// Once all of a parcel's blocks have been added, in whatever order, its payload comes out.
+pub proof fn blocks_add_up(parcel: Parcel, assembly: Assembly) {
+  require assembly.transfer == parcel.transfer
+  require every i, part in assembly.parts { part is some(got) and got == piece(parcel.payload, i) }
+
+  claim assembly.payload() == parcel.payload
+
+  pieces_join(parcel.payload, assembly.parts)
+}
+
+proof fn pieces_join(payload: [u8], parts: [List<u8>?]) {
+  require every i, part in parts { part is some(got) and got == piece(payload, i) }
+
+  claim joined(parts) == payload.first_items(parts.size * block_size)
+
+  if parts.size > 0 { pieces_join(payload, parts[..parts.size - 1]) }
 }
