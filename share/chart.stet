@@ -44,6 +44,12 @@ pub fn correction(from: Chart, to: Chart) -> Correction {
   claim result.base == from.label and result.label == to.label
   claim every seat: Seat { occupant_after(result, from, seat) == to.seats.get(seat) }
 
+  // It names no seat but those that changed.
+  claim every seat: Seat {
+    (result.freed.has(seat) or result.booked.has(seat))
+      == (from.seats.get(seat) != to.seats.get(seat))
+  }
+
   var freed = Set<Seat>(), booked = copy to.seats
   for seat, _ in from.seats {
     invariant every other: Seat {
@@ -100,10 +106,40 @@ pub fn Label.heading(self) -> Text {
 }
 
 pub fn Chart.page(self) -> Text {
-  claim if @label.status is :provisional(_) { result.starts_with("PROVISIONAL") }
+  claim result.starts_with(if @label.status is :final { "FINAL" } else { "PROVISIONAL" })
 
-  lines = @seats.entry_list()
+  // Every passenger is on the page, and it has room for nobody else.
+  claim every seat, passenger in @seats { result.contains(seat_line(seat, passenger)) }
+  claim result.size == @label.heading().size + 1 + @lines().sum(line => line.size)
+
+  heading = @label.heading() + "\n"
+  lines = @lines()
+  proof join_has_each_line(heading, lines)
+  heading + lines.join("")
+}
+
+fn Chart.lines(self) -> List<Text> {
+  claim result.size == @seats.size
+  claim every seat, passenger in @seats { result.has(seat_line(seat, passenger)) }
+
+  @seats.entry_list()
     .sorted_by(entry => (entry.key.coach[..], entry.key.number))
-    .map(entry => "{entry.key.coach} {entry.key.number}\t{entry.value.name}\tto {entry.value.to}\n")
-  @label.heading() + "\n" + lines.join("")
+    .map(entry => seat_line(entry.key, entry.value))
+}
+
+fn seat_line(seat: Seat, passenger: Passenger) -> Text {
+  "{seat.coach} {seat.number}\t{passenger.name}\tto {passenger.to}\n"
+}
+
+proof fn join_has_each_line(heading: [u8], lines: [Text]) {
+  claim lines.join("").size == lines.sum(line => line.size)
+  claim every line in lines { (heading + lines.join("")).contains(line) }
+
+  if lines.size > 0 {
+    earlier = lines[..lines.size - 1]
+    last = lines[lines.size - 1]
+    join_has_each_line(heading, earlier)
+    prove heading + lines.join("") == heading + earlier.join("") + last
+    prove appears_at(heading + lines.join(""), last, heading.size + earlier.join("").size)
+  }
 }
