@@ -135,6 +135,7 @@ pub proof fn blocks_add_up(parcel: Parcel, assembly: Assembly) {
   require assembly.transfer == parcel.transfer
   require every i, part in assembly.parts { part is some(got) and got == piece(parcel.payload, i) }
 
+  claim joined(assembly.parts) == parcel.payload
   claim assembly.payload() == parcel.payload
 
   pieces_join(parcel.payload, assembly.parts)

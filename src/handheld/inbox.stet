@@ -1,7 +1,7 @@
 // What a handheld has received, and what it says in its reports.
 import bytes
-import /share/chart { Chart, Edition }
-import /share/transfer { Assembly, Block, Update }
+import /share/chart { Chart, Edition, Seat }
+import /share/transfer { Assembly, Block, Parcel, Transfer, Update }
 import /share/units { Meters }
 import /share/wire { Heard, Progress, Reply, Report }
 
@@ -12,19 +12,34 @@ pub type Tray { pub readonly ready: Chart? = none, arriving: Assembly? = none }
 fn Tray.accept(edit self, block: Block) -> Bool {
   claim if not result { identical(@ready, old @ready) }
 
-  // Every other block of the same transfer had already arrived.
-  claim if result {
-    every i in 0..block.transfer.block_count {
-      i == block.index
-        or (old @arriving is some(earlier)
-          and earlier.transfer == block.transfer
-          and earlier.parts[i] is not none)
-    }
-  }
+  claim if result { @ready is not none and (old self).is_completed_by(block) }
 
   // A late datagram never brings back an older edition.
   claim if result and old @ready is some(before) {
     @ready is some(after) and after.label.edition > before.label.edition
+  }
+
+  // A block counts as having arrived only if it did.
+  claim every sent: Block {
+    if @has(sent) { sent == block or (old self).has(sent) }
+  }
+
+  // A block that's of use is kept, and so are the others of its transfer, until the last one comes.
+  claim if (old self).has_use_for(block.transfer) and not (old self).is_completed_by(block) {
+    every sent: Block {
+      if sent.transfer == block.transfer and sent.index < block.transfer.block_count {
+        @has(sent) == if sent.index == block.index { sent == block } else { (old self).has(sent) }
+      }
+    }
+  }
+
+  // The last block of a parcel does give the chart that the server put in it.
+  claim every parcel: Parcel {
+    every update: Update {
+      if (old self).is_last_block(block, parcel) and bytes.spells(parcel.payload, update) {
+        is_outcome(if result { @ready } else { none }, old @ready, update)
+      }
+    }
   }
 
   if not @wants(block) { return false }
@@ -34,6 +49,12 @@ fn Tray.accept(edit self, block: Block) -> Bool {
   }
 
   assembly.add(block)
+  prove every parcel: Parcel {
+    if (old self).is_last_block(block, parcel) { transfer.joined(assembly.parts) == parcel.payload }
+  } by {
+    transfer.blocks_add_up(parcel, assembly)
+  }
+
   payload = assembly.payload() else {
     // One that's complete but damaged is dropped, so it will be sent again.
     if not assembly.wanted().is_empty() { @arriving = assembly }
@@ -49,6 +70,8 @@ fn Tray.edition(self) -> Edition? { @ready?.label.edition }
 
 // A block that was delayed mustn't displace a transfer that's still of use.
 fn Tray.wants(self, block: Block) -> Bool {
+  claim result == @has_use_for(block.transfer)
+
   offered = block.transfer
   if @edition() is some(held) and held >= offered.edition { return false }
   if @arriving is some(begun) and begun.transfer.edition > offered.edition { return false }
@@ -56,14 +79,7 @@ fn Tray.wants(self, block: Block) -> Bool {
 }
 
 fn updated(held: Chart?, update: Update) -> Chart? {
-  claim if result is some(newer) {
-    match update {
-      :whole(sent) => newer == sent
-      :correction(change) =>
-        held is some(base) and base.label == change.base and newer.label == change.label
-    }
-  }
-
+  claim is_outcome(result, held, update)
   claim if result is some(newer) and held is some(older) {
     newer.label.edition > older.label.edition
   }
@@ -89,7 +105,18 @@ pub fn Inbox.new(boot: u32) -> Inbox { Inbox { boot } }
 
 // Begins the next round.
 pub fn Inbox.report(edit self, position: Meters?) -> Report {
-  claim every stop, edition in result.ready { edition == @trays[stop].ready?.label.edition }
+  claim identical(@trays, old @trays) and result.position == position
+
+  // It names every complete chart, and no other.
+  claim every stop: Size { result.edition_for(stop) == @tray(stop).ready?.label.edition }
+
+  // It asks only for blocks that are missing.
+  claim if result.progress is some(progress) {
+    every index in progress.wanted {
+      index < progress.transfer.block_count
+        and @tray(@current_stop).arrived(progress.transfer, index) is none
+    }
+  }
 
   @round += 1
   Report {
@@ -110,6 +137,45 @@ fn Inbox.progress(self) -> Progress? {
 
 // Returns the chart that this reply made ready, if any.
 pub fn Inbox.receive(edit self, reply: Reply) -> Chart? {
+  // No chart changes unless it's returned, and so can be saved.
+  claim every stop: Size {
+    if result is not none and reply.content is :block(block) and block.transfer.stop == stop {
+      @tray(stop).ready == result
+    } else {
+      identical(@tray(stop).ready, (old self).tray(stop).ready)
+    }
+  }
+
+  // A chart is returned only for the last block of its transfer, and is newer than the one before.
+  claim if result is some(newer) {
+    reply.content is :block(block)
+      and (old self).tray(block.transfer.stop).is_completed_by(block)
+      and if (old self).tray(block.transfer.stop).ready is some(older) {
+        older.label.edition < newer.label.edition
+      }
+  }
+
+  // A block counts as having arrived only if it did.
+  claim every stop: Size {
+    every sent: Block {
+      if @tray(stop).has(sent) {
+        reply.content == :block(sent) or (old self).tray(stop).has(sent)
+      }
+    }
+  }
+
+  // The last block of a parcel does give the chart that the server put in it.
+  claim if reply.boot == @boot and reply.content is :block(block) {
+    every parcel: Parcel {
+      every update: Update {
+        if (old self).tray(block.transfer.stop).is_last_block(block, parcel)
+            and bytes.spells(parcel.payload, update) {
+          is_outcome(result, (old self).tray(block.transfer.stop).ready, update)
+        }
+      }
+    }
+  }
+
   if reply.boot != @boot { return none }
   if reply.round > @heard.round { @heard = Heard { round: reply.round } }
   is_newest = reply.round == @heard.round
@@ -127,4 +193,63 @@ pub fn Inbox.receive(edit self, reply: Reply) -> Chart? {
   }
 
   none
+}
+
+// ## Terms for the claims
+
+pub spec fn Inbox.tray(self, stop: Int) -> Tray { @trays.get(stop) else Tray {} }
+
+// The bytes that have arrived for one block of a transfer.
+spec fn Tray.arrived(self, of: Transfer, index: Int) -> List<u8>? {
+  begun = try @arriving
+  if begun.transfer == of { try begun.parts.get(index) } else { none }
+}
+
+spec fn Tray.has(self, block: Block) -> Bool {
+  @arrived(block.transfer, block.index) == block.bytes
+}
+
+// Whether it would make a newer edition, and no still newer one is on its way.
+spec fn Tray.has_use_for(self, offered: Transfer) -> Bool {
+  held = @ready?.label.edition
+  (held is none or (held is some(edition) and edition < offered.edition))
+    and (@arriving?.transfer.edition else offered.edition) <= offered.edition
+    and (offered.base is none or offered.base == held)
+}
+
+// Whether every other block of the same transfer has arrived.
+spec fn Tray.is_completed_by(self, block: Block) -> Bool {
+  every i in 0..block.transfer.block_count {
+    i == block.index or @arrived(block.transfer, i) is not none
+  }
+}
+
+// Whether the block is of use, and is all that the tray lacks of this parcel.
+spec fn Tray.is_last_block(self, block: Block, parcel: Parcel) -> Bool {
+  @has_use_for(block.transfer)
+    and parcel.has_block(block)
+    and every i in 0..block.transfer.block_count {
+      i == block.index
+        or (@arrived(block.transfer, i) is some(got) and got == transfer.piece(parcel.payload, i))
+    }
+}
+
+// Whether `made` is what the update makes of the held chart. It's none if the update doesn't fit.
+spec fn is_outcome(made: Chart?, held: Chart?, update: Update) -> Bool {
+  match update {
+    :whole(sent) => if held is some(older) and older.label.edition >= sent.label.edition {
+      made is none
+    } else {
+      made == sent
+    }
+    :correction(change) => if held is some(base)
+        and base.label == change.base
+        and base.label.edition < change.label.edition {
+      made is some(newer) and newer.label == change.label and every seat: Seat {
+        newer.seats.get(seat) == chart.occupant_after(change, base, seat)
+      }
+    } else {
+      made is none
+    }
+  }
 }
