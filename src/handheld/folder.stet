@@ -3,7 +3,7 @@
 import codec
 import io
 import sha256
-import /share/chart { Chart }
+import /share/chart { Chart, Label }
 import /share/units { Name }
 import /share/wire { Credential }
 
@@ -24,6 +24,23 @@ pub fn open(path: Path, key: Credential) -> Folder {
   claim before put_charts_away(_) { last belongs_to returned false }
   claim before io.save(_, _) { put_charts_away returned _ }
 
+  // It's this key, in this folder, that's looked for and recorded.
+  claim before belongs_to(folder, owner) {
+    folder == path and owner == fingerprint(key) and io.lock returned _
+  }
+
+  claim before io.save(file, owner) { file == owner_file(path) and owner == fingerprint(key) }
+  claim if succeeds { belongs_to returned true or io.save returned _ }
+  claim if succeeds { result.path == path and result.owner == fingerprint(key) }
+  claim never uses files except [
+    io.make_folders,
+    io.lock,
+    belongs_to,
+    io.Folder.open_to_edit,
+    put_charts_away,
+    io.save,
+  ]
+
   io.make_folders(path)
   _lock = io.lock("{path}/")
   owner = fingerprint(key)
@@ -37,10 +54,23 @@ pub fn open(path: Path, key: Credential) -> Folder {
 
 // Fails if another handheld has since been started on the folder, with another key.
 pub fn Folder.save(self, ready: Chart) {
+  claim before belongs_to(_, _) { io.lock returned _ }
+  claim before io.save(_, _) { last belongs_to(@path, @owner) returned true }
+
+  // The whole page is written under the chart's own name, by a save that a crash can't tear.
+  claim before io.save(file, page, durable) {
+    file == page_file(@path, ready.label) and page == ready.page() and durable
+  }
+
+  claim if succeeds { io.save returned _ }
+  claim never uses files except [io.lock, belongs_to, io.save]
+
   _lock = io.lock("{@path}/")
   if not belongs_to(@path, @owner) { fail Taken {} }
-  io.save("{@path}/{ready.label.trip}.{ready.label.station}.txt", ready.page())
+  io.save(page_file(@path, ready.label), ready.page())
 }
+
+fn page_file(folder: Path, label: Label) -> Path { "{folder}/{label.trip}.{label.station}.txt" }
 
 // This tells keys apart, and doesn't give away their secrets.
 fn fingerprint(key: Credential) -> Text { codec.hex(sha256.sha256(key.id + key.secret)) + "\n" }
@@ -48,6 +78,14 @@ fn fingerprint(key: Credential) -> Text { codec.hex(sha256.sha256(key.id + key.s
 fn owner_file(folder: Path) -> Path { "{folder}/.key-fingerprint" }
 
 fn belongs_to(folder: Path, owner: Str) -> Bool {
+  claim if succeeds {
+    result == any io.read(file, _) returned recorded {
+      file == owner_file(folder) and recorded == owner.bytes
+    }
+  }
+
+  claim never uses files except [files.read]
+
   recorded = io.read(owner_file(folder)) catch io.Error { reason: :missing, .. } { return false }
   recorded == owner.bytes
 }

@@ -56,6 +56,24 @@ fn save(charts: Folder, ready: Chart) {
 
 // Reports once a round. Returns if the socket stops working, as it may when the network changes.
 fn report_on(socket: net.Socket, key: Credential, edit inbox: Inbox, charts: Folder) {
+  // Only what the inbox makes of a signed reply is saved.
+  claim before Inbox.receive(_, reply) {
+    last Credential.open returned some(:reply(opened)) and opened == reply
+  }
+
+  claim before Folder.save(_, page) {
+    last Inbox.receive returned some(ready) and identical(ready, page)
+  }
+
+  // Only the inbox's own reports are sent.
+  claim before Credential.seal(_, message) {
+    last Inbox.report returned report and message == :report(report)
+  }
+
+  claim before Udp.write(_, datagram) {
+    last Credential.seal returned sealed and sealed == datagram
+  }
+
   loop {
     round_end = Clock.monotonic() + round_time
     report = inbox.report(Gps.position(Clock.monotonic()))
@@ -80,7 +98,17 @@ fn report_on(socket: net.Socket, key: Credential, edit inbox: Inbox, charts: Fol
   }
 }
 
+spec fn is_last_chart_saved() -> Bool {
+  if last Inbox.receive returned some(ready) {
+    last Folder.save(_, page) returned _ and identical(page, ready)
+  }
+}
+
 fn stay_in_touch(server: settings.Peer, key: Credential, charts: Folder) {
+  // Each chart is on disk before any report names it.
+  claim before Inbox.report(_, _) { is_last_chart_saved() }
+  claim before Inbox.receive(_, _) { is_last_chart_saved() }
+
   var inbox = Inbox(u32(Random.below(1 << 32)))
   loop {
     if Udp.connect(server.host, server.port) is :ok(socket) {
@@ -93,9 +121,19 @@ fn stay_in_touch(server: settings.Peer, key: Credential, charts: Folder) {
   }
 }
 
-// No report is signed or sent while the folder may still have another key's charts.
-claim before Credential.seal(_, _) { folder.open returned _ }
+// No report is signed or sent while the folder may still have the charts of any key but the signer.
+claim before Credential.seal(signer, _) { folder.open(_, signer) returned _ }
 claim before Udp.write(_, _) { folder.open returned _ }
+
+// One folder is opened, for the key that checks every reply, and charts are saved nowhere else.
+claim before folder.open(_, _) { not folder.open called }
+claim before Credential.open(checker, _) { folder.open(_, checker) returned _ }
+
+claim before Folder.save(into, _) {
+  any folder.open(_, _) returned opened { identical(opened, into) }
+}
+
+claim never uses files except [folder.open, Folder.save]
 
 fn main() -> u8 {
   system.private_file_modes()  // The charts have passengers' names.
