@@ -42,5 +42,5 @@ test "a late train skips its halt, and only the rest of its cell counts" {
 
 test "nothing is expected past the last stop, or from an unknown position" {
   forecast = of_trip(trip_between(0.5, 2.5), map, each(some(Meters(2_600)), none), second(0))
-  expect forecast == Forecast { ahead: [], before_stop: [0, 0, 0] }
+  expect forecast.ahead.is_empty() and forecast.before_stop == [0, 0, 0]
 }

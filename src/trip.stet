@@ -34,9 +34,13 @@ pub table Flaw       | message: Str {
 
 // A train may run either up the line or down it.
 pub fn Trip.flaw(self) -> Flaw? {
+  claim if result is none { @is_in_order() }
+
   if has_repeats(@stops.map(stop => stop.station)) { return :repeated_station }
   if has_repeats(@conductors.map(conductor => conductor.name)) { return :repeated_conductor }
   for i in 1..@stops.size {
+    invariant every k in 1..i { @is_leg_in_order(k) }
+
     if (@stops[i].position() - @stops[i - 1].position()).sign() != @direction() {
       return :turns_around
     }
@@ -55,4 +59,16 @@ pub fn Trip.terminus(self) -> Meters { @stops[@stops.size - 1].position() }
 // Returns 1 if the train runs away from the start of the line, and -1 if it runs toward it.
 pub fn Trip.direction(self) -> Int {
   if @terminus() < @origin() { -1 } else { 1 }
+}
+
+// A stop's position, multiplied by the direction so that it rises as the train goes on.
+pub spec fn Trip.along(self, stop: Int) -> Int { @stops[stop].position() * @direction() }
+
+// Each stop is further on than the one before it, and is reached after that one is left.
+pub spec fn Trip.is_in_order(self) -> Bool {
+  every i in 1..@stops.size { @is_leg_in_order(i) }
+}
+
+pub spec fn Trip.is_leg_in_order(self, to: Int) -> Bool {
+  @along(to - 1) < @along(to) and @stops[to - 1].departure() < @stops[to].arrives
 }
