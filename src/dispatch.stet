@@ -1,10 +1,12 @@
 // Chooses the blocks that answer a report. The choice is made afresh for each report, from the
 // saved state and the report alone.
+part proofs/dispatch
+
 import /share/chart { Edition }
 import /share/transfer { Block, Parcel, block_size, burst_blocks }
 import /share/wire { Report }
-import ./forecast
-import ./plan { Need }
+import ./forecast { Forecast }
+import ./plan { Need, Stretch }
 import ./state { Handheld, State }
 
 // Where one station's chart stands, for one handheld.
@@ -16,11 +18,27 @@ pub type Standing =
   | ready       // It has the newest edition.
 
 pub fn standings(state: State, handheld: Handheld, report: Report, now: Moment) -> List<Standing> {
+  claim result.size == state.run_of(handheld).trip.stops.size
+
+  // It waits whenever there's room to, and at no other time.
+  claim every stop, standing in result {
+    standing == standing_at(
+      stations(state, handheld, report),
+      outlook_for(state, handheld, report, now),
+      now,
+      stop,
+    )
+  }
+
   trip = state.run_of(handheld).trip
-  outlook = forecast.of_trip(trip, state.signal_along(trip), report.position, now)
+  outlook = outlook_for(state, handheld, report, now)
+  spec route = stations(state, handheld, report)
   var all = List<Standing>(), lacking = List<Size>(), needs = List<Need>()
   for stop in 0..trip.stops.size {
-    match (state.newest(trip.name, stop), report.edition_for(stop)) {
+    invariant all.size == stop and every done in 0..stop { all[done] == route[done].standing }
+    invariant are_needs(route, outlook, stop, lacking, needs)
+
+    match (state.newest(handheld.trip, stop), report.edition_for(stop)) {
       (none, _) => all.push(:unpublished)
       (some(newest), some(held)) =>
         all.push(if held < newest.label.edition { :correcting } else { :ready })
@@ -43,11 +61,37 @@ pub fn standings(state: State, handheld: Handheld, report: Report, now: Moment) 
     }
   }
 
+  prove every i in 0..needs.size {
+    plan.has_room_to_wait(outlook.ahead, needs, i, now)
+      == has_room_to_wait(route, outlook, now, lacking[i])
+  } by {
+    needs_have_the_same_room(route, outlook, now, lacking, needs, i)
+  }
+
   for i, decision in plan.decide(outlook.ahead, needs, now) {
+    invariant all.size == route.size
+    invariant every stop, standing in all {
+      standing
+        == if rank(route, stop) < i {
+          standing_at(route, outlook, now, stop)
+        } else {
+          route[stop].standing
+        }
+    }
+
     if decision is :wait { all[lacking[i]] = :waiting }
   }
 
   all
+}
+
+fn outlook_for(state: State, handheld: Handheld, report: Report, now: Moment) -> Forecast {
+  // The claims on `standings` call this too, so they wouldn't notice a slip here.
+  spec own = state.run_of(handheld).trip
+  claim identical(result, forecast.of_trip(own, state.signal_along(own), report.position, now))
+
+  trip = state.run_of(handheld).trip
+  forecast.of_trip(trip, state.signal_along(trip), report.position, now)
 }
 
 // Missing charts go before any corrections. The plan relies on that, and leaves no room for them.
@@ -84,4 +128,86 @@ fn parcel(
   base = state.edition(handheld.trip, stop, held else return whole) else return whole
   change = Parcel(u8(stop), :correction(chart.correction(base.for_coaches(coaches), target)))
   if change.transfer.block_count <= whole.transfer.block_count { change } else { whole }
+}
+
+// ## What's proved
+
+// One station's chart, as it would stand for a handheld if nothing were ever waited for.
+spec data Station {
+  standing: Standing,
+  bytes: Int = 0,             // what's to be sent, if the handheld has no chart
+  final_due: Moment? = none,  // none if there's nothing to wait for
+}
+
+spec fn stations(state: State, handheld: Handheld, report: Report) -> [Station] {
+  count = state.run_of(handheld).trip.stops.size
+  range_list(0, count).map(stop => station(state, handheld, report, stop))
+}
+
+spec fn station(state: State, handheld: Handheld, report: Report, stop: Int) -> Station {
+  newest = state.newest(handheld.trip, stop) else return Station { standing: :unpublished }
+  if report.edition_for(stop) is some(held) {
+    return Station { standing: if held >= newest.label.edition { :ready } else { :correcting } }
+  }
+
+  blocks = Int(newest.block_counts.get(handheld.conductor.name) else 0)
+  has_begun = report.progress is some(progress) and progress.transfer.stop == stop
+  Station {
+    standing: :sending,
+    bytes: blocks.ceil_div(burst_blocks) * burst_blocks * block_size,
+    final_due: if not has_begun and newest.label.status is :provisional(due) { due } else { none },
+  }
+}
+
+spec fn standing_at(route: [Station], outlook: Forecast, now: Moment, stop: Int) -> Standing {
+  if has_room_to_wait(route, outlook, now, stop) { :waiting } else { route[stop].standing }
+}
+
+spec fn has_room_to_wait(route: [Station], outlook: Forecast, now: Moment, stop: Int) -> Bool {
+  if route[stop].standing is not :sending { return false }
+  due = route[stop].final_due else return false
+  earlier = bytes_before(route, stop)
+  start = max(plan.gone_by(outlook.ahead, max(due, now) + plan.reaction_time), earlier)
+  every later in stop..route.size {
+    if route[later].standing is :sending {
+      start + bytes_before(route, later + 1) - earlier <= way_to(outlook, later).sum(it => it.bytes)
+    }
+  }
+}
+
+spec fn way_to(outlook: Forecast, stop: Int) -> [Stretch] {
+  outlook.ahead.first_items(outlook.before_stop[stop])
+}
+
+spec fn bytes_before(route: [Station], stop: Int) -> Int { route[..stop].sum(it => it.bytes) }
+
+// Waiting never makes a chart late, whether that's the awaited one or a missing one that has to
+// follow it. They all fit between the final chart's publication and their own station.
+pub proof fn waiting_is_never_late(
+  state: State,
+  handheld: Handheld,
+  report: Report,
+  now: Moment,
+  awaited: Size,
+  later: Size,
+) {
+  require outlook_for(state, handheld, report, now) returns _
+  require awaited <= later < standings(state, handheld, report, now).size
+  require standings(state, handheld, report, now)[awaited] is :waiting
+  require standings(state, handheld, report, now)[later] is :waiting | :sending
+
+  claim if stations(state, handheld, report)[awaited].bytes > 0 { report.position is not none }
+  claim state.newest(handheld.trip, awaited)?.label.status is some(:provisional(due))
+    and stations(state, handheld, report)[awaited..later + 1].sum(it => it.bytes)
+      <= plan.delivered_from(
+        way_to(outlook_for(state, handheld, report, now), later),
+        max(due, now),
+      )
+
+  route = stations(state, handheld, report)
+  outlook = outlook_for(state, handheld, report, now)
+  prove has_room_to_wait(route, outlook, now, awaited)
+  prove route[later].standing is :sending
+  room_is_enough(route, outlook, now, awaited, later)
+  room_is_enough(route, outlook, now, awaited, awaited)
 }

@@ -4,7 +4,7 @@
 // zone has no length at all, and working backward from a station steps straight over it.
 
 // The time allowed for noticing that a final chart has come, or that it hasn't.
-const reaction_time = 30s
+pub const reaction_time = 30s
 
 // A piece of the line ahead: when the train enters it, and what it's expected to deliver.
 pub data Stretch { entered: Moment, bytes: Size }
@@ -66,24 +66,24 @@ fn bytes_gone_by(ahead: [Stretch], time: Moment) -> Int {
 
 // ## What's proved
 
-spec fn gone_by(ahead: [Stretch], time: Moment) -> Int {
+pub spec fn gone_by(ahead: [Stretch], time: Moment) -> Int {
   ahead.sum(it => if it.entered < time { it.bytes } else { 0 })
 }
 
 // What's left of the way to station `last`, once the charts from `first` through `last` are sent.
-spec fn spare(ahead: [Stretch], needs: [Need], first: Int, last: Int) -> Int {
+pub spec fn spare(ahead: [Stretch], needs: [Need], first: Int, last: Int) -> Int {
   ahead.first_items(needs[last].stretches).sum(it => it.bytes)
     - needs[first..last + 1].sum(it => it.bytes)
 }
 
-spec fn has_room_to_wait(ahead: [Stretch], needs: [Need], i: Int, now: Moment) -> Bool {
+pub spec fn has_room_to_wait(ahead: [Stretch], needs: [Need], i: Int, now: Moment) -> Bool {
   due = needs[i].final_due else return false
   start = max(gone_by(ahead, max(due, now) + reaction_time), needs[..i].sum(it => it.bytes))
   every j in i..needs.size { start <= spare(ahead, needs, i, j) }
 }
 
 // What the stretches that begin at `time` or later can deliver.
-spec fn delivered_from(stretches: [Stretch], time: Moment) -> Int {
+pub spec fn delivered_from(stretches: [Stretch], time: Moment) -> Int {
   stretches.sum(it => if it.entered >= time { it.bytes } else { 0 })
 }
 
@@ -108,7 +108,7 @@ pub proof fn waiting_is_never_late(
   }
 }
 
-proof fn gone_or_usable(ahead: [Stretch], count: Size, published: Moment, noticed: Moment) {
+pub proof fn gone_or_usable(ahead: [Stretch], count: Size, published: Moment, noticed: Moment) {
   require published <= noticed
 
   claim ahead.first_items(count).sum(it => it.bytes)
