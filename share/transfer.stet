@@ -29,6 +29,7 @@ pub type Parcel { pub readonly transfer: Transfer, pub readonly payload: List<u8
 
 pub fn Parcel.new(stop: u8, update: Update) -> Parcel {
   claim bytes.spells(result.payload, update) and result.transfer.stop == stop
+  claim result.transfer.block_count > 0
   claim match update {
     :whole(whole) => result.transfer.base is none and result.transfer.edition == whole.label.edition
     :correction(change) => result.transfer.base == change.base.edition

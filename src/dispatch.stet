@@ -2,8 +2,10 @@
 // saved state and the report alone.
 part proofs/dispatch
 
-import /share/chart { Edition }
-import /share/transfer { Block, Parcel, block_size, burst_blocks }
+import bytes
+import /share/chart { Chart, Edition, Seat }
+import /share/transfer { Block, Parcel, Update, block_size, burst_blocks }
+import /share/units { Name }
 import /share/wire { Report }
 import ./forecast { Forecast }
 import ./plan { Need, Stretch }
@@ -96,6 +98,20 @@ fn outlook_for(state: State, handheld: Handheld, report: Report, now: Moment) ->
 
 // Missing charts go before any corrections. The plan relies on that, and leaves no room for them.
 pub fn next_blocks(state: State, handheld: Handheld, report: Report, now: Moment) -> List<Block> {
+  claim every block in result { is_for(state, handheld, report, block) }
+
+  // Nothing is sent of a chart that's awaited or ready, or ahead of a missing one.
+  claim every block in result {
+    is_next(standings(state, handheld, report, now), block.transfer.stop)
+  }
+
+  // A chart that's to be sent isn't held back, unless the handheld itself asks for no blocks.
+  claim if result.is_empty() {
+    standings(state, handheld, report, now).all(it => it is not (:sending | :correcting))
+      or (report.progress is some(progress)
+        and progress.wanted.all(index => index >= progress.transfer.block_count))
+  }
+
   all = standings(state, handheld, report, now)
   stop = all.find(:sending) else all.find(:correcting) else return []
   held = report.edition_for(stop)
@@ -122,6 +138,13 @@ fn parcel(
   held: Edition?,
   edition: Edition,
 ) -> Parcel? {
+  claim (result is not none) == (state.edition(handheld.trip, stop, edition) is not none)
+  claim if result is some(sent) {
+    sent.transfer.stop == stop
+      and sent.transfer.block_count > 0
+      and holds_own_update(sent, state, handheld, stop, held, edition)
+  }
+
   coaches = handheld.conductor.coaches
   target = (try state.edition(handheld.trip, stop, edition)).for_coaches(coaches)
   whole = Parcel(u8(stop), :whole(target))
@@ -131,6 +154,61 @@ fn parcel(
 }
 
 // ## What's proved
+
+// Whether the block is a piece of this handheld's own update. That has to be to the newest edition,
+// unless it's the transfer that the handheld has begun.
+pub spec fn is_for(state: State, handheld: Handheld, report: Report, block: Block) -> Bool {
+  stop = block.transfer.stop
+  any sent: Parcel {
+    sent.has_block(block) and any edition: Edition {
+      holds_own_update(sent, state, handheld, stop, report.edition_for(stop), edition)
+        and (edition == state.newest(handheld.trip, stop)?.label.edition
+          or report.progress?.transfer == sent.transfer)
+    }
+  }
+}
+
+spec fn holds_own_update(
+  sent: Parcel,
+  state: State,
+  handheld: Handheld,
+  stop: Int,
+  held: Edition?,
+  edition: Edition,
+) -> Bool {
+  target = state.edition(handheld.trip, stop, edition) else return false
+  base = if held is some(number) { state.edition(handheld.trip, stop, number) } else { none }
+  any update: Update {
+    bytes.spells(sent.payload, update) and is_own(update, handheld.conductor.coaches, base, target)
+  }
+}
+
+// Whether the update gives these coaches their seats in `target`, under its label, and names no
+// seat in any other coach. A correction has to be for `base`.
+spec fn is_own(update: Update, coaches: [Name], base: Chart?, target: Chart) -> Bool {
+  match update {
+    :whole(own) => own.label == target.label and every seat: Seat {
+      own.seats.get(seat) == if coaches.has(seat.coach) { target.seats.get(seat) } else { none }
+    }
+    :correction(change) => base is some(held)
+      and change.base == held.label
+      and change.label == target.label
+      and every seat: Seat {
+        if coaches.has(seat.coach) {
+          chart.occupant_after(change, held, seat) == target.seats.get(seat)
+        } else {
+          not change.freed.has(seat) and not change.booked.has(seat)
+        }
+      }
+  }
+}
+
+// Whether that stop has the first missing chart, or if there's none, the first that's out of date.
+spec fn is_next(all: [Standing], stop: Size) -> Bool {
+  stop < all.size
+    and not all[..stop].has(all[stop])
+    and (all[stop] is :sending or (all[stop] is :correcting and not all.has(:sending)))
+}
 
 // One station's chart, as it would stand for a handheld if nothing were ever waited for.
 spec data Station {
