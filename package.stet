@@ -5,6 +5,7 @@ limits src/main.stet
   may listen on $--listen
   may read $BACKUP_SENT
   may edit $--data, data
+  nobody may use saved_state.Tx.skip_proof
 
 limits src/handheld/main.stet
   may connect to $--server

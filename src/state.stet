@@ -68,14 +68,18 @@ pub State is saved_state.Stored {
     // A correction names its base by label, so a label has to mean one set of seats.
     editions_are_fixed =
       after.editions.all_changes(before.editions, (_, was, now) => was is none or now is none)
-    tx.guard_rule("a published edition is never edited", editions_are_fixed)
+    kept_editions_are_fixed =
+      tx.keeps_rule("a published edition is never edited", editions_are_fixed)
+    proved require kept_editions_are_fixed
 
     editions_advance = after.latest.all_changes(before.latest, (_, was, now) => {
       (some(earlier), some(later)) = (was, now) else return true
       later.label.edition > earlier.label.edition and earlier.label.status is not :final
     })
 
-    tx.guard_rule("edition numbers rise until the final one", editions_advance)
+    kept_editions_advance =
+      tx.keeps_rule("edition numbers rise until the final one", editions_advance)
+    proved require kept_editions_advance
   }
 }
 
@@ -97,11 +101,46 @@ pub fn State.add_trip(edit self, trip: Trip) fails Refusal {
 
 // Forgets the trip, its passengers and its keys.
 pub fn State.end_trip(edit self, trip: Name) fails Refusal {
+  // Nothing of this trip is left for the next one of its name, and no other trip loses anything.
+  claim succeeds == (old @runs).has(trip)
+  claim if succeeds {
+    @runs.row(trip) is none and @runs.differs_only_at(old @runs, trip)
+  }
+
+  claim if succeeds {
+    every key: (Name, Int, Edition) {
+      identical(@editions.row(key), if key.0 == trip { none } else { (old @editions).row(key) })
+    }
+  }
+
+  claim if succeeds {
+    every key: (Name, Int) {
+      identical(@latest.row(key), if key.0 == trip { none } else { (old @latest).row(key) })
+    }
+  }
+
+  claim if succeeds {
+    every id: Text {
+      @handhelds.row(id)
+        == if (old @handhelds).row(id)?.trip == trip { none } else { (old @handhelds).row(id) }
+    }
+  }
+
   if not @runs.has(trip) { fail :no_such_trip }
   @runs.remove(trip)
-  for key in @editions.all().under(trip).keys() { @editions.remove(key) }
-  for key in @latest.all().under(trip).keys() { @latest.remove(key) }
-  for id in @handhelds.all_with_key(it => it.trip, trip).keys() { @handhelds.remove(id) }
+  _ = @editions.remove_range(:under(trip))
+  _ = @latest.remove_range(:under(trip))
+
+  ids = @handhelds.all_with_key(it => it.trip, trip).keys()
+  prove every id: Text { ids.has(id) == (@handhelds.row(id)?.trip == trip) }
+  for done, id in ids {
+    invariant every other: Text {
+      @handhelds.row(other)
+        == if ids[..done].has(other) { none } else { (old @handhelds).row(other) }
+    }
+
+    @handhelds.remove(id)
+  }
 }
 
 // ## Charts
@@ -123,7 +162,7 @@ pub fn State.publish(edit self, whole: Chart) fails Refusal {
   }
 
   if @newest(trip.name, stop) is some(newest) {
-    if newest.label.edition > label.edition { fail :old_edition }
+    if newest.label.edition >= label.edition { fail :old_edition }
     if newest.label.status is :final { fail :already_final }
   }
 
