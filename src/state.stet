@@ -80,7 +80,42 @@ pub State is saved_state.Stored {
     kept_editions_advance =
       tx.keeps_rule("edition numbers rise until the final one", editions_advance)
     proved require kept_editions_advance
+
+    // The planner goes by a chart's key, and the conductor by its label.
+    editions_are_filed = after.editions.all_changes(before.editions, (key, _, now) => {
+      whole = now else return true
+      after.is_label_of(whole.label, key.0, key.1) and whole.label.edition == key.2
+    })
+
+    kept_editions_are_filed =
+      tx.keeps_rule("an edition is filed under its own label", editions_are_filed)
+    proved require kept_editions_are_filed
+
+    // Keys and charts refer to a trip's conductors and stops, and the forecast needs those in
+    // order.
+    trips_are_sound = after.runs.all_changes(before.runs, (name, was, now) => {
+      run = now else return true
+      was is none and run.trip.name == name and run.trip.flaw() is none
+    })
+
+    kept_trips_are_sound = tx.keeps_rule("a trip has no flaw, and is never edited", trips_are_sound)
+    proved require kept_trips_are_sound
+
+    keys_are_for_crew = after.handhelds.all_changes(before.handhelds, (_, _, now) => {
+      handheld = now else return true
+      after.runs.get(handheld.trip) is some(run) and run.trip.conductors.has(handheld.conductor)
+    })
+
+    kept_keys_are_for_crew =
+      tx.keeps_rule("a key is for one of its trip's conductors", keys_are_for_crew)
+    proved require kept_keys_are_for_crew
   }
+}
+
+fn State.is_label_of(self, label: Label, trip: Name, stop: Int) -> Bool {
+  label.trip == trip
+    and @runs.get(trip) is some(run)
+    and run.trip.stops.get(stop)?.station == label.station
 }
 
 // ## Trips
@@ -89,6 +124,8 @@ pub fn State.run(self, trip: Name) -> Run fails Refusal { @runs.get(trip) else f
 
 // Adding the same trip again changes nothing, so the office can repeat an unanswered request.
 pub fn State.add_trip(edit self, trip: Trip) fails Refusal {
+  require trip.flaw() is none
+
   if @runs.get(trip.name) is some(run) {
     if run.trip != trip { fail :trip_exists }
     return
@@ -156,12 +193,12 @@ pub fn State.publish(edit self, whole: Chart) fails Refusal {
   label = whole.label
   trip = @run(label.trip).trip
   stop = trip.stops.find_where(it => it.station == label.station) else fail :no_such_station
-  if @edition(trip.name, stop, label.edition) is some(published) {
+  if @edition(label.trip, stop, label.edition) is some(published) {
     if published != whole { fail :edition_exists }
     return
   }
 
-  if @newest(trip.name, stop) is some(newest) {
+  if @newest(label.trip, stop) is some(newest) {
     if newest.label.edition >= label.edition { fail :old_edition }
     if newest.label.status is :final { fail :already_final }
   }
@@ -174,10 +211,10 @@ pub fn State.publish(edit self, whole: Chart) fails Refusal {
     (conductor.name, parcel.transfer.block_count)
   })
 
-  @latest.put((trip.name, stop), Latest { label, block_counts })
-  @editions.insert((trip.name, stop, label.edition), whole)
+  @latest.put((label.trip, stop), Latest { label, block_counts })
+  @editions.insert((label.trip, stop, label.edition), whole)
 
-  kept = @editions.all().under((trip.name, stop)).keys()
+  kept = @editions.all().under((label.trip, stop)).keys()
   if kept.size > editions_kept { @editions.remove(kept[0]) }
 }
 

@@ -1,5 +1,38 @@
 // These break each rule in `State.rules` on purpose, which the commands never do.
 import /share/samples { chart_of, provisional }
+import /share/units { Kilometers }
+import ./trip { Stop }
+
+fn stop_at(station: Name, km: Int) -> Stop {
+  Stop {
+    station,
+    km: Kilometers.units(km * 1_000),
+    arrives: Moment.epoch() + 1m * km,
+    departs: none,
+  }
+}
+
+const ann = Conductor { name: "ann", coaches: ["A"] }
+
+const sample = Trip {
+  name: "T1",
+  stops: [stop_at("ASH", 0), stop_at("BIRCH", 9)],
+  conductors: [ann],
+}
+
+fn with_trip() -> State {
+  var state = State.new()
+  state.add_trip(sample)
+  state
+}
+
+// Returns the name of the first rule that the change breaks.
+fn broken_rule(before: State, change: fn(edit State)) -> Text? {
+  var after = copy before, tx = saved_state.fake_tx("", Moment.epoch())
+  change(edit after)
+  saved_state.run_rules(before, after, edit tx)
+  tx.broken_rule.map(name => "{name}")
+}
 
 fn State.force(edit self, whole: Chart) {
   @editions.put(("T1", 1, whole.label.edition), whole)
@@ -7,12 +40,9 @@ fn State.force(edit self, whole: Chart) {
 }
 
 fn may_follow(first: Chart, second: Chart) -> Bool {
-  var before = State.new()
+  var before = with_trip()
   before.force(first)
-  var after = copy before, tx = saved_state.fake_tx("", Moment.epoch())
-  after.force(second)
-  saved_state.run_rules(before, after, edit tx)
-  tx.broken_rule is none
+  broken_rule(before, state => state.force(second)) is none
 }
 
 test "the store refuses an edited edition, an older one, and one after the final" {
@@ -21,4 +51,35 @@ test "the store refuses an edited edition, an older one, and one after the final
   expect not may_follow(second, chart_of(2, provisional, [(1, "Asha")]))
   expect not may_follow(second, chart_of(1, provisional, []))
   expect not may_follow(chart_of(1, :final, []), second)
+}
+
+test "the store refuses a chart that's filed under another trip, stop or number" {
+  var before = with_trip()
+  before.add_trip(Trip { ..sample, name: "T2" })
+  key: (Name, Int, Edition) =
+    each(("T2", 1, 1), ("T3", 1, 1), ("T1", 0, 1), ("T1", 2, 1), ("T1", 1, 2))
+  expect broken_rule(before, state => state.editions.put(key, chart_of(1, :final, [])))
+    == "an edition is filed under its own label"
+}
+
+test "the store refuses a trip that's edited, misfiled or out of order" {
+  (name, trip): (Name, Trip) = each(
+    ("T1", Trip { ..sample, conductors: [Conductor { ..ann, coaches: ["B"] }] }),
+    ("T2", sample),
+    ("T2", Trip { ..sample, name: "T2", stops: sample.stops.reversed() }),
+  )
+
+  expect broken_rule(with_trip(), state => state.runs.put(name, Run { serial: 1, trip }))
+    == "a trip has no flaw, and is never edited"
+}
+
+test "the store refuses a key for another trip or for other coaches" {
+  credential = Credential.random()
+  handheld = each(
+    Handheld { trip: "T2", conductor: ann, credential },
+    Handheld { trip: "T1", conductor: Conductor { ..ann, coaches: ["A", "B"] }, credential },
+  )
+
+  expect broken_rule(with_trip(), state => state.handhelds.put("id", handheld))
+    == "a key is for one of its trip's conductors"
 }
