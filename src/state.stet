@@ -7,7 +7,7 @@ import /share/transfer { Parcel }
 import /share/units { Name }
 import /share/wire { Credential }
 import ./coverage { History, Sample, SignalMap, cell_length }
-import ./trip { Conductor, Trip }
+import ./trip { Conductor, Trip, max_stops }
 
 const max_trips = 10_000
 
@@ -190,6 +190,21 @@ pub fn State.edition(self, trip: Name, stop: Int, number: Edition) -> Chart? {
 
 // Publishing the same edition again changes nothing.
 pub fn State.publish(edit self, whole: Chart) fails Refusal {
+  claim if fails { identical(self, old self) }
+
+  // The planner is told the new edition's label, and the true size of each conductor's part.
+  claim if succeeds {
+    any stop in 0..max_stops {
+      (old @editions).row((whole.label.trip, stop, whole.label.edition)) == whole
+        or (@latest.differs_only_at(old @latest, (whole.label.trip, stop))
+          and @latest.row((whole.label.trip, stop)) is some(newest)
+          and newest.label == whole.label
+          and @runs.row(whole.label.trip) is some(run)
+          and run.trip.stops.get(stop)?.station == whole.label.station
+          and identical(newest.block_counts, block_counts(run.trip, u8(stop), whole)))
+    }
+  }
+
   label = whole.label
   trip = @run(label.trip).trip
   stop = trip.stops.find_where(it => it.station == label.station) else fail :no_such_station
@@ -206,16 +221,29 @@ pub fn State.publish(edit self, whole: Chart) fails Refusal {
   staffed = Set.of(trip.conductors.flat_map(conductor => conductor.coaches))
   if whole.seats.any((seat, _) => not staffed.has(seat.coach)) { fail :unstaffed_coach }
 
-  block_counts = Map.of(trip.conductors, conductor => {
-    parcel = Parcel(u8(stop), :whole(whole.for_coaches(conductor.coaches)))
-    (conductor.name, parcel.transfer.block_count)
+  @latest.put((label.trip, stop), Latest {
+    label,
+    block_counts: block_counts(trip, u8(stop), whole),
   })
 
-  @latest.put((label.trip, stop), Latest { label, block_counts })
   @editions.insert((label.trip, stop, label.edition), whole)
 
   kept = @editions.all().under((label.trip, stop)).keys()
   if kept.size > editions_kept { @editions.remove(kept[0]) }
+}
+
+fn block_counts(trip: Trip, stop: u8, whole: Chart) -> Map<Name, u16> {
+  claim if trip.conductors.all_distinct(it => it.name) {
+    every conductor in trip.conductors {
+      result.get(conductor.name)
+        == Parcel(stop, :whole(whole.for_coaches(conductor.coaches))).transfer.block_count
+    }
+  }
+
+  Map.of(trip.conductors, conductor => {
+    parcel = Parcel(stop, :whole(whole.for_coaches(conductor.coaches)))
+    (conductor.name, parcel.transfer.block_count)
+  })
 }
 
 // ## Handhelds

@@ -34,7 +34,7 @@ pub table Flaw       | message: Str {
 
 // A train may run either up the line or down it.
 pub fn Trip.flaw(self) -> Flaw? {
-  claim if result is none { @is_in_order() }
+  claim if result is none { @is_in_order() and @conductors.all_distinct(it => it.name) }
 
   if has_repeats(@stops.map(stop => stop.station)) { return :repeated_station }
   if has_repeats(@conductors.map(conductor => conductor.name)) { return :repeated_conductor }
