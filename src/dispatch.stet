@@ -22,6 +22,15 @@ pub type Standing =
 pub fn standings(state: State, handheld: Handheld, report: Report, now: Moment) -> List<Standing> {
   claim result.size == state.run_of(handheld).trip.stops.size
 
+  claim every stop, standing in result {
+    if state.newest(handheld.trip, stop) is some(newest)
+        and report.edition_for(stop) is some(held) {
+      standing == if held >= newest.label.edition { :ready } else { :correcting }
+    } else {
+      standing is not (:ready | :correcting)
+    }
+  }
+
   // It waits whenever there's room to, and at no other time.
   claim every stop, standing in result {
     standing == standing_at(

@@ -1,6 +1,6 @@
 // What the office can see: the signal map, and the charts that each conductor has.
 import json { Json }
-import /share/chart { Edition }
+import /share/chart { Edition, Label }
 import /share/units { Kilometers, Name }
 import ./coverage { cell_length }
 import ./dispatch { Standing }
@@ -42,6 +42,12 @@ data ConductorStatus is Json {
 
 // A chart counts as delivered only when the handheld has said so, and not when it has been sent.
 pub fn trip_status(state: State, trip: Name) -> Text {
+  claim before conductor_status(_, handheld, contact) {
+    last session.last_contact(id) returned some(latest)
+      and id == handheld.credential.id
+      and latest == contact
+  }
+
   json.encode(state.run(trip).trip.conductors.map(conductor => {
     unheard = ConductorStatus { conductor: conductor.name }
     handheld = state.handheld_of(trip, conductor.name) else return unheard
@@ -54,10 +60,23 @@ pub fn trip_status(state: State, trip: Name) -> Text {
 }
 
 fn conductor_status(state: State, handheld: Handheld, contact: Contact) -> ConductorStatus {
+  spec stops = state.run_of(handheld).trip.stops
+  claim result.conductor == handheld.conductor.name and result.charts.size == stops.size
+  claim every i, shown in result.charts {
+    shown.station == stops[i].station
+      and is_true_of(shown, contact.report.edition_for(i), state.newest(handheld.trip, i)?.label)
+  }
+
   report = contact.report
   standings = dispatch.standings(state, handheld, report, contact.at)
   var charts = List<ChartStatus>()
   for i, stop in state.run_of(handheld).trip.stops {
+    invariant charts.size == i
+    invariant every k, shown in charts {
+      shown.station == stops[k].station
+        and is_true_of(shown, report.edition_for(k), state.newest(handheld.trip, k)?.label)
+    }
+
     newest = state.newest(handheld.trip, i)?.label
     has = report.edition_for(i).map(edition => {
       is_final = newest is some(label) and label.edition == edition and label.status is :final
@@ -69,4 +88,13 @@ fn conductor_status(state: State, handheld: Handheld, contact: Contact) -> Condu
 
   km = report.position.map(meters => Kilometers.units(meters))
   ConductorStatus { conductor: handheld.conductor.name, heard: contact.at, km, charts }
+}
+
+// A chart is ready only if the handheld reported a complete edition, and none is newer. It's called
+// final only if that very edition is.
+spec fn is_true_of(shown: ChartStatus, reported: Edition?, newest: Label?) -> Bool {
+  held = reported else return shown.has is none and shown.state is not (:ready | :correcting)
+  is_final = newest is some(label) and label.edition == held and label.status is :final
+  (shown.state is :ready) == (newest is some(label) and label.edition <= held)
+    and shown.has == if is_final { Held.final(held) } else { Held.provisional(held) }
 }
