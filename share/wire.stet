@@ -80,6 +80,12 @@ pub fn Credential.seal(self, message: Message) -> List<u8> {
 pub fn claimed_id(datagram: [u8]) -> [u8] { datagram.first_items(id_size) }
 
 pub fn Credential.open(self, datagram: [u8]) -> Message? {
+  // Nothing opens unless all of it is signed with this key's secret.
+  spec end = datagram.size - 16
+  claim if result is not none {
+    end >= id_size and datagram[end..] == sha256.hmac_of(@secret, datagram[..end])[..16]
+  }
+
   if datagram.size < id_size + signature_size { return none }
   signed = datagram[..datagram.size - signature_size]
   if not sha256.constant_time_eq(@signature(signed), datagram[signed.size..]) { return none }

@@ -33,6 +33,10 @@ fn serve(address: net.Address, tokens: config.Tokens) {
   if not has_listened { tasks.quit(1) }
 }
 
+// The claims on these two cover every datagram that's sent.
+claim never uses Udp except [net.listen_udp, Udp.receive, Udp.close, radio.send]
+claim never uses radio.send except [radio.answer]
+
 fn main() {
   system.private_file_modes()  // The data has passengers' names.
   options = cli.read<Options>("charts")

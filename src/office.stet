@@ -30,6 +30,8 @@ pub const options: listener.Options = listener.Options {
 data UnknownCommand {}
 
 pub fn handle_connection(edit connection: listener.Connection, tokens: config.Tokens) {
+  claim before run_command(_) { auth_throttle.verify_token_text returned :valid(_) }
+
   connection.mark_idle()
   if not sign_in(edit connection, tokens) { return connection.send("ERR not signed in\n") }
   connection.send("OK\n")

@@ -33,6 +33,34 @@ fn next_datagram(socket: net.Socket) -> tasks.Next<Datagram> {
 
 // Anything but a signed report is met with silence.
 fn answer(socket: net.Socket, datagram: Datagram) {
+  // Only a report that was signed with a current key is answered, and with the same key.
+  claim before send(_, to, signer, answered, _) {
+    identical(to, datagram.sender)
+      and last State.handheld returned some(holder)
+      and holder.credential == signer
+      and last Credential.open(key, opened) returned some(:report(report))
+      and key == signer
+      and opened == datagram.bytes
+      and report == answered
+  }
+
+  // Its blocks were chosen for that key's conductor, once the report was admitted.
+  claim before dispatch.next_blocks(_, conductor, chosen_for, _) {
+    last State.handheld returned some(holder)
+      and holder == conductor
+      and last Credential.open returned some(:report(report))
+      and report == chosen_for
+      and last Session.admit returned :admitted(_)
+  }
+
+  claim before send(_, _, _, _, burst) {
+    every content in burst {
+      if content is :block(block) {
+        last dispatch.next_blocks returned blocks and blocks.has(block)
+      }
+    }
+  }
+
   state = database.state()
   handheld = state.handheld(wire.claimed_id(datagram.bytes)) else return
   credential = handheld.credential
@@ -81,6 +109,14 @@ fn send(
   report: Report,
   burst: [Content],
 ) {
+  claim before Credential.seal(signer, message) {
+    signer == credential and message is :reply(reply) and burst.has(reply.content)
+  }
+
+  claim before Udp.reply(_, peer, datagram) {
+    identical(peer, to) and last Credential.seal returned sealed and sealed == datagram
+  }
+
   for slot, content in burst {
     reply = Reply { boot: report.boot, round: report.round, slot: Slot(slot), content }
     _ = Udp.reply(socket, to, credential.seal(:reply(reply)))

@@ -19,6 +19,13 @@ pub fn Session.new() -> Session { Session { nonce: Random.bytes(16) } }
 pub type Admission = admitted(List<Sample>) | challenged(token: u64) | stale
 
 pub fn Session.admit(edit self, contact: Contact) -> Admission {
+  // A report is admitted if it's new, and has the token for its own address.
+  claim (result is :admitted(_))
+    == (not (old self).has_seen(contact.report)
+      and ((old self).knows(contact) or contact.report.token == (old self).token_for(contact)))
+  claim if result is :admitted(_) { @last == contact } else { identical(self, old self) }
+  claim if result is :challenged(token) { token == @token_for(contact) }
+
   report = contact.report
   earlier = if @last is some(last) and last.report.boot == report.boot { copy @last } else { none }
   if earlier is some(last) and report.round <= last.report.round { return :stale }
@@ -35,6 +42,18 @@ pub fn Session.admit(edit self, contact: Contact) -> Admission {
   if earlier is none { @meter = Meter() }
   @last = contact
   :admitted(@meter.observe(report))
+}
+
+spec fn Session.has_seen(self, report: Report) -> Bool {
+  @last is some(last) and last.report.boot == report.boot and last.report.round >= report.round
+}
+
+// Whether the last report that was admitted had the same token, from the same start and address.
+spec fn Session.knows(self, contact: Contact) -> Bool {
+  @last is some(last)
+    and last.address == contact.address
+    and last.report.boot == contact.report.boot
+    and last.report.token == contact.report.token
 }
 
 fn Session.token_for(self, contact: Contact) -> u64 {
