@@ -130,6 +130,49 @@ test "another coach's passengers are in neither a chart nor its correction" {
   }
 }
 
+// ## What a conductor can tell of other coaches
+
+// One edition. A crowd is too large to wait for, if it's counted as part of Ann's chart.
+data Bookings { own: List<Booked>, others: List<Booked>, other_crowd: Bool }
+data Booked { number: SeatNumber, renamed: Bool }
+type SeatNumber = u16 where it <= 5
+
+fn Bookings.chart(self, label: Label, has_others: Bool) -> Chart {
+  var seats = Map<Seat, Passenger>()
+  for i in 0..if has_others and @other_crowd { 1_000 } else { 0 } {
+    seats.put(Seat { coach: "B", number: u16(i) }, Passenger { name: "x".repeat(100), to: "ELM" })
+  }
+
+  for (coach, booked) in [("B", if has_others { copy @others } else { [] }), ("A", copy @own)] {
+    for seat in booked {
+      passenger = Passenger { name: if seat.renamed { "Zed" } else { "Asha" }, to: "ELM" }
+      seats.put(Seat { coach, number: seat.number }, passenger)
+    }
+  }
+
+  Chart { label, seats }
+}
+
+// Publishes an edition at each kilometer up to the dead zone. Returns what Ann is sent there.
+fn bursts_for_ann(editions: [Bookings], has_others: Bool) -> List<List<Block>> {
+  var state = railway(signal_km: 10), inbox = Inbox(1), bursts = List<List<Block>>()
+  for i, bookings in editions {
+    km = 7 + i
+    label = Label { trip: "T1", station: "BIRCH", edition: Edition(i + 1), status: due(5) }
+    state.publish(bookings.chart(label, has_others))
+    bursts.push(next_blocks(state, ann, inbox.report(Meters(km * 1_000)), minute(km)))
+    _ = exchange(state, edit inbox, km)
+  }
+
+  bursts
+}
+
+test "neither what's sent nor when depends on who is in another coach" (editions: [Bookings; 6]) {
+  alone = bursts_for_ann(editions, has_others: false)
+  expect alone.map(burst => burst.size) == [0, 0, 1, 1, 1, 1]
+  expect bursts_for_ann(editions, has_others: true) == alone
+}
+
 // ## Patchy signal
 
 // A zone passes one report in `period`, and the first `slots` datagrams of each burst. Zones are
