@@ -36,6 +36,8 @@ pub data Pass { trip_serial: Int, tally: Tally }
 pub data History { passes: List<Pass> = [] }
 
 pub fn History.record(edit self, trip_serial: Int, tally: Tally) {
+  claim if @has_answers() { tally.answered > 0 or (old self).has_answers() }
+
   if edit @passes.first_where(it => it.trip_serial == trip_serial) is some(pass) {
     pass.tally.add(tally)
     return
@@ -45,9 +47,11 @@ pub fn History.record(edit self, trip_serial: Int, tally: Tally) {
   if @passes.size > trips_remembered { _ = @passes.remove(0) }
 }
 
+pub spec fn History.has_answers(self) -> Bool { @passes.any(pass => pass.tally.answered > 0) }
+
 // Returns the lower quartile, which at least three trips in four have matched.
 pub fn History.likely_rate(self) -> Size {
-  claim if result > 0 { @passes.any(pass => pass.tally.answered > 0) }
+  claim if result > 0 { @has_answers() }
 
   if @passes.is_empty() { return 0 }
   slowest_first = @passes.sorted_by(pass => pass.tally.rate())

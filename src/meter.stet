@@ -17,6 +17,21 @@ pub fn Meter.new() -> Meter { Meter {} }
 
 // Returns a sample for each cell that the train has left since the last report.
 pub fn Meter.observe(edit self, report: Report) -> List<Sample> {
+  // Signal is credited only to the cell where the last report was made, and only if a reply was
+  // heard there.
+  spec answers = old @tally.answered + if (old self).was_answered(report.heard) { 1 } else { 0 }
+  claim every sample in result {
+    sample.tally.answered <= if sample.cell == (old self).cell() { answers } else { 0 }
+  }
+
+  claim if (old self).cell() is some(left) {
+    @tally.answered == if @cell() == left { answers } else { 0 }
+  } else {
+    @tally == old @tally
+  }
+
+  claim @cell() == report.position.map(position => position / cell_length)
+
   previous =
     replace(edit @last, report.position.map(position => Round { number: report.round, position }))
   last = previous else return []
@@ -33,6 +48,11 @@ pub fn Meter.observe(edit self, report: Report) -> List<Sample> {
   traveled = position - last.position
   var placed = 0
   while cell != position / cell_length {
+    invariant min(last.position, position) / cell_length
+      <= cell
+      <= max(last.position, position) / cell_length
+    invariant @tally.answered == if cell == last.position / cell_length { answers } else { 0 }
+
     edge = cell_length * if traveled > 0 { cell + 1 } else { cell }
     lost_before_edge = lost * (edge - last.position) / traveled
     @tally.rounds += lost_before_edge - placed
@@ -43,6 +63,12 @@ pub fn Meter.observe(edit self, report: Report) -> List<Sample> {
 
   @tally.rounds += lost - placed
   samples
+}
+
+spec fn Meter.cell(self) -> Int? { (try @last).position / cell_length }
+
+spec fn Meter.was_answered(self, heard: Heard) -> Bool {
+  @last?.number == heard.round and heard.slots != 0
 }
 
 fn Meter.count_round(edit self, round: Round, heard: Heard) {
@@ -70,6 +96,8 @@ pub fn Meter.note_sent(edit self, datagrams: Size) {
 // No report ever comes from beyond a dead zone that lasts to the terminus. So when a trip ends, the
 // cells after the last position that was heard count as dead.
 pub fn final_silence(trip: Trip, last_heard: Meters) -> List<Sample> {
+  claim result.all(sample => sample.tally.answered == 0)
+
   heard = last_heard / cell_length
   origin = trip.origin() / cell_length
   terminus = trip.terminus() / cell_length

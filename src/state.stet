@@ -109,6 +109,14 @@ pub State is saved_state.Stored {
     kept_keys_are_for_crew =
       tx.keeps_rule("a key is for one of its trip's conductors", keys_are_for_crew)
     proved require kept_keys_are_for_crew
+
+    rates_are_current = after.rates.all_changes(
+      before.rates,
+      (cell, _, _) => after.is_rate_current(cell),
+    ) and after.histories.all_changes(before.histories, (cell, _, _) => after.is_rate_current(cell))
+    kept_rates_are_current =
+      tx.keeps_rule("a cell's rate is the one that its history gives", rates_are_current)
+    proved require kept_rates_are_current
   }
 }
 
@@ -116,6 +124,10 @@ fn State.is_label_of(self, label: Label, trip: Name, stop: Int) -> Bool {
   label.trip == trip
     and @runs.get(trip) is some(run)
     and run.trip.stops.get(stop)?.station == label.station
+}
+
+fn State.is_rate_current(self, cell: Int) -> Bool {
+  @rates.get(cell)?.bytes_per_second == @histories.get(cell).map(history => history.likely_rate())
 }
 
 // ## Trips
@@ -275,6 +287,12 @@ pub fn State.issue_key(edit self, trip: Name, name: Str, credential: Credential)
 // ## The signal map
 
 pub fn State.learn(edit self, trip_serial: Int, samples: [Sample]) {
+  claim every cell: Int {
+    if @has_answers(cell) {
+      (old self).has_answers(cell) or samples.any(it => it.cell == cell and it.tally.answered > 0)
+    }
+  }
+
   for sample in samples {
     var history = @histories.get(sample.cell) else History {}
     history.record(trip_serial, sample.tally)
@@ -283,12 +301,22 @@ pub fn State.learn(edit self, trip_serial: Int, samples: [Sample]) {
   }
 }
 
+spec fn State.has_answers(self, cell: Int) -> Bool {
+  @histories.row(cell) is some(history) and history.has_answers()
+}
+
 // Returns the map of the cells that the trip runs through, and of their neighbors.
 pub fn State.signal_along(self, trip: Trip) -> SignalMap {
+  claim every cell, rate in result.rates { rate == 0 or rate == @rates.row(cell)?.bytes_per_second }
+
   origin = trip.origin() / cell_length
   terminus = trip.terminus() / cell_length
   var rates = List<Size>()
-  for row in @rates.all().from(min(origin, terminus) - 1).through(max(origin, terminus) + 1) {
+  first = max(min(origin, terminus) - 1, 0)
+  for row in @rates.all().from(first).through(max(origin, terminus) + 1) {
+    invariant every cell, rate in rates { rate == 0 or rate == @rates.row(cell)?.bytes_per_second }
+    invariant every cell, _ in _rest.rows_left() { rates.size <= cell }
+
     rates.grow_to(row.key(), 0)
     rates.push(row.value().bytes_per_second)
   }

@@ -1,6 +1,7 @@
 // These break each rule in `State.rules` on purpose, which the commands never do.
 import /share/samples { chart_of, provisional }
 import /share/units { Kilometers }
+import ./coverage { Tally }
 import ./trip { Stop }
 
 fn stop_at(station: Name, km: Int) -> Stop {
@@ -82,4 +83,13 @@ test "the store refuses a key for another trip or for other coaches" {
 
   expect broken_rule(with_trip(), state => state.handhelds.put("id", handheld))
     == "a key is for one of its trip's conductors"
+}
+
+test "the store refuses a rate with no history behind it, and a history that the rate ignores" {
+  var before = State.new()
+  before.learn(1, [Sample { cell: 3, tally: Tally { rounds: 1, answered: 1 } }])
+  rule = "a cell's rate is the one that its history gives"
+  rate = LikelyRate { bytes_per_second: 9 }
+  expect broken_rule(before, state => state.rates.put(each(3, 4), rate)) == rule
+  expect broken_rule(before, state => state.histories.put(3, History {})) == rule
 }
