@@ -26,6 +26,19 @@ test "a trip that makes no sense is refused" {
   })
 }
 
+test "a stop's halt counts when the timetable is checked" {
+  with_server(() => {
+    (departs, reply) = each(
+      ("09:09", "OK"),
+      ("09:10", "ERR each stop must be reached after the one before it is left"),
+      ("08:59", "can't depart before it arrives"),
+    )
+
+    halt = "\"km\":0,\"departs\":\"2027-03-01T{departs}:00Z\""
+    expect office(sample_trip.replace(`"km":0`, halt)).ends_with(reply)
+  })
+}
+
 test "nothing runs without the office's token" {
   with_server(() => {
     first_line = each("auth wrong", "auth ", sample_trip)
@@ -39,6 +52,15 @@ test "a line that isn't a command closes the connection" {
   with_server(() => {
     reply = write_bytes("office", "auth {token}\nhello\n{sample_trip}\n", 5s)
     expect reply.bytes() == "OK\nERR unknown command\n" and reply.is_closed()
+  })
+}
+
+test "a line that's over the limit is refused, and what follows it doesn't run" {
+  with_server(() => {
+    padded = sample_trip + " ".repeat((1 << 20) + 1 - sample_trip.size)
+    reply = write_bytes("office", "auth {token}\n{padded}\n{sample_trip}\n", 5s)
+    expect reply.bytes() == "OK\nERR the line is too long\n" and reply.is_closed()
+    expect office("end T1") == "ERR there's no such trip"
   })
 }
 

@@ -90,6 +90,24 @@ test "a stranger, a forger and the holder of a revoked key get no reply" {
   })
 }
 
+test "a key that was in use gets nothing once it's replaced, or its trip's name is used again" {
+  with_chart(() => {
+    var phone = greeted_phone("ann")
+    expect phone.round() == ["block"]
+    if each(true, false) {
+      _ = new_key("ann")
+    } else {
+      for command in ["end T1", sample_trip] { expect office(command) == "OK" }
+    }
+
+    expect office(chart_command(2, none, ["Ben"])) == "OK"
+    expect phone.round().is_empty()
+    kill()
+    start([])
+    expect phone.round().is_empty()
+  })
+}
+
 test "a replayed report gets at most one datagram, which is smaller than itself" {
   with_chart(() => {
     var phone = greeted_phone("ann")

@@ -50,6 +50,15 @@ test "a correction for an edition that the handheld doesn't have is ignored" {
   expect inbox.feed(corrections(2, 3) + whole(1) + corrections(2, 3)) == [edition(1)]
 }
 
+test "a chart that's damaged on the way isn't shown, and can be sent again" {
+  var inbox = Inbox(1), damaged = whole(1)
+  damaged[each(0..damaged.size)].bytes[0] ^= 1
+  expect inbox.feed(damaged).is_empty()
+  report = inbox.report(none)
+  expect report.edition_for(1) is none and report.progress is none
+  expect inbox.feed(whole(1)) == [edition(1)]
+}
+
 test "a late block of an older edition doesn't cost a newer one its progress" {
   var inbox = Inbox(1)
   expect inbox.feed(whole(2)[..1] + whole(1)[..1] + whole(2)[1..]) == [edition(2)]
