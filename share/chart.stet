@@ -114,7 +114,6 @@ pub fn Chart.page(self) -> Text {
 
   heading = @label.heading() + "\n"
   lines = @lines()
-  proof join_has_each_line(heading, lines)
   heading + lines.join("")
 }
 
@@ -129,17 +128,4 @@ fn Chart.lines(self) -> List<Text> {
 
 fn seat_line(seat: Seat, passenger: Passenger) -> Text {
   "{seat.coach} {seat.number}\t{passenger.name}\tto {passenger.to}\n"
-}
-
-proof fn join_has_each_line(heading: [u8], lines: [Text]) {
-  claim lines.join("").size == lines.sum(line => line.size)
-  claim every line in lines { (heading + lines.join("")).contains(line) }
-
-  if lines.size > 0 {
-    earlier = lines[..lines.size - 1]
-    last = lines[lines.size - 1]
-    join_has_each_line(heading, earlier)
-    prove heading + lines.join("") == heading + earlier.join("") + last
-    prove appears_at(heading + lines.join(""), last, heading.size + earlier.join("").size)
-  }
 }

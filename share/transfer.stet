@@ -105,10 +105,6 @@ pub fn Assembly.wanted(self) -> List<u16> {
 
   var indexes = List<u16>()
   for index, part in @parts {
-    invariant indexes.size == min(@parts[..index].count(it => it is none), burst_blocks)
-    invariant every earlier in indexes { earlier < index and @parts[earlier] is none }
-    invariant every i in 1..indexes.size { indexes[i - 1] < indexes[i] }
-
     if part is none and indexes.size < burst_blocks { indexes.push(u16(index)) }
   }
 

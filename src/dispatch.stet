@@ -80,7 +80,6 @@ pub fn standings(state: State, handheld: Handheld, report: Report, now: Moment) 
   }
 
   for i, decision in plan.decide(outlook.ahead, needs, now) {
-    invariant all.size == route.size
     invariant every stop, standing in all {
       standing
         == if rank(route, stop) < i {

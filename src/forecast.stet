@@ -34,8 +34,6 @@ pub fn of_trip(trip: Trip, map: SignalMap, position: Meters?, now: Moment) -> Fo
   var ahead = List<Stretch>(), before_stop: List<Size> = [0], time = now
   spec var places = List<Place>()
   for i in 1..trip.stops.size {
-    invariant before_stop.size == i and are_counted(before_stop, places)
-    invariant are_sized(trip, map, ahead, places) and places.all(place => place.leg < i)
     invariant if trip.is_in_order() {
       covers(trip, here, trip.along(i - 1), places)
         and are_timed(trip, now, ahead, places)

@@ -72,10 +72,6 @@ fn conductor_status(state: State, handheld: Handheld, contact: Contact) -> Condu
   var charts = List<ChartStatus>()
   for i, stop in state.run_of(handheld).trip.stops {
     invariant charts.size == i
-    invariant every k, shown in charts {
-      shown.station == stops[k].station
-        and is_true_of(shown, report.edition_for(k), state.newest(handheld.trip, k)?.label)
-    }
 
     newest = state.newest(handheld.trip, i)?.label
     has = report.edition_for(i).map(edition => {

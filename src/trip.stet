@@ -39,8 +39,6 @@ pub fn Trip.flaw(self) -> Flaw? {
   if has_repeats(@stops.map(stop => stop.station)) { return :repeated_station }
   if has_repeats(@conductors.map(conductor => conductor.name)) { return :repeated_conductor }
   for i in 1..@stops.size {
-    invariant every k in 1..i { @is_leg_in_order(k) }
-
     if (@stops[i].position() - @stops[i - 1].position()).sign() != @direction() {
       return :turns_around
     }

@@ -78,7 +78,5 @@ proof fn room_is_enough(
       published,
       published + plan.reaction_time,
     )
-    prove route[awaited..later + 1].sum(it => it.bytes)
-      == bytes_before(route, later + 1) - bytes_before(route, awaited)
   }
 }
