@@ -30,7 +30,11 @@ pub data Report {
   progress: Progress?,  // the transfer that it last had a block of, if unfinished
 }
 
-pub fn Report.edition_for(self, stop: Int) -> Edition? { try @ready.get(stop) }
+pub fn Report.edition_for(self, stop: Int) -> Edition? {
+  claim result == if 0 <= stop < @ready.size { @ready[stop] } else { none }
+
+  try @ready.get(stop)
+}
 
 pub fn Report.progress_for(self, stop: Int) -> Progress? {
   progress = try @progress

@@ -194,9 +194,15 @@ pub fn State.end_trip(edit self, trip: Name) fails Refusal {
 
 // ## Charts
 
-pub fn State.newest(self, trip: Name, stop: Int) -> Latest? { @latest.get((trip, stop)) }
+pub fn State.newest(self, trip: Name, stop: Int) -> Latest? {
+  claim identical(result, @latest.row((trip, stop)))
+
+  @latest.get((trip, stop))
+}
 
 pub fn State.edition(self, trip: Name, stop: Int, number: Edition) -> Chart? {
+  claim identical(result, @editions.row((trip, stop, number)))
+
   @editions.get((trip, stop, number))
 }
 
@@ -263,6 +269,8 @@ fn block_counts(trip: Trip, stop: u8, whole: Chart) -> Map<Name, u16> {
 pub fn State.handheld(self, id: [u8]) -> Handheld? { @handhelds.get(codec.hex(id)) }
 
 pub fn State.run_of(self, handheld: Handheld) -> Run {
+  claim @runs.row(handheld.trip) == result
+
   @runs.get(handheld.trip) else panic("a key ends with its trip")
 }
 
