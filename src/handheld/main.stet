@@ -65,6 +65,9 @@ fn report_on(socket: net.Socket, key: Credential, edit inbox: Inbox, charts: Fol
     last Inbox.receive returned some(ready) and identical(ready, page)
   }
 
+  // No chart is passed over, since the next reply waits until it's saved.
+  claim before Inbox.receive(_, _) { is_last_chart_saved() }
+
   // Only the inbox's own reports are sent.
   claim before Credential.seal(_, message) {
     last Inbox.report returned report and message == :report(report)
@@ -107,7 +110,6 @@ spec fn is_last_chart_saved() -> Bool {
 fn stay_in_touch(server: settings.Peer, key: Credential, charts: Folder) {
   // Each chart is on disk before any report names it.
   claim before Inbox.report(_, _) { is_last_chart_saved() }
-  claim before Inbox.receive(_, _) { is_last_chart_saved() }
 
   var inbox = Inbox(u32(Random.below(1 << 32)))
   loop {
