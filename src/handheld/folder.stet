@@ -84,6 +84,12 @@ fn belongs_to(folder: Path, owner: Str) -> Bool {
     }
   }
 
+  // Only a missing record counts as another key's. One that can't be read is a failure.
+  claim before io.read(file, _) { file == owner_file(folder) }
+  claim if succeeds {
+    io.read returned _ or io.read failed io.Error { reason: :missing, .. }
+  }
+
   claim never uses files except [files.read]
 
   recorded = io.read(owner_file(folder)) catch io.Error { reason: :missing, .. } { return false }
