@@ -18,7 +18,7 @@ None.
 ### The map
 - A cell's likely rate is the lower quartile of the last eight trips through it, in either direction. A trip counts once, however many handhelds it has.
 - Plans count on half the lowest rate of a cell and its two neighbors.
-- A dead zone is learned when a handheld reports from its far side without having restarted. When a trip is ended, the rest of its route after its last report counts as dead for that trip, even if it was canceled partway.
+- A dead zone is learned when a handheld reports from its far side without having restarted. When a trip is ended, the rest of its route after its last report counts as dead for that trip, even if it was canceled partway. That's skipped if the last report had no position, or the server has restarted since.
 - A measurement that can't be saved is logged and dropped, and charts still go out.
 
 ### Waiting and sending
@@ -28,7 +28,7 @@ None.
 - An overdue final chart is waited for until 30 s before the last point at which the provisional one could start.
 - Nothing is waited for without a position. A handheld drops one that's over 10 s old.
 - Missing charts go first, and then corrections, each in the order of the stations. Corrections are never held back for the final chart.
-- A transfer that's under way is finished before a newer edition of that chart is sent.
+- A transfer that's under way is finished before a newer edition of that chart is sent, unless another station's chart interrupts it.
 - A whole chart replaces a correction if it takes fewer blocks, or if the handheld's edition isn't among the last 32.
 
 ### The office and the handheld

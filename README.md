@@ -57,14 +57,45 @@ The limits are 10,000 km, 10,000 trips that haven't been ended, 200 stops and 32
 
 ## What's proved, and what's tested
 
-| Rule | Proved | Only tested |
-|-|-|-|
-| A provisional chart is labeled | Its page begins with PROVISIONAL. Splitting a chart by coach or correcting it gives it the right label. | That the label gets from the office's command to the handheld's file |
-| Corrections fit their edition | A correction is accepted by a chart with its base's trip, station, edition and status, and by no other. Applied to that base, it gives exactly the newer edition. | That the server picks the right base. That an edition is never edited is checked on every save. |
-| No waiting into lateness | Given a forecast, the planner waits only if the chart, and each later station's missing chart, fits between the time that the final is due and its own station. It does wait whenever there's room, after 30 s to react and the earlier stations' charts. | Making the forecast, sizing the charts and acting on the decision, including whole journeys and generated lines with patchy signal |
-| No partial chart is ready | A handheld's chart changes only when every block of one transfer has come, and only to a newer edition. Its reports name only those charts. | The office's status, and saving the file. Each transfer's SHA-256 is checked at run time. |
-| No faith in unknown signal | A cell has a rate only if some trip got an answer there, and a stretch is expected to deliver only if its cell has a rate. | Measuring rates, saving them, and matching stretches to cells |
-| Only your own passengers | A conductor's part of a chart has exactly the seats of the coaches that it's cut for. | That it's cut for the right conductor, and that forged, replayed and revoked reports get no chart |
-| Only this key's charts | No report is sent until the folder has been opened for a key. That tries to move charts only if the folder was found not to be that key's, and records the key only after the move has succeeded. | Telling keys apart, telling charts from other files, and the move itself, including crashes, power failures and two handhelds at once. That the secret is never written. |
+The proofs are about calls that return, and take Stet's libraries on trust. None of them crosses the network: that a datagram opens as the message that was sealed is only tested.
 
-An estimate can be wrong. If signal fails where earlier trips had it, a chart that was waited for can still be late.
+### A provisional chart is labeled
+- **Proved:** A page begins with PROVISIONAL or FINAL, as its label says. Each chart or correction that the server sends has the label of the edition that it was cut from, and the handheld saves the page of just the chart that it received.
+- **Only tested:** Reading the label and the seats from the office's command, and saving them as that edition. The rest of the heading.
+
+### Corrections fit their edition
+- **Proved:** The server makes a correction only for the edition that the handheld reported. A chart with that edition's trip, station, number and status accepts it, and no other does. The result is exactly the newer edition.
+- **Only tested:** Choosing between a correction and a whole chart, and keeping the last 32 editions.
+
+### No waiting into lateness
+- **Proved:** The server waits only if the chart, and each later station's missing chart, fits between the time that the final is due and its own station. It does wait whenever there's room, after 30 s to react and the earlier stations' charts, unless that chart's transfer has begun. Each chart is counted in whole bursts, at the size of that conductor's part. The blocks that it chooses are of the first missing chart that isn't awaited, or else of the first that's out of date, and it chooses some whenever there's such a chart and the handheld asks.
+- **Proved of the forecast:** It covers the way ahead with no gap or overlap, in either direction, at the timetable's pace and leaving no stop early. A station counts only on the track between the train and itself, at no more than half of each cell's rate. With no position, it expects nothing.
+- **Only tested:** That the chosen blocks go out, and that the estimate is good enough for them to be in time. Generated trips try that on patchy lines, with three charts of different sizes, in both directions, with halts and delays, at 60% to 200% of the timetable's pace. A few whole journeys try it with the real programs.
+
+An estimate can be wrong. If signal fails where earlier trips had it, or the final chart is much larger than the provisional one, a chart that was waited for can still be late.
+
+### No partial chart is ready
+- **Proved:** A handheld's chart changes only when every block of one transfer has come, and only to a newer edition. The last block of a transfer that it has a use for does give the chart that was sent. Its reports name exactly its complete charts, and each is saved before a report names it. A page has a line for every seat of its chart, and no others. `status` says `ready` exactly when the handheld reported a complete edition and none is newer, and calls it final only if it is.
+- **Checked at run time:** Each transfer's SHA-256.
+- **Only tested:** The wording of a seat's line, the order of the lines, and the file's name. Finding each conductor's last report for `status`, and writing the reply. That lost blocks are asked for until they come.
+
+### No faith in unknown signal
+- **Proved:** A reply that a handheld heard is credited only to the cell that it reported from. A cell's history gains an answer only from a measurement that has one, and its rate is 0 without one. A forecast gives a cell no rate but its own saved one, and expects nothing of a cell that has none.
+- **Only tested:** That the map learns at all, since these proofs only rule out signal that wasn't found. Passing the measurements to the store, how large a rate is, and where the lost rounds are counted.
+
+### Only your own passengers
+- **Proved:** Every block is a piece of a chart or a correction that gives the conductor's own coaches in full, and names no seat in any other. A datagram goes only to the sender of a report that was signed with a saved key, and its blocks are those chosen for that key's conductor. Blocks are chosen only once the report is admitted, which takes the token for its address and, within one start of the handheld, a later round. Ending a trip deletes its keys and its charts, and no other trip's. No office command runs until a token has been accepted.
+- **Only tested:** That a new key revokes the last one, and that a recorded report can't be replayed after the handheld restarts. That neither what a conductor is sent nor when depends on who is in the other coaches.
+
+### Only this key's charts
+- **Proved:** No report is signed or sent until the folder has been opened for the key that signs it, and the same key checks every reply. Opening tries to move charts only if the folder's record isn't that key's fingerprint, and records the key only after the move has succeeded. A chart is saved only in that folder, and only after its record has been found to be still that key's.
+- **Only tested:** That different keys have different fingerprints, and that the secret is never written. Telling charts from other files, and the move itself, including crashes and power failures. That the lock keeps two handhelds apart.
+
+### What's saved
+Every change that the server makes is proved to keep these rules, which are also checked on each save. Rows that were saved before a rule was added aren't checked again.
+- An edition is never edited, and is filed under its own label. A station's edition numbers rise, and stop at the final one.
+- A trip is never edited, and its stops are in order of both place and time.
+- A key is issued only for one of its trip's conductors, with that conductor's coaches.
+- A cell's rate is the one that its history gives.
+
+That a confirmed change survives a crash or a power failure is only tested.
