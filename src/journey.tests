@@ -116,3 +116,28 @@ test "signal that's lost all the way to the terminus leaves the map when the tri
     expect office("map").contains(`{"from_km":3.000,"to_km":10.500,"bytes_per_second":0}`)
   })
 }
+
+test "a restart doesn't spend the last of the signal on stations that are behind the train" {
+  with_server(() => {
+    halts = List.filled_by(
+      5,
+      i => "\{\"station\":\"H{i + 1}\",\"km\":{i + 1},\"arrives\":\"2027-03-01T09:0{i + 1}:00Z\"},",
+    )
+    birch = `{"station":"BIRCH"`
+    expect office(sample_trip.replace(birch, halts.join("") + birch)) == "OK"
+    crowded = chart_command(1, none, List.filled(1_000, "A passenger's name"))
+    for i in 1..=5 { expect office(crowded.replace("BIRCH", "H{i}")) == "OK" }
+
+    key = new_key("ann")
+    first = switch_on(key)
+    ride(first, 0, 7, has_signal: true)
+    expect first.stdout().lines().size == 5
+    first.signal(:kill)
+
+    expect office(chart_command(2, none, ["Ben"])) == "OK"
+    second = switch_on(key)
+    ride(second, 7, 8, has_signal: true)
+    ride(second, 8, 10, has_signal: false)
+    expect saved_page() == final_heading + "A 1\tBen\tto ELM\n"
+  })
+}
