@@ -113,6 +113,18 @@ pub fn next_blocks(state: State, handheld: Handheld, report: Report, now: Moment
     is_next(standings(state, handheld, report, now), block.transfer.stop)
   }
 
+  // No signal goes to a station that's behind the train while one ahead has the same need.
+  spec standing = standings(state, handheld, report, now)
+  spec trip = state.run_of(handheld).trip
+  claim every block in result {
+    if trip.is_left_behind(block.transfer.stop, report.position) {
+      every stop in 0..standing.size {
+        trip.is_left_behind(stop, report.position)
+          or standing[stop] != standing[block.transfer.stop]
+      }
+    }
+  }
+
   // A chart that's to be sent isn't held back, unless the handheld itself asks for no blocks.
   claim if result.is_empty() {
     standings(state, handheld, report, now).all(it => it is not (:sending | :correcting))

@@ -173,6 +173,97 @@ test "neither what's sent nor when depends on who is in another coach" (editions
   expect bursts_for_ann(editions, has_others: true) == alone
 }
 
+// ## Stations that are behind the train
+
+// A handheld that's started partway along a line with a station every 10 km.
+data Midway {
+  runs_down: Bool,
+  nearest: StopNumber,
+  offset: Offset,
+  signal: Cells,  // how far the signal lasts from here
+  has_first_editions: Bool,
+  charts: [Offer; 5],
+}
+
+type StopNumber = Int where 0 <= it <= 4
+type Cells = Int where 0 <= it <= 8
+data Offer { is_crowded: Bool, is_final: Bool }
+
+table Offset  | meters: Int | has_left: Bool {
+  at_it       | 0           | false
+  approaching | -300        | false
+  front_coach | 300         | false
+  pulling_out | 1_000       | false
+  just_gone   | 1_001       | true
+  far_beyond  | 7_000       | true
+}
+
+fn Midway.place(self, traveled: Int) -> Meters {
+  Meters(if @runs_down { 50_000 - traveled } else { 10_000 + traveled })
+}
+
+fn Midway.position(self) -> Meters { @place(@nearest * 10_000 + @offset.meters) }
+
+fn Midway.first_ahead(self) -> Int {
+  @nearest + if @offset.has_left { 1 } else { 0 }
+}
+
+fn Midway.railway(self) -> State {
+  var state = State.new()
+  stops = List.filled_by(@charts.size, i => Stop {
+    ..stop_at("S{i}", i * 10),
+    km: Kilometers.units(@place(i * 10_000)),
+  })
+
+  state.add_trip(Trip { name: "T1", stops, conductors: [ann.conductor] })
+
+  tally = Tally { rounds: 15, answered: 15, bursts: 1, blocks: 8 }
+  cell = @position() / 500 - if @runs_down { @signal - 2 } else { 1 }
+  state.learn(0, List.filled_by(@signal, i => Sample { cell: cell + i, tally }))
+  state
+}
+
+// Publishes the charts from stop `first` on. Returns the stop that each burst is then for, until
+// there's nothing more to send.
+fn Midway.stops_served(self, first: Int) -> List<Int> {
+  var state = @railway(), inbox = Inbox(1)
+  now = minute(@nearest * 10) + 1s * max(@offset.meters, 0) * 60 / 1_000
+  for stop in first..@charts.size {
+    if @has_first_editions {
+      state.publish(relabeled(crowded_chart(1, due(0), 1), 1, due(0), "S{stop}"))
+    }
+  }
+
+  _ = serve_all(state, edit inbox, none, now)
+  for stop in first..@charts.size {
+    offer = @charts[stop]
+    status: Status = if offer.is_final { :final } else { due(0) }
+    whole = crowded_chart(2, status, if offer.is_crowded { 400 } else { 10 })
+    state.publish(relabeled(whole, 2, status, "S{stop}"))
+  }
+
+  serve_all(state, edit inbox, @position(), now)
+}
+
+fn serve_all(state: State, edit inbox: Inbox, position: Meters?, now: Moment) -> List<Int> {
+  var served = List<Int>()
+  loop {
+    report = inbox.report(position)
+    blocks = next_blocks(state, ann, report, now)
+    served.push((blocks.first() else return served).transfer.stop)
+    for block in blocks {
+      _ = inbox.receive(Reply { boot: 1, round: report.round, slot: 0, content: :block(block) })
+    }
+  }
+}
+
+test "stations that the train has left get their charts, at no cost to those ahead" (case: Midway) {
+  ahead = case.stops_served(first: case.first_ahead())
+  all = case.stops_served(first: 0)
+  expect all.first_items(ahead.size) == ahead and ahead.is_sorted()
+  expect Set.of(all[ahead.size..]) == Set.of(List.filled_by(case.first_ahead(), stop => stop))
+}
+
 // ## Patchy signal
 
 // A zone passes one report in `period`, and the first `slots` datagrams of each burst. Zones are

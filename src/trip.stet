@@ -6,6 +6,9 @@ pub const max_stops = 200
 const max_conductors = 32
 const max_coaches = 32
 
+// A conductor in the front coach is past a station's own position while its passengers board.
+const station_reach = 1_000  // in meters
+
 pub data Stop {
   station: Name,
   km: Kilometers,
@@ -61,6 +64,10 @@ pub fn Trip.direction(self) -> Int {
 
 // A stop's position, multiplied by the direction so that it rises as the train goes on.
 pub spec fn Trip.along(self, stop: Int) -> Int { @stops[stop].position() * @direction() }
+
+pub spec fn Trip.is_left_behind(self, stop: Int, position: Meters?) -> Bool {
+  position is some(known) and known * @direction() > @along(stop) + station_reach
+}
 
 // Each stop is further on than the one before it, and is reached after that one is left.
 pub spec fn Trip.is_in_order(self) -> Bool {
