@@ -27,7 +27,8 @@ None.
 - The final chart is assumed to be as large as the newest provisional one, which also says when it's due.
 - An overdue final chart is waited for until 30 s before the last point at which the provisional one could start.
 - Nothing is waited for without a position. A handheld drops one that's over 10 s old.
-- Missing charts go first, and then corrections, each in the order of the stations. Corrections are never held back for the final chart.
+- Missing charts go first, and then corrections, each in the order of the stations, but with those that the train has left behind last. Corrections are never held back for the final chart.
+- A station is left behind once the train is over 1 km past it. Without a position, none is.
 - A transfer that's under way is finished before a newer edition of that chart is sent, unless another station's chart interrupts it.
 - A whole chart replaces a correction if it takes fewer blocks, or if the handheld's edition isn't among the last 32.
 

@@ -68,7 +68,7 @@ The proofs are about calls that return, and take Stet's libraries on trust. None
 - **Only tested:** Choosing between a correction and a whole chart, and keeping the last 32 editions.
 
 ### No waiting into lateness
-- **Proved:** The server waits only if the chart, and each later station's missing chart, fits between the time that the final is due and its own station. It does wait whenever there's room, after 30 s to react and the earlier stations' charts, unless that chart's transfer has begun. Each chart is counted in whole bursts, at the size of that conductor's part. The blocks that it chooses are of the first missing chart that isn't awaited, or else of the first that's out of date, and it chooses some whenever there's such a chart and the handheld asks.
+- **Proved:** The server waits only if the chart, and each later station's missing chart, fits between the time that the final is due and its own station. It does wait whenever there's room, after 30 s to react and the charts of the earlier stations that are still ahead, unless that chart's transfer has begun. Each chart is counted in whole bursts, at the size of that conductor's part. The blocks that it chooses are of the first missing chart that isn't awaited, or else of the first that's out of date, and it chooses some whenever there's such a chart and the handheld asks. In each case, stations that the train has left behind come last.
 - **Proved of the forecast:** It covers the way ahead with no gap or overlap, in either direction, at the timetable's pace and leaving no stop early. A station counts only on the track between the train and itself, at no more than half of each cell's rate. With no position, it expects nothing.
 - **Only tested:** That the chosen blocks go out, and that the estimate is good enough for them to be in time. Generated trips try that on patchy lines, with three charts of different sizes, in both directions, with halts and delays, at 60% to 200% of the timetable's pace. A few whole journeys try it with the real programs.
 

@@ -5,11 +5,12 @@ part proofs/dispatch
 import bytes
 import /share/chart { Chart, Edition, Seat }
 import /share/transfer { Block, Parcel, Update, block_size, burst_blocks }
-import /share/units { Name }
+import /share/units { Meters, Name }
 import /share/wire { Report }
 import ./forecast { Forecast }
 import ./plan { Need, Stretch }
 import ./state { Handheld, State }
+import ./trip { Trip }
 
 // Where one station's chart stands, for one handheld.
 pub type Standing =
@@ -57,12 +58,15 @@ pub fn standings(state: State, handheld: Handheld, report: Report, now: Moment) 
         all.push(:sending)
         lacking.push(stop)
         has_begun = report.progress_for(stop) is not none
+
+        // A chart for a station that's behind the train goes after the others, so it takes none of
+        // their room. A burst carries only one chart, so a short one uses up a whole round.
+        is_ahead = not trip.is_left_behind(stop, report.position)
+        blocks = if is_ahead { Int(newest.block_counts[handheld.conductor.name]) } else { 0 }
         needs.push(Need {
           stretches: outlook.before_stop[stop],
-          // A burst carries only one chart, so a short one uses up a whole round.
-          bytes: Int(newest.block_counts[handheld.conductor.name]).round_up(burst_blocks)
-            * block_size,
-          final_due: if newest.label.status is :provisional(due) and not has_begun {
+          bytes: blocks.round_up(burst_blocks) * block_size,
+          final_due: if newest.label.status is :provisional(due) and is_ahead and not has_begun {
             due
           } else {
             none
@@ -109,31 +113,31 @@ pub fn next_blocks(state: State, handheld: Handheld, report: Report, now: Moment
   claim every block in result { is_for(state, handheld, report, block) }
 
   // Nothing is sent of a chart that's awaited or ready, or ahead of a missing one.
-  claim every block in result {
-    is_next(standings(state, handheld, report, now), block.transfer.stop)
-  }
+  spec standing = standings(state, handheld, report, now)
+  spec own = state.run_of(handheld).trip
+  claim every block in result { is_next(own, report.position, standing, block.transfer.stop) }
 
   // No signal goes to a station that's behind the train while one ahead has the same need.
-  spec standing = standings(state, handheld, report, now)
-  spec trip = state.run_of(handheld).trip
   claim every block in result {
-    if trip.is_left_behind(block.transfer.stop, report.position) {
+    if own.is_left_behind(block.transfer.stop, report.position) {
       every stop in 0..standing.size {
-        trip.is_left_behind(stop, report.position)
-          or standing[stop] != standing[block.transfer.stop]
+        own.is_left_behind(stop, report.position) or standing[stop] != standing[block.transfer.stop]
       }
     }
   }
 
   // A chart that's to be sent isn't held back, unless the handheld itself asks for no blocks.
   claim if result.is_empty() {
-    standings(state, handheld, report, now).all(it => it is not (:sending | :correcting))
+    standing.all(it => it is not (:sending | :correcting))
       or (report.progress is some(progress)
         and progress.wanted.all(index => index >= progress.transfer.block_count))
   }
 
   all = standings(state, handheld, report, now)
-  stop = all.find(:sending) else all.find(:correcting) else return []
+  trip = state.run_of(handheld).trip
+  stop = first_in_line(trip, report.position, all, :sending)
+    else first_in_line(trip, report.position, all, :correcting)
+    else return []
   held = report.edition_for(stop)
 
   // A transfer is finished even if it's out of date, or frequent editions would restart it forever.
@@ -147,6 +151,17 @@ pub fn next_blocks(state: State, handheld: Handheld, report: Report, now: Moment
   fresh = parcel(state, handheld, stop, held, newest.label.edition)
     else panic("the newest edition is always kept")
   List.filled_by(burst_blocks, i => u16(i)).filter_map(index => fresh.block(index))
+}
+
+// Of the stops with that standing, returns the first that the train hasn't left behind, or else the
+// first of all. A chart that's already late mustn't use up the signal that another can be in time
+// by.
+fn first_in_line(trip: Trip, position: Meters?, all: [Standing], wanted: Standing) -> Size? {
+  for stop, standing in all {
+    if standing == wanted and not trip.is_left_behind(stop, position) { return stop }
+  }
+
+  all.find(wanted)
 }
 
 // Returns a correction from the held edition, or the whole chart if that's shorter or there's
@@ -223,30 +238,43 @@ spec fn is_own(update: Update, coaches: [Name], base: Chart?, target: Chart) -> 
   }
 }
 
-// Whether that stop has the first missing chart, or if there's none, the first that's out of date.
-spec fn is_next(all: [Standing], stop: Size) -> Bool {
+// Whether that stop's chart is missing, or if none is, out of date. The only such charts that it
+// may overtake are those of stations that are behind the train, and only if its own isn't.
+spec fn is_next(trip: Trip, position: Meters?, all: [Standing], stop: Size) -> Bool {
   stop < all.size
-    and not all[..stop].has(all[stop])
     and (all[stop] is :sending or (all[stop] is :correcting and not all.has(:sending)))
+    and every earlier in 0..stop {
+      if all[earlier] == all[stop] {
+        trip.is_left_behind(earlier, position) and not trip.is_left_behind(stop, position)
+      }
+    }
 }
 
 // One station's chart, as it would stand for a handheld if nothing were ever waited for.
 spec data Station {
   standing: Standing,
-  bytes: Int = 0,             // what's to be sent, if the handheld has no chart
+  bytes: Int = 0,             // the room that it needs, if it's missing and not left behind
   final_due: Moment? = none,  // none if there's nothing to wait for
 }
 
 spec fn stations(state: State, handheld: Handheld, report: Report) -> [Station] {
-  count = state.run_of(handheld).trip.stops.size
-  range_list(0, count).map(stop => station(state, handheld, report, stop))
+  trip = state.run_of(handheld).trip
+  range_list(0, trip.stops.size).map(stop => station(state, handheld, trip, report, stop))
 }
 
-spec fn station(state: State, handheld: Handheld, report: Report, stop: Int) -> Station {
+spec fn station(
+  state: State,
+  handheld: Handheld,
+  trip: Trip,
+  report: Report,
+  stop: Int,
+) -> Station {
   newest = state.newest(handheld.trip, stop) else return Station { standing: :unpublished }
   if report.edition_for(stop) is some(held) {
     return Station { standing: if held >= newest.label.edition { :ready } else { :correcting } }
   }
+
+  if trip.is_left_behind(stop, report.position) { return Station { standing: :sending } }
 
   blocks = Int(newest.block_counts.get(handheld.conductor.name) else 0)
   has_begun = report.progress is some(progress) and progress.transfer.stop == stop

@@ -17,7 +17,7 @@ pub data Need {
 
 pub type Decision = wait | send_now
 
-// `needs` are in the order of their stations, which is the order that they're sent in.
+// `needs` are in the order of their stations, which is the order that they take up room in.
 pub fn decide(ahead: [Stretch], needs: [Need], now: Moment) -> List<Decision> {
   claim result.size == needs.size
 

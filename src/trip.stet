@@ -62,12 +62,13 @@ pub fn Trip.direction(self) -> Int {
   if @terminus() < @origin() { -1 } else { 1 }
 }
 
+// Without a position, no stop is known to be behind the train.
+pub fn Trip.is_left_behind(self, stop: Int, position: Meters?) -> Bool {
+  position is some(known) and (known - @stops[stop].position()) * @direction() > station_reach
+}
+
 // A stop's position, multiplied by the direction so that it rises as the train goes on.
 pub spec fn Trip.along(self, stop: Int) -> Int { @stops[stop].position() * @direction() }
-
-pub spec fn Trip.is_left_behind(self, stop: Int, position: Meters?) -> Bool {
-  position is some(known) and known * @direction() > @along(stop) + station_reach
-}
 
 // Each stop is further on than the one before it, and is reached after that one is left.
 pub spec fn Trip.is_in_order(self) -> Bool {
