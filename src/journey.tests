@@ -141,3 +141,25 @@ test "a restart doesn't spend the last of the signal on stations that are behind
     expect saved_page() == final_heading + "A 1\tBen\tto ELM\n"
   })
 }
+
+test "a dead zone is learned even if the signal comes back before the position does" {
+  on_second_trip(handheld => {
+    ride(handheld, 1, 2, has_signal: true)
+    ride(handheld, 2, 3, has_signal: false)
+    wait(1m)  // A tunnel, with neither signal nor position.
+    heal_network()
+    wait(4s)
+    ride(handheld, 4, 5, has_signal: true)
+    expect office("map").contains(`{"from_km":2.000,"to_km":4.000,"bytes_per_second":0}`)
+  })
+}
+
+test "a dead zone to the terminus is learned even if the last report had no position" {
+  on_second_trip(handheld => {
+    ride(handheld, 1, 3, has_signal: true)
+    wait(20s)  // The position is lost first.
+    ride(handheld, 3, 10, has_signal: false)
+    expect office("end T1") == "OK"
+    expect office("map").contains(`{"from_km":3.000,"to_km":10.500,"bytes_per_second":0}`)
+  })
+}
