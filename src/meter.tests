@@ -47,3 +47,42 @@ test "every round is counted once, wherever the train goes" (steps: List<(u8, u1
   samples.append(meter.at(round + 1, none))
   expect samples.sum(it => it.tally.rounds) == round
 }
+
+// Lengths in rounds. The train does 35 m in each, so it takes 15 to be sure of crossing a cell.
+data Outage { before: Unplaced, silence: Silence, after: Unplaced }
+type Unplaced = Int where 0 <= it <= 100
+type Silence = Int where 0 <= it <= 300
+
+test "a cell that's crossed in silence is dead, even with no position on either side" (
+  outages: [Outage; 3],
+  runs_down: Bool,
+) {
+  var meter = Meter(), round = 1, silent_cells = List<Int>()
+  var samples = meter.at(1, steady_position(1, runs_down))
+  for outage in outages {
+    lost_from = round + outage.before + 1
+    lost_until = lost_from + outage.silence
+    for n in round + 1..lost_until + outage.after {
+      if not (lost_from <= n < lost_until) { samples.append(meter.at(u32(n), none)) }
+    }
+
+    round = lost_until + outage.after
+    samples.append(meter.at(u32(round), steady_position(round, runs_down)))
+    entered = steady_position(lost_from, runs_down) / cell_length
+    left = steady_position(lost_until - 1, runs_down) / cell_length
+    for cell in min(entered, left) + 1..max(entered, left) { silent_cells.push(cell) }
+  }
+
+  samples.append(meter.at(u32(round + 1), none))
+  for cell in silent_cells {
+    expect samples.any(it => it.cell == cell)
+    expect samples.all(it => it.cell != cell or it.tally.answered == 0)
+  }
+
+  // Each lost round counts once, as does each that had a position, and no other does.
+  expect samples.sum(it => it.tally.rounds) == outages.sum(it => it.silence) + outages.size + 1
+}
+
+fn steady_position(round: Int, runs_down: Bool) -> Meters {
+  Meters(if runs_down { 100_000 - 35 * round } else { 35 * round })
+}

@@ -153,6 +153,28 @@ test "each cell is probed once, and a full disk doesn't hold up a chart" {
   })
 }
 
+// One report, made a kilometer further on than the one before.
+data Call { is_from_ann: Bool, has_position: Bool }
+
+test "an ended trip's route is dead beyond the last position that anyone gave" (calls: [Call; 6]) {
+  with_server(() => {
+    expect office(sample_trip) == "OK"
+    var phones = [greeted_phone("ann"), greeted_phone("bo")]
+    for km, call in calls {
+      position = if call.has_position { Meters(km * 1_000) } else { none }
+      _ = phones[if call.is_from_ann { 0 } else { 1 }].round(position)
+    }
+
+    expect office("end T1") == "OK"
+    if calls.find_last_where(call => call.has_position) is some(km) {
+      expect office("map")
+        .ends_with("\"from_km\":{km}.500,\"to_km\":10.500,\"bytes_per_second\":0}]")
+    } else {
+      expect office("map") == "OK []"
+    }
+  })
+}
+
 test "a shutdown doesn't wait for the handhelds" {
   with_chart(() => {
     _ = greeted_phone("ann")
