@@ -18,7 +18,8 @@ None.
 ### The map
 - A cell's likely rate is the lower quartile of the last eight trips through it, in either direction. A trip counts once, however many handhelds it has.
 - Plans count on half the lowest rate of a cell and its two neighbors.
-- A dead zone is learned when a handheld reports from its far side without having restarted. When a trip is ended, the rest of its route after its last report counts as dead for that trip, even if it was canceled partway. That's skipped if the last report had no position, or the server has restarted since.
+- A dead zone is learned when a handheld reports a position from its far side, if neither it nor the server has restarted meanwhile. The lost rounds are spread evenly between the positions on either side, and rounds that were heard with no position count for nothing.
+- When a trip is ended, its route counts as dead for that trip beyond the furthest of its handhelds' last positions, even if it was canceled partway. A restart or a new key forgets a last position.
 - A measurement that can't be saved is logged and dropped, and charts still go out.
 
 ### Waiting and sending

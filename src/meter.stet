@@ -8,34 +8,44 @@ import /share/wire { Heard, Report }
 import ./coverage { Sample, Tally, cell_length }
 import ./trip { Trip }
 
-data Round { number: u32, position: Meters, was_full_burst: Bool = false }
+data Round {
+  number: u32,
+  position: Meters,
+  was_full_burst: Bool = false,
+  reports_since: Size = 0,  // those that have come since, with no position
+}
 
-// `tally` is for the cell that the last round was in.
+// `last` is the latest round that had a position, and `tally` is for its cell.
 pub type Meter { last: Round? = none, tally: Tally = Tally {} }
 
 pub fn Meter.new() -> Meter { Meter {} }
 
-// Returns a sample for each cell that the train has left since the last report.
+// Returns a sample for each cell that the train has left since the last position.
 pub fn Meter.observe(edit self, report: Report) -> List<Sample> {
-  // Signal is credited only to the cell where the last report was made, and only if a reply was
-  // heard there.
+  // Signal is credited only to the cell of the last position, and only if a reply was heard there.
   spec answers = old @tally.answered + if (old self).was_answered(report.heard) { 1 } else { 0 }
   claim every sample in result {
     sample.tally.answered <= if sample.cell == (old self).cell() { answers } else { 0 }
   }
 
   claim if (old self).cell() is some(left) {
-    @tally.answered == if @cell() == left { answers } else { 0 }
+    @tally.answered == if report.position is not none and @cell() == left { answers } else { 0 }
   } else {
     @tally == old @tally
   }
 
-  claim @cell() == report.position.map(position => position / cell_length)
+  claim @last_position()
+    == if report.position is none { (old self).last_position() } else { report.position }
 
-  previous =
-    replace(edit @last, report.position.map(position => Round { number: report.round, position }))
+  previous = copy @last
+  @last = match (report.position, previous) {
+    (some(position), _) => Round { number: report.round, position }
+    (none, some(last)) => Round { ..last, reports_since: last.reports_since + 1 }
+    (none, none) => none
+  }
+
   last = previous else return []
-  @count_round(last, report.heard)
+  if last.reports_since == 0 { @count_round(last, report.heard) }
 
   var samples = List<Sample>(), cell = last.position / cell_length
   position = report.position else {
@@ -43,8 +53,8 @@ pub fn Meter.observe(edit self, report: Report) -> List<Sample> {
     return samples
   }
 
-  // The lost rounds are spread evenly over the way between the two reports.
-  lost = Int(report.round) - last.number - 1
+  // The lost rounds are spread evenly over the way between the two positions.
+  lost = Int(report.round) - last.number - 1 - last.reports_since
   traveled = position - last.position
   var placed = 0
   while cell != position / cell_length {
@@ -65,10 +75,12 @@ pub fn Meter.observe(edit self, report: Report) -> List<Sample> {
   samples
 }
 
+pub fn Meter.last_position(self) -> Meters? { @last?.position }
+
 spec fn Meter.cell(self) -> Int? { (try @last).position / cell_length }
 
 spec fn Meter.was_answered(self, heard: Heard) -> Bool {
-  @last?.number == heard.round and heard.slots != 0
+  @last?.reports_since == 0 and @last?.number == heard.round and heard.slots != 0
 }
 
 fn Meter.count_round(edit self, round: Round, heard: Heard) {
@@ -87,7 +99,7 @@ fn Meter.leave(edit self, cell: Size, edit samples: List<Sample>) {
 }
 
 // One small reply doesn't show how much the signal can carry, so each cell gets a full burst.
-pub fn Meter.needs_probe(self) -> Bool { @last is not none and @tally.bursts == 0 }
+pub fn Meter.needs_probe(self) -> Bool { @last?.reports_since == 0 and @tally.bursts == 0 }
 
 pub fn Meter.note_sent(edit self, datagrams: Size) {
   if edit @last is some(round) { round.was_full_burst = datagrams == burst_blocks }

@@ -33,6 +33,7 @@ test "a jump in position, or a ride with no fix, says nothing of the cells betwe
   _ = meter.at(1, 0)
   expect meter.at(2, 50_000).map(it => it.cell) == [0]
   expect meter.at(3, none).map(it => it.cell) == [100] and not meter.needs_probe()
+  for round in 4..90 { expect meter.at(u32(round), none).is_empty() }
   expect meter.at(90, 60_000).is_empty()
 }
 

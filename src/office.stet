@@ -95,11 +95,11 @@ fn add_trip(trip: Trip) -> Text {
 fn end_trip(name: Name) -> Text {
   saved = database.state()
   run = saved.run(name)
-  contacts = run.trip.conductors.filter_map(conductor => {
-    session.last_contact((try saved.handheld_of(name, conductor.name)).credential.id)
+  positions = run.trip.conductors.filter_map(conductor => {
+    session.last_position((try saved.handheld_of(name, conductor.name)).credential.id)
   })
 
-  last_heard = contacts.max_by(contact => contact.at)?.report.position
+  last_heard = positions.max_by(position => position * run.trip.direction())
   database.change(rules.no_caller(), (state, _) => {
     state.end_trip(name)
     if last_heard is some(position) {

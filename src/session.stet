@@ -5,6 +5,7 @@
 import bytes
 import sha256
 import shared_state { SharedState, Table, Visitor }
+import /share/units { Meters }
 import /share/wire { Report }
 import ./coverage { Sample }
 import ./meter { Meter }
@@ -74,4 +75,8 @@ pub fn new_registry() -> SharedState<Registry> {
 
 pub fn last_contact(id: List<u8>) -> Contact? {
   shared_state.read(Sessions, registry => copy (try registry.sessions.get(id)).last)
+}
+
+pub fn last_position(id: List<u8>) -> Meters? {
+  shared_state.read(Sessions, registry => (try registry.sessions.get(id)).meter.last_position())
 }
