@@ -1,8 +1,9 @@
 // These play a handheld by hand, against the real server.
 import server/scenarios {
-  checkpoint, kill, send_sigterm, set_disk_fault, start, udp_connect_to, write_bytes,
+  checkpoint, kill, send_sigterm, set_disk_fault, start, udp_connect_to, wait, write_bytes,
 }
 import /share/samples { first_report }
+import /share/transfer { round_time }
 import /share/units { Meters }
 import ./handheld/inbox { Inbox }
 import ./scene { chart_command, new_key, office, sample_trip, with_server }
@@ -202,5 +203,55 @@ test "the office sees a chart as ready only once the handheld has acknowledged a
     expect office("status T1").contains(`"state":"correcting","has":{"provisional":2}}`)
     expect phone.round() == ["idle"]
     expect office("status T1").contains(`"state":"ready","has":{"final":3}}`)
+  })
+}
+
+// ## Slow links
+
+// The way to a handheld, on which datagrams wait their turn. One that finds the queue full is lost.
+type Link {
+  bytes_per_second: Int,
+  delay: Duration,
+  queue_size: Int,  // in bytes
+  free_at: Moment = Moment.epoch(),
+  on_the_way: Deque<(Moment, List<u8>)> = Deque(),
+}
+
+fn Link.time_for(self, size: Int) -> Duration { 1s * size / @bytes_per_second }
+
+fn Link.carry(edit self, now: Moment, datagram: [u8]) {
+  if @free_at > now + @time_for(@queue_size) { return }
+  @free_at = max(@free_at, now) + @time_for(datagram.size)
+  @on_the_way.push_back((@free_at + @delay, copy datagram))
+}
+
+// Plays rounds at a kilometer a minute, with the replies coming over the link.
+fn Phone.ride(edit self, edit link: Link, from: Meters, length: Duration) {
+  for round in 0..length / round_time {
+    began = Clock.now()
+    report = @inbox.report(Meters(from + round * 100 / 3))
+    for datagram in transmit(@name, @key.seal(:report(report))) { link.carry(began, datagram) }
+
+    round_end = began + round_time
+    while link.on_the_way.first() is some((arrival, _)) and arrival <= round_end {
+      (_, datagram) = link.on_the_way.pop_front() else panic("it has a first")
+      for reply in @contents([datagram]) { _ = @inbox.receive(reply) }
+    }
+
+    wait(round_end - Clock.now())
+  }
+}
+
+fn Phone.edition(self) -> Int? { Int(try (try @inbox.trays.get(1)).ready?.label.edition) }
+
+test "a chart that a slow link can carry in 20 seconds comes within a minute" {
+  with_server(() => {
+    expect office(sample_trip) == "OK"
+    var phone = Phone { name: "ann", key: new_key("ann") }
+    var link = Link { bytes_per_second: 1_000, delay: 300ms, queue_size: 32_000 }
+    phone.ride(edit link, 0, each(0m, 2m))
+    expect office(chart_command(1, none, List.filled(500, "A passenger's name"))) == "OK"
+    phone.ride(edit link, 2_000, 1m)
+    expect phone.edition() == 1
   })
 }
