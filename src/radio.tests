@@ -255,3 +255,46 @@ test "a chart that a slow link can carry in 20 seconds comes within a minute" {
     expect phone.edition() == 1
   })
 }
+
+data Channel { speed: Speed, delay: Delay, queue: QueueSize }
+type Delay = Int where 0 <= it <= 30       // in tenths of a second
+type QueueSize = Int where 5 <= it <= 200  // in kilobytes
+
+table Speed | bytes_per_second: Int {
+  crawling  | 250
+  poor      | 500
+  slow      | 1_000
+  marginal  | 2_000
+  fast      | 50_000
+}
+
+fn Channel.link(self) -> Link {
+  Link {
+    bytes_per_second: @speed.bytes_per_second,
+    delay: 100ms * @delay,
+    queue_size: @queue * 1_000,
+  }
+}
+
+// The time for a full burst to get through, and for the handheld to say so.
+fn Link.burst_time(self) -> Duration { @time_for(4_700) + @delay + round_time }
+
+type Bursts = Int where 1 <= it <= 5
+type IdleRounds = Int where 0 <= it <= 30
+
+test "on any link, each burst of a chart takes at most twice what it has to" (
+  channel: Channel,
+  idle: IdleRounds,
+  bursts: Bursts,
+) {
+  with_server(() => {
+    expect office(sample_trip) == "OK"
+    var phone = greeted_phone("ann"), link = channel.link()
+    phone.ride(edit link, 0, round_time * idle)
+    expect office(chart_command(1, none, List.filled(bursts * 120, "A passenger's name"))) == "OK"
+
+    // Padding may be on its way already.
+    phone.ride(edit link, 1_000, link.burst_time() * 2 * (bursts + 1))
+    expect phone.edition() == 1
+  })
+}
