@@ -20,6 +20,7 @@ None.
 - Plans count on half the lowest rate of a cell and its two neighbors.
 - A dead zone is learned when a handheld reports a position from its far side, if neither it nor the server has restarted meanwhile. The lost rounds are spread evenly between the positions on either side, and rounds that were heard with no position count for nothing.
 - When a trip is ended, its route counts as dead for that trip beyond the furthest of its handhelds' last positions, even if it was canceled partway. A restart or a new key forgets a last position.
+- A reply counts only if it's heard before the next report. So a stretch where every reply takes over 2 s shows as dead, though charts still get through it.
 - A measurement that can't be saved is logged and dropped, and charts still go out.
 
 ### Waiting and sending

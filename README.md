@@ -53,7 +53,7 @@ The limits are 10,000 km, 10,000 trips that haven't been ended, 200 stops and 32
 
 ## The handhelds' protocol
 
-[share/wire.stet](share/wire.stet) defines the datagrams, which are all signed with the conductor's key. The first report from any address gets a small challenge. After that, each report gets a burst of up to eight blocks of 512 bytes, and the next report asks for those that are still missing. Once in each 500 m, the burst is padded to its full size to measure the signal, which costs about 10 KB a kilometer.
+[share/wire.stet](share/wire.stet) defines the datagrams, which are all signed with the conductor's key. The first report from any address gets a small challenge. After that, each report gets a burst of up to eight blocks of 512 bytes, and the next report asks for those that are still missing. In each 500 m, bursts are padded to their full size until one is heard, to measure the signal. With good signal that costs about 10 KB a kilometer. While replies are arriving late, nothing is padded, and each burst waits until the one before it is through.
 
 ## What's proved, and what's tested
 

@@ -3,7 +3,7 @@ import net
 import shared_state
 import tasks
 import server/rules
-import /share/transfer { block_size, burst_blocks }
+import /share/transfer { block_size }
 import /share/wire { Content, Credential, Reply, Report, Slot, max_datagram_size }
 import ./coverage { Sample }
 import ./dispatch
@@ -88,9 +88,9 @@ fn answer(socket: net.Socket, datagram: Datagram) {
 fn burst_for(state: State, handheld: Handheld, contact: Contact) -> List<Content> {
   blocks = dispatch.next_blocks(state, handheld, contact.report, contact.at)
   size = shared_state.change(Sessions, (registry, _) => {
-    edit meter = registry.sessions.at_to_edit(handheld.credential.id).meter
-    count = if meter.needs_probe() { burst_blocks } else { blocks.size }
-    meter.note_sent(count)
+    edit link = registry.sessions.at_to_edit(handheld.credential.id)
+    count = link.pacer.burst_size(contact.report, blocks.size, link.meter.needs_probe())
+    link.meter.note_sent(count)
     count
   })
 

@@ -298,3 +298,19 @@ test "on any link, each burst of a chart takes at most twice what it has to" (
     expect phone.edition() == 1
   })
 }
+
+test "on a slow link that's as it was, an overdue chart still beats the dead zone" {
+  channel = Channel { speed: each(Speed.all), delay: each(3, 15), queue: 64 }
+  with_server(() => {
+    expect office(sample_trip) == "OK"
+    var scout = greeted_phone("ann"), link = channel.link()
+    scout.ride(edit link, 0, 5m)
+    for command in ["end T1", sample_trip] { expect office(command) == "OK" }
+
+    expect office(chart_command(1, "09:00", List.filled(500, "A passenger's name"))) == "OK"
+    var phone = greeted_phone("ann")
+    link = channel.link()
+    phone.ride(edit link, 0, 5m)
+    expect phone.edition() == 1
+  })
+}

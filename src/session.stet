@@ -9,11 +9,17 @@ import /share/units { Meters }
 import /share/wire { Report }
 import ./coverage { Sample }
 import ./meter { Meter }
+import ./pacer { Pacer }
 
 pub data Contact { report: Report, address: Text, at: Moment }
 
 // `nonce` changes whenever a token is first accepted, so no earlier token can be accepted again.
-pub type Session { nonce: List<u8>, pub readonly last: Contact? = none, pub meter: Meter = Meter() }
+pub type Session {
+  nonce: List<u8>,
+  pub readonly last: Contact? = none,
+  pub meter: Meter = Meter(),
+  pub pacer: Pacer = Pacer(),
+}
 
 pub fn Session.new() -> Session { Session { nonce: Random.bytes(16) } }
 
@@ -39,8 +45,12 @@ pub fn Session.admit(edit self, contact: Contact) -> Admission {
     @nonce = Random.bytes(16)
   }
 
-  // The meter outlasts a change of address, which often comes just after a dead zone.
-  if earlier is none { @meter = Meter() }
+  // These go by round numbers. They outlast a change of address, which often follows a dead zone.
+  if earlier is none {
+    @meter = Meter()
+    @pacer = Pacer()
+  }
+
   @last = contact
   :admitted(@meter.observe(report))
 }
