@@ -1,7 +1,14 @@
 # Notes
 
 ## Open questions
-None.
+Each was tried. The spec doesn't settle them, so the program is as it was.
+1. **Should a provisional chart go in place of a final one that's too large to be in time?** The newest edition is always sent. On weak signal, a chart that was awaited at 5 seats and came out at 500 left the conductor with none at the station.
+2. **Should a restarted handheld tell the server which charts it has saved?** It fetches them all again. Those for stations ahead still go in order, so a large one that it already has can use up the signal that a later, missing one needs.
+3. **Should last positions be saved?** A trip teaches nothing of a dead zone if its handheld or the server restarts while it's in there, or before a trip that finished in there is ended. If that happens on every trip, the map keeps signal that's gone.
+4. **Should the office be able to cancel a trip, as well as end it?** Ending one that never left marks its whole route dead. With four trips or fewer on record, one such trip stops all waiting there, and otherwise two in eight do.
+5. **Should an edition be kept while it's being sent?** Only the last 32 are. With a new edition every 4 s and one round in three getting through, a 2,000-seat chart started over and over, and never came.
+6. **Should a conductor's own file be kept if it has a chart's name?** The chart replaces it without warning. A link or a folder of that name makes the handheld exit. And a chart whose first line has been edited counts as the conductor's own, so it stays in view on the next trip.
+7. **Should a handheld's reports be limited?** Whoever has a key is believed. One forged report can mark the whole line dead for that trip, at a cost of 40,000 saved rows. Other conductors were still answered within 20 ms during 500 of those.
 
 ## Rules that must always hold
 1. A provisional chart always says that it's provisional.
@@ -25,13 +32,13 @@ None.
 
 ### Waiting and sending
 - A chart is due when the train reaches its boarding station. It's still sent after that.
-- The forecast runs from the reported position at the timetable's pace. It never leaves a stop early, skips its halts when it's late, and expects no delivery while standing.
+- The forecast runs from the reported position at the timetable's pace. It never leaves a stop early, skips its halts when it's late, and expects no delivery while standing. A position that's even a meter past a stop counts as having left it, so the server may send a provisional chart where it could have waited.
 - The final chart is assumed to be as large as the newest provisional one, which also says when it's due.
 - An overdue final chart is waited for until 30 s before the last point at which the provisional one could start.
 - Nothing is waited for without a position. A handheld drops one that's over 10 s old.
 - Missing charts go first, and then corrections, each in the order of the stations, but with those that the train has left behind last. Corrections are never held back for the final chart.
 - A station is left behind once the train is over 1 km past it. Without a position, none is.
-- A transfer that's under way is finished before a newer edition of that chart is sent, unless another station's chart interrupts it.
+- A transfer that's under way is finished before a newer edition of that chart is sent, unless another station's chart interrupts it, or its edition is no longer among the last 32.
 - A whole chart replaces a correction if it takes fewer blocks, or if the handheld's edition isn't among the last 32.
 
 ### The office and the handheld

@@ -68,20 +68,21 @@ The proofs are about calls that return, and take Stet's libraries on trust. None
 - **Only tested:** Choosing between a correction and a whole chart, and keeping the last 32 editions.
 
 ### No waiting into lateness
-- **Proved:** The server waits only if the chart, and each later station's missing chart, fits between the time that the final is due and its own station. It does wait whenever there's room, after 30 s to react and the charts of the earlier stations that are still ahead, unless that chart's transfer has begun. Each chart is counted in whole bursts, at the size of that conductor's part. The blocks that it chooses are of the first missing chart that isn't awaited, or else of the first that's out of date, and it chooses some whenever there's such a chart and the handheld asks. In each case, stations that the train has left behind come last.
+- **Proved:** The server waits only if the chart, and each later station's missing chart, fits between the time that the final is due and its own station. It does wait whenever there's room, unless that chart's transfer has begun. It allows 30 s to react, and room for the earlier stations that are still ahead. Each chart is counted in whole bursts, at the size of that conductor's part.
+- **Proved of the order:** Missing charts that aren't awaited go first, and then corrections. Each kind goes in the order of the stations, with those that the train has left behind last. Some blocks are chosen whenever there's such a chart and the handheld asks.
 - **Proved of the forecast:** It covers the way ahead with no gap or overlap, in either direction, at the timetable's pace and leaving no stop early. A station counts only on the track between the train and itself, at no more than half of each cell's rate. With no position, it expects nothing.
-- **Only tested:** That the chosen blocks go out, and that the estimate is good enough for them to be in time. Generated trips try that on patchy lines, with three charts of different sizes, in both directions, with halts and delays, at 60% to 200% of the timetable's pace. A few whole journeys try it with the real programs.
+- **Only tested:** Telling which stations are left behind. That bursts are full and do go out, even on a slow link, and that the estimate is good enough for them to be in time. Generated trips try that on patchy lines, with three charts of different sizes, in both directions, with halts and delays, at 60% to 200% of the timetable's pace. A few whole journeys try it with the real programs.
 
-An estimate can be wrong. If signal fails where earlier trips had it, or the final chart is much larger than the provisional one, a chart that was waited for can still be late.
+An estimate can be wrong. If signal fails where earlier trips had it, the train far outruns its timetable, or the final chart is much larger than the provisional one, a chart that was waited for can still be late.
 
 ### No partial chart is ready
-- **Proved:** A handheld's chart changes only when every block of one transfer has come, and only to a newer edition. The last block of a transfer that it has a use for does give the chart that was sent. Its reports name exactly its complete charts, and each is saved before a report names it. A page has a line for every seat of its chart, and no others. `status` says `ready` exactly when the handheld reported a complete edition and none is newer, and calls it final only if it is.
+- **Proved:** A handheld's chart changes only when every block of one transfer has come, and only to a newer edition. The last block of a transfer that it has a use for does give the chart that was sent. Its reports name exactly the charts that it has completed since it started, and each is saved before a report names it. A page has a line for every seat of its chart, and no others. `status` says `ready` exactly when the handheld reported a complete edition and none is newer, and calls it final only if it is.
 - **Checked at run time:** Each transfer's SHA-256.
 - **Only tested:** The wording of a seat's line, the order of the lines, and the file's name. Finding each conductor's last report for `status`, and writing the reply. That lost blocks are asked for until they come.
 
 ### No faith in unknown signal
 - **Proved:** A reply that a handheld heard is credited only to the cell that it reported from. A cell's history gains an answer only from a measurement that has one, and its rate is 0 without one. A forecast gives a cell no rate but its own saved one, and expects nothing of a cell that has none.
-- **Only tested:** That the map learns at all, since these proofs only rule out signal that wasn't found. Passing the measurements to the store, how large a rate is, and where the lost rounds are counted.
+- **Only tested:** That the map learns at all, or notices signal that's gone, since these proofs only rule out signal that was never found. Passing the measurements to the store, how large a rate is, and where the lost rounds are counted.
 
 ### Only your own passengers
 - **Proved:** Every block is a piece of a chart or a correction that gives the conductor's own coaches in full, and names no seat in any other. A datagram goes only to the sender of a report that was signed with a saved key, and its blocks are those chosen for that key's conductor. Blocks are chosen only once the report is admitted, which takes the token for its address and, within one start of the handheld, a later round. Ending a trip deletes its keys and its charts, and no other trip's. No office command runs until a token has been accepted.
