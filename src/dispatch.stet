@@ -154,9 +154,23 @@ pub fn next_blocks(state: State, handheld: Handheld, report: Report, now: Moment
 }
 
 // Of the stops with that standing, returns the first that the train hasn't left behind, or else the
-// first of all. A chart that's already late mustn't use up the signal that another can be in time
-// by.
+// first of all. A chart that's already late mustn't use up the signal that another one needs.
 fn first_in_line(trip: Trip, position: Meters?, all: [Standing], wanted: Standing) -> Size? {
+  require all.size == trip.stops.size
+
+  claim (result is none) == not all.has(wanted)
+  claim if result is some(chosen) {
+    chosen < all.size and all[chosen] == wanted and every other in 0..all.size {
+      if all[other] == wanted {
+        if trip.is_left_behind(chosen, position) {
+          trip.is_left_behind(other, position) and chosen <= other
+        } else {
+          trip.is_left_behind(other, position) or chosen <= other
+        }
+      }
+    }
+  }
+
   for stop, standing in all {
     if standing == wanted and not trip.is_left_behind(stop, position) { return stop }
   }
