@@ -1,7 +1,9 @@
 // Whole journeys, with the real server and the real handheld on two simulated machines. The train
 // leaves ASH at 09:00 and reaches BIRCH, 10 km on, at 09:10.
 import server/scenarios { HostProcess, heal_network, host, partition, power_loss, start, wait }
-import ./scene { chart_command, new_key, office, sample_trip, switch_on, with_server }
+import ./scene {
+  chart_command, new_key, office, sample_trip, switch_on, trip_with_halts, with_server,
+}
 
 with scenarios
 
@@ -119,12 +121,7 @@ test "signal that's lost all the way to the terminus leaves the map when the tri
 
 test "a restart doesn't spend the last of the signal on stations that are behind the train" {
   with_server(() => {
-    halts = List.filled_by(
-      5,
-      i => "\{\"station\":\"H{i + 1}\",\"km\":{i + 1},\"arrives\":\"2027-03-01T09:0{i + 1}:00Z\"},",
-    )
-    birch = `{"station":"BIRCH"`
-    expect office(sample_trip.replace(birch, halts.join("") + birch)) == "OK"
+    expect office(trip_with_halts(5)) == "OK"
     crowded = chart_command(1, none, List.filled(1_000, "A passenger's name"))
     for i in 1..=5 { expect office(crowded.replace("BIRCH", "H{i}")) == "OK" }
 

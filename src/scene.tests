@@ -13,6 +13,16 @@ pub const sample_trip = `trip {"name":"T1","stops":[`
   + `{"station":"BIRCH","km":10,"arrives":"2027-03-01T09:10:00Z"}],`
   + `"conductors":[{"name":"ann","coaches":["A"]},{"name":"bo","coaches":["B"]}]}`
 
+// The same trip, with up to nine halts on the way. H1 is at km 1, H2 at km 2, and so on.
+pub fn trip_with_halts(count: Size) -> Text {
+  halts = List.filled_by(
+    count,
+    i => "\{\"station\":\"H{i + 1}\",\"km\":{i + 1},\"arrives\":\"2027-03-01T09:0{i + 1}:00Z\"},",
+  )
+  birch = `{"station":"BIRCH"`
+  sample_trip.replace(birch, halts.join("") + birch)
+}
+
 pub fn with_server(scene: fn()) {
   scenarios.run(
     main.main,

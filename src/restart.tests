@@ -1,0 +1,91 @@
+// The real handheld, started again on the charts that it has saved.
+import io
+import server/scenarios { HostProcess, host, wait }
+import /share/transfer { round_time }
+import /share/wire { Credential }
+import ./scene {
+  chart_command, new_key, office, sample_trip, switch_on, trip_with_halts, with_server,
+}
+
+with scenarios
+
+// These take three bursts.
+const crowd: List<Text> = List.filled(300, "A passenger's name")
+
+// Starts a handheld, and waits until it has answered its challenge and had that many bursts.
+fn fetch(key: Credential, bursts: Int) -> HostProcess {
+  handheld = switch_on(key)
+  wait(round_time * bursts + 1s)
+  handheld
+}
+
+fn page_file(station: Str) -> Text { "charts/T1.{station}.txt" }
+fn page_of(station: Str) -> Text? { host("train").read_file(page_file(station)) }
+
+fn delete_page(station: Str) {
+  host("train").run_function(() => io.remove("charts/T1.{station}.txt"))
+}
+
+fn expected_page(station: Str, edition: Int, is_final: Bool, passengers: [Text]) -> Text {
+  subject = "chart for {station}, trip T1, edition {edition}"
+  var page = if is_final {
+    "FINAL {subject}\n"
+  } else {
+    "PROVISIONAL {subject} (corrections to follow)\n"
+  }
+
+  for i, name in passengers { page.add("A {i + 1}\t{name}\tto ELM\n") }
+  page
+}
+
+test "a restarted handheld fetches only the chart that it doesn't have" {
+  with_server(() => {
+    expect office(trip_with_halts(5)) == "OK"
+    command = chart_command(1, none, crowd)
+    for i in 1..=5 { expect office(command.replace("BIRCH", "H{i}")) == "OK" }
+    key = new_key("ann")
+    fetch(key, bursts: 15).signal(:kill)
+
+    expect office(command) == "OK"
+    expect fetch(key, bursts: 3).stdout() == "FINAL chart for BIRCH, trip T1, edition 1\n"
+    for station in ["H1", "H2", "H3", "H4", "H5", "BIRCH"] {
+      expect page_of(station) == expected_page(station, 1, true, crowd)
+    }
+
+    wait(round_time)
+    expect office("status T1").count(`"state":"ready"`) == 6
+  })
+}
+
+type Mishap = line_removed | page_deleted | new_key
+
+test "a saved chart is corrected, unless its page was altered or deleted or the key is new" {
+  with_server(() => {
+    for command in [sample_trip, chart_command(1, "09:05", crowd)] {
+      expect office(command) == "OK"
+    }
+
+    var key = new_key("ann")
+    fetch(key, bursts: 3).signal(:kill)
+    first = expected_page("BIRCH", 1, false, crowd)
+    expect page_of("BIRCH") == first
+
+    mishap: Mishap? = each(none, :line_removed, :page_deleted, :new_key)
+    match mishap {
+      none => {}
+      some(:line_removed) =>
+        host("train").write_file(page_file("BIRCH"), first.replace("A 7\t{crowd[6]}\tto ELM\n", ""))
+      some(:page_deleted) => delete_page("BIRCH")
+      some(:new_key) => key = new_key("ann")
+    }
+
+    passengers: List<Text> = ["Ben"] + crowd[1..]
+    expect office(chart_command(2, none, passengers)) == "OK"
+    _ = fetch(key, bursts: 1)
+    last = expected_page("BIRCH", 2, true, passengers)
+    expect (page_of("BIRCH") == last) == (mishap is none)
+    expect office("status T1").contains(`"has":{"provisional":1}`) == (mishap is none)
+    wait(round_time * 2)
+    expect page_of("BIRCH") == last
+  })
+}
