@@ -89,3 +89,93 @@ test "a saved chart is corrected, unless its page was altered or deleted or the 
     expect page_of("BIRCH") == last
   })
 }
+
+// ## Any history of restarts
+
+type Station = ash | birch
+
+// What happens while the handheld is off.
+type Event =
+  | published(Station)
+  | deleted(Station)
+  | altered(Station, Alteration)
+  | key_replaced
+  | power_failed
+
+type Alteration = emptied | cut_short | renamed | relabeled | added_to
+
+fn Alteration.of(self, page: Str) -> Text {
+  match self {
+    :emptied => ""
+    :cut_short => copy page[..page.size - 1]
+    :renamed => page.replace("Asha", "Isha")
+    :relabeled => page.replace("PROVISIONAL", "FINAL")
+    :added_to => "{page}A 99\tZed\tto ELM\n"
+  }
+}
+
+type Events = List<Event> where it.size <= 4
+type Pauses = List<Events> where it.size <= 5
+
+// Each edition changes one seat, so it comes as a correction if the handheld has an older one.
+fn passengers_of(edition: Int) -> List<Text> { List.filled(30, "Asha") + ["Guest {edition}"] }
+
+test "a restarted handheld has just the editions whose pages are as its key left them" (
+  pauses: Pauses,
+) {
+  with_server(() => {
+    expect office(sample_trip) == "OK"
+    var key = new_key("ann"), newest = Map<Text, Int>(), intact = Map<Text, Int>()
+    first: Events = [:published(:ash), :published(:birch)]
+    for events in [first] + pauses {
+      for event in events {
+        match event {
+          :published(at) => {
+            station = at.name.upper_ascii()
+            newest[station] = (newest.get(station) else 0) + 1
+            command = chart_command(newest[station], "09:05", passengers_of(newest[station]))
+            expect office(command.replace("BIRCH", station)) == "OK"
+          }
+          :deleted(at) => {
+            delete_page(at.name.upper_ascii())
+            _ = intact.swap_remove(at.name.upper_ascii())
+          }
+          :altered(at, alteration) => {
+            station = at.name.upper_ascii()
+            if intact.swap_remove(station) is not none and page_of(station) is some(page) {
+              host("train").write_file(page_file(station), alteration.of(page))
+            }
+          }
+          :key_replaced => {
+            key = new_key("ann")
+            intact.clear()
+          }
+          :power_failed => {
+            host("train").power_loss()
+            host("train").start()
+          }
+        }
+      }
+
+      handheld = fetch(key, bursts: 1)
+      status = office("status T1")
+      wait(round_time)
+      handheld.signal(:kill)
+      for station, edition in newest {
+        held = intact.get(station)
+        shown = if held is some(number) {
+          state = if number == edition { "ready" } else { "correcting" }
+          "\"{state}\",\"has\":\{\"provisional\":{number}}"
+        } else {
+          `"sending"`
+        }
+
+        expect status.contains("\{\"station\":\"{station}\",\"state\":{shown}}")
+        expect handheld.stdout().count(station) == if held == edition { 0 } else { 1 }
+        expect page_of(station) == expected_page(station, edition, false, passengers_of(edition))
+      }
+
+      intact = copy newest
+    }
+  })
+}
