@@ -3,22 +3,22 @@
 ## Open questions
 Each was tried. The spec doesn't settle them, so the program is as it was.
 1. **Should a provisional chart go in place of a final one that's too large to be in time?** The newest edition is always sent. On weak signal, a chart that was awaited at 5 seats and came out at 500 left the conductor with none at the station.
-2. **Should a restarted handheld tell the server which charts it has saved?** It fetches them all again. Those for stations ahead still go in order, so a large one that it already has can use up the signal that a later, missing one needs.
-3. **Should last positions be saved?** A trip teaches nothing of a dead zone if its handheld or the server restarts while it's in there, or before a trip that finished in there is ended. If that happens on every trip, the map keeps signal that's gone.
-4. **Should the office be able to cancel a trip, as well as end it?** Ending one that never left marks its whole route dead. With four trips or fewer on record, one such trip stops all waiting there, and otherwise two in eight do.
-5. **Should an edition be kept while it's being sent?** Only the last 32 are. With a new edition every 4 s and one round in three getting through, a 2,000-seat chart started over and over, and never came.
-6. **Should a conductor's own file be kept if it has a chart's name?** The chart replaces it without warning. A link or a folder of that name makes the handheld exit. And a chart whose first line has been edited counts as the conductor's own, so it stays in view on the next trip.
-7. **Should a handheld's reports be limited?** Whoever has a key is believed. One forged report can mark the whole line dead for that trip, at a cost of 40,000 saved rows. Other conductors were still answered within 20 ms during 500 of those.
+2. **Should last positions be saved?** A trip teaches nothing of a dead zone if its handheld or the server restarts while it's in there, or before a trip that finished in there is ended. If that happens on every trip, the map keeps signal that's gone.
+3. **Should the office be able to cancel a trip, as well as end it?** Ending one that never left marks its whole route dead. With four trips or fewer on record, one such trip stops all waiting there, and otherwise two in eight do.
+4. **Should an edition be kept while it's being sent?** Only the last 32 are. With a new edition every 4 s and one round in three getting through, a 2,000-seat chart started over and over, and never came.
+5. **Should a conductor's own file be kept if it has a chart's name?** The chart replaces it without warning. A link or a folder of that name makes the handheld exit. And a chart whose first line has been edited counts as the conductor's own, so it stays in view on the next trip.
+6. **Should a handheld's reports be limited?** Whoever has a key is believed. One forged report can mark the whole line dead for that trip, at a cost of 40,000 saved rows. Other conductors were still answered within 20 ms during 500 of those.
 
 ## Rules that must always hold
 1. A provisional chart always says that it's provisional.
-2. A correction changes only the edition that it was made for, and the result is exactly the newer edition.
+2. A correction changes only the edition that it was made for, across restarts too, and the result is exactly the newer edition.
 3. The server never waits for a final chart when its own estimate says that the chart would then be late.
 4. A chart with a part missing is never shown or reported as ready.
 5. The server never counts on signal where no earlier trip found any.
 6. A conductor gets the passengers of their own coaches only, and a stranger gets nothing.
 7. Once a handheld is started for today's trip, no other trip's chart is among its charts. A folder shows only the charts fetched with the key that it was last started with.
 8. Restarting a handheld with the same key never costs it a chart, even with no signal.
+9. After a restart, a handheld reports an edition only if that edition's whole page is in its folder, fetched with this key.
 
 ## Other rules
 
@@ -47,10 +47,11 @@ Each was tried. The spec doesn't settle them, so the program is as it was.
 - A trip can't be edited, and is kept until it's ended. Its name can then be used again, with new keys.
 - A chart is refused if any seat is in a coach with no conductor. Two conductors may share a coach.
 - After a restart, `status` shows nothing for a conductor until their next report.
-- A restarted handheld fetches its charts again. It exits if it can't save one.
+- A handheld exits if it can't save a chart.
 
 ### The handheld's folder
 - A file is a chart if it's named `TRIP.STATION.txt` and begins with a heading for that trip and station. A copy under another name is the conductor's own, and so is a symbolic link.
+- Pages are checked only when the handheld starts. One that can't be read then counts as missing, and the reason is logged.
 - A start with another key fails if a file with a chart's name can't be read, or if `earlier` is a symbolic link.
 - The folder changes keys only once every chart has been moved. Until then, the old key keeps those that are left.
 - Charts in `earlier` are never brought back or cleared out, even if their key is used again.

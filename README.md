@@ -31,9 +31,11 @@ The handheld reads positions from its input, in kilometers, and runs until it's 
 
 A folder serves one key at a time, and a handheld learns of a new trip only by being started with its key. Until then, it still shows the last trip's charts.
 
-Started with the same key, the handheld keeps its charts. Started with any other, even a new one for the same trip, it first moves them into the subfolder `earlier`, replacing any of the same name there. That needs no signal, and files that aren't charts stay put. If it can't move one, it says why and exits with 1, and the next start finishes the job.
+Started with the same key, the handheld carries on with the editions that it has saved. It fetches none of them again, and gets their corrections as usual. A chart whose page has since been deleted or altered counts as missing, and is fetched whole.
 
-The hidden file `.key-fingerprint` has a hash of the folder's key, and never its secret. Without that file, the charts count as another key's.
+Started with any other key, even a new one for the same trip, it first moves them into the subfolder `earlier`, replacing any of the same name there. That needs no signal, and files that aren't charts stay put. If it can't move one, it says why and exits with 1, and the next start finishes the job.
+
+The hidden file `.key-fingerprint` has a hash of the folder's key, and never its secret. Without that file, the charts count as another key's. The hidden subfolder `.receipts` has a copy of each chart, passengers included, to check its page against. A page without one is fetched again, and a start with another key deletes them all.
 
 ## The office's commands
 
@@ -76,9 +78,13 @@ The proofs are about calls that return, and take Stet's libraries on trust. None
 An estimate can be wrong. If signal fails where earlier trips had it, the train far outruns its timetable, or the final chart is much larger than the provisional one, a chart that was waited for can still be late.
 
 ### No partial chart is ready
-- **Proved:** A handheld's chart changes only when every block of one transfer has come, and only to a newer edition. The last block of a transfer that it has a use for does give the chart that was sent. Its reports name exactly the charts that it has completed since it started, and each is saved before a report names it. A page has a line for every seat of its chart, and no others. `status` says `ready` exactly when the handheld reported a complete edition and none is newer, and calls it final only if it is.
+- **Proved:** A handheld's chart changes only when every block of one transfer has come, and only to a newer edition. The last block of a transfer that it has a use for does give the chart that was sent. Its reports name exactly the charts that it started with or has completed since, and each is saved before a report names it. A page has a line for every seat of its chart, and no others. `status` says `ready` exactly when the handheld reported a complete edition and none is newer, and calls it final only if it is.
 - **Checked at run time:** Each transfer's SHA-256.
 - **Only tested:** The wording of a seat's line, the order of the lines, and the file's name. Finding each conductor's last report for `status`, and writing the reply. That lost blocks are asked for until they come.
+
+### A restart carries on from whole pages only
+- **Proved:** A handheld starts with a chart only if the page in its folder is exactly that chart's, and the chart's receipt has a checksum made with this key's fingerprint. Each chart's receipt is saved before its page, for the stop that it was sent for, and older ones are removed only afterward.
+- **Only tested:** That every intact chart is found, even after a crash or a power failure in the middle of a save. Writing and removing the receipts, and that a damaged one or another key's has the wrong checksum.
 
 ### No faith in unknown signal
 - **Proved:** A reply that a handheld heard is credited only to the cell that it reported from. A cell's history gains an answer only from a measurement that has one, and its rate is 0 without one. A forecast gives a cell no rate but its own saved one, and expects nothing of a cell that has none.

@@ -1,5 +1,6 @@
 // Whole journeys, with the real server and the real handheld on two simulated machines. The train
 // leaves ASH at 09:00 and reaches BIRCH, 10 km on, at 09:10.
+import io
 import server/scenarios { HostProcess, heal_network, host, partition, power_loss, start, wait }
 import ./scene {
   chart_command, new_key, office, sample_trip, switch_on, trip_with_halts, with_server,
@@ -130,6 +131,7 @@ test "a restart doesn't spend the last of the signal on stations that are behind
     ride(first, 0, 7, has_signal: true)
     expect first.stdout().lines().size == 5
     first.signal(:kill)
+    host("train").run_function(() => io.remove_tree("charts"))  // So all five are missing again.
 
     expect office(chart_command(2, none, ["Ben"])) == "OK"
     second = switch_on(key)

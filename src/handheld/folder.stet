@@ -1,5 +1,6 @@
 // The conductor's folder of charts, which serves one key at a time. A trip's name is used again, so
 // a page can't say which day it's for. A hidden file says which key fetched the folder's pages.
+import bytes { Bytes }
 import codec
 import io
 import sha256
@@ -9,6 +10,13 @@ import /share/wire { Credential }
 
 // Only `open` makes one, so no chart can be saved beside another key's.
 pub type Folder { path: Path, owner: Text }
+
+// A page doesn't have all that a report or a correction needs, so each has a receipt that does.
+data Receipt { stop: u8, chart: Chart }
+Receipt is Bytes { is_saved = true }
+
+const receipts = ".receipts"  // the hidden subfolder that they're in
+const checksum_size = 32
 
 pub data Taken {}
 
@@ -53,9 +61,20 @@ pub fn open(path: Path, key: Credential) -> Folder {
 }
 
 // Fails if another handheld has since been started on the folder, with another key.
-pub fn Folder.save(self, ready: Chart) {
+pub fn Folder.save(self, stop: u8, ready: Chart) {
   claim before belongs_to(_, _) { io.lock returned _ }
   claim before io.save(_, _) { last belongs_to(@path, @owner) returned true }
+  claim before Folder.add_receipt(_, _) { last belongs_to(@path, @owner) returned true }
+
+  // The old page and the new one both have receipts while one replaces the other. So a crash costs
+  // neither.
+  claim before io.save(_, _) {
+    last Folder.add_receipt(_, receipt) returned _
+      and receipt.stop == stop
+      and identical(receipt.chart, ready)
+  }
+
+  claim before Folder.remove_other_receipts(_, _) { io.save returned _ }
 
   // The whole page is written under the chart's own name, by a save that a crash can't tear.
   claim before io.save(file, page, durable) {
@@ -63,14 +82,24 @@ pub fn Folder.save(self, ready: Chart) {
   }
 
   claim if succeeds { io.save returned _ }
-  claim never uses files except [io.lock, belongs_to, io.save]
+  claim never uses files except [
+    io.lock,
+    belongs_to,
+    Folder.add_receipt,
+    io.save,
+    Folder.remove_other_receipts,
+  ]
 
   _lock = io.lock("{@path}/")
   if not belongs_to(@path, @owner) { fail Taken {} }
+  receipt = Receipt { stop, chart: ready }
+  @add_receipt(receipt)
   io.save(page_file(@path, ready.label), ready.page())
+  @remove_other_receipts(receipt)
 }
 
-fn page_file(folder: Path, label: Label) -> Path { "{folder}/{label.trip}.{label.station}.txt" }
+fn page_name(label: Label) -> Text { "{label.trip}.{label.station}.txt" }
+fn page_file(folder: Path, label: Label) -> Path { "{folder}/{page_name(label)}" }
 
 // This tells keys apart, and doesn't give away their secrets.
 fn fingerprint(key: Credential) -> Text { codec.hex(sha256.sha256(key.id + key.secret)) + "\n" }
@@ -104,6 +133,8 @@ fn put_charts_away(folder: io.Folder) {
     folder.remove(name, durable: false)  // A rename does nothing if both names link to one file.
   }
 
+  folder.remove_tree(receipts, durable: false)
+
   // These also cover the moves of a start that was killed before it got this far.
   folder.sync("earlier")
   folder.sync()
@@ -120,4 +151,89 @@ fn is_chart(folder: io.Folder, name: Str) -> Bool {
     opening = "{status} chart for {station}, trip {trip}, edition "
     file.read_exact(0, opening.size) is some(found) and found == opening.bytes
   })
+}
+
+// ## Receipts
+
+// Returns the chart for each stop whose page is still as this key saved it.
+pub fn Folder.saved_charts(self) -> Map<u8, Chart> {
+  claim if succeeds {
+    every stop, chart in result {
+      any Folder.intact_receipt(_, _, _) returned found {
+        found is some(receipt) and receipt.stop == stop and identical(receipt.chart, chart)
+      }
+    }
+  }
+
+  claim before Folder.intact_receipt(checker, _, _) {
+    identical(checker, self) and io.lock returned _
+  }
+
+  claim before io.Folder.open_to_read(opened) { opened == @path }
+  claim never uses files except [files.read, io.lock]
+
+  _lock = io.lock("{@path}/")
+  folder = io.Folder.open_to_read(@path)
+  var charts = Map<u8, Chart>()
+  names = folder.list_names(receipts) catch io.Error { reason: :missing, .. } { return charts }
+  for name in names {
+    found = @intact_receipt(folder, name) catch e {
+      if e.reason is not :missing { Log.line("a saved chart counts as missing: {e}") }
+      continue
+    }
+
+    if found is some(receipt) { charts.put(receipt.stop, receipt.chart) }
+  }
+
+  charts
+}
+
+// Returns none if the receipt is damaged or another key's, or if the page isn't its chart's.
+fn Folder.intact_receipt(self, folder: io.Folder, name: Str) -> Receipt? {
+  claim if succeeds and result is some(receipt) {
+    last io.Folder.read(_, file, _) returned page
+      and file == page_name(receipt.chart.label)
+      and page == receipt.chart.page().bytes
+  }
+
+  claim if succeeds and result is some(receipt) {
+    any io.Folder.read(_, _, _) returned saved {
+      saved.size >= checksum_size
+        and saved[..checksum_size] == checksum(@owner, saved[checksum_size..])
+        and identical(bytes.try_decode<Receipt>(saved[checksum_size..]), some(receipt))
+    }
+  }
+
+  saved = folder.read("{receipts}/{name}")
+  if saved.size < checksum_size { return none }
+  contents = saved[checksum_size..]
+  if saved[..checksum_size] != checksum(@owner, contents) { return none }
+
+  receipt = try bytes.try_decode<Receipt>(contents)
+  page = folder.read(page_name(receipt.chart.label))
+  if page == receipt.chart.page().bytes { receipt } else { none }
+}
+
+fn Folder.add_receipt(self, receipt: Receipt) {
+  folder = io.Folder.open_to_edit(@path)
+  contents = bytes.encode(receipt)
+  folder.make_folders(receipts)
+  folder.save("{receipts}/{receipt.name()}", checksum(@owner, contents) + contents)
+}
+
+// Removes those of the same stop's other editions.
+fn Folder.remove_other_receipts(self, kept: Receipt) {
+  folder = io.Folder.open_to_edit(@path).subfolder(receipts)
+  for name in folder.list_names() {
+    if name.starts_with("{kept.stop}.") and name != kept.name() {
+      folder.remove(name, durable: false)
+    }
+  }
+}
+
+fn Receipt.name(self) -> Text { "{@stop}.{@chart.label.edition}" }
+
+// With the key's fingerprint in it, no other key's receipt passes.
+fn checksum(owner: Str, contents: [u8]) -> List<u8> {
+  copy sha256.sha256(concat([owner, contents]))[..]
 }

@@ -13,8 +13,8 @@ fn name_of(chart: Chart) -> Text { "{chart.label.trip}.{chart.label.station}.txt
 
 test "any chart that can be saved is kept for its own key, and moved for another" (chart: Chart) {
   key = key_of(1)
-  open("charts", key).save(chart)
-  _ = open("charts", key)
+  open("charts", key).save(1, chart)
+  expect open("charts", key).saved_charts() == Map.of_pairs([(u8(1), chart)])
   expect io.read_text("charts/{name_of(chart)}") == chart.page()
 
   other = key_of(2)
@@ -26,7 +26,7 @@ test "any chart that can be saved is kept for its own key, and moved for another
 const monday = chart_of(1, :final, [(7, "Monday Passenger")])
 
 test "a chart that's already linked into earlier is still moved" {
-  open("charts", key_of(1)).save(monday)
+  open("charts", key_of(1)).save(1, monday)
   io.make_folders("charts/earlier")
   file_details.make_hard_link("charts/T1.BIRCH.txt", "charts/earlier/T1.BIRCH.txt")
   _ = open("charts", key_of(2))
@@ -35,7 +35,7 @@ test "a chart that's already linked into earlier is still moved" {
 }
 
 test "a symbolic link is neither moved nor moved into" {
-  open("charts", key_of(1)).save(monday)
+  open("charts", key_of(1)).save(1, monday)
   file_details.make_symlink("T1.BIRCH.txt", "charts/my.next.txt")
   file_details.make_symlink(".", "charts/earlier")
   expect open("charts", key_of(2)) fails io.Error { reason: :link, .. }
@@ -53,7 +53,7 @@ const tuesday = chart_of(1, :final, [(7, "Tuesday Passenger")])
 
 fn save_mondays() {
   folder = open("charts", key_of(1))
-  for chart in mondays { folder.save(chart) }
+  for i, chart in mondays { folder.save(u8(i + 1), chart) }
 }
 
 fn expect_mondays_in(folder: Path) {
@@ -64,7 +64,7 @@ fn expect_mondays_in(folder: Path) {
 
 // Returns true if Tuesday's chart was saved.
 fn run_tuesday() -> Bool {
-  open("charts", key_of(2)).save(tuesday) catch _ { return false }
+  open("charts", key_of(2)).save(1, tuesday) catch _ { return false }
   true
 }
 
@@ -112,4 +112,96 @@ test "a start that can't read the folder's key, or what may be a chart, fails an
   Fs.denied = []
   _ = open("charts", key_of(1))
   expect_mondays_in("charts")
+}
+
+// ## Receipts
+
+fn saved_for(key: u8) -> List<Chart> { open("charts", key_of(key)).saved_charts().values() }
+
+const editions = [
+  chart_of(1, provisional, [(7, "Asha")]),
+  chart_of(2, provisional, [(7, "Ben")]),
+  chart_of(3, :final, [(7, "Chen")]),
+]
+
+fn expect_the_shown_edition_to_be_kept() {
+  page = io.read_text("charts/T1.BIRCH.txt")
+  expect saved_for(1).map(chart => chart.page()) == [page]
+}
+
+test "wherever the power fails in a save, the edition on the page is carried on with" {
+  open("charts", key_of(1)).save(1, editions[0])
+  for edition in editions[1..] {
+    folder = open("charts", key_of(1))
+    changes = each(0..=20)
+    Disk.power_loss_after = changes
+    folder.save(1, edition) catch _ {
+      expect changes < 20  // So no change was left out.
+    }
+
+    Disk.restart(each(0..3))
+    expect_the_shown_edition_to_be_kept()
+  }
+}
+
+test "after crashes or a failing disk, the edition on the page is carried on with" {
+  open("charts", key_of(1)).save(1, editions[0])
+  simulate(() => sim.with_crashes(() => {
+    open("charts", key_of(1)).save(1, editions[1]) catch _ {}
+  }))
+
+  Disk.restart(Sim.below(9))
+  expect_the_shown_edition_to_be_kept()
+}
+
+test "a stop keeps one receipt, and takes no other stop's away" {
+  folder = open("charts", key_of(1))
+  folder.save(11, mondays[1])
+  for edition in editions { folder.save(1, edition) }
+  expect io.list_names("charts/.receipts") == ["1.3", "11.2"]
+}
+
+test "a chart with a damaged receipt is missing, and the others aren't" {
+  save_mondays()
+  var saved = io.read("charts/.receipts/1.1")
+  at = each(0..saved.size)
+  if each(true, false) { saved[at] ^= 1 } else { saved.truncate(at) }
+  io.save("charts/.receipts/1.1", saved)
+  expect saved_for(1) == [mondays[1]]
+}
+
+test "a chart whose page can't be read, or is now a folder or a link, is missing" {
+  save_mondays()
+  match each(1..=3) {
+    1 => Fs.denied = ["charts/T1.BIRCH.txt"]
+    2 => {
+      io.remove("charts/T1.BIRCH.txt")
+      io.make_folders("charts/T1.BIRCH.txt")
+    }
+    else => {
+      io.rename("charts/T1.BIRCH.txt", "charts/mine.txt")
+      file_details.make_symlink("mine.txt", "charts/T1.BIRCH.txt")
+    }
+  }
+
+  expect saved_for(1) == [mondays[1]]
+}
+
+test "a page that was saved before there were receipts stays, and counts as missing" {
+  save_mondays()
+  io.remove_tree("charts/.receipts")
+  expect saved_for(1).is_empty()
+  expect_mondays_in("charts")
+}
+
+test "another key's page and receipt count for nothing, even if they're put back" {
+  save_mondays()
+  receipt = io.read("charts/.receipts/1.1")
+  _ = open("charts", key_of(2))
+  expect not io.exists("charts/.receipts")
+
+  io.make_folders("charts/.receipts")
+  io.save("charts/.receipts/1.1", receipt)
+  io.save("charts/T1.BIRCH.txt", monday.page())
+  expect saved_for(2).is_empty()
 }

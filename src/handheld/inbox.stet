@@ -98,10 +98,20 @@ pub type Inbox {
   token: u64 = 0,
   heard: Heard = Heard {},
   pub readonly trays: List<Tray> = [],  // by stop
-  current_stop: u8 = 0,                 // the stop that the latest block was for
+  pub readonly current_stop: u8 = 0,    // the stop that the latest block was for
 }
 
-pub fn Inbox.new(boot: u32) -> Inbox { Inbox { boot } }
+// `saved` has the charts that it had before a restart, by stop.
+pub fn Inbox.new(boot: u32, saved: Map<u8, Chart> = Map()) -> Inbox {
+  claim every stop: u8 {
+    identical(result.tray(stop), Tray { ready: saved.get(stop) })
+  }
+
+  claim result.trays.size <= 256
+
+  count = if saved.keys().max() is some(last) { Int(last) + 1 } else { 0 }
+  Inbox { boot, trays: List.filled_by(count, stop => Tray { ready: saved.get(u8(stop)) }) }
+}
 
 // Begins the next round.
 pub fn Inbox.report(edit self, position: Meters?) -> Report {
@@ -149,6 +159,7 @@ pub fn Inbox.receive(edit self, reply: Reply) -> Chart? {
   // A chart is returned only for the last block of its transfer, and is newer than the one before.
   claim if result is some(newer) {
     reply.content is :block(block)
+      and @current_stop == block.transfer.stop
       and (old self).tray(block.transfer.stop).is_completed_by(block)
       and if (old self).tray(block.transfer.stop).ready is some(older) {
         older.label.edition < newer.label.edition

@@ -49,8 +49,8 @@ fn read_positions() {
   _ = tasks.sleep(forever)
 }
 
-fn save(charts: Folder, ready: Chart) {
-  charts.save(ready)
+fn save(charts: Folder, stop: u8, ready: Chart) {
+  charts.save(stop, ready)
   Console.print(ready.label.heading())
 }
 
@@ -61,8 +61,11 @@ fn report_on(socket: net.Socket, key: Credential, edit inbox: Inbox, charts: Fol
     last Credential.open returned some(:reply(opened)) and opened == reply
   }
 
-  claim before Folder.save(_, page) {
-    last Inbox.receive returned some(ready) and identical(ready, page)
+  claim before Folder.save(_, stop, page) {
+    last Inbox.receive(_, reply) returned some(ready)
+      and identical(ready, page)
+      and reply.content is :block(block)
+      and block.transfer.stop == stop
   }
 
   // No chart is passed over, since the next reply waits until it's saved.
@@ -96,14 +99,14 @@ fn report_on(socket: net.Socket, key: Credential, edit inbox: Inbox, charts: Fol
       some(:reply(reply)) = key.open(datagram) else continue
 
       // If this fails, the program ends before it can report the chart as ready.
-      if inbox.receive(reply) is some(ready) { save(charts, ready) }
+      if inbox.receive(reply) is some(ready) { save(charts, inbox.current_stop, ready) }
     }
   }
 }
 
 spec fn is_last_chart_saved() -> Bool {
   if last Inbox.receive returned some(ready) {
-    last Folder.save(_, page) returned _ and identical(page, ready)
+    last Folder.save(_, _, page) returned _ and identical(page, ready)
   }
 }
 
@@ -111,7 +114,14 @@ fn stay_in_touch(server: settings.Peer, key: Credential, charts: Folder) {
   // Each chart is on disk before any report names it.
   claim before Inbox.report(_, _) { is_last_chart_saved() }
 
-  var inbox = Inbox(u32(Random.below(1 << 32)))
+  // It begins with the charts that this folder still has, and no others.
+  claim before Inbox.new(_, held) {
+    last Folder.saved_charts(from) returned saved
+      and identical(from, charts)
+      and identical(saved, held)
+  }
+
+  var inbox = Inbox(u32(Random.below(1 << 32)), charts.saved_charts())
   loop {
     if Udp.connect(server.host, server.port) is :ok(socket) {
       report_on(socket, key, edit inbox, charts)
@@ -127,15 +137,19 @@ fn stay_in_touch(server: settings.Peer, key: Credential, charts: Folder) {
 claim before Credential.seal(signer, _) { folder.open(_, signer) returned _ }
 claim before Udp.write(_, _) { folder.open returned _ }
 
-// One folder is opened, for the key that checks every reply, and charts are saved nowhere else.
+// One folder is opened, for the key that checks every reply, and charts are kept nowhere else.
 claim before folder.open(_, _) { not folder.open called }
 claim before Credential.open(checker, _) { folder.open(_, checker) returned _ }
 
-claim before Folder.save(into, _) {
+claim before Folder.save(into, _, _) {
   any folder.open(_, _) returned opened { identical(opened, into) }
 }
 
-claim never uses files except [folder.open, Folder.save]
+claim before Folder.saved_charts(from) {
+  any folder.open(_, _) returned opened { identical(opened, from) }
+}
+
+claim never uses files except [folder.open, Folder.saved_charts, Folder.save]
 
 fn main() -> u8 {
   system.private_file_modes()  // The charts have passengers' names.
