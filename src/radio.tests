@@ -314,3 +314,54 @@ test "on a slow link that's as it was, an overdue chart still beats the dead zon
     expect phone.edition() == 1
   })
 }
+
+// ## Ending and canceling trips
+
+// Reports at every 250 m, with full signal.
+fn Phone.travel(edit self, from: Meters, to: Meters) {
+  for step in 0..=(to - from).abs() / 250 {
+    _ = @round(Meters(from + step * 250 * (to - from).sign()))
+  }
+}
+
+fn run_good_trips(count: Int) {
+  for _ in 0..count {
+    expect office(sample_trip) == "OK"
+    var phone = greeted_phone("ann")
+    phone.travel(0, 10_000)
+    expect office("end T1") == "OK"
+  }
+}
+
+fn restart_server() {
+  kill()
+  start([])
+}
+
+test "a canceled trip is gone for good, and leaves the map as it was" {
+  with_server(() => {
+    run_good_trips(3)
+    map = office("map")
+    expect map == `OK [{"from_km":0.000,"to_km":10.000,"bytes_per_second":2048}]`
+    trip = sample_trip.replace("T1", "T4")
+    for command in [trip, chart_command(1, none, ["Asha"]).replace("T1", "T4")] {
+      expect office(command) == "OK"
+    }
+
+    var phone = Phone { name: "ann", key: new_key("ann", trip: "T4") }
+    for _ in 0..4 { expect not phone.round(0).is_empty() }
+
+    expect office("cancel T4") == "OK"
+    if each(false, true) { restart_server() }
+    expect office("map") == map and phone.round(0).is_empty()
+    for command in ["status T4", "cancel T4", "cancel ../T4"] {
+      expect office(command) == "ERR there's no such trip"
+    }
+
+    for command in [trip.replace("bo", "cy"), chart_command(1, "09:05", []).replace("T1", "T4")] {
+      expect office(command) == "OK"
+    }
+
+    expect phone.round(0).is_empty()
+  })
+}
