@@ -365,3 +365,40 @@ test "a canceled trip is gone for good, and leaves the map as it was" {
     expect phone.round(0).is_empty()
   })
 }
+
+// One report, from anywhere on the route.
+data Sighting { is_from_ann: Bool, position: OnRoute? }
+type OnRoute = Int where 0 <= it <= 10_000
+type Sightings = List<Sighting> where it.size <= 8
+
+test "wherever a trip got to, canceling it keeps what it measured and adds nothing" (
+  sightings: Sightings,
+  has_restarted: Bool,
+) {
+  with_server(() => {
+    expect office(sample_trip) == "OK"
+    var phones = [greeted_phone("ann"), greeted_phone("bo")]
+    for seen in sightings {
+      _ = phones[if seen.is_from_ann { 0 } else { 1 }].round(seen.position)
+    }
+
+    map = office("map")
+    if has_restarted { restart_server() }
+    expect office("cancel T1") == "OK" and office("map") == map
+  })
+}
+
+test "when one clerk ends a trip as another cancels it, the map goes by the one who succeeds" {
+  with_server(() => {
+    expect office(sample_trip) == "OK"
+    var phone = greeted_phone("ann")
+    phone.travel(0, 1_000)
+    map = office("map")
+    replies = simulate(only: [], () => {
+      tasks.map_index(2, i => office(if i == 0 { "cancel T1" } else { "end T1" }, "clerk-{i}"))
+    })
+
+    expect replies.sorted() == ["ERR there's no such trip", "OK"]
+    expect (office("map") == map) == (replies[0] == "OK")
+  })
+}
