@@ -4,10 +4,9 @@
 Each was tried. The spec doesn't settle them, so the program is as it was.
 1. **Should a provisional chart go in place of a final one that's too large to be in time?** The newest edition is always sent. On weak signal, a chart that was awaited at 5 seats and came out at 500 left the conductor with none at the station.
 2. **Should last positions be saved?** A trip teaches nothing of a dead zone if its handheld or the server restarts while it's in there, or before a trip that finished in there is ended. If that happens on every trip, the map keeps signal that's gone.
-3. **Should the office be able to cancel a trip, as well as end it?** Ending one that never left marks its whole route dead. With four trips or fewer on record, one such trip stops all waiting there, and otherwise two in eight do.
-4. **Should an edition be kept while it's being sent?** Only the last 32 are. With a new edition every 4 s and one round in three getting through, a 2,000-seat chart started over and over, and never came.
-5. **Should a conductor's own file be kept if it has a chart's name?** The chart replaces it without warning. A link or a folder of that name makes the handheld exit. And a chart whose first line has been edited counts as the conductor's own, so it stays in view on the next trip.
-6. **Should a handheld's reports be limited?** Whoever has a key is believed. One forged report can mark the whole line dead for that trip, at a cost of 40,000 saved rows. Other conductors were still answered within 20 ms during 500 of those.
+3. **Should an edition be kept while it's being sent?** Only the last 32 are. With a new edition every 4 s and one round in three getting through, a 2,000-seat chart started over and over, and never came.
+4. **Should a conductor's own file be kept if it has a chart's name?** The chart replaces it without warning. A link or a folder of that name makes the handheld exit. And a chart whose first line has been edited counts as the conductor's own, so it stays in view on the next trip.
+5. **Should a handheld's reports be limited?** Whoever has a key is believed. One forged report can mark the whole line dead for that trip, at a cost of 40,000 saved rows. Other conductors were still answered within 20 ms during 500 of those.
 
 ## Rules that must always hold
 1. A provisional chart always says that it's provisional.
@@ -19,6 +18,7 @@ Each was tried. The spec doesn't settle them, so the program is as it was.
 7. Once a handheld is started for today's trip, no other trip's chart is among its charts. A folder shows only the charts fetched with the key that it was last started with.
 8. Restarting a handheld with the same key never costs it a chart, even with no signal.
 9. After a restart, a handheld reports an edition only if that edition's whole page is in its folder, fetched with this key.
+10. Canceling a trip counts no track as dead.
 
 ## Other rules
 
@@ -26,7 +26,7 @@ Each was tried. The spec doesn't settle them, so the program is as it was.
 - A cell's likely rate is the lower quartile of the last eight trips through it, in either direction. A trip counts once, however many handhelds it has.
 - Plans count on half the lowest rate of a cell and its two neighbors.
 - A dead zone is learned when a handheld reports a position from its far side, if neither it nor the server has restarted meanwhile. The lost rounds are spread evenly between the positions on either side, and rounds that were heard with no position count for nothing.
-- When a trip is ended, its route counts as dead for that trip beyond the furthest of its handhelds' last positions, even if it was canceled partway. A restart or a new key forgets a last position.
+- When a trip is ended, its route counts as dead for that trip beyond the furthest of its handhelds' last positions. A restart or a new key forgets a last position.
 - A reply counts only if it's heard before the next report. So a stretch where every reply takes over 2 s shows as dead, though charts still get through it.
 - A measurement that can't be saved is logged and dropped, and charts still go out.
 
@@ -44,7 +44,7 @@ Each was tried. The spec doesn't settle them, so the program is as it was.
 ### The office and the handheld
 - The office numbers the editions, from 1 to 65,535. They have to rise, and may skip.
 - A final chart can't be amended. The office is refused any edition after a final one.
-- A trip can't be edited, and is kept until it's ended. Its name can then be used again, with new keys.
+- A trip can't be edited, and is kept until it's ended or canceled. Its name can then be used again, with new keys.
 - A chart is refused if any seat is in a coach with no conductor. Two conductors may share a coach.
 - After a restart, `status` shows nothing for a conductor until their next report.
 - A handheld exits if it can't save a chart.

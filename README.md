@@ -49,9 +49,10 @@ Each is one line, and is answered by one line that begins with `OK` or `ERR`. An
 | `key TRIP CONDUCTOR` | Returns a new key for that conductor's handheld, and revokes the last one. |
 | `status TRIP` | Shows each conductor's last report, and the edition that they have for each station. Its state is `unpublished`, `waiting`, `sending`, `correcting` or `ready`. |
 | `map` | Shows the likely delivery rates along the line. |
-| `end TRIP` | Deletes the trip, its charts and its keys. What it taught the map is kept. |
+| `end TRIP` | Deletes the trip, its charts and its keys. What it taught the map is kept, and the rest of its route, beyond where it was last heard, counts as dead. |
+| `cancel TRIP` | Does the same for a trip that didn't run, or was cut short, but counts none of its route as dead. |
 
-The limits are 10,000 km, 10,000 trips that haven't been ended, 200 stops and 32 conductors in a trip, 32 coaches for a conductor, 2,000 seats in a chart, and 1 MiB in a line. Names have up to 24 letters, digits, dashes or underscores, and a passenger's has up to 100 bytes.
+The limits are 10,000 km, 10,000 trips that haven't been ended or canceled, 200 stops and 32 conductors in a trip, 32 coaches for a conductor, 2,000 seats in a chart, and 1 MiB in a line. Names have up to 24 letters, digits, dashes or underscores, and a passenger's has up to 100 bytes.
 
 ## The handhelds' protocol
 
@@ -87,11 +88,11 @@ An estimate can be wrong. If signal fails where earlier trips had it, the train 
 - **Only tested:** That every intact chart is found, even after a crash or a power failure in the middle of a save. Writing and removing the receipts, and that a damaged one or another key's has the wrong checksum.
 
 ### No faith in unknown signal
-- **Proved:** A reply that a handheld heard is credited only to the cell that it reported from. A cell's history gains an answer only from a measurement that has one, and its rate is 0 without one. A forecast gives a cell no rate but its own saved one, and expects nothing of a cell that has none.
+- **Proved:** A reply that a handheld heard is credited only to the cell that it reported from. A cell's history gains an answer only from a measurement that has one, and its rate is 0 without one. A forecast gives a cell no rate but its own saved one, and expects nothing of a cell that has none. Canceling a trip records no measurement, and deleting it leaves every cell as it was.
 - **Only tested:** That the map learns at all, or notices signal that's gone, since these proofs only rule out signal that was never found. Passing the measurements to the store, how large a rate is, and where the lost rounds are counted.
 
 ### Only your own passengers
-- **Proved:** Every block is a piece of a chart or a correction that gives the conductor's own coaches in full, and names no seat in any other. A datagram goes only to the sender of a report that was signed with a saved key, and its blocks are those chosen for that key's conductor. Blocks are chosen only once the report is admitted, which takes the token for its address and, within one start of the handheld, a later round. Ending a trip deletes its keys and its charts, and no other trip's. No office command runs until a token has been accepted.
+- **Proved:** Every block is a piece of a chart or a correction that gives the conductor's own coaches in full, and names no seat in any other. A datagram goes only to the sender of a report that was signed with a saved key, and its blocks are those chosen for that key's conductor. Blocks are chosen only once the report is admitted, which takes the token for its address and, within one start of the handheld, a later round. Ending or canceling a trip deletes its keys and its charts, and no other trip's. No office command runs until a token has been accepted.
 - **Only tested:** That a new key revokes the last one, and that a recorded report can't be replayed after the handheld restarts. That neither what a conductor is sent nor when depends on who is in the other coaches.
 
 ### Only this key's charts

@@ -15,7 +15,7 @@ import ./meter
 import ./overview
 import ./publication { Mistake }
 import ./session { Sessions }
-import ./state { Refusal, database }
+import ./state { Refusal, State, database }
 import ./trip { Flaw, Trip }
 
 const max_sign_in_size = 1_024
@@ -80,6 +80,7 @@ fn run_command(line: [u8]) -> Text {
     ("status", some(name)) => "OK {overview.trip_status(database.state(), trip_name(name))}"
     ("map", none) => "OK {overview.signal_map(database.state())}"
     ("end", some(name)) => end_trip(trip_name(name))
+    ("cancel", some(name)) => cancel_trip(trip_name(name))
     else => fail UnknownCommand {}
   }
 }
@@ -101,12 +102,21 @@ fn end_trip(name: Name) -> Text {
 
   last_heard = positions.max_by(position => position * run.trip.direction())
   database.change(rules.no_caller(), (state, _) => {
-    state.end_trip(name)
+    state.remove_trip(name)
     if last_heard is some(position) {
       state.learn(run.serial, meter.final_silence(run.trip, position))
     }
   })
 
+  forget_revoked_sessions()
+  "OK"
+}
+
+// The train didn't run the rest of its route, so its silence says nothing of the signal there.
+fn cancel_trip(name: Name) -> Text {
+  claim State.learn never called
+
+  database.change(rules.no_caller(), (state, _) => state.remove_trip(name))
   forget_revoked_sessions()
   "OK"
 }

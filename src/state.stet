@@ -149,7 +149,7 @@ pub fn State.add_trip(edit self, trip: Trip) fails Refusal {
 }
 
 // Forgets the trip, its passengers and its keys.
-pub fn State.end_trip(edit self, trip: Name) fails Refusal {
+pub fn State.remove_trip(edit self, trip: Name) fails Refusal {
   // Nothing of this trip is left for the next one of its name, and no other trip loses anything.
   claim succeeds == (old @runs).has(trip)
   claim if succeeds {
@@ -174,6 +174,9 @@ pub fn State.end_trip(edit self, trip: Name) fails Refusal {
         == if (old @handhelds).row(id)?.trip == trip { none } else { (old @handhelds).row(id) }
     }
   }
+
+  // The map neither gains nor loses anything.
+  claim identical(@histories, old @histories) and identical(@rates, old @rates)
 
   if not @runs.has(trip) { fail :no_such_trip }
   @runs.remove(trip)
