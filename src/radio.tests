@@ -402,3 +402,31 @@ test "when one clerk ends a trip as another cancels it, the map goes by the one 
     expect (office("map") == map) == (replies[0] == "OK")
   })
 }
+
+type Break = server_restart | new_key | handheld_restart
+
+test "a dead zone at the terminus is learned despite a restart or a new key" {
+  interruption = each(Break.all)
+  with_server(() => {
+    run_good_trips(8)
+    for _ in 0..8 {
+      expect office(sample_trip) == "OK"
+      var phone = greeted_phone("ann")
+      phone.travel(150, 5_900)
+      match interruption {
+        :server_restart => restart_server()
+        :new_key => _ = new_key("ann")
+        :handheld_restart => {
+          phone.inbox = Inbox(2)
+          expect phone.round() == ["challenge"] and phone.round() == ["idle"]
+        }
+      }
+
+      expect office("end T1") == "OK"
+    }
+
+    expect office("map")
+      == `OK [{"from_km":0.000,"to_km":6.000,"bytes_per_second":2048},`
+        + `{"from_km":6.000,"to_km":10.500,"bytes_per_second":0}]`
+  })
+}
