@@ -1,4 +1,5 @@
 // These play a handheld by hand, against the real server.
+import json { Json }
 import server/scenarios {
   checkpoint, kill, send_sigterm, set_disk_fault, start, udp_connect_to, wait, write_bytes,
 }
@@ -428,5 +429,68 @@ test "a dead zone at the terminus is learned despite a restart or a new key" {
     expect office("map")
       == `OK [{"from_km":0.000,"to_km":6.000,"bytes_per_second":2048},`
         + `{"from_km":6.000,"to_km":10.500,"bytes_per_second":0}]`
+  })
+}
+
+data Span is Json { from_km: F64, to_km: F64, bytes_per_second: Int }
+
+// Returns the rate of each cell up to km 10, or none if it hasn't been measured.
+fn cell_rates() -> List<Int?> {
+  spans = json.decode<List<Span>>(office("map").trim_prefix("OK "))
+  List.filled_by(21, cell => {
+    spans.first_where(span => span.from_km <= F64(cell) / 2.0 < span.to_km)?.bytes_per_second
+  })
+}
+
+type Step =
+  | reported(Sighting)
+  | interrupted(Break, is_for_ann: Bool)
+  | replaced  // The trip is canceled, and another takes its name.
+
+type Steps = List<Step> where it.size <= 10
+
+test "whatever restarts, ending a trip kills just the cells beyond its crew's last positions" (
+  steps: Steps,
+  runs_down: Bool,
+) {
+  with_server(() => {
+    reversed = sample_trip.replace(`"km":0`, `"km":10.0`).replace(`"km":10,`, `"km":0,`)
+    trip = if runs_down { reversed } else { copy sample_trip }
+    expect office(trip) == "OK"
+    var phones = [greeted_phone("ann"), greeted_phone("bo")], last_cells = Map<Int, Int>()
+    for n, step in steps {
+      match step {
+        :reported(seen) => {
+          who = if seen.is_from_ann { 0 } else { 1 }
+          while phones[who].round(seen.position) == ["challenge"] {}
+          if seen.position is some(position) { last_cells[who] = position / 500 }
+        }
+        :interrupted(interruption, is_for_ann) => {
+          edit phone = phones[if is_for_ann { 0 } else { 1 }]
+          match interruption {
+            :server_restart => restart_server()
+            :new_key => phone = greeted_phone(copy phone.name)
+            :handheld_restart => phone.inbox = Inbox(u32(n + 2))
+          }
+        }
+        :replaced => {
+          for command in ["cancel T1", trip] { expect office(command) == "OK" }
+          phones = [greeted_phone("ann"), greeted_phone("bo")]
+          last_cells.clear()
+        }
+      }
+    }
+
+    before = cell_rates()
+    expect office("end T1") == "OK"
+    for cell, rate in cell_rates() {
+      is_beyond = not last_cells.is_empty()
+        and last_cells.all((_, last) => if runs_down { cell < last } else { cell > last })
+      if is_beyond {
+        expect rate == 0 or (rate is some(now) and before[cell] is some(was) and now < was)
+      } else {
+        expect rate == before[cell]
+      }
+    }
   })
 }
