@@ -89,7 +89,7 @@ An estimate can be wrong. If signal fails where earlier trips had it, the train 
 
 ### No faith in unknown signal
 - **Proved:** A reply that a handheld heard is credited only to the cell that it reported from. A cell's history gains an answer only from a measurement that has one, and its rate is 0 without one. A forecast gives a cell no rate but its own saved one, and expects nothing of a cell that has none. Canceling a trip records no measurement, and deleting it leaves every cell as it was.
-- **Only tested:** That the map learns at all, or notices signal that's gone, since these proofs only rule out signal that was never found. Passing the measurements to the store, how large a rate is, and where the lost rounds are counted.
+- **Only tested:** That the map learns at all, or notices signal that's gone, since these proofs only rule out signal that was never found. Passing the measurements to the store, how large a rate is, and where the lost rounds are counted. That `end` goes by each conductor's last position, even after a restart or a new key.
 
 ### Only your own passengers
 - **Proved:** Every block is a piece of a chart or a correction that gives the conductor's own coaches in full, and names no seat in any other. A datagram goes only to the sender of a report that was signed with a saved key, and its blocks are those chosen for that key's conductor. Blocks are chosen only once the report is admitted, which takes the token for its address and, within one start of the handheld, a later round. Ending or canceling a trip deletes its keys and its charts, and no other trip's. No office command runs until a token has been accepted.

@@ -106,16 +106,15 @@ pub fn Meter.note_sent(edit self, datagrams: Size) {
 }
 
 // No report ever comes from beyond a dead zone that lasts to the terminus. So when a trip ends, the
-// cells after the last position that was heard count as dead.
-pub fn final_silence(trip: Trip, last_heard: Meters) -> List<Sample> {
+// cells after the last one that was heard from count as dead.
+pub fn final_silence(trip: Trip, last_heard: Size) -> List<Sample> {
   claim result.all(sample => sample.tally.answered == 0)
 
-  heard = last_heard / cell_length
   origin = trip.origin() / cell_length
   terminus = trip.terminus() / cell_length
   var samples = List<Sample>()
   for cell in min(origin, terminus)..=max(origin, terminus) {
-    if (cell - heard).sign() == trip.direction() {
+    if (cell - last_heard).sign() == trip.direction() {
       samples.push(Sample { cell, tally: Tally { rounds: 1 } })
     }
   }

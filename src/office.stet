@@ -11,6 +11,7 @@ import server/rules
 import /share/chart { Chart }
 import /share/units { Name }
 import /share/wire { Credential }
+import ./coverage { cell_length }
 import ./meter
 import ./overview
 import ./publication { Mistake }
@@ -96,20 +97,28 @@ fn add_trip(trip: Trip) -> Text {
 fn end_trip(name: Name) -> Text {
   saved = database.state()
   run = saved.run(name)
-  positions = run.trip.conductors.filter_map(conductor => {
-    session.last_position((try saved.handheld_of(name, conductor.name)).credential.id)
-  })
-
-  last_heard = positions.max_by(position => position * run.trip.direction())
+  cells = run.trip.conductors.filter_map(conductor => last_cell(saved, name, conductor.name))
+  furthest = cells.max_by(cell => cell * run.trip.direction())
   database.change(rules.no_caller(), (state, _) => {
-    state.remove_trip(name)
-    if last_heard is some(position) {
-      state.learn(run.serial, meter.final_silence(run.trip, position))
+    if furthest is some(cell) and state.has_run(run) {
+      state.learn(run.serial, meter.final_silence(run.trip, cell))
     }
+
+    state.remove_trip(name)
   })
 
   forget_revoked_sessions()
   "OK"
+}
+
+// A session's position comes first, since saving it may have failed.
+fn last_cell(saved: State, trip: Name, conductor: Name) -> Size? {
+  if saved.handheld_of(trip, conductor) is some(handheld)
+      and session.last_position(handheld.credential.id) is some(position) {
+    return position / cell_length
+  }
+
+  saved.last_cell(trip, conductor)
 }
 
 // The train didn't run the rest of its route, so its silence says nothing of the signal there.

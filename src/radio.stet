@@ -5,7 +5,7 @@ import tasks
 import server/rules
 import /share/transfer { block_size }
 import /share/wire { Content, Credential, Reply, Report, Slot, max_datagram_size }
-import ./coverage { Sample }
+import ./coverage { Sample, cell_length }
 import ./dispatch
 import ./session { Contact, Session, Sessions }
 import ./state { Handheld, State, database }
@@ -77,10 +77,11 @@ fn answer(socket: net.Socket, datagram: Datagram) {
     :stale => {}
     :challenged(token) => send(socket, datagram.sender, credential, report, [:challenge(token)])
     :admitted(samples) => {
-      trip_serial = state.run_of(handheld).serial
       burst = burst_for(state, handheld, contact)
       send(socket, datagram.sender, credential, report, burst)
-      learn(trip_serial, samples)  // This comes last, so that no chart waits for the disk.
+
+      // This comes last, so that no chart waits for the disk.
+      learn(state, handheld, report, samples)
     }
   }
 }
@@ -123,9 +124,18 @@ fn send(
   }
 }
 
-fn learn(trip_serial: Int, samples: [Sample]) {
-  if samples.is_empty() { return }
-  database.change(rules.no_caller(), (state, _) => state.learn(trip_serial, samples)) catch e {
+// Saves the samples, and the conductor's cell if it has changed.
+fn learn(saved: State, handheld: Handheld, report: Report, samples: [Sample]) {
+  conductor = handheld.conductor.name
+  cell: Size? = report.position.map(position => position / cell_length)
+  has_moved = cell is not none and cell != saved.last_cell(handheld.trip, conductor)
+  if samples.is_empty() and not has_moved { return }
+
+  run = saved.run_of(handheld)
+  database.change(rules.no_caller(), (state, _) => {
+    state.learn(run.serial, samples)
+    if cell is some(reached) { state.set_last_cell(run, conductor, reached) }
+  }) catch e {
     Log.line("can't save a signal measurement: {e}")
   }
 }

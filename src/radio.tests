@@ -494,3 +494,22 @@ test "whatever restarts, ending a trip kills just the cells beyond its crew's la
     }
   })
 }
+
+test "a position that couldn't be saved still counts, and is saved at the next report" {
+  with_server(() => {
+    expect office(sample_trip) == "OK"
+    var phone = greeted_phone("ann")
+    _ = phone.round(1_000)
+    set_disk_fault(:full)
+    _ = phone.round(5_900)
+    set_disk_fault(:ok)
+    wait(1m)
+    if each(false, true) {
+      _ = phone.round(5_900)
+      restart_server()
+    }
+
+    expect office("end T1") == "OK"
+    expect office("map").ends_with(`{"from_km":6.000,"to_km":10.500,"bytes_per_second":0}]`)
+  })
+}

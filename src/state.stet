@@ -43,6 +43,9 @@ HandheldIndexes is store.Indexes<Text, Handheld> {
   fn add_keys(edit self, _id: Text, handheld: Handheld) { @trip.add(handheld.trip) }
 }
 
+// Where a conductor last gave a position. It outlasts their key, so it isn't part of Handheld.
+data LastHeard { cell: Size }
+
 // A cell's likely rate is saved beside its history, since every report reads a whole line of them.
 data LikelyRate { bytes_per_second: Size }
 
@@ -53,6 +56,7 @@ pub type State {
   editions: store.Table<(Name, Int, Edition), Chart> = store.Table(),
   latest: store.Table<(Name, Int), Latest> = store.Table(),
   handhelds: store.Table<Text, Handheld, store.InMemory, HandheldIndexes> = store.Table(),
+  last_heard: store.Table<(Name, Name), LastHeard> = store.Table(),  // by trip and conductor
   histories: store.Table<Int, History> = store.Table(),
   rates: store.Table<Int, LikelyRate> = store.Table(),
 }
@@ -134,6 +138,9 @@ fn State.is_rate_current(self, cell: Int) -> Bool {
 
 pub fn State.run(self, trip: Name) -> Run fails Refusal { @runs.get(trip) else fail :no_such_trip }
 
+// Whether the trip is still on. Another may have taken its name since it was looked up.
+pub fn State.has_run(self, run: Run) -> Bool { @runs.get(run.trip.name)?.serial == run.serial }
+
 // Adding the same trip again changes nothing, so the office can repeat an unanswered request.
 pub fn State.add_trip(edit self, trip: Trip) fails Refusal {
   require trip.flaw() is none
@@ -148,7 +155,7 @@ pub fn State.add_trip(edit self, trip: Trip) fails Refusal {
   @runs.insert(trip.name, Run { serial: @last_serial, trip })
 }
 
-// Forgets the trip, its passengers and its keys.
+// Forgets the trip, its passengers, its keys and its positions.
 pub fn State.remove_trip(edit self, trip: Name) fails Refusal {
   // Nothing of this trip is left for the next one of its name, and no other trip loses anything.
   claim succeeds == (old @runs).has(trip)
@@ -169,6 +176,12 @@ pub fn State.remove_trip(edit self, trip: Name) fails Refusal {
   }
 
   claim if succeeds {
+    every key: (Name, Name) {
+      @last_heard.row(key) == if key.0 == trip { none } else { (old @last_heard).row(key) }
+    }
+  }
+
+  claim if succeeds {
     every id: Text {
       @handhelds.row(id)
         == if (old @handhelds).row(id)?.trip == trip { none } else { (old @handhelds).row(id) }
@@ -182,6 +195,7 @@ pub fn State.remove_trip(edit self, trip: Name) fails Refusal {
   @runs.remove(trip)
   _ = @editions.remove_range(:under(trip))
   _ = @latest.remove_range(:under(trip))
+  _ = @last_heard.remove_range(:under(trip))
 
   ids = @handhelds.all_with_key(it => it.trip, trip).keys()
   prove every id: Text { ids.has(id) == (@handhelds.row(id)?.trip == trip) }
@@ -293,6 +307,16 @@ pub fn State.issue_key(edit self, trip: Name, name: Str, credential: Credential)
   }
 
   @handhelds.insert(codec.hex(credential.id), Handheld { trip, conductor, credential })
+}
+
+pub fn State.last_cell(self, trip: Name, conductor: Name) -> Size? {
+  @last_heard.get((trip, conductor))?.cell
+}
+
+pub fn State.set_last_cell(edit self, run: Run, conductor: Name, cell: Size) {
+  if @has_run(run) {
+    @last_heard.put((run.trip.name, conductor), LastHeard { cell })
+  }
 }
 
 // ## The signal map

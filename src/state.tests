@@ -93,3 +93,12 @@ test "the store refuses a rate with no history behind it, and a history that the
   expect broken_rule(before, state => state.rates.put(each(3, 4), rate)) == rule
   expect broken_rule(before, state => state.histories.put(3, History {})) == rule
 }
+
+test "a position that's saved after its trip has gone isn't taken for the next trip's" {
+  var state = with_trip()
+  run = copy state.run("T1")
+  state.remove_trip("T1")
+  if each(false, true) { state.add_trip(sample) }
+  state.set_last_cell(run, "ann", 3)
+  expect state.last_cell("T1", "ann") is none
+}
