@@ -4,7 +4,7 @@ import server/scenarios {
   checkpoint, kill, send_sigterm, set_disk_fault, start, udp_connect_to, wait, write_bytes,
 }
 import /share/samples { first_report }
-import /share/transfer { round_time }
+import /share/transfer { Block, round_time }
 import /share/units { Meters }
 import ./handheld/inbox { Inbox }
 import ./scene { chart_command, new_key, office, sample_trip, with_server }
@@ -511,5 +511,53 @@ test "a position that couldn't be saved still counts, and is saved at the next r
 
     expect office("end T1") == "OK"
     expect office("map").ends_with(`{"from_km":6.000,"to_km":10.500,"bytes_per_second":0}]`)
+  })
+}
+
+// ## Interrupted transfers
+
+// Plays one round, and returns the blocks that were sent, whether or not they arrived.
+fn Phone.fetch(edit self, position: Meters?, arrives: fn(Block) -> Bool) -> List<Block> {
+  var sent = List<Block>()
+  for reply in @contents(transmit(@name, @key.seal(:report(@inbox.report(position))))) {
+    if reply.content is :block(block) {
+      sent.push(block)
+      if not arrives(block) { continue }
+    }
+
+    _ = @inbox.receive(reply)
+  }
+
+  sent
+}
+
+fn publish(station: Str, edition: Int, final_due: Str?, seats: Size) {
+  command = chart_command(edition, final_due, List.filled(seats, "A passenger's name"))
+  expect office(command.replace("BIRCH", station)) == "OK"
+}
+
+const trip_to_cedar = sample_trip.replace(
+  `}],"conductors"`,
+  `},{"station":"CEDAR","km":20,"arrives":"2027-03-01T09:20:00Z"}],"conductors"`,
+)
+
+test "an interrupted transfer goes on from where it stopped, and is then corrected" {
+  with_server(() => {
+    expect office(trip_to_cedar) == "OK"
+    publish("CEDAR", 1, "09:05", 1_000)
+    var phone = greeted_phone("ann"), last = List<Block>()
+    for _ in 0..12 {
+      last = phone.fetch(0, it => it.index < it.transfer.block_count - 6)
+    }
+
+    expect last.size == 6
+
+    publish("CEDAR", 2, "09:05", 1_001)
+    publish("BIRCH", 1, "09:05", 10)
+    expect phone.fetch(0, _ => true) is [birch] and birch.transfer.stop == 1
+    expect phone.fetch(0, _ => true).map(it => (it.transfer, it.index))
+      == last.map(it => (it.transfer, it.index))
+    expect phone.fetch(0, _ => true) is [change] and change.transfer.base == 1
+    expect phone.inbox.report(none).ready == [none, 1, 2]
   })
 }
