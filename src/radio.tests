@@ -4,10 +4,10 @@ import server/scenarios {
   checkpoint, kill, send_sigterm, set_disk_fault, start, udp_connect_to, wait, write_bytes,
 }
 import /share/samples { first_report }
-import /share/transfer { Block, round_time }
+import /share/transfer { Block, Transfer, round_time }
 import /share/units { Meters }
 import ./handheld/inbox { Inbox }
-import ./scene { chart_command, new_key, office, sample_trip, with_server }
+import ./scene { chart_command, new_key, office, sample_trip, trip_with_halts, with_server }
 
 with scenarios
 
@@ -560,4 +560,66 @@ test "an interrupted transfer goes on from where it stopped, and is then correct
     expect phone.fetch(0, _ => true) is [change] and change.transfer.base == 1
     expect phone.inbox.report(none).ready == [none, 1, 2]
   })
+}
+
+// One round, and what's published just before it. A position lets the server wait for a final
+// chart, or leaves stations behind, which changes their order.
+data Turn { published: (Halt, Bursts)?, position: OnRoute?, lost_slots: u8, changes_address: Bool }
+type Halt = Int where 1 <= it <= 3
+type Turns = List<Turn> where it.size <= 12
+
+// The blocks that have come of each stop's unfinished transfer.
+type Ledger { begun: Map<u8, (Transfer, Set<u16>)> = Map() }
+
+fn Ledger.note(edit self, block: Block, has_arrived: Bool) {
+  stop = block.transfer.stop
+  if @begun.get(stop) is some((transfer, arrived)) {
+    expect block.transfer == transfer and not arrived.has(block.index)
+  }
+
+  if not has_arrived { return }
+  edit entry = @begun.get_or_insert(stop, (block.transfer, Set()))
+  entry.1.add(block.index)
+  if entry.1.size == block.transfer.block_count { _ = @begun.swap_remove(stop) }
+}
+
+test "whatever comes in between, a transfer that has begun is finished, and no block comes twice" (
+  turns: Turns,
+) {
+  with_server(() => {
+    run_good_trips(1)
+    expect office(trip_with_halts(3)) == "OK"
+    publish("H3", 1, "09:00", 300)
+    var phone = greeted_phone("ann"), ledger = Ledger {}
+    for block in phone.fetch(none, _ => true) { ledger.note(block, has_arrived: true) }
+
+    for n, turn in turns {
+      if turn.published is some((halt, bursts)) { publish("H{halt}", n + 2, "09:00", bursts * 60) }
+      if turn.changes_address {
+        phone.name = "mast-{n}"
+        expect phone.round() == ["challenge"]
+      }
+
+      for block in phone.fetch(turn.position, it => not turn.loses(it)) {
+        ledger.note(block, has_arrived: not turn.loses(block))
+      }
+    }
+
+    // Here there's room to wait for a chart, but not for one that has begun.
+    ledger.fetch_all(edit phone, 0)
+    expect ledger.begun.is_empty()
+    ledger.fetch_all(edit phone, none)
+    status = office("status T1")
+    expect ["waiting", "sending", "correcting"].all(state => not status.contains(state))
+  })
+}
+
+fn Turn.loses(self, block: Block) -> Bool { ((@lost_slots >> (block.index % 8)) & 1) == 1 }
+
+fn Ledger.fetch_all(edit self, edit phone: Phone, position: Meters?) {
+  loop {
+    blocks = phone.fetch(position, _ => true)
+    if blocks.is_empty() { return }
+    for block in blocks { @note(block, has_arrived: true) }
+  }
 }
