@@ -37,8 +37,9 @@ Each was tried. The spec doesn't settle them, so the program is as it was.
 - Nothing is waited for without a position. A handheld drops one that's over 10 s old.
 - Missing charts go first, and then corrections, each in the order of the stations, but with those that the train has left behind last. Corrections are never held back for the final chart.
 - A station is left behind once the train is over 1 km past it. Without a position, none is.
-- A transfer that's under way is finished before a newer edition of that chart is sent, unless another station's chart interrupts it, or its edition is no longer among the last 32.
-- A whole chart replaces a correction if it takes fewer blocks, or if the handheld's edition isn't among the last 32.
+- A transfer that's under way is finished before a newer edition of that chart is sent. If another station's chart interrupts it, it goes on afterward from where it stopped, and isn't held back for the final chart. It may start over only after a restart of either end, or if its edition is no longer among the last 32.
+- A transfer is under way once a report has shown a block of it. So a first burst that's lost, or still on its way, may be followed by a newer edition's.
+- A whole chart replaces a correction if it takes fewer blocks, or if the handheld's edition isn't among the last 32. The latter holds even if the correction is under way.
 
 ### The office and the handheld
 - The office numbers the editions, from 1 to 65,535. They have to rise, and may skip.

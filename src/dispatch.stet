@@ -1,5 +1,5 @@
 // Chooses the blocks that answer a report. The choice is made afresh for each report, from the
-// saved state and the report alone.
+// saved state, the report and the transfers that the handheld has begun.
 part proofs/dispatch
 
 import bytes
@@ -11,6 +11,7 @@ import ./forecast { Forecast }
 import ./plan { Need, Stretch }
 import ./state { Handheld, State }
 import ./trip { Trip }
+import ./unfinished { Unfinished }
 
 // Where one station's chart stands, for one handheld.
 pub type Standing =
@@ -20,7 +21,13 @@ pub type Standing =
   | correcting  // It has an older edition.
   | ready       // It has the newest edition.
 
-pub fn standings(state: State, handheld: Handheld, report: Report, now: Moment) -> List<Standing> {
+pub fn standings(
+  state: State,
+  handheld: Handheld,
+  report: Report,
+  begun: Unfinished,
+  now: Moment,
+) -> List<Standing> {
   claim result.size == state.run_of(handheld).trip.stops.size
 
   claim every stop, standing in result {
@@ -35,7 +42,7 @@ pub fn standings(state: State, handheld: Handheld, report: Report, now: Moment) 
   // It waits whenever there's room to, and at no other time.
   claim every stop, standing in result {
     standing == standing_at(
-      stations(state, handheld, report),
+      stations(state, handheld, report, begun),
       outlook_for(state, handheld, report, now),
       now,
       stop,
@@ -44,7 +51,7 @@ pub fn standings(state: State, handheld: Handheld, report: Report, now: Moment) 
 
   trip = state.run_of(handheld).trip
   outlook = outlook_for(state, handheld, report, now)
-  spec route = stations(state, handheld, report)
+  spec route = stations(state, handheld, report, begun)
   var all = List<Standing>(), lacking = List<Size>(), needs = List<Need>()
   for stop in 0..trip.stops.size {
     invariant all.size == stop and every done in 0..stop { all[done] == route[done].standing }
@@ -57,7 +64,7 @@ pub fn standings(state: State, handheld: Handheld, report: Report, now: Moment) 
       (some(newest), none) => {
         all.push(:sending)
         lacking.push(stop)
-        has_begun = report.progress_for(stop) is not none
+        has_begun = begun.at(stop) is not none
 
         // A chart for a station that's behind the train goes after the others, so it takes none of
         // their room. A burst carries only one chart, so a short one uses up a whole round.
@@ -109,11 +116,17 @@ fn outlook_for(state: State, handheld: Handheld, report: Report, now: Moment) ->
 }
 
 // Missing charts go before any corrections. The plan relies on that, and leaves no room for them.
-pub fn next_blocks(state: State, handheld: Handheld, report: Report, now: Moment) -> List<Block> {
-  claim every block in result { is_for(state, handheld, report, block) }
+pub fn next_blocks(
+  state: State,
+  handheld: Handheld,
+  report: Report,
+  begun: Unfinished,
+  now: Moment,
+) -> List<Block> {
+  claim every block in result { is_for(state, handheld, report, begun, block) }
 
   // Nothing is sent of a chart that's awaited or ready, or ahead of a missing one.
-  spec standing = standings(state, handheld, report, now)
+  spec standing = standings(state, handheld, report, begun, now)
   spec own = state.run_of(handheld).trip
   claim every block in result { is_next(own, report.position, standing, block.transfer.stop) }
 
@@ -128,12 +141,24 @@ pub fn next_blocks(state: State, handheld: Handheld, report: Report, now: Moment
 
   // A chart that's to be sent isn't held back, unless the handheld itself asks for no blocks.
   claim if result.is_empty() {
-    standing.all(it => it is not (:sending | :correcting))
-      or (report.progress is some(progress)
-        and progress.wanted.all(index => index >= progress.transfer.block_count))
+    standing.all(it => it is not (:sending | :correcting)) or any stop in 0..standing.size {
+      begun.at(stop) is some(progress)
+        and progress.wanted.all(index => index >= progress.transfer.block_count)
+    }
   }
 
-  all = standings(state, handheld, report, now)
+  // A transfer that has begun goes on with the blocks that it lacks, if it can still be made.
+  claim every block in result {
+    stop = block.transfer.stop
+    if begun.at(stop) is some(progress)
+        and parcel(state, handheld, stop, report.edition_for(stop), progress.transfer.edition)
+          is some(remade)
+        and remade.transfer == progress.transfer {
+      block.transfer == progress.transfer and progress.wanted.has(block.index)
+    }
+  }
+
+  all = standings(state, handheld, report, begun, now)
   trip = state.run_of(handheld).trip
   stop = first_in_line(trip, report.position, all, :sending)
     else first_in_line(trip, report.position, all, :correcting)
@@ -141,10 +166,10 @@ pub fn next_blocks(state: State, handheld: Handheld, report: Report, now: Moment
   held = report.edition_for(stop)
 
   // A transfer is finished even if it's out of date, or frequent editions would restart it forever.
-  if report.progress_for(stop) is some(progress)
-      and parcel(state, handheld, stop, held, progress.transfer.edition) is some(begun)
-      and begun.transfer == progress.transfer {
-    return progress.wanted.filter_map(index => begun.block(index))
+  if begun.at(stop) is some(progress)
+      and parcel(state, handheld, stop, held, progress.transfer.edition) is some(remade)
+      and remade.transfer == progress.transfer {
+    return progress.wanted.filter_map(index => remade.block(index))
   }
 
   newest = state.newest(handheld.trip, stop) else panic("only a published chart is sent")
@@ -206,13 +231,19 @@ fn parcel(
 
 // Whether the block is a piece of this handheld's own update. That has to be to the newest edition,
 // unless it's the transfer that the handheld has begun.
-pub spec fn is_for(state: State, handheld: Handheld, report: Report, block: Block) -> Bool {
+pub spec fn is_for(
+  state: State,
+  handheld: Handheld,
+  report: Report,
+  begun: Unfinished,
+  block: Block,
+) -> Bool {
   stop = block.transfer.stop
   any sent: Parcel {
     sent.has_block(block) and any edition: Edition {
       holds_own_update(sent, state, handheld, stop, report.edition_for(stop), edition)
         and (edition == state.newest(handheld.trip, stop)?.label.edition
-          or report.progress?.transfer == sent.transfer)
+          or begun.at(stop)?.transfer == sent.transfer)
     }
   }
 }
@@ -271,9 +302,9 @@ spec data Station {
   final_due: Moment? = none,  // none if there's nothing to wait for
 }
 
-spec fn stations(state: State, handheld: Handheld, report: Report) -> [Station] {
+spec fn stations(state: State, handheld: Handheld, report: Report, begun: Unfinished) -> [Station] {
   trip = state.run_of(handheld).trip
-  range_list(0, trip.stops.size).map(stop => station(state, handheld, trip, report, stop))
+  range_list(0, trip.stops.size).map(stop => station(state, handheld, trip, report, begun, stop))
 }
 
 spec fn station(
@@ -281,6 +312,7 @@ spec fn station(
   handheld: Handheld,
   trip: Trip,
   report: Report,
+  begun: Unfinished,
   stop: Int,
 ) -> Station {
   newest = state.newest(handheld.trip, stop) else return Station { standing: :unpublished }
@@ -291,7 +323,7 @@ spec fn station(
   if trip.is_left_behind(stop, report.position) { return Station { standing: :sending } }
 
   blocks = Int(newest.block_counts.get(handheld.conductor.name) else 0)
-  has_begun = report.progress is some(progress) and progress.transfer.stop == stop
+  has_begun = begun.at(stop) is not none
   Station {
     standing: :sending,
     bytes: blocks.ceil_div(burst_blocks) * burst_blocks * block_size,
@@ -327,24 +359,28 @@ pub proof fn waiting_is_never_late(
   state: State,
   handheld: Handheld,
   report: Report,
+  begun: Unfinished,
   now: Moment,
   awaited: Size,
   later: Size,
 ) {
   require outlook_for(state, handheld, report, now) returns _
-  require awaited <= later < standings(state, handheld, report, now).size
-  require standings(state, handheld, report, now)[awaited] is :waiting
-  require standings(state, handheld, report, now)[later] is :waiting | :sending
+  require awaited <= later < standings(state, handheld, report, begun, now).size
+  require standings(state, handheld, report, begun, now)[awaited] is :waiting
+  require standings(state, handheld, report, begun, now)[later] is :waiting | :sending
 
-  claim if stations(state, handheld, report)[awaited].bytes > 0 { report.position is not none }
+  claim if stations(state, handheld, report, begun)[awaited].bytes > 0 {
+    report.position is not none
+  }
+
   claim state.newest(handheld.trip, awaited)?.label.status is some(:provisional(due))
-    and stations(state, handheld, report)[awaited..later + 1].sum(it => it.bytes)
+    and stations(state, handheld, report, begun)[awaited..later + 1].sum(it => it.bytes)
       <= plan.delivered_from(
         way_to(outlook_for(state, handheld, report, now), later),
         max(due, now),
       )
 
-  route = stations(state, handheld, report)
+  route = stations(state, handheld, report, begun)
   outlook = outlook_for(state, handheld, report, now)
   prove has_room_to_wait(route, outlook, now, awaited)
   prove route[later].standing is :sending

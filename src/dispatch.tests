@@ -35,11 +35,26 @@ fn railway(signal_km: Size) -> State {
   state
 }
 
+// No transfer is interrupted here, so each report names all that have begun.
+fn begun_in(report: Report) -> Unfinished {
+  var begun = Unfinished()
+  begun.observe(report)
+  begun
+}
+
+fn blocks_for(state: State, report: Report, now: Moment) -> List<Block> {
+  next_blocks(state, ann, report, begun_in(report), now)
+}
+
+fn standings_for(state: State, report: Report, now: Moment) -> List<Standing> {
+  standings(state, ann, report, begun_in(report), now)
+}
+
 // Plays one round at that kilometer and minute. Returns the charts that it made ready.
 fn exchange(state: State, edit inbox: Inbox, km: Int) -> List<Chart> {
   report = inbox.report(Meters(km * 1_000))
   var charts = List<Chart>()
-  for block in next_blocks(state, ann, report, minute(km)) {
+  for block in blocks_for(state, report, minute(km)) {
     reply = Reply { boot: 1, round: report.round, slot: 0, content: :block(block) }
     if inbox.receive(reply) is some(ready) { charts.push(ready) }
   }
@@ -75,7 +90,7 @@ test "it stops waiting for an overdue final chart before the signal ends" {
 test "it doesn't wait when it doesn't know where the train is" {
   var state = railway(signal_km: 30), inbox = Inbox(1)
   state.publish(crowded_chart(1, due(5), 10))
-  expect standings(state, ann, inbox.report(none), minute(1))
+  expect standings_for(state, inbox.report(none), minute(1))
     == [:unpublished, :sending, :unpublished]
 }
 
@@ -94,7 +109,7 @@ test "a small change to a large chart takes one block, unless its base has been 
   whole_size = Int(Parcel(1, :whole(first)).transfer.block_count)
   (newest, blocks) = each((32, 1), (33, whole_size))
   for number in 2..=newest { state.publish(relabeled(first, Edition(number), due(12))) }
-  expect next_blocks(state, ann, inbox.report(2_000), minute(2)).size == blocks
+  expect blocks_for(state, inbox.report(2_000), minute(2)).size == blocks
   expect exchange(state, edit inbox, 2) == [relabeled(first, Edition(newest), due(12))]
 }
 
@@ -106,6 +121,18 @@ test "a transfer finishes even though a new edition comes out in every round" {
   }
 
   expect charts == [crowded_chart(1, due(12), 300)]
+}
+
+test "a correction that has begun gives way to a whole chart once its base is dropped" {
+  var state = railway(signal_km: 0), inbox = Inbox(1)
+  state.publish(crowded_chart(1, due(12), 0))
+  _ = exchange(state, edit inbox, 1)
+  state.publish(crowded_chart(2, due(12), 200))
+  _ = exchange(state, edit inbox, 1)
+  expect inbox.report(none).progress?.transfer.base == 1
+
+  for number in 3..=33 { state.publish(crowded_chart(Edition(number), due(12), 10)) }
+  expect exchange(state, edit inbox, 1) == [crowded_chart(33, due(12), 10)]
 }
 
 test "a later station's missing chart goes before a correction" {
@@ -160,7 +187,7 @@ fn bursts_for_ann(editions: [Bookings], has_others: Bool) -> List<List<Block>> {
     km = 7 + i
     label = Label { trip: "T1", station: "BIRCH", edition: Edition(i + 1), status: due(5) }
     state.publish(bookings.chart(label, has_others))
-    bursts.push(next_blocks(state, ann, inbox.report(Meters(km * 1_000)), minute(km)))
+    bursts.push(blocks_for(state, inbox.report(Meters(km * 1_000)), minute(km)))
     _ = exchange(state, edit inbox, km)
   }
 
@@ -249,7 +276,7 @@ fn serve_all(state: State, edit inbox: Inbox, position: Meters?, now: Moment) ->
   var served = List<Int>()
   loop {
     report = inbox.report(position)
-    blocks = next_blocks(state, ann, report, now)
+    blocks = blocks_for(state, report, now)
     served.push((blocks.first() else return served).transfer.stop)
     for block in blocks {
       _ = inbox.receive(Reply { boot: 1, round: report.round, slot: 0, content: :block(block) })
@@ -294,9 +321,9 @@ fn ride(
     report = inbox.report(position)
     if zone.slots == 0 or round % zone.period != 0 { continue }
     state.learn(1, meter.observe(report))
-    if standings(state, ann, report, now)[1] is :waiting { has_waited = true }
+    if standings_for(state, report, now)[1] is :waiting { has_waited = true }
 
-    var burst = next_blocks(state, ann, report, now).map(block => Content.block(block))
+    var burst = blocks_for(state, report, now).map(block => Content.block(block))
     burst.grow_to(if meter.needs_probe() { burst_blocks } else { 1 }, :idle)
     meter.note_sent(burst.size)
     for slot, content in burst.first_items(zone.slots) {
@@ -326,5 +353,5 @@ test "weak signal that's enough for a small chart isn't waited on for a large on
   _ = ride(edit state, edit inbox, [Zone { slots: 1, period: 3 }; 16], 0s, none)
   (passengers, expected) = each((10, Standing.waiting), (500, Standing.sending))
   state.publish(crowded_chart(1, due(15), u16(passengers)))
-  expect standings(state, ann, inbox.report(1_000), minute(1))[1] == expected
+  expect standings_for(state, inbox.report(1_000), minute(1))[1] == expected
 }

@@ -10,6 +10,7 @@ import ./handheld/inbox { Inbox }
 import ./meter { Meter }
 import ./state { Handheld, State }
 import ./trip { Conductor, Stop, Trip }
+import ./unfinished { Unfinished }
 
 // A zone passes one report in `period`, and the first `slots` datagrams of each burst. Zones are
 // 1.3 km long, so their edges fall inside cells.
@@ -104,6 +105,7 @@ type Rider {
   is_scout: Bool = false,
   inbox: Inbox = Inbox(1),
   meter: Meter = Meter(),
+  begun: Unfinished = Unfinished(),
   was_awaited: [Bool; 3] = [false; 3],
   was_in_time: [Bool; 3] = [false; 3],
 }
@@ -122,11 +124,13 @@ fn Rider.round(edit self, edit state: State, position: Meters, zone: Zone) {
   report = @inbox.report(position)
   if zone.lost_slots == burst_blocks or Int(report.round) % zone.period != 0 { return }
   state.learn(if @is_scout { 1 } else { 2 }, @meter.observe(report))
-  for stop, standing in dispatch.standings(state, ann, report, @now) {
+  @begun.observe(report)
+  for stop, standing in dispatch.standings(state, ann, report, @begun, @now) {
     if standing is :waiting { @was_awaited[stop - 1] = true }
   }
 
-  var burst = dispatch.next_blocks(state, ann, report, @now).map(block => Content.block(block))
+  var burst =
+    dispatch.next_blocks(state, ann, report, @begun, @now).map(block => Content.block(block))
   if @meter.needs_probe() { burst.grow_to(burst_blocks, :idle) } else { burst.grow_to(1, :idle) }
   @meter.note_sent(burst.size)
   for slot, content in burst.first_items(burst_blocks - zone.lost_slots) {

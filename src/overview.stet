@@ -6,6 +6,7 @@ import ./coverage { cell_length }
 import ./dispatch { Standing }
 import ./session { Contact }
 import ./state { Handheld, State }
+import ./unfinished { Unfinished }
 
 // The last cell ends just past the limit on Kilometers.
 type Edge = Decimal(3)
@@ -42,24 +43,26 @@ data ConductorStatus is Json {
 
 // A chart counts as delivered only when the handheld has said so, and not when it has been sent.
 pub fn trip_status(state: State, trip: Name) -> Text {
-  claim before conductor_status(_, handheld, contact) {
+  claim before conductor_status(_, handheld, contact, _) {
     last session.last_contact(id) returned some(latest)
       and id == handheld.credential.id
-      and latest == contact
+      and latest.0 == contact
   }
 
   json.encode(state.run(trip).trip.conductors.map(conductor => {
     unheard = ConductorStatus { conductor: conductor.name }
     handheld = state.handheld_of(trip, conductor.name) else return unheard
-    conductor_status(
-      state,
-      handheld,
-      session.last_contact(handheld.credential.id) else return unheard,
-    )
+    (contact, begun) = session.last_contact(handheld.credential.id) else return unheard
+    conductor_status(state, handheld, contact, begun)
   }))
 }
 
-fn conductor_status(state: State, handheld: Handheld, contact: Contact) -> ConductorStatus {
+fn conductor_status(
+  state: State,
+  handheld: Handheld,
+  contact: Contact,
+  begun: Unfinished,
+) -> ConductorStatus {
   spec stops = state.run_of(handheld).trip.stops
   claim result.conductor == handheld.conductor.name and result.charts.size == stops.size
   claim every i, shown in result.charts {
@@ -68,7 +71,7 @@ fn conductor_status(state: State, handheld: Handheld, contact: Contact) -> Condu
   }
 
   report = contact.report
-  standings = dispatch.standings(state, handheld, report, contact.at)
+  standings = dispatch.standings(state, handheld, report, begun, contact.at)
   var charts = List<ChartStatus>()
   for i, stop in state.run_of(handheld).trip.stops {
     invariant charts.size == i

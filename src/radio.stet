@@ -9,6 +9,7 @@ import ./coverage { Sample, cell_length }
 import ./dispatch
 import ./session { Contact, Session, Sessions }
 import ./state { Handheld, State, database }
+import ./unfinished { Unfinished }
 
 data Datagram { sender: net.Peer, bytes: List<u8> }
 
@@ -45,12 +46,13 @@ fn answer(socket: net.Socket, datagram: Datagram) {
   }
 
   // Its blocks were chosen for that key's conductor, once the report was admitted.
-  claim before dispatch.next_blocks(_, conductor, chosen_for, _) {
+  claim before dispatch.next_blocks(_, conductor, chosen_for, resumed, _) {
     last State.handheld returned some(holder)
       and holder == conductor
       and last Credential.open returned some(:report(report))
       and report == chosen_for
-      and last Session.admit returned :admitted(_)
+      and last Session.admit returned :admitted(_, begun)
+      and identical(begun, resumed)
   }
 
   claim before send(_, _, _, _, burst) {
@@ -76,8 +78,8 @@ fn answer(socket: net.Socket, datagram: Datagram) {
   match admission {
     :stale => {}
     :challenged(token) => send(socket, datagram.sender, credential, report, [:challenge(token)])
-    :admitted(samples) => {
-      burst = burst_for(state, handheld, contact)
+    :admitted(samples, begun) => {
+      burst = burst_for(state, handheld, contact, begun)
       send(socket, datagram.sender, credential, report, burst)
 
       // This comes last, so that no chart waits for the disk.
@@ -86,8 +88,13 @@ fn answer(socket: net.Socket, datagram: Datagram) {
   }
 }
 
-fn burst_for(state: State, handheld: Handheld, contact: Contact) -> List<Content> {
-  blocks = dispatch.next_blocks(state, handheld, contact.report, contact.at)
+fn burst_for(
+  state: State,
+  handheld: Handheld,
+  contact: Contact,
+  begun: Unfinished,
+) -> List<Content> {
+  blocks = dispatch.next_blocks(state, handheld, contact.report, begun, contact.at)
   size = shared_state.change(Sessions, (registry, _) => {
     edit link = registry.sessions.at_to_edit(handheld.credential.id)
     count = link.pacer.burst_size(contact.report, blocks.size, link.meter.needs_probe())

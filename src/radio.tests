@@ -3,6 +3,7 @@ import json { Json }
 import server/scenarios {
   checkpoint, kill, send_sigterm, set_disk_fault, start, udp_connect_to, wait, write_bytes,
 }
+import /share/chart { Edition }
 import /share/samples { first_report }
 import /share/transfer { Block, Transfer, round_time }
 import /share/units { Meters }
@@ -559,6 +560,33 @@ test "an interrupted transfer goes on from where it stopped, and is then correct
       == last.map(it => (it.transfer, it.index))
     expect phone.fetch(0, _ => true) is [change] and change.transfer.base == 1
     expect phone.inbox.report(none).ready == [none, 1, 2]
+  })
+}
+
+test "an interrupted transfer starts over after a restart, or once its edition is dropped" {
+  with_server(() => {
+    expect office(trip_to_cedar) == "OK"
+    publish("CEDAR", 1, "09:05", 200)
+    var phone = greeted_phone("ann")
+    _ = phone.round()
+    publish("BIRCH", 1, "09:05", 10)
+    _ = phone.round()
+
+    (newest, restarted, first_block): (Int, Break?, (Int, Int)) = each(
+      (32, none, (1, 8)),
+      (33, none, (33, 0)),
+      (2, :server_restart, (2, 0)),
+      (2, :handheld_restart, (2, 0)),
+    )
+
+    for edition in 2..=newest { publish("CEDAR", edition, "09:05", 200) }
+    if restarted == :server_restart { restart_server() }
+    if restarted == :handheld_restart { phone.inbox = Inbox(2) }
+    var sent = List<Block>()
+    for _ in 0..6 { sent.append(phone.fetch(none, _ => true)) }
+    expect sent.first_where(it => it.transfer.stop == 2) is some(block)
+      and (Int(block.transfer.edition), Int(block.index)) == first_block
+    expect phone.inbox.report(none).edition_for(2) == Edition(newest)
   })
 }
 

@@ -10,6 +10,7 @@ import /share/wire { Report }
 import ./coverage { Sample }
 import ./meter { Meter }
 import ./pacer { Pacer }
+import ./unfinished { Unfinished }
 
 pub data Contact { report: Report, address: Text, at: Moment }
 
@@ -17,20 +18,24 @@ pub data Contact { report: Report, address: Text, at: Moment }
 pub type Session {
   nonce: List<u8>,
   pub readonly last: Contact? = none,
+  begun: Unfinished = Unfinished(),
   pub meter: Meter = Meter(),
   pub pacer: Pacer = Pacer(),
 }
 
 pub fn Session.new() -> Session { Session { nonce: Random.bytes(16) } }
 
-pub type Admission = admitted(List<Sample>) | challenged(token: u64) | stale
+pub type Admission =
+  | admitted(samples: List<Sample>, begun: Unfinished)
+  | challenged(token: u64)
+  | stale
 
 pub fn Session.admit(edit self, contact: Contact) -> Admission {
   // A report is admitted if it's new, and has the token for its own address.
-  claim (result is :admitted(_))
+  claim (result is :admitted(_, _))
     == (not (old self).has_seen(contact.report)
       and ((old self).knows(contact) or contact.report.token == (old self).token_for(contact)))
-  claim if result is :admitted(_) { @last == contact } else { identical(self, old self) }
+  claim if result is :admitted(_, _) { @last == contact } else { identical(self, old self) }
   claim if result is :challenged(token) { token == @token_for(contact) }
 
   report = contact.report
@@ -45,14 +50,17 @@ pub fn Session.admit(edit self, contact: Contact) -> Admission {
     @nonce = Random.bytes(16)
   }
 
-  // These go by round numbers. They outlast a change of address, which often follows a dead zone.
+  // These are about one start of the handheld. They outlast a change of address, which often
+  // follows a dead zone.
   if earlier is none {
+    @begun = Unfinished()
     @meter = Meter()
     @pacer = Pacer()
   }
 
   @last = contact
-  :admitted(@meter.observe(report))
+  @begun.observe(report)
+  :admitted(@meter.observe(report), @begun)
 }
 
 spec fn Session.has_seen(self, report: Report) -> Bool {
@@ -83,8 +91,12 @@ pub fn new_registry() -> SharedState<Registry> {
   shared_state.new(Registry {}, Registry.visit_tables)
 }
 
-pub fn last_contact(id: List<u8>) -> Contact? {
-  shared_state.read(Sessions, registry => copy (try registry.sessions.get(id)).last)
+pub fn last_contact(id: List<u8>) -> (Contact, Unfinished)? {
+  shared_state.read(Sessions, registry => {
+    session = registry.sessions.get(id) else return none
+    contact = session.last else return none
+    (copy contact, copy session.begun)
+  })
 }
 
 pub fn last_position(id: List<u8>) -> Meters? {
