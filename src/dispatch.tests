@@ -157,6 +157,32 @@ test "another coach's passengers are in neither a chart nor its correction" {
   }
 }
 
+test "a train that's up to 1 km past its platform still has time to wait for the final chart" {
+  (origin, direction) = each((0, 1), (20, -1))
+  var state = State.new(), inbox = Inbox(1)
+  state.add_trip(Trip {
+    name: "T1",
+    stops: [
+      Stop { ..stop_at("ASH", origin), arrives: minute(0), departs: minute(20) },
+      Stop { ..stop_at("BIRCH", 20 - origin), arrives: minute(40) },
+    ],
+    conductors: [ann.conductor],
+  })
+
+  tally = Tally { rounds: 15, answered: 15, bursts: 1, blocks: 8 }
+  state.learn(0, List.filled_by(12, i => Sample {
+    cell: if origin == 0 { i } else { 39 - i },
+    tally,
+  }))
+
+  state.publish(crowded_chart(1, due(15), 150))
+
+  past = each(0, 1, 200, 1_000, 1_001)
+  report = inbox.report(Meters(origin * 1_000 + past * direction))
+  expect standings_for(state, report, minute(0))[1]
+    == if past <= 1_000 { :waiting } else { :sending }
+}
+
 // ## What a conductor can tell of other coaches
 
 // One edition. A crowd is too large to wait for, if it's counted as part of Ann's chart.
