@@ -145,9 +145,10 @@ pub spec fn reached(
   }
 }
 
-// A train goes straight on from a point, unless that's a stop and the train is early.
+// A train goes straight on from a point, unless that's up to 1 km past a stop and it's early.
 pub spec fn entry_time(trip: Trip, leg: Int, point: Int, arrival: Moment) -> Moment {
-  if point == trip.along(leg - 1) { max(arrival, trip.stops[leg - 1].departure()) } else { arrival }
+  is_at_stop = point <= trip.along(leg - 1) + 1_000
+  if is_at_stop { max(arrival, trip.stops[leg - 1].departure()) } else { arrival }
 }
 
 // A station's chart never counts on track that's behind the train or beyond the station, or on a

@@ -44,3 +44,38 @@ test "nothing is expected past the last stop, or from an unknown position" {
   forecast = of_trip(trip_between(0.5, 2.5), map, each(some(Meters(2_600)), none), second(0))
   expect forecast.ahead.is_empty() and forecast.before_stop == [0, 0, 0]
 }
+
+// Stops may be less than 1 km apart, so a train can be at several.
+data Leg { length: Length, halt: Seconds, running: Seconds }
+type Length = Int where 1 <= it <= 2_500
+type Seconds = Int where 0 <= it <= 600
+type Traveled = Int where -500 <= it <= 7_500
+
+test "a train is held for each stop that it hasn't left behind, and for no other" (
+  legs: [Leg; 3],
+  traveled: Traveled,
+  now: Seconds,
+  runs_down: Bool,
+) {
+  direction = if runs_down { -1 } else { 1 }
+  var stops = List<Stop>(), distance = 0, time = 0
+  for i, leg in legs[..] + [legs[0]] {
+    km = Kilometers.units(10_000 + distance * direction)
+    stops.push(stop("S{i}", km, time, time + leg.halt))
+    distance += leg.length
+    time += leg.halt + leg.running + 1
+  }
+
+  trip = Trip { ..trip_between(0.5, 2.5), stops }
+  forecast = of_trip(trip, map, Meters(10_000 + traveled * direction), second(now))
+  var sets_off = second(now)
+  for i, each_stop in stops {
+    past = traveled - (each_stop.position() - 10_000) * direction
+    if past > 1_000 { continue }
+
+    expect forecast.ahead[forecast.before_stop[i]..].all(it => it.entered >= each_stop.departure())
+    if past >= 0 or i == 0 { sets_off = max(sets_off, each_stop.departure()) }
+  }
+
+  if forecast.ahead.first() is some(first) { expect first.entered == sets_off }
+}
