@@ -31,7 +31,7 @@ Each was tried. The spec doesn't settle them, so the program is as it was.
 
 ### Waiting and sending
 - A chart is due when the train reaches its boarding station. It's still sent after that.
-- The forecast runs from the reported position at the timetable's pace. It never leaves a stop early, skips its halts when it's late, and expects no delivery while standing. A position that's even a meter past a stop counts as having left it, so the server may send a provisional chart where it could have waited.
+- The forecast runs from the reported position at the timetable's pace. It never leaves a stop early, skips its halts when it's late, and expects no delivery while standing. It holds the train until a stop's departure time so long as that stop isn't left behind.
 - The final chart is assumed to be as large as the newest provisional one, which also says when it's due.
 - An overdue final chart is waited for until 30 s before the last point at which the provisional one could start.
 - Nothing is waited for without a position. A handheld drops one that's over 10 s old.

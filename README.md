@@ -73,7 +73,7 @@ The proofs are about calls that return, and take Stet's libraries on trust. None
 ### No waiting into lateness
 - **Proved:** The server waits only if the chart, and each later station's missing chart, fits between the time that the final is due and its own station. It does wait whenever there's room, unless that chart's transfer has begun. It allows 30 s to react, and room for the earlier stations that are still ahead. Each chart is counted in whole bursts, at the size of that conductor's part.
 - **Proved of the order:** Missing charts that aren't awaited go first, and then corrections. Each kind goes in the order of the stations, with those that the train has left behind last. Some blocks are chosen whenever there's such a chart and the handheld asks. A transfer that the server knows to have begun gets only the blocks that it was last said to lack, so long as the editions that are kept still give that same transfer. Each report's transfer is remembered until a report has that edition or a newer one, or names another transfer for that station.
-- **Proved of the forecast:** It covers the way ahead with no gap or overlap, in either direction, at the timetable's pace and leaving no stop early. A station counts only on the track between the train and itself, at no more than half of each cell's rate. With no position, it expects nothing.
+- **Proved of the forecast:** It covers the way ahead with no gap or overlap, in either direction, at the timetable's pace and leaving no stop early, even from up to 1 km past it. A station counts only on the track between the train and itself, at no more than half of each cell's rate. With no position, it expects nothing.
 - **Only tested:** Telling which stations are left behind. That a session keeps its unfinished transfers until the handheld restarts, and that the same editions always give the same transfer. That bursts are full and do go out, even on a slow link, and that the estimate is good enough for them to be in time. Generated trips try that on patchy lines, with three charts of different sizes, in both directions, with halts and delays, at 60% to 200% of the timetable's pace. A few whole journeys try it with the real programs.
 
 An estimate can be wrong. If signal fails where earlier trips had it, the train far outruns its timetable, or the final chart is much larger than the provisional one, a chart that was waited for can still be late.

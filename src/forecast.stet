@@ -44,7 +44,7 @@ pub fn of_trip(trip: Trip, map: SignalMap, position: Meters?, now: Moment) -> Fo
     to = trip.stops[i]
     start = from.position() * direction
     end = to.position() * direction
-    if here <= start { time = max(time, from.departure()) }
+    if here < end and not trip.is_left_behind(i - 1, known) { time = max(time, from.departure()) }
 
     var at = max(here, start)
     while at < end {
@@ -54,7 +54,11 @@ pub fn of_trip(trip: Trip, map: SignalMap, position: Meters?, now: Moment) -> Fo
         at <= max(end, here)
           and covers(trip, here, at, places)
           and are_timed(trip, now, ahead, places)
-          and time == entry_time(trip, i, at, reached(trip, now, ahead, places, places.size))
+      }
+
+      invariant if trip.is_in_order() {
+        arrival = reached(trip, now, ahead, places, places.size)
+        time == if at < end { entry_time(trip, i, at, arrival) } else { arrival }
       }
 
       step = at.floor_div(cell_length)
