@@ -195,6 +195,21 @@ test "wherever one handheld is in its work when another starts, their charts are
   })
 }
 
+// ## A save that fails
+
+test "a handheld that can't save a chart names its path, and says nothing of positions" {
+  with_server(() => {
+    expect office(sample_trip) == "OK"
+    host("train").run_function(() => io.make_folders("charts/T1.BIRCH.txt"))
+    handheld = switch_on(new_key("ann"))
+    handheld.type_text("1.25\n")
+    publish_final("Asha")
+    expect handheld.wait_for_exit(10s) == 1
+    expect handheld.stderr().contains("charts/T1.BIRCH.txt")
+    expect not handheld.stderr().contains("position")
+  })
+}
+
 // ## Any history of starts
 
 type TripName = t1 | t2
