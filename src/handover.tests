@@ -210,6 +210,47 @@ test "a handheld that can't save a chart names its path, and says nothing of pos
   })
 }
 
+type Obstacle = folder | denied | full_disk | another_key
+type Input = silent | flowing | half_a_line | closed
+
+test "whatever stops a save, and whatever the input is doing, the real reason is all that's logged" {
+  with_server(() => {
+    expect office(sample_trip) == "OK"
+    handheld = switch_on(new_key("ann"))
+    wait(5s)
+
+    reason = match each(Obstacle.all) {
+      :folder => {
+        host("train").run_function(() => io.make_folders("charts/T1.BIRCH.txt"))
+        "it's a folder"
+      }
+      :denied => {
+        host("train").edit_disk(disk => disk.denied = ["charts/T1.BIRCH.txt"])
+        "access is denied"
+      }
+      :full_disk => {
+        host("train").set_disk_fault(:full)
+        "the disk is full"
+      }
+      :another_key => {
+        host("train").write_file("charts/.key-fingerprint", "another")
+        "the folder of charts no longer belongs to this key"
+      }
+    }
+
+    match each(Input.all) {
+      :silent => {}
+      :flowing => handheld.type_text("1.25\n1.3\n")
+      :half_a_line => handheld.type_text("1.25\n-")
+      :closed => handheld.close_input()
+    }
+
+    publish_final("Asha")
+    expect handheld.wait_for_exit(10s) == 1
+    expect handheld.stderr().lines() is [only] and only.contains(reason)
+  })
+}
+
 // ## Any history of starts
 
 type TripName = t1 | t2
