@@ -47,7 +47,7 @@ Each was tried. The spec doesn't settle them, so the program is as it was.
 - A trip can't be edited, and is kept until it's ended or canceled. Its name can then be used again, with new keys.
 - A chart is refused if any seat is in a coach with no conductor. Two conductors may share a coach.
 - After a restart, `status` shows nothing for a conductor until their next report.
-- A handheld exits if it can't save a chart.
+- A handheld that can't save a chart gives only that reason, and exits with 1.
 
 ### The handheld's folder
 - A file is a chart if it's named `TRIP.STATION.txt` and begins with a heading for that trip and station. A copy under another name is the conductor's own, and so is a symbolic link.

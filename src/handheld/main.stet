@@ -43,7 +43,8 @@ fn read_positions() {
       units.read_position(line) else return Log.line("ignoring a position that isn't 0 to 10000 km")
     Gps.set_position(position, Clock.monotonic())
   }) catch e {
-    Log.line("can't read positions: {e}")
+    // It's canceled when the program is ending for some other reason.
+    if not tasks.is_canceled() { Log.line("can't read positions: {e}") }
   }
 
   _ = tasks.sleep(forever)
