@@ -1,11 +1,7 @@
 # Notes
 
 ## Open questions
-Each was tried. The spec doesn't settle them, so the program is as it was.
-1. **Should a provisional chart go in place of a final one that's too large to be in time?** The newest edition is always sent. On weak signal, a chart that was awaited at 5 seats and came out at 500 left the conductor with none at the station.
-2. **Should an edition be kept while it's being sent?** Only the last 32 are. With a new edition every 4 s and one round in three getting through, a 2,000-seat chart started over and over, and never came.
-3. **Should a conductor's own file be kept if it has a chart's name?** The chart replaces it without warning. A link or a folder of that name makes the handheld exit. And a chart whose first line has been edited counts as the conductor's own, so it stays in view on the next trip.
-4. **Should a handheld's reports be limited?** Whoever has a key is believed. One forged report can mark the whole line dead for that trip, at a cost of 40,000 saved rows. Other conductors were still answered within 20 ms during 500 of those.
+1. **Should a correction that's under way outlive the edition that it corrects?** A transfer may start over once "its edition" is no longer among the last 32. For a correction, that's taken to mean either of its two editions, since it can't be made without both. The newest chart is then sent whole.
 
 ## Rules that must always hold
 1. A provisional chart always says that it's provisional.
@@ -24,7 +20,7 @@ Each was tried. The spec doesn't settle them, so the program is as it was.
 ### The map
 - A cell's likely rate is the lower quartile of the last eight trips through it, in either direction. A trip counts once, however many handhelds it has.
 - Plans count on half the lowest rate of a cell and its two neighbors.
-- A dead zone is learned when a handheld reports a position from its far side, if neither it nor the server has restarted meanwhile. The lost rounds are spread evenly between the positions on either side, and rounds that were heard with no position count for nothing.
+- A dead zone is learned when a handheld reports a position from its far side. The lost rounds are spread evenly between the positions on either side, and rounds that were heard with no position count for nothing.
 - When a trip is ended, its route counts as dead for that trip beyond the furthest of its conductors' last positions. Each is kept to its 500 m cell, and outlasts a restart of either end and a new key.
 - A reply counts only if it's heard before the next report. So a stretch where every reply takes over 2 s shows as dead, though charts still get through it.
 - A measurement that can't be saved is logged and dropped, and charts still go out. A position that can't be saved is tried again at the next report that has one.
@@ -39,7 +35,7 @@ Each was tried. The spec doesn't settle them, so the program is as it was.
 - A station is left behind once the train is over 1 km past it. Without a position, none is.
 - A transfer that's under way is finished before a newer edition of that chart is sent. If another station's chart interrupts it, it goes on afterward from where it stopped, and isn't held back for the final chart. It may start over only after a restart of either end, or if its edition is no longer among the last 32.
 - A transfer is under way once a report has shown a block of it. So a first burst that's lost, or still on its way, may be followed by a newer edition's.
-- A whole chart replaces a correction if it takes fewer blocks, or if the handheld's edition isn't among the last 32. The latter holds even if the correction is under way.
+- A whole chart replaces a correction if it takes fewer blocks, or if the handheld's edition isn't among the last 32.
 
 ### The office and the handheld
 - The office numbers the editions, from 1 to 65,535. They have to rise, and may skip.

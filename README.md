@@ -58,6 +58,14 @@ The limits are 10,000 km, 10,000 trips that haven't been ended or canceled, 200 
 
 [share/wire.stet](share/wire.stet) defines the datagrams, which are all signed with the conductor's key. The first report from any address gets a small challenge. After that, each report gets a burst of up to eight blocks of 512 bytes, and the next report asks for those that are still missing. A report names only one transfer, and the server remembers any that another station's chart has interrupted. In each 500 m, bursts are padded to their full size until one is heard, to measure the signal. With good signal that costs about 10 KB a kilometer. While replies are arriving late, nothing is padded, and each burst waits until the one before it is through.
 
+## Known limits
+
+- **The newest edition is the one sent, however much it has grown.** On weak signal, a final chart that's far larger than its provisional one can leave the conductor with no chart at the station.
+- **Only the last 32 editions are kept.** A transfer starts over if its edition is dropped, so a large chart may never come while editions are very frequent and the signal is weak.
+- **A silence during which either end restarted teaches the map nothing, except through `end`.** If that happens on every trip, the map keeps signal that's gone.
+- **A chart replaces any file of its name,** without warning. A link or a folder of that name makes the handheld exit. A chart whose first line has been edited may count as the conductor's own file, and so stay in view on the next trip.
+- **Whoever has a key is believed.** Reports aren't limited, and one false position can count the whole line as dead for that trip.
+
 ## What's proved, and what's tested
 
 The proofs are about calls that return, and take Stet's libraries on trust. None of them crosses the network: that a datagram opens as the message that was sealed is only tested.
