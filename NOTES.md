@@ -42,7 +42,7 @@
 - A final chart can't be amended. The office is refused any edition after a final one.
 - A trip can't be edited, and is kept until it's ended or canceled. Its name can then be used again, with new keys.
 - A chart is refused if any seat is in a coach with no conductor. Two conductors may share a coach.
-- After a restart, `status` shows nothing for a conductor until their next report.
+- After the server restarts, `status` shows nothing for a conductor until their next report.
 - A handheld that can't save a chart gives only that reason, and exits with 1.
 
 ### The handheld's folder

@@ -215,6 +215,9 @@ fn Folder.intact_receipt(self, folder: io.Folder, name: Str) -> Receipt? {
 }
 
 fn Folder.add_receipt(self, receipt: Receipt) {
+  claim before io.Folder.open_to_edit(opened) { opened == @path }
+  claim never uses files except [io.Folder.open_to_edit, io.Folder.make_folders, io.Folder.save]
+
   folder = io.Folder.open_to_edit(@path)
   contents = bytes.encode(receipt)
   folder.make_folders(receipts)
