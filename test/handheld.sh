@@ -27,13 +27,26 @@ exec 3<> "/dev/tcp/127.0.0.1/$PORT"
 ask "auth $token"
 ask 'trip {"name":"T1","stops":[{"station":"ASH","km":0,"arrives":"2027-03-01T09:00:00Z"},{"station":"BIRCH","km":42.5,"arrives":"2027-03-01T09:40:00Z"}],"conductors":[{"name":"ann","coaches":["A"]}]}'
 ask 'key T1 ann'
-HANDHELD_KEY=$value "$BIN/handheld" --server "127.0.0.1:$PORT" --charts charts <<< 1.25 &
+key=$value
+HANDHELD_KEY=$key "$BIN/handheld" --server "127.0.0.1:$PORT" --charts charts <<< 1.25 &
 
 ask 'chart {"trip":"T1","station":"BIRCH","edition":1,"status":"provisional","final_due":"2027-03-01T09:30:00Z","seats":[{"coach":"A","seat":7,"name":"Asha Rao","to":"ELM"}]}'
 await '^PROVISIONAL' charts/T1.BIRCH.txt
 ask 'chart {"trip":"T1","station":"BIRCH","edition":2,"status":"final","seats":[{"coach":"A","seat":8,"name":"Asha Rao","to":"ELM"}]}'
 await '^FINAL' charts/T1.BIRCH.txt
 printf 'FINAL chart for BIRCH, trip T1, edition 2\nA 8\tAsha Rao\tto ELM\n' | cmp - charts/T1.BIRCH.txt
+
+# Killed and started with the same key, it reports the chart and doesn't fetch it again.
+kill -9 $!
+wait $! || true
+HANDHELD_KEY=$key "$BIN/handheld" --server "127.0.0.1:$PORT" --charts charts <<< 2.5 > again.out &
+for _ in $(seq 300); do
+  ask 'status T1'
+  if [[ $value = *'"km":2.500'* ]]; then break; fi
+  sleep 0.1
+done
+[[ $value = *'"km":2.500'*'"state":"ready","has":{"final":2}'* ]]
+[ ! -s again.out ]
 
 # A new key clears the folder, with a full chart for each stop of the longest trip in it.
 kill $!

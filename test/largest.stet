@@ -8,6 +8,7 @@ import /share/chart { Chart }
 import /share/transfer { burst_blocks }
 import /share/units { Meters }
 import /share/wire { Credential, max_datagram_size }
+import /src/handheld/folder
 import /src/handheld/inbox { Inbox }
 
 const token = "0123456789abcdef0123456789abcdef"
@@ -130,6 +131,19 @@ fn main() {
       ready = phones[0].next_chart(0)
       if ready.seats.size != seats or ready.label.edition != edition { panic("wrong chart") }
     }
+  })
+
+  var largest = copy phones[0].inbox.trays[1].ready else panic("it was just fetched")
+  charts = folder.open("charts", phones[0].key)
+  timed("saving 200 of the largest chart", () => {
+    for stop in 0..stops {
+      largest.label.station = "S{stop}"
+      charts.save(u8(stop), largest)
+    }
+  })
+
+  timed("finding them after a restart", () => {
+    if charts.saved_charts().size != stops { panic("a saved chart is missing") }
   })
 
   timed("ending the trip", () => { _ = ask(office, "end T") })
