@@ -74,8 +74,6 @@ fn conductor_status(
   standings = dispatch.standings(state, handheld, report, begun, contact.at)
   var charts = List<ChartStatus>()
   for i, stop in state.run_of(handheld).trip.stops {
-    invariant charts.size == i
-
     newest = state.newest(handheld.trip, i)?.label
     has = report.edition_for(i).map(edition => {
       is_final = newest is some(label) and label.edition == edition and label.status is :final
