@@ -1,7 +1,7 @@
 # Notes
 
 ## Open questions
-1. **Should a correction that's under way outlive the edition that it corrects?** A transfer may start over once "its edition" is no longer among the last 32. For a correction, that's taken to mean either of its two editions, since it can't be made without both. The newest chart is then sent whole.
+1. **Should `outlook` allow for an older edition that's still being sent?** That transfer is finished before the final is sent, but the ticket counts each chart only at the size of its newest edition, and so does `outlook`. On weak signal, a final that's `coming` can then be late.
 
 ## Rules that must always hold
 1. A provisional chart always says that it's provisional.
@@ -14,6 +14,8 @@
 8. Restarting a handheld with the same key never costs it a chart, even with no signal.
 9. After a restart, a handheld reports an edition only if that edition's whole page is in its folder, fetched with this key.
 10. Canceling a trip counts no track as dead.
+11. `outlook` gives a time, or says `coming`, only if by the server's own estimate that final then reaches every conductor who still needs it before its station.
+12. A correction never takes a burst that, by that estimate, a missing chart ahead needs to be in time.
 
 ## Other rules
 
@@ -31,11 +33,20 @@
 - The final chart is assumed to be as large as the newest provisional one, which also says when it's due.
 - An overdue final chart is waited for until 30 s before the last point at which the provisional one could start.
 - Nothing is waited for without a position. A handheld drops one that's over 10 s old.
-- Missing charts go first, and then corrections, each in the order of the stations, but with those that the train has left behind last. Corrections are never held back for the final chart.
+- Stations that aren't left behind are served in their order, whether they need a whole chart or a correction. An awaited chart is skipped, and corrections are never held back for the final chart.
+- A correction goes ahead of a later station's missing chart only if every later missing chart, awaited or not, would still be in time after that burst. That counts all the missing charts that aren't left behind, sized as for waiting, and is decided afresh at each report. Otherwise missing charts go first. If all of those are awaited, the correction goes, since they have no use for that burst.
+- Stations that are left behind go after all the others, missing charts first, and each kind in the order of the stations.
 - A station is left behind once the train is over 1 km past it. Without a position, none is.
 - A transfer that's under way is finished before a newer edition of that chart is sent. If another station's chart interrupts it, it goes on afterward from where it stopped, and isn't held back for the final chart. It may start over only after a restart of either end, or if its edition is no longer among the last 32.
 - A transfer is under way once a report has shown a block of it. So a first burst that's lost, or still on its way, may be followed by a newer edition's.
 - A whole chart replaces a correction if it takes fewer blocks, or if the handheld's edition isn't among the last 32.
+
+### The outlook
+- Room is worked out as it is for waiting, but for every published chart that isn't left behind and whose final the conductor lacks, at the full size of their part of its newest edition. That includes the origin's chart, though it has no entry.
+- A final that's already published needs no time to react, and `final_due` plays no part.
+- The forecast runs from the place and time of the conductor's last position, however old, even if their handheld has restarted since. That place decides what's left behind. Only the stretches that the train enters from now on count.
+- Only reports made with the current key since the server started count. With no position, the forecast runs from the origin at its departure time. With no report, the conductor lacks every chart.
+- If the room for an unpublished final runs out before the next whole second, it's `at_risk`, since the only time to give would be in the past.
 
 ### The office and the handheld
 - The office numbers the editions, from 1 to 65,535. They have to rise, and may skip.

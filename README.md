@@ -61,7 +61,7 @@ The limits are 10,000 km, 10,000 trips that haven't been ended or canceled, 200 
 ## Known limits
 
 - **The newest edition is the one sent, however much it has grown.** On weak signal, a final chart that's far larger than its provisional one can leave the conductor with no chart at the station.
-- **Only the last 32 editions are kept.** A transfer starts over if its edition is dropped, so a large chart may never come while editions are very frequent and the signal is weak.
+- **Only the last 32 editions are kept.** A transfer starts over if its edition is dropped, so a large chart may never come while editions are very frequent and the signal is weak. A correction that's under way also starts over, as a whole chart, if the edition that it corrects is dropped.
 - **A silence during which either end restarted teaches the map nothing, except through `end`.** If that happens on every trip, the map keeps signal that's gone.
 - **A chart replaces any file of its name,** without warning. A link or a folder of that name makes the handheld exit. A chart whose first line has been edited may count as the conductor's own file, and so stay in view on the next trip.
 - **Whoever has a key is believed.** Reports aren't limited, and one false position can count the whole line as dead for that trip.
