@@ -115,7 +115,7 @@ fn outlook_for(state: State, handheld: Handheld, report: Report, now: Moment) ->
   forecast.of_trip(trip, state.signal_along(trip), report.position, now)
 }
 
-// Missing charts go before any corrections. The plan relies on that, and leaves no room for them.
+// The plan leaves no room for corrections, so they go after the missing charts that are ahead.
 pub fn next_blocks(
   state: State,
   handheld: Handheld,
@@ -125,16 +125,16 @@ pub fn next_blocks(
 ) -> List<Block> {
   claim every block in result { is_for(state, handheld, report, begun, block) }
 
-  // Nothing is sent of a chart that's awaited or ready, or ahead of a missing one.
+  // Nothing is sent of a chart that's awaited or ready, or out of its turn.
   spec standing = standings(state, handheld, report, begun, now)
   spec own = state.run_of(handheld).trip
   claim every block in result { is_next(own, report.position, standing, block.transfer.stop) }
 
-  // No signal goes to a station that's behind the train while one ahead has the same need.
+  // No signal goes to a station that's behind the train while one ahead has a use for it.
   claim every block in result {
     if own.is_left_behind(block.transfer.stop, report.position) {
       every stop in 0..standing.size {
-        own.is_left_behind(stop, report.position) or standing[stop] != standing[block.transfer.stop]
+        own.is_left_behind(stop, report.position) or standing[stop] is not (:sending | :correcting)
       }
     }
   }
@@ -160,9 +160,7 @@ pub fn next_blocks(
 
   all = standings(state, handheld, report, begun, now)
   trip = state.run_of(handheld).trip
-  stop = first_in_line(trip, report.position, all, :sending)
-    else first_in_line(trip, report.position, all, :correcting)
-    else return []
+  stop = next_stop(trip, report.position, all) else return []
   held = report.edition_for(stop)
 
   // A transfer is finished even if it's out of date, or frequent editions would restart it forever.
@@ -178,21 +176,31 @@ pub fn next_blocks(
   List.filled_by(burst_blocks, i => u16(i)).filter_map(index => fresh.block(index))
 }
 
-// Of the stops with that standing, returns the first that the train hasn't left behind, or else the
-// first of all. A chart that's already late mustn't use up the signal that another one needs.
-fn first_in_line(trip: Trip, position: Meters?, all: [Standing], wanted: Standing) -> Size? {
+// Stations that are left behind go last, since a chart that's already late mustn't use up the
+// signal that another one needs.
+fn next_stop(trip: Trip, position: Meters?, all: [Standing]) -> Size? {
   require all.size == trip.stops.size
 
-  claim (result is none) == not all.has(wanted)
+  claim (result is none) == all.all(it => it is not (:sending | :correcting))
+  claim if result is some(stop) { is_next(trip, position, all, stop) }
+
+  first_ahead(trip, position, all, :sending)
+    else first_ahead(trip, position, all, :correcting)
+    else all.find(:sending)
+    else all.find(:correcting)
+}
+
+// Of the stops with that standing, returns the first that the train hasn't left behind.
+fn first_ahead(trip: Trip, position: Meters?, all: [Standing], wanted: Standing) -> Size? {
+  require all.size == trip.stops.size
+
   claim if result is some(chosen) {
-    chosen < all.size and all[chosen] == wanted and every other in 0..all.size {
-      if all[other] == wanted {
-        if trip.is_left_behind(chosen, position) {
-          trip.is_left_behind(other, position) and chosen <= other
-        } else {
-          trip.is_left_behind(other, position) or chosen <= other
-        }
-      }
+    chosen < all.size and all[chosen] == wanted and not trip.is_left_behind(chosen, position)
+  }
+
+  claim every other in 0..all.size {
+    if all[other] == wanted and not trip.is_left_behind(other, position) {
+      result is some(chosen) and chosen <= other
     }
   }
 
@@ -200,7 +208,7 @@ fn first_in_line(trip: Trip, position: Meters?, all: [Standing], wanted: Standin
     if standing == wanted and not trip.is_left_behind(stop, position) { return stop }
   }
 
-  all.find(wanted)
+  none
 }
 
 // Returns a correction from the held edition, or the whole chart if that's shorter or there's
@@ -283,16 +291,19 @@ spec fn is_own(update: Update, coaches: [Name], base: Chart?, target: Chart) -> 
   }
 }
 
-// Whether that stop's chart is missing, or if none is, out of date. The only such charts that it
-// may overtake are those of stations that are behind the train, and only if its own isn't.
+// Whether that stop has a chart to send, and goes before every other that has one.
 spec fn is_next(trip: Trip, position: Meters?, all: [Standing], stop: Size) -> Bool {
-  stop < all.size
-    and (all[stop] is :sending or (all[stop] is :correcting and not all.has(:sending)))
-    and every earlier in 0..stop {
-      if all[earlier] == all[stop] {
-        trip.is_left_behind(earlier, position) and not trip.is_left_behind(stop, position)
+  stop < all.size and all[stop] is :sending | :correcting and every other in 0..all.size {
+    if all[other] is :sending | :correcting {
+      if trip.is_left_behind(stop, position) != trip.is_left_behind(other, position) {
+        trip.is_left_behind(other, position)
+      } else if all[stop] == all[other] {
+        stop <= other
+      } else {
+        all[stop] is :sending
       }
     }
+  }
 }
 
 // One station's chart, as it would stand for a handheld if nothing were ever waited for.

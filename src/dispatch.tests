@@ -317,6 +317,28 @@ test "stations that the train has left get their charts, at no cost to those ahe
   expect Set.of(all[ahead.size..]) == Set.of(List.filled_by(case.first_ahead(), stop => stop))
 }
 
+test "a missing chart goes after a later correction once its station is left behind" {
+  var state = railway(signal_km: 6), inbox = Inbox(1)
+  first = crowded_chart(1, due(25), 10)
+  state.publish(relabeled(first, 1, due(25), "CEDAR"))
+  expect serve_all(state, edit inbox, none, minute(0)) == [2]
+
+  state.publish(relabeled(first, 2, :final, "CEDAR"))
+  state.publish(relabeled(first, 1, :final))
+  (position, order): (Meters, List<Int>) = each((21_000, [1, 2]), (21_001, [2, 1]))
+  expect serve_all(state, edit inbox, position, minute(21)) == order
+}
+
+test "among the stations that are left behind, missing charts go first" {
+  var state = railway(signal_km: 6), inbox = Inbox(1)
+  first = crowded_chart(1, due(12), 10)
+  state.publish(relabeled(first, 1, due(0), "ASH"))
+  expect serve_all(state, edit inbox, none, minute(0)) == [0]
+
+  for station in ["ASH", "BIRCH", "CEDAR"] { state.publish(relabeled(first, 2, :final, station)) }
+  expect serve_all(state, edit inbox, 25_000, minute(25)) == [2, 1, 0]
+}
+
 // ## Patchy signal
 
 // A zone passes one report in `period`, and the first `slots` datagrams of each burst. Zones are
