@@ -1,5 +1,6 @@
 // Charts and messages for tests.
 import ./chart { Chart, Edition, Label, Passenger, Seat, Status }
+import ./transfer { Parcel, burst_blocks }
 import ./units { Name }
 import ./wire { Heard, Report }
 
@@ -30,6 +31,14 @@ pub fn crowded_chart(edition: Edition, status: Status, passengers: u16) -> Chart
   )
 }
 
+// Returns passengers whose chart nearly fills that many bursts.
+pub fn names_filling(bursts: Size) -> List<Text> { List.filled(bursts * 33, "x".repeat(100)) }
+
+pub fn chart_filling(bursts: Size, edition: Edition, status: Status, station: Name) -> Chart {
+  names = names_filling(bursts)
+  chart_of(edition, status, List.filled_by(names.size, i => (u16(i), names[i])), station)
+}
+
 pub const first_report = Report {
   boot: 1,
   round: 1,
@@ -38,4 +47,10 @@ pub const first_report = Report {
   heard: Heard {},
   ready: [],
   progress: none,
+}
+
+test "a chart fills as many bursts as it says" {
+  bursts = each(1..=10)
+  whole = chart_filling(bursts, 1, provisional, "BIRCH")
+  expect Int(Parcel(1, :whole(whole)).transfer.block_count).ceil_div(burst_blocks) == bursts
 }

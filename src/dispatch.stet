@@ -67,12 +67,11 @@ pub fn standings(
         has_begun = begun.at(stop) is not none
 
         // A chart for a station that's behind the train goes after the others, so it takes none of
-        // their room. A burst carries only one chart, so a short one uses up a whole round.
+        // their room.
         is_ahead = not trip.is_left_behind(stop, report.position)
-        blocks = if is_ahead { Int(newest.block_counts[handheld.conductor.name]) } else { 0 }
         needs.push(Need {
           stretches: outlook.before_stop[stop],
-          bytes: blocks.round_up(burst_blocks) * block_size,
+          bytes: if is_ahead { newest.bytes_for(handheld.conductor.name) } else { 0 },
           final_due: if newest.label.status is :provisional(due) and is_ahead and not has_begun {
             due
           } else {
@@ -115,7 +114,7 @@ fn outlook_for(state: State, handheld: Handheld, report: Report, now: Moment) ->
   forecast.of_trip(trip, state.signal_along(trip), report.position, now)
 }
 
-// The plan leaves no room for corrections, so they go after the missing charts that are ahead.
+// The plan leaves no room for corrections, so they get only what the missing charts can spare.
 pub fn next_blocks(
   state: State,
   handheld: Handheld,
@@ -128,7 +127,11 @@ pub fn next_blocks(
   // Nothing is sent of a chart that's awaited or ready, or out of its turn.
   spec standing = standings(state, handheld, report, begun, now)
   spec own = state.run_of(handheld).trip
-  claim every block in result { is_next(own, report.position, standing, block.transfer.stop) }
+  spec route = stations(state, handheld, report, begun)
+  spec outlook = outlook_for(state, handheld, report, now)
+  claim every block in result {
+    is_next(own, report.position, standing, route, outlook, block.transfer.stop)
+  }
 
   // No signal goes to a station that's behind the train while one ahead has a use for it.
   claim every block in result {
@@ -158,9 +161,7 @@ pub fn next_blocks(
     }
   }
 
-  all = standings(state, handheld, report, begun, now)
-  trip = state.run_of(handheld).trip
-  stop = next_stop(trip, report.position, all) else return []
+  stop = next_stop(state, handheld, report, begun, now) else return []
   held = report.edition_for(stop)
 
   // A transfer is finished even if it's out of date, or frequent editions would restart it forever.
@@ -176,18 +177,64 @@ pub fn next_blocks(
   List.filled_by(burst_blocks, i => u16(i)).filter_map(index => fresh.block(index))
 }
 
-// Stations that are left behind go last, since a chart that's already late mustn't use up the
-// signal that another one needs.
-fn next_stop(trip: Trip, position: Meters?, all: [Standing]) -> Size? {
-  require all.size == trip.stops.size
+// Stations go in their order, except that a missing chart is worse than an old one. Those that are
+// left behind go last, since a chart that's already late mustn't use up another one's signal.
+fn next_stop(
+  state: State,
+  handheld: Handheld,
+  report: Report,
+  begun: Unfinished,
+  now: Moment,
+) -> Size? {
+  spec standing = standings(state, handheld, report, begun, now)
+  claim (result is none) == standing.all(it => it is not (:sending | :correcting))
+  claim if result is some(stop) {
+    is_next(
+      state.run_of(handheld).trip,
+      report.position,
+      standing,
+      stations(state, handheld, report, begun),
+      outlook_for(state, handheld, report, now),
+      stop,
+    )
+  }
 
-  claim (result is none) == all.all(it => it is not (:sending | :correcting))
-  claim if result is some(stop) { is_next(trip, position, all, stop) }
+  all = standings(state, handheld, report, begun, now)
+  trip = state.run_of(handheld).trip
+  missing = first_ahead(trip, report.position, all, :sending)
+  outdated = first_ahead(trip, report.position, all, :correcting)
+  if (outdated, missing) is (some(stop), some(later))
+      and stop < later
+      and has_burst_to_spare(state, handheld, report, now, stop) {
+    return stop
+  }
 
-  first_ahead(trip, position, all, :sending)
-    else first_ahead(trip, position, all, :correcting)
-    else all.find(:sending)
-    else all.find(:correcting)
+  missing else outdated else all.find(:sending) else all.find(:correcting)
+}
+
+// Whether each missing chart beyond that stop, awaited or not, would be in time after one burst.
+fn has_burst_to_spare(
+  state: State,
+  handheld: Handheld,
+  report: Report,
+  now: Moment,
+  stop: Size,
+) -> Bool {
+  trip = state.run_of(handheld).trip
+  outlook = outlook_for(state, handheld, report, now)
+  var needed = burst_blocks * block_size
+  for other in 0..trip.stops.size {
+    if report.edition_for(other) is not none or trip.is_left_behind(other, report.position) {
+      continue
+    }
+
+    newest = state.newest(handheld.trip, other) else continue
+    needed += newest.bytes_for(handheld.conductor.name)
+    at_station = outlook.ahead.first_items(outlook.before_stop[other]).sum(it => it.bytes)
+    if other > stop and needed > at_station { return false }
+  }
+
+  true
 }
 
 // Of the stops with that standing, returns the first that the train hasn't left behind.
@@ -292,16 +339,42 @@ spec fn is_own(update: Update, coaches: [Name], base: Chart?, target: Chart) -> 
 }
 
 // Whether that stop has a chart to send, and goes before every other that has one.
-spec fn is_next(trip: Trip, position: Meters?, all: [Standing], stop: Size) -> Bool {
+spec fn is_next(
+  trip: Trip,
+  position: Meters?,
+  all: [Standing],
+  route: [Station],
+  outlook: Forecast,
+  stop: Size,
+) -> Bool {
   stop < all.size and all[stop] is :sending | :correcting and every other in 0..all.size {
     if all[other] is :sending | :correcting {
       if trip.is_left_behind(stop, position) != trip.is_left_behind(other, position) {
         trip.is_left_behind(other, position)
       } else if all[stop] == all[other] {
         stop <= other
-      } else {
+      } else if trip.is_left_behind(stop, position) {
         all[stop] is :sending
+      } else if all[stop] is :correcting {
+        stop < other and spares_a_burst(route, outlook, stop)
+      } else {
+        stop < other or any first in 0..=other {
+          all[first] is :correcting
+            and not trip.is_left_behind(first, position)
+            and not spares_a_burst(route, outlook, first)
+        }
       }
+    }
+  }
+}
+
+// Whether each missing chart beyond that stop fits before its station, after one burst and all the
+// missing charts before it.
+spec fn spares_a_burst(route: [Station], outlook: Forecast, stop: Int) -> Bool {
+  every later in stop + 1..route.size {
+    if route[later].standing is :sending {
+      burst_blocks * block_size + bytes_before(route, later + 1)
+        <= way_to(outlook, later).sum(it => it.bytes)
     }
   }
 }

@@ -1,6 +1,6 @@
 // These join the dispatcher to a handheld's inbox, with no network between them.
 import /share/chart { Chart, Label, Passenger, Seat, Status }
-import /share/samples { crowded_chart }
+import /share/samples { chart_filling, chart_of, crowded_chart }
 import /share/units { Kilometers, Meters, Name }
 import /share/wire { Content, Credential, Reply }
 import ./coverage { Sample, Tally }
@@ -135,7 +135,7 @@ test "a correction that has begun gives way to a whole chart once its base is dr
   expect exchange(state, edit inbox, 1) == [crowded_chart(33, due(12), 10)]
 }
 
-test "a later station's missing chart goes before a correction" {
+test "on an unknown line, a later station's missing chart goes before a correction" {
   var state = railway(signal_km: 0), inbox = Inbox(1)
   first = crowded_chart(1, due(12), 10)
   state.publish(first)
@@ -226,6 +226,81 @@ test "neither what's sent nor when depends on who is in another coach" (editions
   expect bursts_for_ann(editions, has_others: true) == alone
 }
 
+// ## Corrections and missing charts
+
+// Gives the handheld that station's provisional chart, and then publishes a final that changes one
+// seat.
+fn outdate(edit state: State, edit inbox: Inbox, station: Name) {
+  state.publish(chart_of(1, due(12), [(1, "Asha"), (2, "Ben")], station))
+  expect serve_all(state, edit inbox, none, minute(0)).size == 1
+  state.publish(chart_of(2, :final, [(1, "Asha"), (2, "Chen")], station))
+}
+
+// There's room for seven and a half bursts from km 5.
+test "a correction goes first only if a later station's missing chart can spare the burst" {
+  (bursts, position, signal_km, first): (Size, Meters?, Size, Int) =
+    each((6, 5_000, 6, 1), (7, 5_000, 6, 2), (6, none, 6, 2), (6, 5_000, 0, 2))
+
+  var state = railway(signal_km), inbox = Inbox(1)
+  outdate(edit state, edit inbox, "BIRCH")
+  state.publish(chart_filling(bursts, 1, :final, "CEDAR"))
+  served = serve_all(state, edit inbox, position, minute(5))
+  expect served[0] == first and served.count(stop => stop == 2) == bursts
+}
+
+test "a long correction gives way as soon as the missing chart has nothing left to spare" {
+  var state = railway(signal_km: 6), inbox = Inbox(1), served = List<Int>()
+  state.publish(crowded_chart(1, due(12), 0))
+  _ = exchange(state, edit inbox, 1)
+  state.publish(chart_filling(5, 2, :final, "BIRCH"))
+  state.publish(chart_filling(5, 1, :final, "CEDAR"))
+  for round in 0..5 {
+    position = Meters(5_000 + round * 67)
+    served.push(serve(state, edit inbox, position, minute(5) + 4s * round) else panic("no burst"))
+  }
+
+  expect served == [1, 1, 2, 2, 2]
+}
+
+test "a missing chart goes before a later station's correction, however much room there is" {
+  var state = railway(signal_km: 30), inbox = Inbox(1)
+  outdate(edit state, edit inbox, "CEDAR")
+  state.publish(crowded_chart(1, :final, 10))
+  expect serve_all(state, edit inbox, 1_000, minute(1)) == [1, 2]
+}
+
+test "a correction isn't held back by a chart that's awaited, even with no burst to spare" {
+  var state = railway(signal_km: 0), inbox = Inbox(1)
+  tally = Tally { rounds: 15, answered: 15, bursts: 1, blocks: 8 }
+  state.learn(0, List.filled_by(3, i => Sample { cell: 50 + i, tally }))
+  outdate(edit state, edit inbox, "BIRCH")
+  state.publish(chart_filling(7, 1, due(15), "CEDAR"))
+  expect standings_for(state, inbox.report(5_000), minute(5))[2] is :waiting
+  expect serve_all(state, edit inbox, 5_000, minute(5)) == [1]
+}
+
+test "the next station's correction goes before far stations' charts that have signal to come" {
+  var state = State.new(), inbox = Inbox(1)
+  stops = List.filled_by(25, i => stop_at("S{i}", i * 20))
+  state.add_trip(Trip { name: "T1", stops, conductors: [ann.conductor] })
+  tally = Tally { rounds: 15, answered: 15, bursts: 1, blocks: 8 }
+  samples = List.filled_by(120, cell => Sample { cell, tally })
+  state.learn(0, samples.filter(it => not 12 <= it.cell < 40))
+
+  state.publish(relabeled(crowded_chart(1, due(10), 150), 1, due(10), "S1"))
+  _ = serve_all(state, edit inbox, none, minute(0))
+  for i in 2..25 {
+    state.publish(relabeled(crowded_chart(1, due(0), 150), 1, due(i * 20 - 10), "S{i}"))
+  }
+
+  state.publish(relabeled(crowded_chart(1, :final, 151), 2, :final, "S1"))
+  report = inbox.report(5_000)
+  expect standings_for(state, report, minute(5)).has(:sending)
+  expect blocks_for(state, report, minute(5)) is [change]
+    and change.transfer.stop == 1
+    and change.transfer.base == 1
+}
+
 // ## Stations that are behind the train
 
 // A handheld that's started partway along a line with a station every 10 km.
@@ -298,15 +373,21 @@ fn Midway.stops_served(self, first: Int) -> List<Int> {
   serve_all(state, edit inbox, @position(), now)
 }
 
+// Plays one round, and returns the stop that its burst was for.
+fn serve(state: State, edit inbox: Inbox, position: Meters?, now: Moment) -> Int? {
+  report = inbox.report(position)
+  blocks = blocks_for(state, report, now)
+  for block in blocks {
+    _ = inbox.receive(Reply { boot: 1, round: report.round, slot: 0, content: :block(block) })
+  }
+
+  Int((try blocks.first()).transfer.stop)
+}
+
 fn serve_all(state: State, edit inbox: Inbox, position: Meters?, now: Moment) -> List<Int> {
   var served = List<Int>()
   loop {
-    report = inbox.report(position)
-    blocks = blocks_for(state, report, now)
-    served.push((blocks.first() else return served).transfer.stop)
-    for block in blocks {
-      _ = inbox.receive(Reply { boot: 1, round: report.round, slot: 0, content: :block(block) })
-    }
+    served.push(serve(state, edit inbox, position, now) else return served)
   }
 }
 

@@ -3,7 +3,7 @@ import codec
 import server/saved_state
 import server/store
 import /share/chart { Chart, Edition, Label }
-import /share/transfer { Parcel }
+import /share/transfer { Parcel, block_size, burst_blocks }
 import /share/units { Name }
 import /share/wire { Credential }
 import ./coverage { History, Sample, SignalMap, cell_length }
@@ -33,6 +33,11 @@ pub data Run { serial: Int, trip: Trip }
 pub data Latest {
   label: Label,
   block_counts: Map<Name, u16>,  // the size of each conductor's part
+}
+
+// A burst carries only one chart, so a short one uses up a whole round.
+pub fn Latest.bytes_for(self, conductor: Name) -> Size {
+  Int(@block_counts[conductor]).round_up(burst_blocks) * block_size
 }
 
 pub data Handheld { trip: Name, conductor: Conductor, credential: Credential }
