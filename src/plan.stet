@@ -1,4 +1,5 @@
-// Decides, for each chart that a handheld lacks, whether to wait for the final edition.
+// Decides, for each chart that a handheld lacks, whether to wait for the final edition, and how
+// late that could be sent.
 //
 // A point on the way ahead is measured in the bytes that could be delivered before it, so a dead
 // zone has no length at all, and working backward from a station steps straight over it.
@@ -26,35 +27,61 @@ pub fn decide(ahead: [Stretch], needs: [Need], now: Moment) -> List<Decision> {
     (result[i] is :wait) == has_room_to_wait(ahead, needs, i, now)
   }
 
-  var decisions = List.filled(needs.size, Decision.send_now)
-
-  // The last point at which this chart can start, if it and all the later ones are to be in time.
-  var last_start = Int.max_value()
-  for i in reverse 0..needs.size {
-    invariant decisions.size == needs.size
-    invariant every k in i..needs.size {
-      (decisions[k] is :wait) == has_room_to_wait(ahead, needs, k, now)
-    }
-
-    invariant every j in i..needs.size { last_start <= spare(ahead, needs, i, j) }
-    invariant if i == needs.size {
-      last_start == Int.max_value()
-    } else {
-      any j in i..needs.size { last_start == spare(ahead, needs, i, j) }
-    }
-
-    need = needs[i]
-    at_station = ahead.first_items(need.stretches).sum(it => it.bytes)
-    last_start = min(last_start, at_station) - need.bytes
-
+  var decisions = List<Decision>()
+  for i, last_start in last_starts(ahead, needs) {
     // A final chart can't start until it's published, or until the earlier stations have theirs.
-    can_wait = need.final_due is some(due)
+    can_wait = needs[i].final_due is some(due)
       and bytes_gone_by(ahead, max(due, now) + reaction_time) <= last_start
       and needs[..i].sum(it => it.bytes) <= last_start
-    decisions[i] = if can_wait { :wait } else { :send_now }
+    decisions.push(if can_wait { :wait } else { :send_now })
   }
 
   decisions
+}
+
+// Returns the last moment at which each chart can start, or none if it's too late already or
+// there's nothing to send. `ahead` may be an old forecast, and what's gone by `now` is of no use to
+// any chart.
+pub fn last_chances(ahead: [Stretch], needs: [Need], now: Moment) -> List<Moment?> {
+  gone = bytes_gone_by(ahead, now)
+  var chances = List<Moment?>()
+  for i, last_start in last_starts(ahead, needs) {
+    has_room = needs[i].bytes > 0 and gone + needs[..i].sum(it => it.bytes) <= last_start
+    chances.push(if has_room { last_moment_at(ahead, last_start) } else { none })
+  }
+
+  chances
+}
+
+// Returns the last point at which each chart can start, if it and all the later ones are to be in
+// time.
+fn last_starts(ahead: [Stretch], needs: [Need]) -> List<Int> {
+  claim result.size == needs.size
+  claim every i, start in result { is_last_start(ahead, needs, i, start) }
+
+  var starts = List.filled(needs.size, 0), last_start = Int.max_value()
+  for i in reverse 0..needs.size {
+    invariant starts.size == needs.size
+    invariant every k in i..needs.size { is_last_start(ahead, needs, k, starts[k]) }
+    invariant last_start == if i == needs.size { Int.max_value() } else { starts[i] }
+
+    at_station = ahead.first_items(needs[i].stretches).sum(it => it.bytes)
+    last_start = min(last_start, at_station) - needs[i].bytes
+    starts[i] = last_start
+  }
+
+  starts
+}
+
+// Returns when the train enters the stretch that takes it past that point.
+fn last_moment_at(ahead: [Stretch], point: Int) -> Moment {
+  var passed = 0
+  for stretch in ahead {
+    passed += stretch.bytes
+    if passed > point { return stretch.entered }
+  }
+
+  panic("a chart starts before the end of the line")
 }
 
 // A stretch is gone as soon as the train has entered it.
@@ -74,6 +101,11 @@ pub spec fn gone_by(ahead: [Stretch], time: Moment) -> Int {
 pub spec fn spare(ahead: [Stretch], needs: [Need], first: Int, last: Int) -> Int {
   ahead.first_items(needs[last].stretches).sum(it => it.bytes)
     - needs[first..last + 1].sum(it => it.bytes)
+}
+
+spec fn is_last_start(ahead: [Stretch], needs: [Need], i: Int, start: Int) -> Bool {
+  (every j in i..needs.size { start <= spare(ahead, needs, i, j) })
+    and any j in i..needs.size { start == spare(ahead, needs, i, j) }
 }
 
 pub spec fn has_room_to_wait(ahead: [Stretch], needs: [Need], i: Int, now: Moment) -> Bool {

@@ -46,6 +46,20 @@ test "with no line ahead, nothing waits" {
   expect decide([], [], minute(0)).is_empty()
 }
 
+test "the last chance is when the train enters the first stretch that the chart needs" {
+  expect last_chances(dead_ending, [need(7, 10, due: none)], minute(0)) == [minute(3)]
+  expect last_chances(dead_ending, [need(7, 11, due: none)], minute(0)) == [minute(2)]
+  expect last_chances(dead_ending, [need(7, 10, due: none)], minute(3)) == [minute(3)]
+  expect last_chances(dead_ending, [need(7, 10, due: none)], minute(3) + 1us) == [none]
+  expect last_chances([], [need(0, 1, due: none), need(0, 0, due: none)], minute(0)) == [none, none]
+}
+
+test "an earlier station's chart needs room too, and can't use a stretch that's gone" {
+  needs = [need(6, 15, due: none), need(7, 10, due: none)]
+  expect last_chances(dead_ending, needs, minute(1)) == [minute(1), minute(3)]
+  expect last_chances(dead_ending, needs, minute(2)) == [none, none]
+}
+
 type Small = Int where 0 <= it <= 8
 
 // Rides the line a byte at a time. Each byte goes to the first chart that's unfinished and isn't
@@ -78,4 +92,18 @@ test "every chart that would be in time with no waiting is in time under the pla
   eager = ride(ahead, needs, needs.map(_ => Decision.send_now))
   planned = ride(ahead, needs, decide(ahead, needs, minute(0)))
   for i in 0..needs.size { expect planned[i] or not eager[i] }
+}
+
+test "a final chart is waited for just if there's time to react before its last chance" (
+  signal: [Small; 12],
+  stations: List<(Small, Small, Small)>,
+) {
+  ahead = line(signal.map(bytes => Size(bytes)))
+  needs =
+    stations.map(((at, bytes, due)) => need(at + 4, bytes + 1, due)).sorted_by(it => it.stretches)
+  decisions = decide(ahead, needs, minute(0))
+  for i, chance in last_chances(ahead, needs, minute(0)) {
+    expect (decisions[i] is :wait)
+      == (chance is some(last) and needs[i].final_due is some(due) and due + 30s <= last)
+  }
 }
