@@ -31,7 +31,7 @@ pub fn crowded_chart(edition: Edition, status: Status, passengers: u16) -> Chart
   )
 }
 
-// Returns passengers whose chart nearly fills that many bursts.
+// Returns passengers whose chart nearly fills that many bursts, for up to ten.
 pub fn names_filling(bursts: Size) -> List<Text> { List.filled(bursts * 33, "x".repeat(100)) }
 
 pub fn chart_filling(bursts: Size, edition: Edition, status: Status, station: Name) -> Chart {
