@@ -2,7 +2,7 @@
 
 A UDP server that learns where a railway line has signal, and sends each conductor's seating charts before the last usable stretch ends. A small handheld program comes with it.
 
-Every two seconds, a handheld reports its distance along the line and acknowledges the blocks that it got. From those reports the server keeps a likely delivery rate for each 500 m. It then works backward from each station, to find the last point at which that station's chart could start and still be in time. If the final chart is due before that point, it waits. If not, it sends the provisional chart now, and corrections afterward.
+Every two seconds, a handheld reports its distance along the line and acknowledges the blocks that it got. From those reports the server keeps a likely delivery rate for each 500 m. It then works backward from each station, to find the last point at which that station's chart could start and still be in time. If the final chart is due before that point, it waits. If not, it sends the provisional chart now, and corrections afterward. Stations are served in their order, but a correction gives way when a later station's missing chart has no signal to spare.
 
 ## Running it
 
@@ -48,11 +48,31 @@ Each is one line, and is answered by one line that begins with `OK` or `ERR`. An
 | `chart JSON` | Publishes a whole edition of a station's chart. Its `status` is `provisional`, with a `final_due`, or `final`, without one. The server works out the corrections. |
 | `key TRIP CONDUCTOR` | Returns a new key for that conductor's handheld, and revokes the last one. |
 | `status TRIP` | Shows each conductor's last report, and the edition that they have for each station. Its state is `unpublished`, `waiting`, `sending`, `correcting` or `ready`. |
+| `outlook TRIP` | Shows how late each station's final chart may be published, and which won't be in time. See below. |
 | `map` | Shows the likely delivery rates along the line. |
 | `end TRIP` | Deletes the trip, its charts and its keys. What it taught the map is kept, and the rest of its route, beyond where it was last heard, counts as dead. |
 | `cancel TRIP` | Does the same for a trip that didn't run, or was cut short, but counts none of its route as dead. |
 
 The limits are 10,000 km, 10,000 trips that haven't been ended or canceled, 200 stops and 32 conductors in a trip, 32 coaches for a conductor, 2,000 seats in a chart, and 1 MiB in a line. Names have up to 24 letters, digits, dashes or underscores, and a passenger's has up to 100 bytes.
+
+### The outlook
+
+`outlook T1` has an entry for each stop after the origin, in order:
+
+    OK [{"station":"BIRCH","state":"open","publish_by":"2027-03-01T09:04:30Z"},{"station":"CEDAR","state":"at_risk","conductors":["bo"]}]
+
+The state is the first of these that applies. From the third on, only the conductors who lack that final and haven't left its station behind count.
+
+| State | What it means |
+|-|-|
+| `delivered` | Every conductor's last report has the final chart. |
+| `passed` | All who lack it have left the station behind. |
+| `unpublished` | The station has no chart yet. |
+| `at_risk` | There's no room for the final, even if it's published now, for those named in `conductors`. |
+| `coming` | The final is published, and there's room for it. |
+| `open` | There's room for the final if it's published by `publish_by`, which is never in the past. |
+
+**The times are estimates.** They come from the signal map, the timetable and each conductor's last position, and take a final to be as large as the newest provisional chart. They leave room for the other published charts, so they can all be used at once, but they move as the train does and as more is published. Asking changes nothing.
 
 ## The handhelds' protocol
 

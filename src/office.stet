@@ -79,6 +79,8 @@ fn run_command(line: [u8]) -> Text {
       issue_key(trip_name(trip), conductor)
     }
     ("status", some(name)) => "OK {overview.trip_status(database.state(), trip_name(name))}"
+    ("outlook", some(name)) =>
+      "OK {overview.trip_outlook(database.state(), trip_name(name), Clock.now())}"
     ("map", none) => "OK {overview.signal_map(database.state())}"
     ("end", some(name)) => end_trip(trip_name(name))
     ("cancel", some(name)) => cancel_trip(trip_name(name))

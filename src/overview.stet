@@ -1,9 +1,12 @@
-// What the office can see: the signal map, and the charts that each conductor has.
+// What the office can see: the signal map, the charts that each conductor has, and the outlook for
+// the final ones.
 import json { Json }
+import time { Timestamp }
 import /share/chart { Edition, Label }
 import /share/units { Kilometers, Name }
 import ./coverage { cell_length }
 import ./dispatch { Standing }
+import ./outlook { News }
 import ./session { Contact }
 import ./state { Handheld, State }
 import ./unfinished { Unfinished }
@@ -94,4 +97,26 @@ spec fn is_true_of(shown: ChartStatus, reported: Edition?, newest: Label?) -> Bo
   is_final = newest is some(label) and label.edition == held and label.status is :final
   (shown.state is :ready) == (newest is some(label) and label.edition <= held)
     and shown.has == if is_final { Held.final(held) } else { Held.provisional(held) }
+}
+
+data StationOutlook is Json {
+  station: Name,
+  state: Text,
+  publish_by: Timestamp?,
+  conductors: List<Name>?,
+}
+
+pub fn trip_outlook(state: State, name: Name, now: Moment) -> Text {
+  trip = state.run(name).trip
+  news = trip.conductors.map(conductor => {
+    handheld = state.handheld_of(name, conductor.name) else return News {}
+    session.news(handheld.credential.id)
+  })
+
+  json.encode(outlook.of_trip(state, trip, news, now).map(entry => StationOutlook {
+    station: entry.station,
+    state: entry.prospect.name,
+    publish_by: if entry.prospect is :open(last) { Timestamp.of(last) } else { none },
+    conductors: if entry.prospect is :at_risk { entry.at_risk } else { none },
+  }))
 }

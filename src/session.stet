@@ -9,6 +9,7 @@ import /share/units { Meters }
 import /share/wire { Report }
 import ./coverage { Sample }
 import ./meter { Meter }
+import ./outlook { Fix, News }
 import ./pacer { Pacer }
 import ./unfinished { Unfinished }
 
@@ -18,6 +19,7 @@ pub data Contact { report: Report, address: Text, at: Moment }
 pub type Session {
   nonce: List<u8>,
   pub readonly last: Contact? = none,
+  fix: Fix? = none,  // Unlike the meter's last position, this outlasts a restart of the handheld.
   begun: Unfinished = Unfinished(),
   pub meter: Meter = Meter(),
   pub pacer: Pacer = Pacer(),
@@ -36,6 +38,15 @@ pub fn Session.admit(edit self, contact: Contact) -> Admission {
     == (not (old self).has_seen(contact.report)
       and ((old self).knows(contact) or contact.report.token == (old self).token_for(contact)))
   claim if result is :admitted(_, _) { @last == contact } else { identical(self, old self) }
+  claim if result is :admitted(_, _) {
+    @fix
+      == if contact.report.position is some(position) {
+        Fix { position, at: contact.at }
+      } else {
+        old @fix
+      }
+  }
+
   claim if result is :challenged(token) { token == @token_for(contact) }
 
   report = contact.report
@@ -59,6 +70,7 @@ pub fn Session.admit(edit self, contact: Contact) -> Admission {
   }
 
   @last = contact
+  if report.position is some(position) { @fix = Fix { position, at: contact.at } }
   @begun.observe(report)
   :admitted(@meter.observe(report), @begun)
 }
@@ -101,4 +113,11 @@ pub fn last_contact(id: List<u8>) -> (Contact, Unfinished)? {
 
 pub fn last_position(id: List<u8>) -> Meters? {
   shared_state.read(Sessions, registry => (try registry.sessions.get(id)).meter.last_position())
+}
+
+pub fn news(id: List<u8>) -> News {
+  shared_state.read(Sessions, registry => {
+    session = registry.sessions.get(id) else return News {}
+    News { report: session.last?.report, fix: session.fix }
+  })
 }
