@@ -8,6 +8,7 @@ import /share/wire { Content, Credential, Reply }
 import ./dispatch
 import ./handheld/inbox { Inbox }
 import ./meter { Meter }
+import ./outlook { Fix, News }
 import ./state { Handheld, State }
 import ./trip { Conductor, Stop, Trip }
 import ./unfinished { Unfinished }
@@ -103,28 +104,51 @@ type Rider {
   journey: Journey,
   now: Moment,
   is_scout: Bool = false,
+  heeds_outlook: Bool = false,  // whether the office publishes each final as late as it's told to
   inbox: Inbox = Inbox(1),
   meter: Meter = Meter(),
   begun: Unfinished = Unfinished(),
+  news: News = News {},
   was_awaited: [Bool; 3] = [false; 3],
-  was_in_time: [Bool; 3] = [false; 3],
+  was_promised: [Bool; 3] = [false; 3],
+  has_begun: [Bool; 3] = [false; 3],
+  has_doubled_up: Bool = false,  // whether a final was published while its provisional was arriving
+  at_station: [Edition?; 3] = [none; 3],
 }
 
 fn Rider.chart(self, leg: Int) -> Chart? { copy (try @inbox.trays.get(leg + 1)).ready }
 
-fn Rider.round(edit self, edit state: State, position: Meters, zone: Zone) {
-  @now += round_time
+fn Rider.publish_as_planned(self, edit state: State) {
   for i, leg in @journey.legs {
     is_provisional = state.newest("T1", i + 1)?.label.edition == 1
     if is_provisional and leg.published is some(time) and minute(time) <= @now {
       @journey.publish(edit state, i, 2)
     }
   }
+}
+
+// The office asks in every round. A fast train brings the times forward, so it publishes when one
+// might be gone by the next round. Bo never reports, and is left out.
+fn Rider.publish_at_last_chance(edit self, edit state: State) {
+  trip = Trip { ..@journey.timetable(), conductors: [ann.conductor] }
+  for i, entry in outlook.of_trip(state, trip, [@news], @now) {
+    if entry.prospect is :open(publish_by) and publish_by <= @now + round_time * 2 {
+      @journey.publish(edit state, i, 2)
+      @was_promised[i] = true
+      if @has_begun[i] and @chart(i) is none { @has_doubled_up = true }
+    }
+  }
+}
+
+fn Rider.round(edit self, edit state: State, position: Meters, zone: Zone) {
+  @now += round_time
+  if @heeds_outlook { @publish_at_last_chance(edit state) } else { @publish_as_planned(edit state) }
 
   report = @inbox.report(position)
   if zone.lost_slots == burst_blocks or Int(report.round) % zone.period != 0 { return }
   state.learn(if @is_scout { 1 } else { 2 }, @meter.observe(report))
   @begun.observe(report)
+  @news = News { report, fix: Fix { position, at: @now } }
   for stop, standing in dispatch.standings(state, ann, report, @begun, @now) {
     if standing is :waiting { @was_awaited[stop - 1] = true }
   }
@@ -135,6 +159,7 @@ fn Rider.round(edit self, edit state: State, position: Meters, zone: Zone) {
   @meter.note_sent(burst.size)
   for slot, content in burst.first_items(burst_blocks - zone.lost_slots) {
     reply = Reply { boot: 1, round: report.round, slot: u8(slot), content }
+    if content is :block(block) { @has_begun[block.transfer.stop - 1] = true }
     if @inbox.receive(reply) is some(shown) {
       leg = (stations.find(shown.label.station) else panic("no such station")) - 1
       expect shown == @journey.own_chart(leg, shown.label.edition)
@@ -155,11 +180,11 @@ fn Rider.ride(edit self, edit state: State, zones: [Zone]) {
       @round(edit state, position, zones[position / zone_length])
     }
 
-    @was_in_time[i] = @chart(i) is not none
+    @at_station[i] = @chart(i)?.label.edition
   }
 }
 
-fn run(journey: Journey, zones: [Zone]) -> (State, Rider) {
+fn run(journey: Journey, zones: [Zone], heeds_outlook: Bool = false) -> (State, Rider) {
   var state = State.new()
   state.add_trip(journey.timetable())
   var scout = Rider {
@@ -171,7 +196,7 @@ fn run(journey: Journey, zones: [Zone]) -> (State, Rider) {
   scout.ride(edit state, zones)
 
   for leg in 0..journey.legs.size { journey.publish(edit state, leg, 1) }
-  var rider = Rider { journey, now: minute(journey.delay) }
+  var rider = Rider { journey, now: minute(journey.delay), heeds_outlook }
   rider.ride(edit state, zones)
   (state, rider)
 }
@@ -182,7 +207,7 @@ test "waiting for one chart makes neither it nor a later one late, and all are r
 ) {
   var (state, rider) = run(journey, zones)
   for leg in 0..journey.legs.size {
-    if rider.was_awaited[..leg + 1].has(true) { expect rider.was_in_time[leg] }
+    if rider.was_awaited[..leg + 1].has(true) { expect rider.at_station[leg] is not none }
   }
 
   // At the terminus there's signal, and time for the last final chart to come.
@@ -209,5 +234,37 @@ test "charts that are awaited to the last chance all beat the dead zone, either 
   zones = List.filled(3, clear) + List.filled(7, dead)
   journey = Journey { runs_down, scout_ran_down: not runs_down, delay: 0, legs: [leg; 3] }
   (_, rider) = run(journey, if runs_down { zones.reversed() } else { zones })
-  expect rider.was_awaited == [true; 3] and rider.was_in_time == [true; 3]
+  expect rider.was_awaited == [true; 3] and rider.at_station.all(edition => edition is not none)
+}
+
+test "a final that's published as late as the outlook allows is there by its station" (
+  journey: Journey,
+  zones: [Zone; 10],
+) {
+  (_, rider) = run(journey, zones, heeds_outlook: true)
+
+  // The outlook doesn't count a provisional chart that has to be finished first. The signal that
+  // plans hold back covers either that or a fast train, but not both.
+  is_overdrawn = rider.has_doubled_up and journey.legs.any(leg => leg.pace.percent > 100)
+  for leg in 0..journey.legs.size {
+    if rider.was_promised[leg] and not is_overdrawn { expect rider.at_station[leg] == 2 }
+  }
+}
+
+// The test above says little unless times are given, so here they all are.
+test "the office can use all of the outlook's times at once, just before a dead zone" {
+  leg = Leg {
+    planned_speed: :local,
+    pace: each(Pace.all),
+    halt: 0,
+    passengers: each(Passengers.few, Passengers.crowd),
+    promised: each(1, 12),
+    published: none,
+  }
+
+  runs_down = each(false, true)
+  zones = List.filled(3, clear) + List.filled(7, dead)
+  journey = Journey { runs_down, scout_ran_down: not runs_down, delay: 0, legs: [leg; 3] }
+  (_, rider) = run(journey, if runs_down { zones.reversed() } else { zones }, heeds_outlook: true)
+  expect rider.was_promised == [true; 3] and rider.at_station.all(edition => edition == 2)
 }
