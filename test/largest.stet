@@ -133,6 +133,17 @@ fn main() {
     }
   })
 
+  timed("the outlook", () => {
+    if ask(office, "outlook T").count("publish_by") != stops - 2 { panic("wrong outlook") }
+  })
+
+  timed("the largest correction, ahead of the last stop's missing chart", () => {
+    _ = ask(office, chart_command(2, 2, start + 3h, seats))
+    _ = phones[0].next_chart(0)
+    for stop in [stops - 1, 2] { _ = ask(office, chart_command(stop, 3, none, seats)) }
+    if phones[0].next_chart(0).label.station != "S2" { panic("wrong order") }
+  })
+
   var largest = copy phones[0].inbox.trays[1].ready else panic("it was just fetched")
   charts = folder.open("charts", phones[0].key)
   timed("saving 200 of the largest chart", () => {
