@@ -142,6 +142,19 @@ pub fn next_blocks(
     }
   }
 
+  // A correction takes no burst that a missing chart ahead needs. An awaited one needs none yet, as
+  // `waiting_is_never_late` shows.
+  claim every block in result {
+    if report.edition_for(block.transfer.stop) is not none {
+      every stop in 0..standing.size {
+        if standing[stop] is :sending and not own.is_left_behind(stop, report.position) {
+          burst_blocks * block_size + bytes_before(route, stop + 1)
+            <= way_to(outlook, stop).sum(it => it.bytes)
+        }
+      }
+    }
+  }
+
   // A chart that's to be sent isn't held back, unless the handheld itself asks for no blocks.
   claim if result.is_empty() {
     standing.all(it => it is not (:sending | :correcting)) or any stop in 0..standing.size {
@@ -205,7 +218,7 @@ fn next_stop(
   outdated = first_ahead(trip, report.position, all, :correcting)
   if (outdated, missing) is (some(stop), some(later))
       and stop < later
-      and has_burst_to_spare(state, handheld, report, now, stop) {
+      and has_burst_to_spare(state, handheld, report, proof_only(begun), now, stop) {
     return stop
   }
 
@@ -217,19 +230,26 @@ fn has_burst_to_spare(
   state: State,
   handheld: Handheld,
   report: Report,
+  begun: ProofOnly<Unfinished>,
   now: Moment,
   stop: Size,
 ) -> Bool {
+  spec route = stations(state, handheld, report, begun)
+  claim result == spares_a_burst(route, outlook_for(state, handheld, report, now), stop)
+
   trip = state.run_of(handheld).trip
   outlook = outlook_for(state, handheld, report, now)
   var needed = burst_blocks * block_size
   for other in 0..trip.stops.size {
-    if report.edition_for(other) is not none or trip.is_left_behind(other, report.position) {
-      continue
+    invariant needed == burst_blocks * block_size + bytes_before(route, other)
+    invariant every later in stop + 1..other { can_spare_a_burst(route, outlook, later) }
+
+    if report.edition_for(other) is not none { continue }
+    newest = state.newest(handheld.trip, other) else continue
+    if not trip.is_left_behind(other, report.position) {
+      needed += newest.bytes_for(handheld.conductor.name)
     }
 
-    newest = state.newest(handheld.trip, other) else continue
-    needed += newest.bytes_for(handheld.conductor.name)
     at_station = outlook.ahead.first_items(outlook.before_stop[other]).sum(it => it.bytes)
     if other > stop and needed > at_station { return false }
   }
@@ -368,15 +388,15 @@ spec fn is_next(
   }
 }
 
-// Whether each missing chart beyond that stop fits before its station, after one burst and all the
-// missing charts before it.
 spec fn spares_a_burst(route: [Station], outlook: Forecast, stop: Int) -> Bool {
-  every later in stop + 1..route.size {
-    if route[later].standing is :sending {
-      burst_blocks * block_size + bytes_before(route, later + 1)
-        <= way_to(outlook, later).sum(it => it.bytes)
-    }
-  }
+  every later in stop + 1..route.size { can_spare_a_burst(route, outlook, later) }
+}
+
+// A missing chart has to fit before its station, after one burst and the missing charts before it.
+spec fn can_spare_a_burst(route: [Station], outlook: Forecast, stop: Int) -> Bool {
+  route[stop].standing is not :sending
+    or burst_blocks * block_size + bytes_before(route, stop + 1)
+      <= way_to(outlook, stop).sum(it => it.bytes)
 }
 
 // One station's chart, as it would stand for a handheld if nothing were ever waited for.
