@@ -184,3 +184,26 @@ proof fn stops_are_passed_in_turn(trip: Trip, stop: Size) {
 
   if stop > 0 { stops_are_passed_in_turn(trip, stop - 1) }
 }
+
+// The train enters the stretches in their order, so the time tells how far along them it is.
+pub proof fn stretches_are_in_turn(trip: Trip, map: SignalMap, position: Meters, now: Moment) {
+  require trip.is_in_order()
+
+  claim if of_trip(trip, map, position, now) returns outlook { plan.are_in_turn(outlook.ahead) }
+
+  if of_trip(trip, map, position, now) returns outlook {
+    prove every k in 1..outlook.ahead.size {
+      outlook.ahead[k - 1].entered <= outlook.ahead[k].entered
+    }
+
+    each_is_in_turn(outlook.ahead)
+  }
+}
+
+proof fn each_is_in_turn(ahead: [Stretch]) {
+  require every k in 1..ahead.size { ahead[k - 1].entered <= ahead[k].entered }
+
+  claim plan.are_in_turn(ahead)
+
+  if ahead.size > 0 { each_is_in_turn(ahead[..ahead.size - 1]) }
+}

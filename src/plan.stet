@@ -43,9 +43,19 @@ pub fn decide(ahead: [Stretch], needs: [Need], now: Moment) -> List<Decision> {
 // there's nothing to send. `ahead` may be an old forecast, and what's gone by `now` is of no use to
 // any chart.
 pub fn last_chances(ahead: [Stretch], needs: [Need], now: Moment) -> List<Moment?> {
+  claim result.size == needs.size
+  claim if are_in_turn(ahead) {
+    every i, chance in result { is_last_chance(ahead, needs, i, now, chance) }
+  }
+
   gone = bytes_gone_by(ahead, now)
   var chances = List<Moment?>()
   for i, last_start in last_starts(ahead, needs) {
+    invariant chances.size == i
+    invariant if are_in_turn(ahead) {
+      every k, chance in chances { is_last_chance(ahead, needs, k, now, chance) }
+    }
+
     has_room = needs[i].bytes > 0 and gone + needs[..i].sum(it => it.bytes) <= last_start
     chances.push(if has_room { last_moment_at(ahead, last_start) } else { none })
   }
@@ -74,11 +84,20 @@ fn last_starts(ahead: [Stretch], needs: [Need]) -> List<Int> {
 }
 
 // Returns when the train enters the stretch that takes it past that point.
-fn last_moment_at(ahead: [Stretch], point: Int) -> Moment {
+fn last_moment_at(ahead: [Stretch], point: Size) -> Moment {
+  claim if are_in_turn(ahead) {
+    every time: Moment { (gone_by(ahead, time) <= point) == (time <= result) }
+  }
+
   var passed = 0
-  for stretch in ahead {
+  for k, stretch in ahead {
+    invariant passed == ahead[..k].sum(it => it.bytes) and passed <= point
+
     passed += stretch.bytes
-    if passed > point { return stretch.entered }
+    if passed > point {
+      proof gone_in_turn(ahead, k)
+      return stretch.entered
+    }
   }
 
   panic("a chart starts before the end of the line")
@@ -112,6 +131,31 @@ pub spec fn has_room_to_wait(ahead: [Stretch], needs: [Need], i: Int, now: Momen
   due = needs[i].final_due else return false
   start = max(gone_by(ahead, max(due, now) + reaction_time), needs[..i].sum(it => it.bytes))
   every j in i..needs.size { start <= spare(ahead, needs, i, j) }
+}
+
+// Whether chart `i` and all the later ones are in time if it starts at `time`, when the earlier
+// ones can start no sooner than `now`.
+pub spec fn has_room(ahead: [Stretch], needs: [Need], i: Int, now: Moment, time: Moment) -> Bool {
+  start = max(gone_by(ahead, time), gone_by(ahead, now) + needs[..i].sum(it => it.bytes))
+  every j in i..needs.size { start <= spare(ahead, needs, i, j) }
+}
+
+// Whether there's room at every time from now up to `chance`, and at no other.
+pub spec fn is_last_chance(
+  ahead: [Stretch],
+  needs: [Need],
+  i: Int,
+  now: Moment,
+  chance: Moment?,
+) -> Bool {
+  last = chance else return needs[i].bytes == 0 or not has_room(ahead, needs, i, now, now)
+  now <= last and every time: Moment { has_room(ahead, needs, i, now, time) == (time <= last) }
+}
+
+pub spec fn are_in_turn(ahead: [Stretch]) -> Bool {
+  every k in 0..ahead.size {
+    every earlier in 0..k { ahead[earlier].entered <= ahead[k].entered }
+  }
 }
 
 // What the stretches that begin at `time` or later can deliver.
@@ -148,5 +192,20 @@ pub proof fn gone_or_usable(ahead: [Stretch], count: Size, published: Moment, no
 
   if ahead.size > 0 {
     gone_or_usable(ahead[..ahead.size - 1], count, published, noticed)
+  }
+}
+
+// Until a stretch is entered, only those before it are gone. After that, so are it and all of them.
+proof fn gone_in_turn(ahead: [Stretch], k: Size) {
+  require k < ahead.size
+
+  claim if are_in_turn(ahead) {
+    every time: Moment {
+      if time <= ahead[k].entered {
+        gone_by(ahead, time) <= ahead[..k].sum(it => it.bytes)
+      } else {
+        gone_by(ahead, time) >= ahead[..k + 1].sum(it => it.bytes)
+      }
+    }
   }
 }
