@@ -1,5 +1,6 @@
 // Works out how late the office may publish each final chart, and which ones won't be in time.
 import /share/chart { Status }
+import /share/transfer { block_size, burst_blocks }
 import /share/units { Meters, Name }
 import /share/wire { Report }
 import ./forecast { Forecast }
@@ -28,6 +29,20 @@ pub data Entry { station: Name, prospect: Prospect, at_risk: List<Name> }
 pub fn of_trip(state: State, trip: Trip, news: [News], now: Moment) -> List<Entry> {
   require news.size == trip.conductors.size
 
+  claim result.size == trip.stops.size - 1
+  claim every entry in result { is_not_past(entry.prospect, now) }
+
+  // Each entry has the worst of its conductors' prospects.
+  claim every i, entry in result {
+    entry.station == trip.stops[i + 1].station
+      and (every who, conductor in trip.conductors {
+        is_no_worse(prospects(state, trip, conductor.name, news[who], now)[i + 1], entry.prospect)
+      })
+      and any who, conductor in trip.conductors {
+        prospects(state, trip, conductor.name, news[who], now)[i + 1] == entry.prospect
+      }
+  }
+
   crew =
     List.filled_by(news.size, i => prospects(state, trip, trip.conductors[i].name, news[i], now))
   var entries = List<Entry>()
@@ -46,6 +61,9 @@ pub fn of_trip(state: State, trip: Trip, news: [News], now: Moment) -> List<Entr
 
 // A station's prospect is the worst of its conductors'.
 fn overall(crew: [Prospect]) -> Prospect {
+  claim crew.all(own => is_no_worse(own, result))
+  claim crew.is_empty() or crew.has(result)
+
   if crew.has(:unpublished) { return :unpublished }
   if crew.has(:at_risk) { return :at_risk }
   if crew.has(:coming) { return :coming }
@@ -57,35 +75,106 @@ fn overall(crew: [Prospect]) -> Prospect {
 
 // Returns one conductor's prospect at each stop.
 fn prospects(state: State, trip: Trip, conductor: Name, news: News, now: Moment) -> List<Prospect> {
-  fix = news.fix else Fix { position: trip.origin(), at: trip.stops[0].departure() }
-  way = forecast.of_trip(trip, state.signal_along(trip), fix.position, fix.at)
-
-  // A chart is at risk until it's found to have room. Only those charts take up any.
-  var all = List<Prospect>(), needs = List<Need>()
-  for stop in 0..trip.stops.size {
-    var bytes: Size = 0
+  claim result.size == trip.stops.size
+  claim every prospect in result { is_not_past(prospect, now) }
+  claim every stop, prospect in result {
     newest = state.newest(trip.name, stop)
-    if has_final(news, stop, newest) {
-      all.push(:delivered)
-    } else if trip.is_left_behind(stop, fix.position) {
-      all.push(:passed)
-    } else if newest is some(chart) {
-      all.push(:at_risk)
-      bytes = chart.bytes_for(conductor)
+    is_gone = trip.is_left_behind(stop, last_fix(trip, news).position)
+    match prospect {
+      :delivered => has_final(news, stop, newest)
+      :passed => not has_final(news, stop, newest) and is_gone
+      :unpublished => newest is none and not is_gone
+      :at_risk | :coming | :open(_) => is_needed(state, trip, news, stop)
+    }
+  }
+
+  spec expected = way_ahead(state, trip, news)
+  spec needs = needs_of(state, trip, conductor, news, expected)
+  claim every stop, chance in plan.last_chances(expected.ahead, needs, now) {
+    if is_needed(state, trip, news, stop) and state.newest(trip.name, stop) is some(newest) {
+      result[stop] == by_last_chance(chance, newest.label.status, now)
+    }
+  }
+
+  position = last_fix(trip, news).position
+  way = way_ahead(state, trip, news)
+  chances = plan.last_chances(way.ahead, needs_of(state, trip, conductor, news, way), now)
+  List.filled_by(trip.stops.size, stop => {
+    newest = state.newest(trip.name, stop)
+    if has_final(news, stop, newest) { return :delivered }
+    if trip.is_left_behind(stop, position) { return :passed }
+    by_last_chance(chances[stop], newest?.label.status else return :unpublished, now)
+  })
+}
+
+// A final that's already published needs no time to react.
+fn by_last_chance(chance: Moment?, status: Status, now: Moment) -> Prospect {
+  claim is_not_past(result, now)
+  claim (result is :coming) == (chance is not none and status is :final)
+
+  // The time is the last whole second that leaves 30 s, and is given unless it's in the past.
+  claim if result is :open(time) and now >= Moment.epoch() {
+    time == time.round_down(1s) and chance is some(last) and 30s <= last - time < 31s
+  }
+
+  claim if result is not (:coming | :open(_)) and now >= Moment.epoch() {
+    result is :at_risk and if chance is some(last) { last.round_down(1s) - now < 30s } else { true }
+  }
+
+  last_chance = chance else return :at_risk
+  if status is :final { return :coming }
+  publish_by = (last_chance - reaction_time).round_down(1s)
+  if publish_by >= now { :open(publish_by) } else { :at_risk }
+}
+
+fn last_fix(trip: Trip, news: News) -> Fix {
+  news.fix else Fix { position: trip.origin(), at: trip.stops[0].departure() }
+}
+
+fn way_ahead(state: State, trip: Trip, news: News) -> Forecast {
+  // The claims on `prospects` call this too, so they wouldn't notice a slip here.
+  spec position = news.fix?.position else trip.stops[0].position()
+  spec since = news.fix?.at else trip.stops[0].departure()
+  claim identical(result, forecast.of_trip(trip, state.signal_along(trip), position, since))
+  claim if trip.is_in_order() { plan.are_in_turn(result.ahead) }
+
+  fix = last_fix(trip, news)
+  map = state.signal_along(trip)
+  proof if trip.is_in_order() {
+    forecast.stretches_are_in_turn(trip, map, fix.position, fix.at)
+  }
+
+  forecast.of_trip(trip, map, fix.position, fix.at)
+}
+
+// Returns a need for each stop. A final is counted whole, since it may change every seat.
+fn needs_of(state: State, trip: Trip, conductor: Name, news: News, way: Forecast) -> List<Need> {
+  require way.before_stop.size == trip.stops.size
+
+  claim result.size == trip.stops.size
+  claim every stop, need in result {
+    blocks = Int(state.newest(trip.name, stop)?.block_counts.get(conductor) else 0)
+    need.stretches == way.before_stop[stop]
+      and need.bytes
+        == if is_needed(state, trip, news, stop) {
+          blocks.ceil_div(burst_blocks) * burst_blocks * block_size
+        } else {
+          0
+        }
+  }
+
+  position = last_fix(trip, news).position
+  List.filled_by(trip.stops.size, stop => {
+    bytes: Size = if state.newest(trip.name, stop) is some(newest)
+        and not has_final(news, stop, newest)
+        and not trip.is_left_behind(stop, position) {
+      newest.bytes_for(conductor)
     } else {
-      all.push(:unpublished)
+      0
     }
 
-    needs.push(Need { stretches: way.before_stop[stop], bytes, final_due: none })
-  }
-
-  for stop, chance in plan.last_chances(way.ahead, needs, now) {
-    if chance is some(last) and state.newest(trip.name, stop) is some(newest) {
-      all[stop] = with_room_until(last, newest.label.status, now)
-    }
-  }
-
-  all
+    Need { stretches: way.before_stop[stop], bytes, final_due: none }
+  })
 }
 
 fn has_final(news: News, stop: Int, newest: Latest?) -> Bool {
@@ -95,9 +184,64 @@ fn has_final(news: News, stop: Int, newest: Latest?) -> Bool {
     and report.edition_for(stop) == label.edition
 }
 
-// A final that's already published needs no time to react.
-fn with_room_until(last_chance: Moment, status: Status, now: Moment) -> Prospect {
-  if status is :final { return :coming }
-  publish_by = (last_chance - reaction_time).round_down(1s)
-  if publish_by >= now { :open(publish_by) } else { :at_risk }
+// ## What's proved
+
+// Whether the station has a chart and isn't left behind, and the conductor lacks its final.
+spec fn is_needed(state: State, trip: Trip, news: News, stop: Int) -> Bool {
+  label = state.newest(trip.name, stop)?.label else return false
+  held = if news.report is some(report) { report.edition_for(stop) } else { none }
+  position = news.fix?.position else trip.stops[0].position()
+  (label.status is not :final or held != label.edition) and not trip.is_left_behind(stop, position)
+}
+
+spec fn is_not_past(prospect: Prospect, now: Moment) -> Bool {
+  if prospect is :open(time) { now <= time } else { true }
+}
+
+spec fn is_no_worse(own: Prospect, other: Prospect) -> Bool {
+  match own {
+    :delivered => true
+    :passed => other is not :delivered
+    :open(last) =>
+      other is :coming | :at_risk | :unpublished or (other is :open(first) and first <= last)
+    :coming => other is :coming | :at_risk | :unpublished
+    :at_risk => other is :at_risk | :unpublished
+    :unpublished => other is :unpublished
+  }
+}
+
+// A time, or `coming`, can be relied on by each conductor who still needs that final. It fits
+// between its publication and its station, and so does each later one with those that it follows.
+// They also fit after the earlier stations' finals, so the office can use all of the times at once.
+pub proof fn promised_finals_are_in_time(
+  state: State,
+  trip: Trip,
+  news: [News],
+  now: Moment,
+  who: Size,
+  stop: Size,
+  later: Size,
+) {
+  require trip.is_in_order(), now >= Moment.epoch()
+  require who < news.size == trip.conductors.size, 1 <= stop <= later < trip.stops.size
+  require of_trip(state, trip, news, now)[stop - 1].prospect is :coming | :open(_)
+  require prospects(state, trip, trip.conductors[who].name, news[who], now) returns _
+  require is_needed(state, trip, news[who], stop)
+
+  spec conductor = trip.conductors[who].name
+  spec promise = of_trip(state, trip, news, now)[stop - 1].prospect
+  spec start = if promise is :open(time) { time + reaction_time } else { now }
+  spec way = way_ahead(state, trip, news[who])
+  spec needs = needs_of(state, trip, conductor, news[who], way)
+  spec to_station = way.ahead.first_items(way.before_stop[later])
+  claim needs[stop..later + 1].sum(it => it.bytes) <= plan.delivered_from(to_station, start)
+  claim needs[..later + 1].sum(it => it.bytes) <= plan.delivered_from(to_station, now)
+
+  own = prospects(state, trip, conductor, news[who], now)[stop]
+  prove is_no_worse(own, promise)
+  prove own is :coming | :open(_)
+  chance = plan.last_chances(way.ahead, needs, now)[stop]
+  prove chance is some(last) and start <= last
+  prove plan.has_room(way.ahead, needs, stop, now, start)
+  plan.room_is_enough(way.ahead, needs, now, stop, later, start)
 }

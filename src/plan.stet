@@ -184,6 +184,28 @@ pub proof fn waiting_is_never_late(
   }
 }
 
+// A chart that starts while there's room is in time, and so is each later one. They also fit after
+// the earlier stations' charts.
+pub proof fn room_is_enough(
+  ahead: [Stretch],
+  needs: [Need],
+  now: Moment,
+  i: Size,
+  later: Size,
+  start: Moment,
+) {
+  require i <= later < needs.size
+
+  claim if has_room(ahead, needs, i, now, start) {
+    to_station = ahead.first_items(needs[later].stretches)
+    needs[i..later + 1].sum(it => it.bytes) <= delivered_from(to_station, start)
+      and needs[..later + 1].sum(it => it.bytes) <= delivered_from(to_station, now)
+  }
+
+  gone_or_usable(ahead, needs[later].stretches, start, start)
+  gone_or_usable(ahead, needs[later].stretches, now, now)
+}
+
 pub proof fn gone_or_usable(ahead: [Stretch], count: Size, published: Moment, noticed: Moment) {
   require published <= noticed
 
