@@ -138,3 +138,26 @@ test "a time is a whole second, and is never in the past" {
   expect for_ann(state, late, "09:14:30")[0] == open("09:14:30")
   expect for_ann(state, late, "09:14:30.001")[0] == :at_risk
 }
+
+test "a trip with one stop has no entries" {
+  trip = Trip { name: "T1", stops: [stop_at("ASH", 0)], conductors: [ann] }
+  expect of_trip(railway(), trip, [News {}], at("08:40:00")).is_empty()
+}
+
+test "a station that's reached far in the future has a time, which is before then" {
+  var state = railway(signal_km: 30)
+  state.publish(chart_filling(2, 1, provisional, "BIRCH"))
+  length = 24h * each(20_000, 2_000_000)
+  birch = Stop { ..stop_at("BIRCH", 20), arrives: at("09:00:00") + length }
+  trip = Trip { name: "T1", stops: [stop_at("ASH", 0), birch], conductors: [ann] }
+  :open(publish_by) =
+    of_trip(state, trip, [News {}], at("08:40:00"))[0].prospect else panic("it has no time")
+
+  // The forecast cuts a leg of over 70 years short, which errs on the early side.
+  last_cell = birch.arrives - length / 40
+  expect if length < 24h * 365 * 70 {
+    publish_by == last_cell - 30s
+  } else {
+    publish_by < last_cell
+  }
+}
