@@ -75,36 +75,43 @@ fn overall(crew: [Prospect]) -> Prospect {
 
 // Returns one conductor's prospect at each stop.
 fn prospects(state: State, trip: Trip, conductor: Name, news: News, now: Moment) -> List<Prospect> {
-  claim result.size == trip.stops.size
-  claim every prospect in result { is_not_past(prospect, now) }
-  claim every stop, prospect in result {
-    newest = state.newest(trip.name, stop)
-    is_gone = trip.is_left_behind(stop, last_fix(trip, news).position)
-    match prospect {
-      :delivered => has_final(news, stop, newest)
-      :passed => not has_final(news, stop, newest) and is_gone
-      :unpublished => newest is none and not is_gone
-      :at_risk | :coming | :open(_) => is_needed(state, trip, news, stop)
-    }
-  }
-
   spec expected = way_ahead(state, trip, news)
   spec needs = needs_of(state, trip, conductor, news, expected)
+  claim result.size == trip.stops.size
+  claim every prospect in result { is_not_past(prospect, now) }
   claim every stop, chance in plan.last_chances(expected.ahead, needs, now) {
     if is_needed(state, trip, news, stop) and state.newest(trip.name, stop) is some(newest) {
       result[stop] == by_last_chance(chance, newest.label.status, now)
+    } else {
+      result[stop] is :delivered | :passed | :unpublished
     }
   }
 
-  position = last_fix(trip, news).position
   way = way_ahead(state, trip, news)
   chances = plan.last_chances(way.ahead, needs_of(state, trip, conductor, news, way), now)
-  List.filled_by(trip.stops.size, stop => {
-    newest = state.newest(trip.name, stop)
-    if has_final(news, stop, newest) { return :delivered }
-    if trip.is_left_behind(stop, position) { return :passed }
-    by_last_chance(chances[stop], newest?.label.status else return :unpublished, now)
-  })
+  List.filled_by(chances.size, stop => prospect_at(state, trip, news, stop, chances[stop], now))
+}
+
+fn prospect_at(
+  state: State,
+  trip: Trip,
+  news: News,
+  stop: Int,
+  chance: Moment?,
+  now: Moment,
+) -> Prospect {
+  claim is_not_past(result, now)
+  claim if is_needed(state, trip, news, stop) and state.newest(trip.name, stop) is some(chart) {
+    result == by_last_chance(chance, chart.label.status, now)
+  } else {
+    result is :delivered | :passed | :unpublished
+  }
+
+  newest = state.newest(trip.name, stop)
+  if has_final(news, stop, newest) { return :delivered }
+  if trip.is_left_behind(stop, last_fix(trip, news).position) { return :passed }
+  status = newest?.label.status else return :unpublished
+  by_last_chance(chance, status, now)
 }
 
 // A final that's already published needs no time to react.
