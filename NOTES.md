@@ -1,7 +1,7 @@
 # Notes
 
 ## Open questions
-1. **Should `outlook` allow for an older edition that's still being sent?** That transfer is finished before the final is sent, but the ticket counts each chart only at the size of its newest edition, and so does `outlook`. On weak signal, a final that's `coming` can then be late.
+1. **Should `outlook` allow for an older edition that's still being sent?** That transfer is finished before the final is sent, but the ticket counts each chart only at the size of its newest edition, and so does `outlook`. On weak signal, a final that's `coming` can then be late. Generated trips showed that only when the train also outran its timetable.
 
 ## Rules that must always hold
 1. A provisional chart always says that it's provisional.

@@ -81,6 +81,7 @@ The state is the first of these that applies. From the third on, only the conduc
 ## Known limits
 
 - **The newest edition is the one sent, however much it has grown.** On weak signal, a final chart that's far larger than its provisional one can leave the conductor with no chart at the station.
+- **The outlook doesn't count a provisional chart that's still being sent,** though that's finished before its final. On weak signal, with a train that's faster than its timetable or a final that's much smaller, a final that's `coming` can be late.
 - **Only the last 32 editions are kept.** A transfer starts over if its edition is dropped, so a large chart may never come while editions are very frequent and the signal is weak. A correction that's under way also starts over, as a whole chart, if the edition that it corrects is dropped.
 - **A silence during which either end restarted teaches the map nothing, except through `end`.** If that happens on every trip, the map keeps signal that's gone.
 - **A chart replaces any file of its name,** without warning. A link or a folder of that name makes the handheld exit. A chart whose first line has been edited may count as the conductor's own file, and so stay in view on the next trip.
@@ -100,11 +101,15 @@ The proofs are about calls that return, and take Stet's libraries on trust. None
 
 ### No waiting into lateness
 - **Proved:** The server waits only if the chart, and each later station's missing chart, fits between the time that the final is due and its own station. It does wait whenever there's room, unless that chart's transfer has begun. It allows 30 s to react, and room for the earlier stations that are still ahead. Each chart is counted in whole bursts, at the size of that conductor's part.
-- **Proved of the order:** Missing charts that aren't awaited go first, and then corrections. Each kind goes in the order of the stations, with those that the train has left behind last. Some blocks are chosen whenever there's such a chart and the handheld asks. A transfer that the server knows to have begun gets only the blocks that it was last said to lack, so long as the editions that are kept still give that same transfer. Each report's transfer is remembered until a report has that edition or a newer one, or names another transfer for that station.
+- **Proved of the order:** Stations that aren't left behind are served in their order, skipping awaited charts, except that a correction goes before a later missing chart exactly when every later missing chart would still fit after that burst. So by the estimate, a correction never takes a burst that a missing chart ahead needs. Stations that are left behind go last, missing charts first. Some blocks are chosen whenever there's such a chart and the handheld asks. A transfer that the server knows to have begun gets only the blocks that it was last said to lack, so long as the editions that are kept still give that same transfer. Each report's transfer is remembered until a report has that edition or a newer one, or names another transfer for that station.
 - **Proved of the forecast:** It covers the way ahead with no gap or overlap, in either direction, at the timetable's pace and leaving no stop early, even from up to 1 km past it. A station counts only on the track between the train and itself, at no more than half of each cell's rate. With no position, it expects nothing.
 - **Only tested:** Telling which stations are left behind. That a session keeps its unfinished transfers until the handheld restarts, and that the same editions always give the same transfer. That bursts are full and do go out, even on a slow link, and that the estimate is good enough for them to be in time. Generated trips try that on patchy lines, with three charts of different sizes, in both directions, with halts and delays, at 60% to 200% of the timetable's pace. A few whole journeys try it with the real programs.
 
 An estimate can be wrong. If signal fails where earlier trips had it, the train far outruns its timetable, or the final chart is much larger than the provisional one, a chart that was waited for can still be late.
+
+### The outlook's times have room
+- **Proved:** If the outlook gives a time or says `coming`, then by the estimate that final fits before its station for every conductor who needs it, starting 30 s after that time, or from now if it's `coming`. So do the later stations' finals that follow it, and they all fit after the earlier stations'. Each is counted in whole bursts, at the size of that conductor's part of its newest edition. A time is the last whole second that has room, and is never in the past. A station's state is the worst of its conductors', and it's `at_risk` only if one of them has no room, or none that lasts to a whole second. The forecast runs from the last position that was admitted, or else from the origin.
+- **Only tested:** Finding each conductor's reports by their current key, telling `delivered`, `passed` and `unpublished` apart, the names in `conductors`, and writing the reply. That asking changes nothing. That finals published by those times do arrive, which the generated trips try.
 
 ### No partial chart is ready
 - **Proved:** A handheld's chart changes only when every block of one transfer has come, and only to a newer edition. The last block of a transfer that it has a use for does give the chart that was sent. Its reports name exactly the charts that it started with or has completed since, and each is saved before a report names it. A page has a line for every seat of its chart, and no others. `status` says `ready` exactly when the handheld reported a complete edition and none is newer, and calls it final only if it is.
