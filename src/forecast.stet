@@ -195,15 +195,5 @@ pub proof fn stretches_are_in_turn(trip: Trip, map: SignalMap, position: Meters,
     prove every k in 1..outlook.ahead.size {
       outlook.ahead[k - 1].entered <= outlook.ahead[k].entered
     }
-
-    each_is_in_turn(outlook.ahead)
   }
-}
-
-proof fn each_is_in_turn(ahead: [Stretch]) {
-  require every k in 1..ahead.size { ahead[k - 1].entered <= ahead[k].entered }
-
-  claim plan.are_in_turn(ahead)
-
-  if ahead.size > 0 { each_is_in_turn(ahead[..ahead.size - 1]) }
 }

@@ -246,9 +246,5 @@ pub proof fn promised_finals_are_in_time(
 
   own = prospects(state, trip, conductor, news[who], now)[stop]
   prove is_no_worse(own, promise)
-  prove own is :coming | :open(_)
-  chance = plan.last_chances(way.ahead, needs, now)[stop]
-  prove chance is some(last) and start <= last
-  prove plan.has_room(way.ahead, needs, stop, now, start)
   plan.room_is_enough(way.ahead, needs, now, stop, later, start)
 }

@@ -94,10 +94,7 @@ fn last_moment_at(ahead: [Stretch], point: Size) -> Moment {
     invariant passed == ahead[..k].sum(it => it.bytes) and passed <= point
 
     passed += stretch.bytes
-    if passed > point {
-      proof gone_in_turn(ahead, k)
-      return stretch.entered
-    }
+    if passed > point { return stretch.entered }
   }
 
   panic("a chart starts before the end of the line")
@@ -214,20 +211,5 @@ pub proof fn gone_or_usable(ahead: [Stretch], count: Size, published: Moment, no
 
   if ahead.size > 0 {
     gone_or_usable(ahead[..ahead.size - 1], count, published, noticed)
-  }
-}
-
-// Until a stretch is entered, only those before it are gone. After that, so are it and all of them.
-proof fn gone_in_turn(ahead: [Stretch], k: Size) {
-  require k < ahead.size
-
-  claim if are_in_turn(ahead) {
-    every time: Moment {
-      if time <= ahead[k].entered {
-        gone_by(ahead, time) <= ahead[..k].sum(it => it.bytes)
-      } else {
-        gone_by(ahead, time) >= ahead[..k + 1].sum(it => it.bytes)
-      }
-    }
   }
 }
