@@ -1,7 +1,7 @@
 # Notes
 
 ## Open questions
-1. **Should `outlook` allow for an older edition that's still being sent?** That transfer is finished before the final is sent, but the ticket counts each chart only at the size of its newest edition, and so does `outlook`. On weak signal, a final that's `coming` can then be late. Generated trips showed that only when the train also outran its timetable.
+None.
 
 ## Rules that must always hold
 1. A provisional chart always says that it's provisional.
@@ -16,6 +16,8 @@
 10. Canceling a trip counts no track as dead.
 11. `outlook` gives a time, or says `coming`, only if by the server's own estimate that final then reaches every conductor who still needs it before its station.
 12. A correction never takes a burst that, by that estimate, a missing chart ahead needs to be in time.
+13. A start with a mistyped key, and then one with the right key, costs the conductor no chart, even with no signal. That's still so if either start is killed partway, once the handheld is started again with the right key.
+14. Deleting `earlier` leaves no copy of its passengers' names in the folder, hidden or not.
 
 ## Other rules
 
@@ -59,7 +61,10 @@
 ### The handheld's folder
 - A file is a chart if it's named `TRIP.STATION.txt` and begins with a heading for that trip and station. A copy under another name is the conductor's own, and so is a symbolic link.
 - Pages are checked only when the handheld starts. One that can't be read then counts as missing, and the reason is logged.
-- A start with another key fails if a file with a chart's name can't be read, or if `earlier` is a symbolic link.
+- A start with another key fails if a file with a chart's name can't be read, or a receipt that it needs, or if `earlier` is a symbolic link.
 - The folder changes keys only once every chart has been moved. Until then, the old key keeps those that are left.
-- Charts in `earlier` are never brought back or cleared out, even if their key is used again.
+- A key's charts come back from `earlier` however many keys have had the folder since. If the last key has a chart of the same name, the two change places.
+- A chart that comes back replaces nothing. A file, link or folder of the conductor's with its name makes the start fail, and so does a page in `earlier` that can't be read. If the folder already has this key's chart of that name, that one is kept.
+- Only a page that was intact when it was put away can come back. One that's found altered or deleted when its key returns isn't looked for again.
+- Pages in `earlier` are never cleared out. A start with the folder's present key looks there only if a change of keys was cut short.
 - A handheld that's still running when another key takes its folder exits with a failure at its next chart, without saving it.
