@@ -13,7 +13,7 @@ fn visible_files() -> Map<Text, Text> {
   host("train").edit_disk(disk => {
     var files = Map<Text, Text>()
     for path, contents in disk.files {
-      if path.strip_prefix("charts/") is some(name) and not name.starts_with(".") {
+      if path.strip_prefix("charts/") is some(name) and not path.contains("/.") {
         files.put(name, contents.utf8_lossy())
       }
     }

@@ -8,6 +8,8 @@ import /share/chart { Chart, Label }
 import /share/units { Name }
 import /share/wire { Credential }
 
+part earlier
+
 // Only `open` makes one, so no chart can be saved beside another key's.
 pub type Folder { path: Path, owner: Text }
 
@@ -15,7 +17,8 @@ pub type Folder { path: Path, owner: Text }
 data Receipt { stop: u8, chart: Chart }
 Receipt is Bytes { is_saved = true }
 
-const receipts = ".receipts"  // the hidden subfolder that they're in
+const owner_record = ".key-fingerprint"
+const receipts = ".receipts"  // the hidden subfolder that the receipts are in
 const checksum_size = 32
 
 pub data Taken {}
@@ -29,7 +32,7 @@ pub fn open(path: Path, key: Credential) -> Folder {
   // Charts move exactly when the folder isn't this key's, and before the key is recorded. So a
   // start that's cut short is redone.
   claim if succeeds { belongs_to returned true or put_charts_away returned _ }
-  claim before put_charts_away(_) { last belongs_to returned false }
+  claim before put_charts_away(_, _) { last belongs_to returned false }
   claim before io.save(_, _) { put_charts_away returned _ }
 
   // It's this key, in this folder, that's looked for and recorded.
@@ -53,7 +56,7 @@ pub fn open(path: Path, key: Credential) -> Folder {
   _lock = io.lock("{path}/")
   owner = fingerprint(key)
   if not belongs_to(path, owner) {
-    put_charts_away(io.Folder.open_to_edit(path))
+    put_charts_away(io.Folder.open_to_edit(path), owner)
     io.save(owner_file(path), owner)
   }
 
@@ -104,7 +107,7 @@ fn page_file(folder: Path, label: Label) -> Path { "{folder}/{page_name(label)}"
 // This tells keys apart, and doesn't give away their secrets.
 fn fingerprint(key: Credential) -> Text { codec.hex(sha256.sha256(key.id + key.secret)) + "\n" }
 
-fn owner_file(folder: Path) -> Path { "{folder}/.key-fingerprint" }
+fn owner_file(folder: Path) -> Path { "{folder}/{owner_record}" }
 
 fn belongs_to(folder: Path, owner: Str) -> Bool {
   claim if succeeds {
@@ -123,21 +126,6 @@ fn belongs_to(folder: Path, owner: Str) -> Bool {
 
   recorded = io.read(owner_file(folder)) catch io.Error { reason: :missing, .. } { return false }
   recorded == owner.bytes
-}
-
-fn put_charts_away(folder: io.Folder) {
-  charts = folder.list_names().filter(name => is_chart(folder, name))
-  if not charts.is_empty() { folder.make_folders("earlier") }
-  for name in charts {
-    folder.rename(name, "earlier/{name}", durable: false)
-    folder.remove(name, durable: false)  // A rename does nothing if both names link to one file.
-  }
-
-  folder.remove_tree(receipts, durable: false)
-
-  // These also cover the moves of a start that was killed before it got this far.
-  folder.sync("earlier")
-  folder.sync()
 }
 
 // A conductor's own file may be named like a chart, so its heading has to agree with its name.
@@ -204,14 +192,17 @@ fn Folder.intact_receipt(self, folder: io.Folder, name: Str) -> Receipt? {
     }
   }
 
-  saved = folder.read("{receipts}/{name}")
-  if saved.size < checksum_size { return none }
-  contents = saved[checksum_size..]
-  if saved[..checksum_size] != checksum(@owner, contents) { return none }
-
-  receipt = try bytes.try_decode<Receipt>(contents)
+  receipt = try decode_receipt(@owner, folder.read("{receipts}/{name}"))
   page = folder.read(page_name(receipt.chart.label))
   if page == receipt.chart.page().bytes { receipt } else { none }
+}
+
+// Returns none if the receipt is damaged or another key's.
+fn decode_receipt(owner: Str, saved: [u8]) -> Receipt? {
+  if saved.size < checksum_size { return none }
+  contents = saved[checksum_size..]
+  if saved[..checksum_size] != checksum(owner, contents) { return none }
+  bytes.try_decode<Receipt>(contents)
 }
 
 fn Folder.add_receipt(self, receipt: Receipt) {

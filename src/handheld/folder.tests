@@ -86,10 +86,10 @@ test "after crashes or a failing disk, the next start finishes the move and no p
 
 test "wherever the power fails, the next start finishes the move and no page is lost" {
   save_mondays()
-  changes = each(0..=30)
+  changes = each(0..=50)
   Disk.power_loss_after = changes
   was_saved = run_tuesday()
-  if changes == 30 { expect was_saved }  // So no change was left out.
+  if changes == 50 { expect was_saved }  // So no change was left out.
   Disk.restart(each(0..10))
   expect_next_start_to_finish(was_saved)
 }
@@ -204,4 +204,38 @@ test "another key's page and receipt count for nothing, even if they're put back
   io.save("charts/.receipts/1.1", receipt)
   io.save("charts/T1.BIRCH.txt", monday.page())
   expect saved_for(2).is_empty()
+}
+
+// ## Earlier
+
+fn count_files_naming(passenger: Str) -> Int {
+  Fs.files.count((_, contents) => contents.contains(passenger))
+}
+
+test "a page's receipt goes into earlier with it, and is deleted with earlier" {
+  save_mondays()
+  _ = open("charts", key_of(2))
+  expect count_files_naming("Monday Passenger") == 2
+  io.remove_tree("charts/earlier")
+  expect count_files_naming("Monday") == 0
+}
+
+test "a page that's replaced in earlier leaves no receipt behind" {
+  save_mondays()
+  expect run_tuesday()
+  _ = open("charts", key_of(3))
+  expect count_files_naming("Monday Passenger") == 0
+  expect count_files_naming("Monday Guest") == 2 and count_files_naming("Tuesday") == 2
+}
+
+test "a page that was altered or deleted has no receipt in earlier" {
+  save_mondays()
+  if each(true, false) {
+    io.save("charts/T1.BIRCH.txt", monday.page().replace("Passenger", "Passengar"))
+  } else {
+    io.remove("charts/T1.BIRCH.txt")
+  }
+
+  _ = open("charts", key_of(2))
+  expect count_files_naming("Monday Passenger") == 0
 }

@@ -1,0 +1,75 @@
+// The subfolder `earlier`, where the other keys' charts are. A page's receipt is kept there too, so
+// deleting `earlier` deletes every copy of its passengers' names.
+part of folder
+
+// Its files are named FINGERPRINT.TRIP.STATION.receipt.
+const earlier_receipts = "earlier/.receipts"
+
+fn earlier_receipt(owner: Str, label: Label) -> Text {
+  "{earlier_receipts}/{owner.trim()}.{label.trip}.{label.station}.receipt"
+}
+
+// Clears the folder for the key `newcomer`.
+fn put_charts_away(folder: io.Folder, newcomer: Str) {
+  charts = folder.list_names().filter(name => is_chart(folder, name))
+  former = folder.read(owner_record).utf8_lossy() catch io.Error { reason: :missing, .. } { "" }
+
+  // The receipts go first, so a page that has moved is never without one.
+  var with_receipts = Set<Text>()
+  if not charts.is_empty() {
+    folder.make_folders("earlier")  // If this is in the way, it's what the failure names.
+    folder.make_folders(earlier_receipts)
+    with_receipts = put_receipts_away(folder, former)
+    folder.sync(earlier_receipts)
+  }
+
+  folder.remove_tree(receipts)
+  for name in charts {
+    folder.rename(name, "earlier/{name}", durable: false)
+    folder.remove(name, durable: false)  // A rename does nothing if both names link to one file.
+  }
+
+  // These also cover the moves of a start that was killed before it got this far.
+  folder.sync("earlier")
+  folder.sync()
+  remove_replaced_receipts(folder, with_receipts, [former.trim(), newcomer.trim()])
+}
+
+// Moves the receipts whose pages are intact, and returns the names of those pages.
+fn put_receipts_away(folder: io.Folder, owner: Str) -> Set<Text> {
+  var pages = Set<Text>()
+  for name in files_in(folder, receipts) {
+    file = "{receipts}/{name}"
+    receipt = decode_receipt(owner, folder.read(file)) else continue
+    label = receipt.chart.label
+    if not is_page_of(folder, page_name(label), receipt.chart) { continue }
+    folder.rename(file, earlier_receipt(owner, label), durable: false)
+    pages.add(page_name(label))
+  }
+
+  pages
+}
+
+// These pages have replaced any older keys' pages, whose receipts would otherwise pile up.
+fn remove_replaced_receipts(folder: io.Folder, pages: Set<Text>, spared_keys: [Str]) {
+  for name in files_in(folder, earlier_receipts) {
+    [key, trip, station, _] = name.split('.').list() else continue
+    if pages.has("{trip}.{station}.txt") and not spared_keys.has(key) {
+      folder.remove("{earlier_receipts}/{name}", durable: false)
+    }
+  }
+}
+
+// A file that can't be read is a failure, since it may be intact.
+fn is_page_of(folder: io.Folder, file: Str, chart: Chart) -> Bool {
+  folder.stat(file)?.kind is some(:file) and folder.read(file) == chart.page().bytes
+}
+
+// Returns the names of the files in a subfolder. There are none unless it's really a folder.
+fn files_in(folder: io.Folder, subfolder: Str) -> List<Text> {
+  entries = folder.list(subfolder) catch io.Error { reason: :missing | :not_folder | :link, .. } {
+    return []
+  }
+
+  entries.filter(entry => entry.stat.kind is :file).map(entry => entry.name)
+}
