@@ -4,33 +4,12 @@ import io
 import sim
 import server/scenarios { count_writes_containing, heal_network, host, partition, wait }
 import /share/wire { Credential }
-import ./scene { chart_command, new_key, office, sample_trip, switch_on, with_server }
+import ./scene {
+  chart_command, expect_files, new_key, office, run_with, sample_trip, switch_on, visible_files,
+  with_server,
+}
 
 with scenarios
-
-// Returns each file that the conductor sees in the folder or below it, by its path from there.
-fn visible_files() -> Map<Text, Text> {
-  host("train").edit_disk(disk => {
-    var files = Map<Text, Text>()
-    for path, contents in disk.files {
-      if path.strip_prefix("charts/") is some(name) and not path.contains("/.") {
-        files.put(name, contents.utf8_lossy())
-      }
-    }
-
-    files
-  })
-}
-
-fn expect_files(pairs: [(Text, Text)]) { expect visible_files() == Map.of_pairs(pairs) }
-
-// Runs the handheld for long enough to fetch what there is, and then kills it.
-fn run_with(key: Credential) {
-  handheld = switch_on(key)
-  wait(10s)
-  expect handheld.exit_code() is none
-  handheld.signal(:kill)
-}
 
 fn cut_power() {
   host("train").power_loss()
@@ -317,7 +296,7 @@ test "a folder shows just what its last key fetched, and the rest is in earlier"
     expect office(sample_trip) == "OK"
     var depot = Depot { valid_key: new_key("ann") }
     var key = copy depot.valid_key, previous_key = copy key
-    var shown = Map<Text, Text>(), earlier = Map<Text, Text>()
+    var shown = Map<Text, Text>(), earlier = Map<Text, (Credential, Text)>()
     for shift in shifts {
       next_key = match shift.key {
         :same => copy key
@@ -329,8 +308,14 @@ test "a folder shows just what its last key fetched, and the rest is in earlier"
       if shift.published is some((station, is_final)) { depot.publish(station, is_final) }
       if next_key != key {
         previous_key = replace(edit key, next_key)
-        for name, page in shown { earlier.put("earlier/{name}", page) }
-        shown.clear()
+        for name, page in shown { earlier.put(name, (previous_key, page)) }
+        shown = Map.of_pairs(earlier.filter_map((name, (by, page)) => if by == key {
+          (name, page)
+        } else {
+          none
+        }))
+
+        earlier.retain((_, (by, _)) => by != key)
       }
 
       if shift.has_signal and key == depot.valid_key { shown = copy depot.pages }
@@ -338,7 +323,10 @@ test "a folder shows just what its last key fetched, and the rest is in earlier"
       if shift.has_signal { heal_network() } else { partition([host("train")]) }
       run_with(key)
       if shift.ends_in_power_loss { cut_power() }
-      expect_files((shown.entry_list() + earlier.entry_list()).map(file => (file.key, file.value)))
+      expect_files(
+        shown.map((name, page) => (name, page))
+          + earlier.map((name, (_, page)) => ("earlier/{name}", page))
+      )
     }
   })
 }

@@ -1,6 +1,6 @@
 // Helpers for the tests that run the real main on a simulated network, disk and clock. A scene
 // begins on 2027-03-01, just after 09:00 UTC.
-import server/scenarios { HostProcess, close, host, write_bytes }
+import server/scenarios { HostProcess, close, host, wait, write_bytes }
 import /share/wire { Credential }
 import ./handheld/main as handheld
 import ./main
@@ -68,4 +68,28 @@ pub fn switch_on(key: Credential) -> HostProcess {
     "HANDHELD_KEY={key.hex()} --server server:8090 --charts charts",
     program: "handheld",
   )
+}
+
+// Returns each file that the conductor sees in the folder or below it, by its path from there.
+pub fn visible_files() -> Map<Text, Text> {
+  host("train").edit_disk(disk => {
+    var files = Map<Text, Text>()
+    for path, contents in disk.files {
+      if path.strip_prefix("charts/") is some(name) and not path.contains("/.") {
+        files.put(name, contents.utf8_lossy())
+      }
+    }
+
+    files
+  })
+}
+
+pub fn expect_files(pairs: [(Text, Text)]) { expect visible_files() == Map.of_pairs(pairs) }
+
+// Runs the handheld for long enough to fetch what there is, and then kills it.
+pub fn run_with(key: Credential) {
+  handheld = switch_on(key)
+  wait(10s)
+  expect handheld.exit_code() is none
+  handheld.signal(:kill)
 }

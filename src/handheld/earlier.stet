@@ -9,6 +9,17 @@ fn earlier_receipt(owner: Str, label: Label) -> Text {
   "{earlier_receipts}/{owner.trim()}.{label.trip}.{label.station}.receipt"
 }
 
+// This file is there from before the first move of a change of keys until after the last.
+const change_marker = ".changing-keys"
+
+// ## Putting charts away
+
+fn begin_change(folder: io.Folder, newcomer: Str) {
+  // If `earlier` can't be read, this fails while the present key still has no need of it.
+  _ = receipts_in_earlier(folder, newcomer)
+  folder.save(change_marker, "")
+}
+
 // Clears the folder for the key `newcomer`.
 fn put_charts_away(folder: io.Folder, newcomer: Str) {
   charts = folder.list_names().filter(name => is_chart(folder, name))
@@ -58,6 +69,55 @@ fn remove_replaced_receipts(folder: io.Folder, pages: Set<Text>, spared_keys: [S
       folder.remove("{earlier_receipts}/{name}", durable: false)
     }
   }
+}
+
+// ## Bringing charts back
+
+// The folder has to be this key's by now.
+fn finish_change(folder: io.Folder, owner: Str) {
+  folder.sync()  // The start that recorded the key may have been killed before its sync.
+  for receipt in receipts_in_earlier(folder, owner) { bring_back(folder, owner, receipt) }
+
+  // What's left is for pages that were altered or deleted.
+  for file in files_of(folder, owner) { folder.remove(file) }
+  folder.remove(change_marker)
+}
+
+// The page comes before its receipt, so no name that's in `earlier` has a copy outside it.
+fn bring_back(folder: io.Folder, owner: Str, receipt: Receipt) {
+  name = page_name(receipt.chart.label)
+  source = "earlier/{name}"
+  if not is_chart(folder, name) {
+    if not is_page_of(folder, source, receipt.chart) { return }
+    folder.rename_new(source, name, durable: false)
+  } else if not is_page_of(folder, name, receipt.chart) {
+    return  // A handheld that was left running has saved a newer edition.
+  }
+
+  // A move that was cut short can leave the page with both names.
+  folder.sync()
+  if is_same_file(folder, source, name) { folder.remove(source, durable: false) }
+  folder.sync("earlier")
+
+  folder.make_folders(receipts)
+  folder.rename(earlier_receipt(owner, receipt.chart.label), "{receipts}/{receipt.name()}")
+}
+
+// ## Looking at the files
+
+fn receipts_in_earlier(folder: io.Folder, owner: Str) -> List<Receipt> {
+  files_of(folder, owner).filter_map(file => decode_receipt(owner, folder.read(file)))
+}
+
+// Returns the paths of one key's hidden files in `earlier`.
+fn files_of(folder: io.Folder, owner: Str) -> List<Text> {
+  files_in(folder, earlier_receipts)
+    .filter(name => name.starts_with("{owner.trim()}."))
+    .map(name => "{earlier_receipts}/{name}")
+}
+
+fn is_same_file(folder: io.Folder, first: Str, second: Str) -> Bool {
+  folder.stat(first) is some(one) and folder.stat(second) is some(other) and one.is_same_file(other)
 }
 
 // A file that can't be read is a failure, since it may be intact.

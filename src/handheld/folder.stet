@@ -27,7 +27,8 @@ pub Taken is Shown {
   fn text(self) -> LogLine { "the folder of charts no longer belongs to this key" }
 }
 
-// Makes the folder this key's. Any other key's charts are moved into the subfolder `earlier`.
+// Makes the folder this key's. Any other key's charts are moved into the subfolder `earlier`, and
+// this key's come back from there.
 pub fn open(path: Path, key: Credential) -> Folder {
   // Charts move exactly when the folder isn't this key's, and before the key is recorded. So a
   // start that's cut short is redone.
@@ -48,17 +49,25 @@ pub fn open(path: Path, key: Credential) -> Folder {
     io.lock,
     belongs_to,
     io.Folder.open_to_edit,
+    begin_change,
     put_charts_away,
     io.save,
+    io.exists,
+    finish_change,
   ]
 
   io.make_folders(path)
   _lock = io.lock("{path}/")
   owner = fingerprint(key)
   if not belongs_to(path, owner) {
-    put_charts_away(io.Folder.open_to_edit(path), owner)
+    folder = io.Folder.open_to_edit(path)
+    begin_change(folder, owner)
+    put_charts_away(folder, owner)
     io.save(owner_file(path), owner)
   }
+
+  // This may also be a change to another key that was cut short, with some of these charts away.
+  if io.exists("{path}/{change_marker}") { finish_change(io.Folder.open_to_edit(path), owner) }
 
   Folder { path, owner }
 }

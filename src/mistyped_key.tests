@@ -1,0 +1,171 @@
+// The real handheld, started with a mistyped key and then with the right one.
+import io
+import server/scenarios { count_files_containing, heal_network, host, partition, wait }
+import /share/transfer { round_time }
+import /share/wire { Credential }
+import ./scene {
+  chart_command, expect_files, new_key, office, run_with, sample_trip, switch_on, with_server,
+}
+
+with scenarios
+
+// A whole chart of these takes two bursts, and a correction of one seat takes one.
+const crowd: List<Text> = List.filled_by(150, i => "Passenger {i + 1} of the morning train")
+
+fn page(heading: Str, passengers: [Text]) -> Text {
+  "{heading}\n"
+    + List.filled_by(passengers.size, i => "A {i + 1}\t{passengers[i]}\tto ELM\n").join("")
+}
+
+const birch_heading = "FINAL chart for BIRCH, trip T1, edition 1"
+const cedar_heading = "PROVISIONAL chart for CEDAR, trip T1, edition 1 (corrections to follow)"
+const birch = page(birch_heading, crowd)
+const cedar = page(cedar_heading, crowd)
+
+const both_shown: List<(Text, Text)> = [("T1.BIRCH.txt", birch), ("T1.CEDAR.txt", cedar)]
+
+const both_away: List<(Text, Text)> = [
+  ("earlier/T1.BIRCH.txt", birch),
+  ("earlier/T1.CEDAR.txt", cedar),
+]
+
+fn publish_cedar(edition: Int, final_due: Str?, passengers: [Text]) {
+  expect office(chart_command(edition, final_due, passengers).replace("BIRCH", "CEDAR")) == "OK"
+}
+
+// The scene gets the right key, once the handheld has saved both charts, stopped and lost signal.
+fn in_dead_zone(scene: fn(Credential)) {
+  with_server(() => {
+    last_stop = `,{"station":"CEDAR","km":20,"arrives":"2027-03-01T09:20:00Z"}],"conductors"`
+    expect office(sample_trip.replace(`],"conductors"`, last_stop)) == "OK"
+    expect office(chart_command(1, none, crowd)) == "OK"
+    publish_cedar(1, "09:15", crowd)
+    key = new_key("ann")
+    run_with(key)
+    expect_files(both_shown)
+    partition([host("train")])
+    scene(key)
+  })
+}
+
+// Changes one of the key's 80 digits. The first 16 are its id, and the rest are its secret.
+fn mistyped(key: Credential, at: Size = 40) -> Credential {
+  digits = key.hex()
+  wrong = if digits[at] == '0' { "1" } else { "0" }
+  Credential.from_hex("{digits[..at]}{wrong}{digits[at + 1..]}") else panic("it's still hex")
+}
+
+// Runs the handheld with signal, and returns the headings of the charts that it fetched.
+fn fetched_with(key: Credential) -> List<Text> {
+  heal_network()
+  handheld = switch_on(key)
+  wait(20s)
+  handheld.signal(:kill)
+  handheld.stdout().lines().map(line => copy line)
+}
+
+test "the right key brings the charts back, with no signal" {
+  in_dead_zone(key => {
+    run_with(mistyped(key, at: each(0, 79)))
+    expect_files(both_away)
+    run_with(key)
+    expect_files(both_shown)
+  })
+}
+
+test "charts that come back are ready from the first report, and get their corrections" {
+  in_dead_zone(key => {
+    run_with(mistyped(key))
+    handheld = switch_on(key)
+    wait(9s)
+    heal_network()
+    wait(round_time * 2)
+    status = office("status T1")
+    expect status.contains(`{"station":"BIRCH","state":"ready","has":{"final":1}}`)
+    expect status.contains(`{"station":"CEDAR","state":"ready","has":{"provisional":1}}`)
+    wait(20s)
+    expect handheld.stdout() == ""
+
+    passengers: List<Text> = ["Ben"] + crowd[1..]
+    publish_cedar(2, none, passengers)
+    wait(round_time)  // That's too short for a whole chart.
+    corrected = page("FINAL chart for CEDAR, trip T1, edition 2", passengers)
+    expect_files([("T1.BIRCH.txt", birch), ("T1.CEDAR.txt", corrected)])
+  })
+}
+
+test "the charts come back after two wrong keys, in a row or not" {
+  in_dead_zone(key => {
+    run_with(mistyped(key))
+    if each(false, true) { run_with(key) }
+    run_with(mistyped(key, at: 41))
+    expect_files(both_away)
+    run_with(key)
+    expect_files(both_shown)
+  })
+}
+
+test "a page that was altered or deleted in earlier is fetched whole, and no other is" {
+  in_dead_zone(key => {
+    run_with(mistyped(key))
+    var left = List<(Text, Text)>()
+    if each(true, false) {
+      altered = birch.replace("Passenger 7 ", "Passengar 7 ")
+      host("train").write_file("charts/earlier/T1.BIRCH.txt", altered)
+      left.push(("earlier/T1.BIRCH.txt", altered))
+    } else {
+      host("train").run_function(() => io.remove("charts/earlier/T1.BIRCH.txt"))
+    }
+
+    run_with(key)
+    expect_files(left + [("T1.CEDAR.txt", cedar)])
+    expect fetched_with(key) == [birch_heading]
+    expect_files(left + both_shown)
+  })
+}
+
+test "the conductor's own files stay put when the charts come back" {
+  in_dead_zone(key => {
+    run_with(mistyped(key))
+    own: List<(Text, Text)> = [("shopping.txt", "milk"), ("earlier/notes.txt", "tea")]
+    for (name, text) in own { host("train").write_file("charts/{name}", text) }
+    run_with(key)
+    expect_files(own + both_shown)
+  })
+}
+
+test "a handheld that can't move a chart back says why, and the next start finishes the job" {
+  in_dead_zone(key => {
+    run_with(mistyped(key))
+    in_the_way: Path = "charts/T1.{each("BIRCH", "CEDAR")}.txt"
+    host("train").run_function(() => io.make_folders(in_the_way))
+    heal_network()
+    status = office("status T1")
+    for _ in 0..2 {
+      handheld = switch_on(key)
+      expect handheld.wait_for_exit(10s) == 1
+      expect handheld.stderr()
+        == "handheld: can't get the folder ready for this key: \"{in_the_way.display()}\": it already exists\n"
+    }
+
+    expect office("status T1") == status
+
+    host("train").run_function(() => io.remove(in_the_way))
+    partition([host("train")])
+    run_with(key)
+    expect_files(both_shown)
+    expect fetched_with(key).is_empty()
+  })
+}
+
+test "deleting earlier leaves no passenger's name, and the charts are then fetched whole" {
+  in_dead_zone(key => {
+    run_with(mistyped(key))
+    host("train").run_function(() => io.remove_tree("charts/earlier"))
+    expect count_files_containing("Passenger", on: host("train")) == 0
+    run_with(key)
+    expect_files([])
+    expect fetched_with(key) == [birch_heading, cedar_heading]
+    expect_files(both_shown)
+  })
+}
