@@ -79,6 +79,21 @@ test "a replaced key's chart is moved, and then fetched again" {
   })
 }
 
+test "yesterday's key, used by mistake, changes places with today's and back again" {
+  after_monday(old_key => {
+    key = next_day()
+    publish_final("Tuesday Passenger")
+    run_with(key)
+    partition([host("train")])
+    for _ in 0..2 {
+      run_with(old_key)
+      expect_files([("T1.BIRCH.txt", monday), ("earlier/T1.BIRCH.txt", tuesday)])
+      run_with(key)
+      expect_files([("T1.BIRCH.txt", tuesday), ("earlier/T1.BIRCH.txt", monday)])
+    }
+  })
+}
+
 test "pages with no record of their key are moved, and the conductor's own files stay" {
   with_server(() => {
     cedar = "PROVISIONAL chart for CEDAR, trip T2, edition 3 (corrections to follow)\n"
@@ -308,14 +323,15 @@ test "a folder shows just what its last key fetched, and the rest is in earlier"
       if shift.published is some((station, is_final)) { depot.publish(station, is_final) }
       if next_key != key {
         previous_key = replace(edit key, next_key)
-        for name, page in shown { earlier.put(name, (previous_key, page)) }
-        shown = Map.of_pairs(earlier.filter_map((name, (by, page)) => if by == key {
+        returning = Map.of_pairs(earlier.filter_map((name, (by, page)) => if by == key {
           (name, page)
         } else {
           none
         }))
 
         earlier.retain((_, (by, _)) => by != key)
+        for name, page in shown { earlier.put(name, (previous_key, page)) }
+        shown = returning
       }
 
       if shift.has_signal and key == depot.valid_key { shown = copy depot.pages }

@@ -2,11 +2,13 @@
 // deleting `earlier` deletes every copy of its passengers' names.
 part of folder
 
-// Its files are named FINGERPRINT.TRIP.STATION.receipt.
 const earlier_receipts = "earlier/.receipts"
 
-fn earlier_receipt(owner: Str, label: Label) -> Text {
-  "{earlier_receipts}/{owner.trim()}.{label.trip}.{label.station}.receipt"
+// Beside the receipts, a page waits there while it changes places with another key's.
+type Hidden = receipt | page
+
+fn hidden_file(owner: Str, label: Label, kind: Hidden) -> Text {
+  "{earlier_receipts}/{owner.trim()}.{label.trip}.{label.station}.{kind.name}"
 }
 
 // This file is there from before the first move of a change of keys until after the last.
@@ -15,8 +17,16 @@ const change_marker = ".changing-keys"
 // ## Putting charts away
 
 fn begin_change(folder: io.Folder, newcomer: Str) {
-  // If `earlier` can't be read, this fails while the present key still has no need of it.
-  _ = receipts_in_earlier(folder, newcomer)
+  // The charts that are about to be put away mustn't replace the newcomer's.
+  for receipt in receipts_in_earlier(folder, newcomer) {
+    label = receipt.chart.label
+    name = page_name(label)
+    if is_chart(folder, name) and is_page_of(folder, "earlier/{name}", receipt.chart) {
+      folder.rename("earlier/{name}", hidden_file(newcomer, label, :page), durable: false)
+    }
+  }
+
+  // This comes last, so an `earlier` that can't be read doesn't stop the present key as well.
   folder.save(change_marker, "")
 }
 
@@ -54,7 +64,7 @@ fn put_receipts_away(folder: io.Folder, owner: Str) -> Set<Text> {
     receipt = decode_receipt(owner, folder.read(file)) else continue
     label = receipt.chart.label
     if not is_page_of(folder, page_name(label), receipt.chart) { continue }
-    folder.rename(file, earlier_receipt(owner, label), durable: false)
+    folder.rename(file, hidden_file(owner, label, :receipt), durable: false)
     pages.add(page_name(label))
   }
 
@@ -85,8 +95,10 @@ fn finish_change(folder: io.Folder, owner: Str) {
 
 // The page comes before its receipt, so no name that's in `earlier` has a copy outside it.
 fn bring_back(folder: io.Folder, owner: Str, receipt: Receipt) {
-  name = page_name(receipt.chart.label)
-  source = "earlier/{name}"
+  label = receipt.chart.label
+  name = page_name(label)
+  waiting = hidden_file(owner, label, :page)
+  source = if folder.exists(waiting) { waiting } else { "earlier/{name}" }
   if not is_chart(folder, name) {
     if not is_page_of(folder, source, receipt.chart) { return }
     folder.rename_new(source, name, durable: false)
@@ -100,13 +112,15 @@ fn bring_back(folder: io.Folder, owner: Str, receipt: Receipt) {
   folder.sync("earlier")
 
   folder.make_folders(receipts)
-  folder.rename(earlier_receipt(owner, receipt.chart.label), "{receipts}/{receipt.name()}")
+  folder.rename(hidden_file(owner, label, :receipt), "{receipts}/{receipt.name()}")
 }
 
 // ## Looking at the files
 
 fn receipts_in_earlier(folder: io.Folder, owner: Str) -> List<Receipt> {
-  files_of(folder, owner).filter_map(file => decode_receipt(owner, folder.read(file)))
+  files_of(folder, owner)
+    .filter(file => file.ends_with(".receipt"))
+    .filter_map(file => decode_receipt(owner, folder.read(file)))
 }
 
 // Returns the paths of one key's hidden files in `earlier`.

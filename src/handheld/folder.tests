@@ -239,3 +239,20 @@ test "a page that was altered or deleted has no receipt in earlier" {
   _ = open("charts", key_of(2))
   expect count_files_naming("Monday Passenger") == 0
 }
+
+test "two keys that saved the very same page each keep it" {
+  for key in [u8(1), 2] { open("charts", key_of(key)).save(1, monday) }
+  for key in [u8(1), 2, 1] {
+    expect saved_for(key) == [monday]
+    expect io.read_text("charts/earlier/T1.BIRCH.txt") == monday.page()
+  }
+}
+
+test "a page that has replaced a key's own in earlier doesn't come back as that key's" {
+  save_mondays()
+  expect run_tuesday()
+  _ = open("charts", key_of(3))
+  expect saved_for(1) == [mondays[1]]
+  expect not io.exists("charts/T1.BIRCH.txt")
+  expect saved_for(2) == [tuesday]
+}
