@@ -1,5 +1,6 @@
 // The real handheld, started with a mistyped key and then with the right one.
 import io
+import sim
 import server/scenarios { count_files_containing, heal_network, host, partition, wait }
 import /share/transfer { round_time }
 import /share/wire { Credential }
@@ -152,6 +153,30 @@ test "a handheld that can't move a chart back says why, and the next start finis
 
     host("train").run_function(() => io.remove(in_the_way))
     partition([host("train")])
+    run_with(key)
+    expect_files(both_shown)
+    expect fetched_with(key).is_empty()
+  })
+}
+
+test "wherever either start is killed, one more start with the right key has both charts" {
+  in_dead_zone(key => {
+    is_second_start = each(false, true)
+    if is_second_start { run_with(mistyped(key)) }
+
+    operation = each(1..=250)
+    (_, killed) = sim.pause_at_file_operation(
+      operation,
+      1m,
+      () => {
+        handheld = switch_on(if is_second_start { key } else { mistyped(key) })
+        wait(1s)
+        handheld.signal(:kill)
+      },
+      caller => sim.kill(caller),
+    )
+
+    if operation == 250 { expect killed is none }  // So no operation was left out.
     run_with(key)
     expect_files(both_shown)
     expect fetched_with(key).is_empty()

@@ -256,3 +256,152 @@ test "a page that has replaced a key's own in earlier doesn't come back as that 
   expect not io.exists("charts/T1.BIRCH.txt")
   expect saved_for(2) == [tuesday]
 }
+
+// ## A mistyped key, and starts that are cut short
+
+// Key 1 is the right one. Sunday's key has had the folder before, and its page has a name that
+// Monday's has too.
+const sundays_key: u8 = 7
+const new_key: u8 = 8
+
+fn save_sunday_and_monday() {
+  open("charts", key_of(sundays_key)).save(1, chart_of(1, :final, [(7, "Sunday Passenger")]))
+  save_mondays()
+}
+
+// Returns true if the start succeeded.
+fn start_with(key: u8) -> Bool {
+  _ = open("charts", key_of(key)) catch _ { return false }
+  true
+}
+
+// Returns the disk as a kill would leave it, with one choice for each change that the start makes.
+fn killed_during_start(key: u8) -> FakeDisk {
+  changes = each(0..=60)
+  before = Disk.changes_tried
+  Disk.snapshot_at = changes
+  expect start_with(key)
+  expect Disk.changes_tried - before <= 60  // So no change was left out.
+  Disk.at_snapshot()
+}
+
+// Returns the key of the start to cut short. It's a wrong one, or the right one after that.
+fn key_to_interrupt() -> u8 {
+  wrong = each(new_key, sundays_key)
+  if each(true, false) { return wrong }
+  expect start_with(wrong)
+  1
+}
+
+fn expect_mondays_to_come_back() {
+  expect saved_for(1) == mondays
+  expect_mondays_in("charts")
+  expect count_files_naming("Monday") == 4  // Each has its page and its receipt, and no other copy.
+}
+
+test "wherever the power fails in either start, the right key then has every chart" {
+  save_sunday_and_monday()
+  key = key_to_interrupt()
+  changes = each(0..=60)
+  Disk.power_loss_after = changes
+  has_started = start_with(key)
+  if changes == 60 { expect has_started }  // So no change was left out.
+  Disk.restart(each(0..10))
+  expect_mondays_to_come_back()
+}
+
+test "after crashes or a failing disk in both starts, the right key has every chart" {
+  save_sunday_and_monday()
+  wrong = each(new_key, sundays_key)
+  simulate(() => {
+    for key in [wrong, 1] { _ = sim.with_crashes(() => start_with(key)) }
+  })
+
+  Disk.restart(Sim.below(9))
+  expect_mondays_to_come_back()
+}
+
+test "a wrong key that follows a killed start shows none of the charts, and loses none" {
+  save_mondays()
+  if each(true, false) { expect start_with(new_key) }
+  with Fs, Disk, FileInfo, FileControl = killed_during_start(each(new_key, 1)) {
+    expect saved_for(each(new_key, 9)).is_empty()
+    expect io.list_names("charts").all(name => not name.ends_with(".txt"))
+    expect_mondays_to_come_back()
+  }
+}
+
+test "wherever a start is killed, deleting earlier leaves only the names on the pages in view" {
+  save_sunday_and_monday()
+  with Fs, Disk, FileInfo, FileControl = killed_during_start(key_to_interrupt()) {
+    io.remove_tree("charts/earlier")
+    pages = io.list_names("charts").filter(name => name.ends_with(".txt"))
+    for passenger in ["Sunday Passenger", "Monday Passenger", "Monday Guest"] {
+      is_in_view = pages.any(name => io.read_text("charts/{name}").contains(passenger))
+      expect is_in_view or count_files_naming(passenger) == 0
+    }
+  }
+}
+
+test "a start that can't move a chart away costs the present key none" {
+  save_mondays()
+  match each(1..=4) {
+    1 => io.make_folders("charts/earlier/T1.CEDAR.txt")
+    2 => io.save("charts/earlier", "in the way")
+    3 => file_details.make_symlink(".", "charts/earlier")
+    else => Fs.denied = ["charts/earlier", "charts/earlier/.receipts"]
+  }
+
+  expect not start_with(new_key)
+  expect_mondays_to_come_back()
+}
+
+test "a page that can't be read in earlier stops the start, and comes back once it can be" {
+  save_mondays()
+  expect start_with(new_key)
+  Fs.denied = ["charts/earlier/T1.CEDAR.txt"]
+  expect open("charts", key_of(1)) fails io.Error { reason: :denied, .. }
+  Fs.denied = []
+  expect_mondays_to_come_back()
+}
+
+test "a chart doesn't come back over the conductor's own file" {
+  save_mondays()
+  expect start_with(new_key)
+  io.save("charts/T1.BIRCH.txt", "milk")
+  expect open("charts", key_of(1)) fails io.Error { reason: :exists, .. }
+  expect io.read_text("charts/T1.BIRCH.txt") == "milk"
+  io.remove("charts/T1.BIRCH.txt")
+  expect_mondays_to_come_back()
+}
+
+test "pages that the conductor moved back by hand are carried on with" {
+  save_mondays()
+  expect start_with(new_key)
+  for chart in mondays {
+    io.rename("charts/earlier/{name_of(chart)}", "charts/{name_of(chart)}")
+  }
+
+  if each(true, false) { expect start_with(9) }
+  expect_mondays_to_come_back()
+}
+
+test "a chart doesn't come back over a newer edition, from a handheld that was left running" {
+  left_running = open("charts", key_of(1))
+  left_running.save(1, editions[0])
+  left_running.save(2, mondays[1])
+  io.make_folders("charts/earlier/T1.CEDAR.txt")
+  expect not start_with(new_key) and not io.exists("charts/T1.BIRCH.txt")
+  left_running.save(1, editions[1])
+  expect saved_for(1) == [editions[1], mondays[1]]
+}
+
+test "a start with the present key takes nothing from earlier" {
+  save_mondays()
+  expect start_with(new_key)
+  io.save("charts/earlier/T1.BIRCH.txt", "altered")
+  expect saved_for(1) == [mondays[1]]
+  io.save("charts/earlier/T1.BIRCH.txt", monday.page())
+  if each(true, false) { Fs.denied = ["charts/earlier", "charts/earlier/.receipts"] }
+  expect saved_for(1) == [mondays[1]]
+}
