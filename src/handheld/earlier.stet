@@ -44,6 +44,11 @@ fn put_charts_away(folder: io.Folder, newcomer: Str) {
     folder.sync(earlier_receipts)
   }
 
+  // What's left of a save that was killed has passengers' names too.
+  for name in files_in(folder, "") {
+    if file_trees.is_unfinished(name) { folder.remove(name, durable: false) }
+  }
+
   folder.remove_tree(receipts)
   for name in charts {
     folder.rename(name, "earlier/{name}", durable: false)

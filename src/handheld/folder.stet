@@ -2,6 +2,7 @@
 // a page can't say which day it's for. A hidden file says which key fetched the folder's pages.
 import bytes { Bytes }
 import codec
+import file_trees
 import io
 import sha256
 import /share/chart { Chart, Label }

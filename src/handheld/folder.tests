@@ -405,3 +405,14 @@ test "a start with the present key takes nothing from earlier" {
   if each(true, false) { Fs.denied = ["charts/earlier", "charts/earlier/.receipts"] }
   expect saved_for(1) == [mondays[1]]
 }
+
+test "a save that was killed leaves no names outside earlier, once another key has the folder" {
+  folder = open("charts", key_of(1))
+  Disk.snapshot_at = each(0..=20)
+  folder.save(1, monday)
+  with Fs, Disk, FileInfo, FileControl = Disk.at_snapshot() {
+    expect start_with(new_key)
+    io.remove_tree("charts/earlier")
+    expect count_files_naming("Monday") == 0
+  }
+}
