@@ -14,6 +14,8 @@ fn hidden_file(owner: Str, label: Label, kind: Hidden) -> Text {
 // This file is there from before the first move of a change of keys until after the last.
 const change_marker = ".changing-keys"
 
+fn marker_file(folder: Path) -> Path { "{folder}/{change_marker}" }
+
 // ## Putting charts away
 
 fn begin_change(folder: io.Folder, newcomer: Str) {
@@ -90,25 +92,73 @@ fn remove_replaced_receipts(folder: io.Folder, pages: Set<Text>, spared_keys: [S
 
 // The folder has to be this key's by now.
 fn finish_change(folder: io.Folder, owner: Str) {
+  // Only this key's receipts are used.
+  claim before receipts_in_earlier(_, key) { key == owner }
+  claim before bring_back(_, _, receipt) {
+    last receipts_in_earlier returned found and any one in found { identical(one, receipt) }
+  }
+
+  // No receipt is removed, and nor is the marker, until every chart has been dealt with.
+  claim before remove_leftovers(_, _) {
+    last receipts_in_earlier returned found and every one in found {
+      any bring_back(_, _, receipt) returned _ { identical(one, receipt) }
+    }
+  }
+
+  claim if succeeds { remove_leftovers returned _ }
+  claim never uses files except [files.read, io.Folder.sync, bring_back, remove_leftovers]
+
   folder.sync()  // The start that recorded the key may have been killed before its sync.
   for receipt in receipts_in_earlier(folder, owner) { bring_back(folder, owner, receipt) }
+  remove_leftovers(folder, owner)
+}
 
-  // What's left is for pages that were altered or deleted.
+// The receipts that are left are for pages that were altered or deleted.
+fn remove_leftovers(folder: io.Folder, owner: Str) {
   for file in files_of(folder, owner) { folder.remove(file) }
   folder.remove(change_marker)
 }
 
-// The page comes before its receipt, so no name that's in `earlier` has a copy outside it.
 fn bring_back(folder: io.Folder, owner: Str, receipt: Receipt) {
+  // A page moves only if it's exactly the receipt's, under its own name, and replaces nothing.
+  claim before io.Folder.rename_new(_, from, to, _, _) {
+    to == page_name(receipt.chart.label) and was_just_found(from, receipt.chart)
+  }
+
+  // The page comes before its receipt, so no name that's in `earlier` has a copy outside it.
+  claim before io.Folder.rename(_, from, _, _, _) {
+    from == hidden_file(owner, receipt.chart.label, :receipt)
+      and (io.Folder.rename_new returned _
+        or was_just_found(page_name(receipt.chart.label), receipt.chart))
+  }
+
+  // A chart is passed over only for a page that isn't the receipt's.
+  claim if succeeds {
+    io.Folder.rename returned _ or last is_page_of returned false
+  }
+
+  claim before io.Folder.remove(_, file, _) {
+    last is_same_file(_, file, page_name(receipt.chart.label)) returned true
+  }
+
+  claim never uses files except [
+    files.read,
+    io.Folder.rename_new,
+    io.Folder.sync,
+    io.Folder.remove,
+    io.Folder.make_folders,
+    io.Folder.rename,
+  ]
+
   label = receipt.chart.label
   name = page_name(label)
   waiting = hidden_file(owner, label, :page)
-  source = if folder.exists(waiting) { waiting } else { "earlier/{name}" }
+  source = if is_page_of(folder, waiting, receipt.chart) { waiting } else { "earlier/{name}" }
   if not is_chart(folder, name) {
     if not is_page_of(folder, source, receipt.chart) { return }
     folder.rename_new(source, name, durable: false)
   } else if not is_page_of(folder, name, receipt.chart) {
-    return  // A handheld that was left running has saved a newer edition.
+    return  // It may be a newer edition, from a handheld that was left running.
   }
 
   // A move that was cut short can leave the page with both names.
@@ -120,9 +170,23 @@ fn bring_back(folder: io.Folder, owner: Str, receipt: Receipt) {
   folder.rename(hidden_file(owner, label, :receipt), "{receipts}/{receipt.name()}")
 }
 
+spec fn was_just_found(file: Str, chart: Chart) -> Bool {
+  last is_page_of(_, checked, wanted) returned true and checked == file and identical(wanted, chart)
+}
+
 // ## Looking at the files
 
 fn receipts_in_earlier(folder: io.Folder, owner: Str) -> List<Receipt> {
+  claim if succeeds {
+    every receipt in result {
+      any io.Folder.read(_, _, _) returned saved {
+        saved.size >= checksum_size
+          and saved[..checksum_size] == checksum(owner, saved[checksum_size..])
+          and identical(bytes.try_decode<Receipt>(saved[checksum_size..]), some(receipt))
+      }
+    }
+  }
+
   files_of(folder, owner)
     .filter(file => file.ends_with(".receipt"))
     .filter_map(file => decode_receipt(owner, folder.read(file)))
@@ -141,6 +205,12 @@ fn is_same_file(folder: io.Folder, first: Str, second: Str) -> Bool {
 
 // A file that can't be read is a failure, since it may be intact.
 fn is_page_of(folder: io.Folder, file: Str, chart: Chart) -> Bool {
+  claim if succeeds {
+    result == any io.Folder.read(_, name, _) returned page {
+      name == file and page == chart.page().bytes
+    }
+  }
+
   folder.stat(file)?.kind is some(:file) and folder.read(file) == chart.page().bytes
 }
 

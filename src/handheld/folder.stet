@@ -37,11 +37,23 @@ pub fn open(path: Path, key: Credential) -> Folder {
   claim before put_charts_away(_, _) { last belongs_to returned false }
   claim before io.save(_, _) { put_charts_away returned _ }
 
+  // Charts come back only for this key, and only once the folder is its own. No start succeeds
+  // while a change of keys is unfinished.
+  claim before put_charts_away(_, _) { begin_change returned _ }
+  claim before finish_change(_, owner) {
+    owner == fingerprint(key) and (belongs_to returned true or io.save returned _)
+  }
+
+  claim if succeeds {
+    finish_change returned _ or last io.exists(marker_file(path)) returned false
+  }
+
   // It's this key, in this folder, that's looked for and recorded.
   claim before belongs_to(folder, owner) {
     folder == path and owner == fingerprint(key) and io.lock returned _
   }
 
+  claim before io.Folder.open_to_edit(opened) { opened == path }
   claim before io.save(file, owner) { file == owner_file(path) and owner == fingerprint(key) }
   claim if succeeds { belongs_to returned true or io.save returned _ }
   claim if succeeds { result.path == path and result.owner == fingerprint(key) }
@@ -68,7 +80,7 @@ pub fn open(path: Path, key: Credential) -> Folder {
   }
 
   // This may also be a change to another key that was cut short, with some of these charts away.
-  if io.exists("{path}/{change_marker}") { finish_change(io.Folder.open_to_edit(path), owner) }
+  if io.exists(marker_file(path)) { finish_change(io.Folder.open_to_edit(path), owner) }
 
   Folder { path, owner }
 }
