@@ -115,6 +115,10 @@ fn finish_change(folder: io.Folder, owner: Str) {
 
 // The receipts that are left are for pages that were altered or deleted.
 fn remove_leftovers(folder: io.Folder, owner: Str) {
+  // The start that moved the others may have been killed before its syncs.
+  folder.sync(receipts)
+  folder.sync(earlier_receipts) catch io.Error { reason: :not_folder | :link, .. } {}
+
   for file in files_of(folder, owner) { folder.remove(file) }
   folder.remove(change_marker)
 }

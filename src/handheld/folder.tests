@@ -321,6 +321,15 @@ test "after crashes or a failing disk in both starts, the right key has every ch
   expect_mondays_to_come_back()
 }
 
+test "a start that finishes a killed one's job isn't undone by a power failure" {
+  save_sunday_and_monday()
+  with Fs, Disk, FileInfo, FileControl = killed_during_start(key_to_interrupt()) {
+    expect start_with(1)
+    Disk.restart(each(0..4))
+    expect_mondays_to_come_back()
+  }
+}
+
 test "a wrong key that follows a killed start shows none of the charts, and loses none" {
   save_mondays()
   if each(true, false) { expect start_with(new_key) }
