@@ -48,9 +48,22 @@ done
 [[ $value = *'"km":2.500'*'"state":"ready","has":{"final":2}'* ]]
 [ ! -s again.out ]
 
-# A new key clears the folder, with a full chart for each stop of the longest trip in it.
+# A mistyped key puts the chart away, and the right one brings it back with no server to ask.
 kill $!
 wait $! || true
+cp charts/T1.BIRCH.txt page
+wrong=${key%?}$(tr 0-9a-f 1-9a-f0 <<< "${key: -1}")
+for start in "$wrong charts/earlier" "$key charts"; do
+  HANDHELD_KEY=${start% *} "$BIN/handheld" --server "127.0.0.1:$((PORT + 1))" --charts charts <<< 3 &
+  await '^FINAL' "${start#* }/T1.BIRCH.txt"
+  kill $!
+  wait $! || true
+done
+cmp page charts/T1.BIRCH.txt
+[ ! -e charts/earlier/T1.BIRCH.txt ]
+rm -r charts/earlier
+
+# A new key clears the folder, with a full chart for each stop of the longest trip in it.
 seats=$(printf "A %d\t$(printf 'x%.0s' $(seq 100))\tto ELM\n" $(seq 2000))
 for stop in $(seq 200); do
   printf 'FINAL chart for S%d, trip T0, edition 1\n%s\n' "$stop" "$seats" > "charts/T0.S$stop.txt"

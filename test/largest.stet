@@ -157,6 +157,10 @@ fn main() {
     if charts.saved_charts().size != stops { panic("a saved chart is missing") }
   })
 
+  timed("putting them away for another key", () => { _ = folder.open("charts", phones[1].key) })
+  timed("bringing them back", () => { _ = folder.open("charts", phones[0].key) })
+  if charts.saved_charts().size != stops { panic("a chart didn't come back") }
+
   timed("ending the trip", () => { _ = ask(office, "end T") })
 
   if exec.stop(server, :term, 10s) is not :exited(0) { panic("the server didn't stop cleanly") }
