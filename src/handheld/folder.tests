@@ -335,6 +335,7 @@ test "a wrong key that follows a killed start shows none of the charts, and lose
   if each(true, false) { expect start_with(new_key) }
   with Fs, Disk, FileInfo, FileControl = killed_during_start(each(new_key, 1)) {
     expect saved_for(each(new_key, 9)).is_empty()
+    Disk.restart(each(0..2))
     expect io.list_names("charts").all(name => not name.ends_with(".txt"))
     expect_mondays_to_come_back()
   }
@@ -354,14 +355,16 @@ test "wherever a start is killed, deleting earlier leaves only the names on the 
 
 test "a start that can't move a chart away costs the present key none" {
   save_mondays()
-  match each(1..=4) {
+  match each(1..=5) {
     1 => io.make_folders("charts/earlier/T1.CEDAR.txt")
     2 => io.save("charts/earlier", "in the way")
     3 => file_details.make_symlink(".", "charts/earlier")
-    else => Fs.denied = ["charts/earlier", "charts/earlier/.receipts"]
+    4 => Fs.denied = ["charts/earlier", "charts/earlier/.receipts"]
+    else => Fs.denied = ["charts/.receipts/2.2"]
   }
 
   expect not start_with(new_key)
+  Fs.denied.retain(path => path.starts_with("charts/earlier"))  // The others are still in the way.
   expect_mondays_to_come_back()
 }
 
