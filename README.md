@@ -33,9 +33,17 @@ A folder serves one key at a time, and a handheld learns of a new trip only by b
 
 Started with the same key, the handheld carries on with the editions that it has saved. It fetches none of them again, and gets their corrections as usual. A chart whose page has since been deleted or altered counts as missing, and is fetched whole.
 
-Started with any other key, even a new one for the same trip, it first moves them into the subfolder `earlier`, replacing any of the same name there. That needs no signal, and files that aren't charts stay put. If it can't move one, it says why and exits with 1, and the next start finishes the job.
+Started with any other key, even a new one for the same trip, it first moves them into the subfolder `earlier`, replacing any of the same name there. If the folder has had that key before, it then moves that key's charts back from `earlier`, and carries on with them. That needs no signal, and is done before its first report. Files that aren't charts stay put. If it can't move a chart, either way, it says why and exits with 1, and the next start finishes the job.
 
-The hidden file `.key-fingerprint` has a hash of the folder's key, and never its secret. Without that file, the charts count as another key's. The hidden subfolder `.receipts` has a copy of each chart, passengers included, to check its page against. A page without one is fetched again, and a start with another key deletes them all.
+The hidden file `.key-fingerprint` has a hash of the folder's key, and never its secret. Without that file, the charts count as another key's. The hidden subfolder `.receipts` has a copy of each chart, passengers included, to check its page against. A page without one is fetched again. When a page is put away, its receipt goes into `earlier/.receipts`, so **to be rid of old passengers' names, delete the whole of `earlier`,** and not just its pages. The hidden file `.changing-keys` is there while a change of keys is unfinished.
+
+### If you mistyped your key
+
+Your charts have gone from the folder, but they're safe in `earlier`. **Stop the handheld, and start it again with the right key.** They come back at once, with or without signal, and get their corrections as usual.
+
+- Don't edit or delete anything in `earlier` first. A page that has been altered stays there, and that chart has to be fetched again, which needs signal.
+- If the handheld stops and names a file that's in the way, move that file and start it again.
+- If it's switched off partway, or you mistype the key again, just start it once more with the right key.
 
 ## The office's commands
 
@@ -84,7 +92,9 @@ The state is the first of these that applies. From the third on, only the conduc
 - **The outlook doesn't count a provisional chart that's still being sent,** though that's finished before its final. On weak signal, with a train that's faster than its timetable or a final that's much smaller, a final that's `coming` can be late.
 - **Only the last 32 editions are kept.** A transfer starts over if its edition is dropped, so a large chart may never come while editions are very frequent and the signal is weak. A correction that's under way also starts over, as a whole chart, if the edition that it corrects is dropped.
 - **A silence during which either end restarted teaches the map nothing, except through `end`.** If that happens on every trip, the map keeps signal that's gone.
-- **A chart replaces any file of its name,** without warning. A link or a folder of that name makes the handheld exit. A chart whose first line has been edited may count as the conductor's own file, and so stay in view on the next trip.
+- **A chart that's fetched replaces any file of its name,** without warning. A link or a folder of that name makes the handheld exit. A chart whose first line has been edited may count as the conductor's own file, and so stay in view on the next trip.
+- **`earlier` has one page of each name.** If two keys have charts of the same name, a start with a third leaves only the later key's to bring back. So yesterday's key, and then a mistyped one, can cost today's charts. Charts that were put away before there were receipts in `earlier` don't come back either.
+- **Deleting `earlier` while a change of keys is unfinished** can take the receipts of pages that are still in the folder. Those then count as missing.
 - **Whoever has a key is believed.** Reports aren't limited, and one false position can count the whole line as dead for that trip.
 
 ## What's proved, and what's tested
@@ -129,8 +139,12 @@ An estimate can be wrong. If signal fails where earlier trips had it, the train 
 - **Only tested:** That a new key revokes the last one, and that a recorded report can't be replayed after the handheld restarts. That neither what a conductor is sent nor when depends on who is in the other coaches.
 
 ### Only this key's charts
-- **Proved:** No report is signed or sent until the folder has been opened for the key that signs it, and the same key checks every reply. Opening tries to move charts only if the folder's record isn't that key's fingerprint, and records the key only after the move has succeeded. A chart is saved only in that folder, and only after its record has been found to be still that key's.
+- **Proved:** No report is signed or sent until the folder has been opened for the key that signs it, and the same key checks every reply. Opening tries to put charts away only if the folder's record isn't that key's fingerprint, and records the key only after the move has succeeded. A chart is saved only in that folder, and only after its record has been found to be still that key's.
 - **Only tested:** That different keys have different fingerprints, and that the secret is never written. Telling charts from other files, and the move itself, including crashes and power failures. That the lock keeps two handhelds apart.
+
+### A mistyped key costs no chart
+- **Proved:** A page is moved back only once the folder's record is this key's, and only if it was just found to be exactly the page of a receipt whose checksum was made with this key's fingerprint. It gets its own name, and replaces nothing. Its receipt leaves `earlier` only after it does. Each such receipt that was found is dealt with before the rest are removed, and is passed over only after a page was found not to match it. A start that finds a change of keys unfinished doesn't succeed until it has done all that.
+- **Only tested:** That no chart is lost, since the proofs don't cover putting pages and receipts away, finding every receipt again, or two keys' pages changing places. The tests kill either start at each file operation, cut the power at each change, and fail the disk. That deleting `earlier` leaves none of its names, and that a start with the present key otherwise takes nothing from there.
 
 ### What's saved
 Every change that the server makes is proved to keep these rules, which are also checked on each save. Rows that were saved before a rule was added aren't checked again.
