@@ -99,58 +99,67 @@ The state is the first of these that applies. From the third on, only the conduc
 
 ## What's proved, and what's tested
 
-The proofs are about calls that return, and take Stet's libraries on trust. None of them crosses the network: that a datagram opens as the message that was sealed is only tested.
+Some gaps apply to every rule below:
+- The proofs are about calls that return, and take Stet's libraries on trust.
+- None of them crosses the network. That a datagram opens as the message that was sealed is only tested.
+- Reading the office's commands, acting on the right one with what it says, and writing the reply are only tested.
+- "Fits" and "has room" mean by the server's estimate, which counts each conductor's part of a chart in whole bursts. If signal fails where earlier trips had it, the train far outruns its timetable, or the final chart is much larger than the provisional one, a chart can still be late.
 
 ### A provisional chart is labeled
-- **Proved:** A page begins with PROVISIONAL or FINAL, as its label says. Each chart or correction that the server sends has the label of the edition that it was cut from, and the handheld saves the page of just the chart that it received.
-- **Only tested:** Reading the label and the seats from the office's command, and saving them as that edition. The rest of the heading.
+- **Proved:** A page begins with PROVISIONAL or FINAL, as its edition's label says. The server sends each chart or correction with its edition's label, and the handheld saves just the chart that it received.
+- **Only tested:** Saving what the office published as that edition. The rest of the heading.
 
 ### Corrections fit their edition
-- **Proved:** The server makes a correction only for the edition that the handheld reported. A chart with that edition's trip, station, number and status accepts it, and no other does. The result is exactly the newer edition.
+- **Proved:** The server makes a correction only for the edition that the handheld reported. That edition accepts it, and one with another trip, station, number or status doesn't. The result is exactly the conductor's part of the newer edition.
 - **Only tested:** Choosing between a correction and a whole chart, and keeping the last 32 editions.
 
 ### No waiting into lateness
-- **Proved:** The server waits only if the chart, and each later station's missing chart, fits between the time that the final is due and its own station. It does wait whenever there's room, unless that chart's transfer has begun. It allows 30 s to react, and room for the earlier stations that are still ahead. Each chart is counted in whole bursts, at the size of that conductor's part.
-- **Proved of the order:** Stations that aren't left behind are served in their order, skipping awaited charts, except that a correction goes before a later missing chart exactly when every later missing chart would still fit after that burst. So by the estimate, a correction never takes a burst that a missing chart ahead needs. Stations that are left behind go last, missing charts first. Some blocks are chosen whenever there's such a chart and the handheld asks. A transfer that the server knows to have begun gets only the blocks that it was last said to lack, so long as the editions that are kept still give that same transfer. Each report's transfer is remembered until a report has that edition or a newer one, or names another transfer for that station.
-- **Proved of the forecast:** It covers the way ahead with no gap or overlap, in either direction, at the timetable's pace and leaving no stop early, even from up to 1 km past it. A station counts only on the track between the train and itself, at no more than half of each cell's rate. With no position, it expects nothing.
-- **Only tested:** Telling which stations are left behind. That a session keeps its unfinished transfers until the handheld restarts, and that the same editions always give the same transfer. That bursts are full and do go out, even on a slow link, and that the estimate is good enough for them to be in time. Generated trips try that on patchy lines, with three charts of different sizes, in both directions, with halts and delays, at 60% to 200% of the timetable's pace. A few whole journeys try it with the real programs.
+- **Proved:** The server waits for a final only if it fits between its due time and its station, and each later station's missing chart still fits too. That allows 30 s to react, and room for the earlier stations' missing charts. Whenever there's that much room it does wait, unless the chart's transfer has begun.
+- **Proved of the estimate:** It runs from the train's position at the timetable's pace, and leaves no stop early. A station counts only on the track between the train and itself, at no more than half the map's rate. With no position, it expects nothing.
+- **Only tested:** That the estimate is given the present time, and is good enough for charts to arrive. Generated trips try that on patchy lines, in both directions, with halts and delays, at 60% to 200% of the timetable's pace. A few whole journeys try it with the real programs.
 
-An estimate can be wrong. If signal fails where earlier trips had it, the train far outruns its timetable, or the final chart is much larger than the provisional one, a chart that was waited for can still be late.
+### Charts go in their stations' order
+- **Proved:** The stations ahead are served in their order, skipping charts that are awaited. But a correction gives way to a later station's missing chart, unless every later missing chart would still fit after that burst. Stations that are left behind go last, missing charts first.
+- **Proved of transfers:** Some blocks are chosen whenever there's a chart to send and the handheld asks. An interrupted transfer that the server remembers goes on with just the blocks that it lacks, so long as the server can still make the same transfer.
+- **Only tested:** Telling which stations are left behind. That the server does remember a transfer until either end restarts, and can make it again. That bursts are full and do go out, even on a slow link.
 
 ### The outlook's times have room
-- **Proved:** If the outlook gives a time or says `coming`, then by the estimate that final fits before its station for every conductor who needs it, starting 30 s after that time, or from now if it's `coming`. So do the later stations' finals that follow it, and they all fit after the earlier stations'. Each is counted in whole bursts, at the size of that conductor's part of its newest edition. A time is the last whole second that has room, and is never in the past. A station's state is the worst of its conductors', and it's `at_risk` only if one of them has no room, or none that lasts to a whole second. The forecast runs from the last position that was admitted, or else from the origin.
-- **Only tested:** Finding each conductor's reports by their current key, telling `delivered`, `passed` and `unpublished` apart, the names in `conductors`, and writing the reply. That asking changes nothing. That finals published by those times do arrive, which the generated trips try.
+- **Proved:** If the outlook gives a time or says `coming`, that final fits before its station for every conductor who needs it, along with the other stations' finals. A time is the last whole second that leaves that room and 30 s to react, and is never in the past. A station's state is the worst of its conductors', and it's `at_risk` only if one of them has no room. The estimate runs from the last position that was accepted, or else from the origin.
+- **Not promised:** That the server spends the room on that final. An earlier station's new editions go ahead of it. While the handheld has no position, later stations' missing charts go ahead of a correction too. Either can make a final that's `coming` miss its station.
+- **Only tested:** That finals published by those times do arrive, on the generated trips. Finding each conductor's reports, telling `delivered`, `passed` and `unpublished` apart, and the names in `conductors`. That asking changes nothing.
 
 ### No partial chart is ready
-- **Proved:** A handheld's chart changes only when every block of one transfer has come, and only to a newer edition. The last block of a transfer that it has a use for does give the chart that was sent. Its reports name exactly the charts that it started with or has completed since, and each is saved before a report names it. A page has a line for every seat of its chart, and no others. `status` says `ready` exactly when the handheld reported a complete edition and none is newer, and calls it final only if it is.
+- **Proved:** A handheld's chart changes only when every block of one transfer has come, and only to a newer edition. It's then the chart that was sent. The handheld reports just the charts that it started with or has completed since, and saves each before reporting it. A page has a line for every seat of its chart, and no others.
+- **Proved of `status`:** It says `ready` exactly when the handheld reported a complete edition and none is newer, and calls that edition final only if it is. A page that's moved or deleted while the handheld runs is still `ready`.
 - **Checked at run time:** Each transfer's SHA-256.
-- **Only tested:** The wording of a seat's line, the order of the lines, and the file's name. Finding each conductor's last report for `status`, and writing the reply. That lost blocks are asked for until they come.
+- **Only tested:** The wording and order of a page's lines, and its file's name. Finding each conductor's last report. That lost blocks are asked for until they come.
 
 ### A restart carries on from whole pages only
-- **Proved:** A handheld starts with a chart only if the page in its folder is exactly that chart's, and the chart's receipt has a checksum made with this key's fingerprint. Each chart's receipt is saved before its page, for the stop that it was sent for, and older ones are removed only afterward.
+- **Proved:** A handheld starts with a chart only if its page exactly matches a receipt whose checksum is this key's. Each receipt is saved before its page, and older ones are removed only afterward.
 - **Only tested:** That every intact chart is found, even after a crash or a power failure in the middle of a save. Writing and removing the receipts, and that a damaged one or another key's has the wrong checksum.
 
 ### No faith in unknown signal
-- **Proved:** A reply that a handheld heard is credited only to the cell that it reported from. A cell's history gains an answer only from a measurement that has one, and its rate is 0 without one. A forecast gives a cell no rate but its own saved one, and expects nothing of a cell that has none. Canceling a trip records no measurement, and deleting it leaves every cell as it was.
-- **Only tested:** That the map learns at all, or notices signal that's gone, since these proofs only rule out signal that was never found. Passing the measurements to the store, how large a rate is, and where the lost rounds are counted. That `end` goes by each conductor's last position, even after a restart or a new key.
+- **Proved:** A 500 m stretch has a rate only if a handheld that reported from there heard a reply. The estimate expects nothing of a stretch with no rate. Canceling a trip leaves the map as it was.
+- **Only tested:** That the map learns at all, how large a rate is, and passing the measurements to the store. That `end` goes by each conductor's last position, even after a restart or a new key. That the map notices signal that's gone. It learns nothing of the track before a handheld is first heard, so a departing train never reveals a new dead zone at its origin.
 
 ### Only your own passengers
-- **Proved:** Every block is a piece of a chart or a correction that gives the conductor's own coaches in full, and names no seat in any other. A datagram goes only to the sender of a report that was signed with a saved key, and its blocks are those chosen for that key's conductor. Blocks are chosen only once the report is admitted, which takes the token for its address and, within one start of the handheld, a later round. Ending or canceling a trip deletes its keys and its charts, and no other trip's. No office command runs until a token has been accepted.
-- **Only tested:** That a new key revokes the last one, and that a recorded report can't be replayed after the handheld restarts. That neither what a conductor is sent nor when depends on who is in the other coaches.
+- **Proved:** A chart or a correction has all of the seats in its key's coaches, and none in any other. The server answers only a report that's signed with a current key, and only to its sender. It sends no part of a chart until that address has answered a challenge, and none for a repeated or older report from the same start of the handheld. No office command runs until a token has been accepted.
+- **Proved of deleting a trip:** It takes that trip's keys and charts, and no other's. Passengers' names can stay in the server's files for up to a day.
+- **Only tested:** That `key` gives a key for the conductor who was named, and revokes their last one. That a recorded report can't be replayed after the handheld restarts. That neither what a conductor is sent nor when depends on who is in the other coaches.
 
 ### Only this key's charts
-- **Proved:** No report is signed or sent until the folder has been opened for the key that signs it, and the same key checks every reply. Opening tries to put charts away only if the folder's record isn't that key's fingerprint, and records the key only after the move has succeeded. A chart is saved only in that folder, and only after its record has been found to be still that key's.
-- **Only tested:** That different keys have different fingerprints, and that the secret is never written. Telling charts from other files, and the move itself, including crashes and power failures. That the lock keeps two handhelds apart.
+- **Proved:** A handheld sends no report until its folder is recorded as its key's. It puts charts away only if the record was another key's or missing, and records its own only after that has succeeded. It saves a chart only in that folder, and only after checking that the record is still its key's.
+- **Only tested:** That putting charts away moves every chart and nothing else, even with crashes and power failures. That different keys have different fingerprints, and the secret is never written. That the lock keeps two handhelds apart.
 
 ### A mistyped key costs no chart
-- **Proved:** A page is moved back only once the folder's record is this key's, and only if it was just found to be exactly the page of a receipt whose checksum was made with this key's fingerprint. It gets its own name, and replaces nothing. Its receipt leaves `earlier` only after it does. Each such receipt that was found is dealt with before the rest are removed, and is passed over only after a page was found not to match it. A start that finds a change of keys unfinished doesn't succeed until it has done all that.
-- **Only tested:** That no chart is lost, since the proofs don't cover putting pages and receipts away, finding every receipt again, or two keys' pages changing places. The tests kill either start at each file operation, cut the power at each change, and fail the disk. That deleting `earlier` leaves none of its names, and that a start with the present key otherwise takes nothing from there.
+- **Proved:** A page comes back only once the folder is this key's, and only if it exactly matches one of this key's receipts. It gets its own name, and replaces nothing. Its receipt follows only once the page is in the folder. A start doesn't succeed until it has tried every such receipt that it found.
+- **Only tested:** The rule itself: that the charts are put away safely, and do come back. The tests kill either start at each file operation, cut the power at each change, and fail the disk. That deleting `earlier` leaves none of its names, and that an ordinary restart takes nothing from there.
 
 ### What's saved
 Every change that the server makes is proved to keep these rules, which are also checked on each save. Rows that were saved before a rule was added aren't checked again.
 - An edition is never edited, and is filed under its own label. A station's edition numbers rise, and stop at the final one.
 - A trip is never edited, and its stops are in order of both place and time.
 - A key is issued only for one of its trip's conductors, with that conductor's coaches.
-- A cell's rate is the one that its history gives.
+- Each rate on the map is the one that its measurements give.
 
 That a confirmed change survives a crash or a power failure is only tested.
