@@ -1,10 +1,9 @@
 // The real handheld, started again on the charts that it has saved.
 import io
-import server/scenarios { HostProcess, host, wait }
+import server/scenarios { host, wait }
 import /share/transfer { round_time }
-import /share/wire { Credential }
 import ./scene {
-  chart_command, new_key, office, sample_trip, switch_on, trip_with_halts, with_server,
+  chart_command, expected_page, fetch, new_key, office, page_file, page_of, sample_trip, switch_on, trip_with_halts, with_server,
 }
 
 with scenarios
@@ -12,30 +11,8 @@ with scenarios
 // These take three bursts.
 const crowd: List<Text> = List.filled(300, "A passenger's name")
 
-// Starts a handheld, and waits until it has answered its challenge and had that many bursts.
-fn fetch(key: Credential, bursts: Int) -> HostProcess {
-  handheld = switch_on(key)
-  wait(round_time * bursts + 1s)
-  handheld
-}
-
-fn page_file(station: Str) -> Text { "charts/T1.{station}.txt" }
-fn page_of(station: Str) -> Text? { host("train").read_file(page_file(station)) }
-
 fn delete_page(station: Str) {
   host("train").run_function(() => io.remove("charts/T1.{station}.txt"))
-}
-
-fn expected_page(station: Str, edition: Int, is_final: Bool, passengers: [Text]) -> Text {
-  subject = "chart for {station}, trip T1, edition {edition}"
-  var page = if is_final {
-    "FINAL {subject}\n"
-  } else {
-    "PROVISIONAL {subject} (corrections to follow)\n"
-  }
-
-  for i, name in passengers { page.add("A {i + 1}\t{name}\tto ELM\n") }
-  page
 }
 
 test "a restarted handheld fetches only the chart that it doesn't have" {

@@ -1,6 +1,7 @@
 // Helpers for the tests that run the real main on a simulated network, disk and clock. A scene
 // begins on 2027-03-01, just after 09:00 UTC.
 import server/scenarios { HostProcess, close, host, wait, write_bytes }
+import /share/transfer { round_time }
 import /share/wire { Credential }
 import ./handheld/main as handheld
 import ./main
@@ -39,6 +40,9 @@ pub fn office(command: Str, connection: Str = "office") -> Text {
   reply.trim_prefix("OK\n").trim_end()
 }
 
+// In a list of passengers, this leaves a seat empty.
+pub const vacant = ""
+
 // The command that publishes BIRCH's chart, with these passengers in coach A, and Zed in coach B.
 // The chart is final unless it has a time, such as "09:05", when the final one is due.
 pub fn chart_command(edition: Int, final_due: Str?, passengers: [Text]) -> Text {
@@ -50,6 +54,7 @@ pub fn chart_command(edition: Int, final_due: Str?, passengers: [Text]) -> Text 
 
   var seats: List<Text> = [`{"coach":"B","seat":1,"name":"Zed","to":"ELM"}`]
   for i, name in passengers {
+    if name == vacant { continue }
     seats.push("\{\"coach\":\"A\",\"seat\":{i + 1},\"name\":\"{name}\",\"to\":\"ELM\"}")
   }
 
@@ -92,4 +97,29 @@ pub fn run_with(key: Credential) {
   wait(10s)
   expect handheld.exit_code() is none
   handheld.signal(:kill)
+}
+
+// Starts a handheld, and waits until it has answered its challenge and had that many bursts.
+pub fn fetch(key: Credential, bursts: Int) -> HostProcess {
+  handheld = switch_on(key)
+  wait(round_time * bursts + 1s)
+  handheld
+}
+
+pub fn page_file(station: Str) -> Text { "charts/T1.{station}.txt" }
+pub fn page_of(station: Str) -> Text? { host("train").read_file(page_file(station)) }
+
+pub fn expected_page(station: Str, edition: Int, is_final: Bool, passengers: [Text]) -> Text {
+  subject = "chart for {station}, trip T1, edition {edition}"
+  var page = if is_final {
+    "FINAL {subject}\n"
+  } else {
+    "PROVISIONAL {subject} (corrections to follow)\n"
+  }
+
+  for i, name in passengers {
+    if name != vacant { page.add("A {i + 1}\t{name}\tto ELM\n") }
+  }
+
+  page
 }
