@@ -64,6 +64,18 @@ test "a final has its own passengers, though the edition before it was published
   })
 }
 
+test "an edition that was half fetched before a restore doesn't keep out a lower one" {
+  with_server(() => {
+    expect office(sample_trip) == "OK"
+    key = new_key("ann")
+    backup = back_up()
+    _ = publish(5, "09:05", regulars)
+    _ = fetch(key, bursts: 1)
+    backup.restore()
+    expect_page_to_become(publish(1, none, regulars))
+  })
+}
+
 test "with no restore, each change of one seat comes as a correction" {
   with_server(() => {
     expect office(sample_trip) == "OK"
