@@ -90,3 +90,71 @@ test "with no restore, each change of one seat comes as a correction" {
     }
   })
 }
+
+// ## Any history of restores
+
+// A draft changes two of the regulars' seats. A large one can't come in one burst.
+data Draft { skipped: Skip, guest: Guest, is_due_late: Bool, is_large: Bool }
+type Skip = Int where 0 <= it <= 1
+type Guest = Int where 0 <= it <= 2
+
+fn Draft.passengers(self) -> List<Text> {
+  var passengers = if @is_large { regulars + regulars + regulars } else { copy regulars }
+  passengers[@guest] = "Guest"
+  passengers[@guest + 3] = vacant
+  passengers
+}
+
+// One edition that a restore undoes, and how long the handheld has to fetch it.
+data Lost { draft: Draft, is_final: Bool, rounds: Rounds }
+type Rounds = Int where 0 <= it <= 3
+
+// After the restore, the office may use a number again before it publishes a higher one.
+data Incident { lost: Lost, is_handheld_restarted: Bool, reused: Draft?, higher: Draft }
+type Incidents = List<Incident> where 1 <= it.size <= 2
+
+// Every page that the office has published, with its edition.
+type Archive { editions: Map<Text, Int> = Map(), newest: Int = 0 }
+
+fn Archive.publish(edit self, edition: Int, draft: Draft, is_final: Bool = false) -> Text {
+  due = if draft.is_due_late { "09:06" } else { "09:05" }
+  page = publish(edition, if is_final { none } else { due }, draft.passengers())
+  @editions[page] = edition
+  @newest = edition
+  page
+}
+
+fn Archive.shown(self) -> Int {
+  page = page_of("BIRCH") else panic("the page is missing")
+  @editions.get(page) else panic("the office never published that page")
+}
+
+test "whatever a restore undoes, a higher edition makes exactly its own page" (
+  incidents: Incidents,
+) {
+  with_server(() => {
+    expect office(sample_trip) == "OK"
+    key = new_key("ann")
+    var archive = Archive {}
+    _ = archive.publish(1, Draft { skipped: 0, guest: 0, is_due_late: false, is_large: false })
+    var handheld = fetch(key, bursts: 2)
+    for incident in incidents {
+      backup = back_up()
+      kept = archive.newest
+      wait(round_time)  // The handheld answers a new challenge.
+      lost = incident.lost
+      _ = archive.publish(kept + 1 + lost.draft.skipped, lost.draft, lost.is_final)
+      wait(round_time * lost.rounds)
+
+      backup.restore()
+      if incident.is_handheld_restarted {
+        handheld.signal(:kill)
+        handheld = switch_on(key)
+      }
+
+      held = archive.shown()
+      if incident.reused is some(draft) and held > kept { _ = archive.publish(held, draft) }
+      expect_page_to_become(archive.publish(held + 1 + incident.higher.skipped, incident.higher))
+    }
+  })
+}
