@@ -5,7 +5,7 @@ None.
 
 ## Rules that must always hold
 1. A provisional chart always says that it's provisional.
-2. A correction changes only the edition that it was made for, across restarts too, and the result is exactly the newer edition.
+2. A page is always exactly the conductor's part of a chart that the office published. So a correction changes only the edition that it was made for, even across a restart or a restore from a backup.
 3. The server never waits for a final chart when its own estimate says that the chart would then be late.
 4. A chart with a part missing is never shown or reported as ready.
 5. The server never counts on signal where no earlier trip found any.
@@ -41,7 +41,7 @@ None.
 - A station is left behind once the train is over 1 km past it. Without a position, none is.
 - A transfer that's under way is finished before a newer edition of that chart is sent. If another station's chart interrupts it, it goes on afterward from where it stopped, and isn't held back for the final chart. It may start over only after a restart of either end, or if its edition is no longer among the last 32.
 - A transfer is under way once a report has shown a block of it. So a first burst that's lost, or still on its way, may be followed by a newer edition's.
-- A whole chart replaces a correction if it takes fewer blocks, or if the handheld's edition isn't among the last 32.
+- A whole chart replaces a correction if it takes fewer blocks, or if the handheld's edition isn't among the last 32. It also follows a correction that didn't fit the handheld's page, and takes a correction's turn. `status` says `correcting` meanwhile.
 
 ### The outlook
 - Room is worked out as it is for waiting, but for every published chart that isn't left behind and whose final the conductor lacks, at the full size of their part of its newest edition. That includes the origin's chart, though it has no entry.

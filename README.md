@@ -82,14 +82,19 @@ The state is the first of these that applies. From the third on, only the conduc
 
 **The times are estimates.** They come from the signal map, the timetable and each conductor's last position, and take a final to be as large as the newest provisional chart. They leave room for the other published charts, so they can all be used at once, but they move as the train does and as more is published. Asking changes nothing.
 
+### After restoring from a backup
+
+A restored server has forgotten the editions that were published since the backup, but handhelds may still have them. **Publish each station's chart again, with a higher number than any that it had before the restore.** Numbers may skip, so if you aren't sure of the last one, leave a wide gap. Each handheld keeps its old page until it has the higher edition, and its page is then exactly that edition.
+
 ## The handhelds' protocol
 
-[share/wire.stet](share/wire.stet) defines the datagrams, which are all signed with the conductor's key. The first report from any address gets a small challenge. After that, each report gets a burst of up to eight blocks of 512 bytes, and the next report asks for those that are still missing. A report names only one transfer, and the server remembers any that another station's chart has interrupted. In each 500 m, bursts are padded to their full size until one is heard, to measure the signal. With good signal that costs about 10 KB a kilometer. While replies are arriving late, nothing is padded, and each burst waits until the one before it is through.
+[share/wire.stet](share/wire.stet) defines the datagrams, which are all signed with the conductor's key. The first report from any address gets a small challenge. After that, each report gets a burst of up to eight blocks of 512 bytes, and the next report asks for those that are still missing. A report names only one transfer, and the server remembers any that another station's chart has interrupted. A correction has a digest of the page that it was made for, and a handheld with any other page asks for the whole chart. In each 500 m, bursts are padded to their full size until one is heard, to measure the signal. With good signal that costs about 10 KB a kilometer. While replies are arriving late, nothing is padded, and each burst waits until the one before it is through.
 
 ## Known limits
 
 - **The newest edition is the one sent, however much it has grown.** On weak signal, a final chart that's far larger than its provisional one can leave the conductor with no chart at the station.
 - **The outlook doesn't count a provisional chart that's still being sent,** though that's finished before its final. On weak signal, with a train that's faster than its timetable or a final that's much smaller, a final that's `coming` can be late.
+- **After a restore, an edition number that's used again may go unnoticed.** Until a number is published that's higher than the handheld's, it keeps the page that it has, and `status` says `ready`. A final can't be followed, so one whose number is too low never reaches that handheld, unless the conductor is given a new key.
 - **Only the last 32 editions are kept.** A transfer starts over if its edition is dropped, so a large chart may never come while editions are very frequent and the signal is weak. A correction that's under way also starts over, as a whole chart, if the edition that it corrects is dropped.
 - **A silence during which either end restarted teaches the map nothing, except through `end`.** If that happens on every trip, the map keeps signal that's gone.
 - **A chart that's fetched replaces any file of its name,** without warning. A link or a folder of that name makes the handheld exit. A chart whose first line has been edited may count as the conductor's own file, and so stay in view on the next trip.

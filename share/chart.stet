@@ -1,5 +1,6 @@
 // The chart of who boards at one station, and the corrections from one edition of it to another.
 import bytes { Bytes }
+import sha256
 import ./units { Name }
 
 pub type Edition = u16 where it >= 1
@@ -33,15 +34,22 @@ pub fn Chart.for_coaches(self, coaches: [Name]) -> Chart {
 
 // ## Corrections
 
+// A server that's restored from a backup may use a label again, for other seats. So a correction
+// has its base's digest too.
 pub data Correction {
-  base: Label,   // the edition that this was made for
+  base: Label,  // the edition that this was made for
+  base_digest: [u8; 32],
   label: Label,  // the edition that it makes
   freed: Set<Seat>,
   booked: Map<Seat, Passenger>,
 }
 
+// This is of the page, since that doesn't depend on the order in which the seats were booked.
+pub fn Chart.digest(self) -> [u8; 32] { sha256.sha256(@page()) }
+
 pub fn correction(from: Chart, to: Chart) -> Correction {
-  claim result.base == from.label and result.label == to.label
+  claim result.base == from.label and result.base_digest == from.digest()
+  claim result.label == to.label
   claim every seat: Seat { occupant_after(result, from, seat) == to.seats.get(seat) }
 
   // It names no seat but those that changed.
@@ -61,18 +69,18 @@ pub fn correction(from: Chart, to: Chart) -> Correction {
   }
 
   booked.retain((seat, passenger) => from.seats.get(seat) != passenger)
-  Correction { base: from.label, label: to.label, freed, booked }
+  Correction { base: from.label, base_digest: from.digest(), label: to.label, freed, booked }
 }
 
-// Returns none if the correction was made for any other edition, station or trip.
+// Returns none if the correction was made for any other edition, station, trip or seats.
 pub fn Chart.corrected(self, by: Correction) -> Chart? {
-  claim (result is not none) == (by.base == @label)
+  claim (result is not none) == (by.base == @label and by.base_digest == @digest())
   claim if result is some(chart) {
     chart.label == by.label
       and every seat: Seat { chart.seats.get(seat) == occupant_after(by, self, seat) }
   }
 
-  if by.base != @label { return none }
+  if by.base != @label or by.base_digest != @digest() { return none }
   var seats = copy @seats
   seats.retain((seat, _) => not by.freed.has(seat))
   for seat, passenger in by.booked { seats.put(seat, passenger) }

@@ -16,6 +16,16 @@ test "a correction is refused by another edition, and by another station's chart
   expect chart_of(2, provisional, [], "CEDAR").corrected(change) is none
 }
 
+test "a correction fits its base's seats in any order, and no other seats under that label" {
+  seats: List<(u16, Text)> = [(1, "Asha"), (2, "Ben")]
+  last = chart_of(3, :final, seats + [(3, "Chen")])
+  change = correction(chart_of(2, provisional, seats), last)
+  expect chart_of(2, provisional, seats.reversed()).corrected(change) == last
+
+  others: List<(u16, Text)> = each([(1, "Asha")], [(1, "Asha"), (2, "Bea")], seats + [(4, "Dara")])
+  expect chart_of(2, provisional, others).corrected(change) is none
+}
+
 test "a page begins with its label, and lists the seats in order" {
   expect chart_of(2, provisional, [(10, "Ben"), (9, "Asha")]).page().lines() == [
     "PROVISIONAL chart for BIRCH, trip T1, edition 2 (corrections to follow)",

@@ -27,13 +27,19 @@ pub data Report {
   heard: Heard,
   // the complete edition that it has for each stop, as far as it knows of any
   ready: List<Edition?>,
-  progress: Progress?,  // the transfer that it last had a block of, if unfinished
+  misfits: List<u8> = [],  // the stops whose complete edition a correction didn't fit
+  progress: Progress?,     // the transfer that it last had a block of, if unfinished
 }
 
 pub fn Report.edition_for(self, stop: Int) -> Edition? {
   claim result == if 0 <= stop < @ready.size { @ready[stop] } else { none }
 
   try @ready.get(stop)
+}
+
+// The edition that a correction may be made for.
+pub fn Report.base_for(self, stop: Int) -> Edition? {
+  if @misfits.any(misfit => misfit == stop) { none } else { @edition_for(stop) }
 }
 
 pub fn Report.progress_for(self, stop: Int) -> Progress? {

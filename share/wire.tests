@@ -29,6 +29,7 @@ test "the largest messages fit in a datagram" {
     position: 10_000_000,
     heard: Heard { round: most, slots: 255 },
     ready: List.filled(256, 65_535),
+    misfits: List.filled(256, 255),
     progress: Progress { transfer: block.transfer, wanted: List.filled(burst_blocks, 65_535) },
   }
 

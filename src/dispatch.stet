@@ -167,7 +167,7 @@ pub fn next_blocks(
   claim every block in result {
     stop = block.transfer.stop
     if begun.at(stop) is some(progress)
-        and parcel(state, handheld, stop, report.edition_for(stop), progress.transfer.edition)
+        and parcel(state, handheld, stop, report.base_for(stop), progress.transfer.edition)
           is some(remade)
         and remade.transfer == progress.transfer {
       block.transfer == progress.transfer and progress.wanted.has(block.index)
@@ -175,7 +175,7 @@ pub fn next_blocks(
   }
 
   stop = next_stop(state, handheld, report, begun, now) else return []
-  held = report.edition_for(stop)
+  held = report.base_for(stop)
 
   // A transfer is finished even if it's out of date, or frequent editions would restart it forever.
   if begun.at(stop) is some(progress)
@@ -316,7 +316,7 @@ pub spec fn is_for(
   stop = block.transfer.stop
   any sent: Parcel {
     sent.has_block(block) and any edition: Edition {
-      holds_own_update(sent, state, handheld, stop, report.edition_for(stop), edition)
+      holds_own_update(sent, state, handheld, stop, report.base_for(stop), edition)
         and (edition == state.newest(handheld.trip, stop)?.label.edition
           or begun.at(stop)?.transfer == sent.transfer)
     }

@@ -3,7 +3,8 @@ import io
 import server/scenarios { host, wait }
 import /share/transfer { round_time }
 import ./scene {
-  chart_command, expected_page, fetch, new_key, office, page_file, page_of, sample_trip, switch_on, trip_with_halts, with_server,
+  chart_command, expected_page, fetch, new_key, office, page_file, page_of, sample_trip, switch_on,
+  trip_with_halts, with_server,
 }
 
 with scenarios

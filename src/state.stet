@@ -74,7 +74,7 @@ pub const database = saved_state.Database<State>.new()
 
 pub State is saved_state.Stored {
   fn rules(before: State, after: State, edit tx: saved_state.Tx) {
-    // A correction names its base by label, so a label has to mean one set of seats.
+    // A report names a chart by its edition, so that has to mean one set of seats.
     editions_are_fixed =
       after.editions.all_changes(before.editions, (_, was, now) => was is none or now is none)
     kept_editions_are_fixed =

@@ -6,7 +6,11 @@ import /share/units { Meters }
 import /share/wire { Heard, Progress, Reply, Report }
 
 // One station's chart. The conductor keeps the ready edition while a newer one is arriving.
-pub type Tray { pub readonly ready: Chart? = none, arriving: Assembly? = none }
+pub type Tray {
+  pub readonly ready: Chart? = none,
+  is_misfit: Bool = false,  // A correction didn't fit it, so the next edition has to come whole.
+  arriving: Assembly? = none,
+}
 
 // Returns true if the block completed a new edition.
 fn Tray.accept(edit self, block: Block) -> Bool {
@@ -62,7 +66,9 @@ fn Tray.accept(edit self, block: Block) -> Bool {
   }
 
   update = bytes.try_decode<Update>(payload) else return false
-  @ready = updated(@ready, update) else return false
+  newer = updated(@ready, update)
+  @is_misfit = newer is none
+  @ready = newer else return false
   true
 }
 
@@ -75,7 +81,7 @@ fn Tray.wants(self, block: Block) -> Bool {
   offered = block.transfer
   if @edition() is some(held) and held >= offered.edition { return false }
   if @arriving is some(begun) and begun.transfer.edition > offered.edition { return false }
-  offered.base is none or offered.base == @edition()
+  offered.base is none or (offered.base == @edition() and not @is_misfit)
 }
 
 fn updated(held: Chart?, update: Update) -> Chart? {
@@ -136,8 +142,18 @@ pub fn Inbox.report(edit self, position: Meters?) -> Report {
     position,
     heard: @heard,
     ready: @trays.map(tray => tray.edition()),
+    misfits: @misfits(),
     progress: @progress(),
   }
+}
+
+fn Inbox.misfits(self) -> List<u8> {
+  var stops = List<u8>()
+  for stop, tray in @trays {
+    if tray.is_misfit { stops.push(u8(stop)) }
+  }
+
+  stops
 }
 
 fn Inbox.progress(self) -> Progress? {
@@ -225,7 +241,7 @@ spec fn Tray.has_use_for(self, offered: Transfer) -> Bool {
   held = @ready?.label.edition
   (held is none or (held is some(edition) and edition < offered.edition))
     and (@arriving?.transfer.edition else offered.edition) <= offered.edition
-    and (offered.base is none or offered.base == held)
+    and (offered.base is none or (offered.base == held and not @is_misfit))
 }
 
 // Whether every other block of the same transfer has arrived.
@@ -255,6 +271,7 @@ spec fn is_outcome(made: Chart?, held: Chart?, update: Update) -> Bool {
     }
     :correction(change) => if held is some(base)
         and base.label == change.base
+        and base.digest() == change.base_digest
         and base.label.edition < change.label.edition {
       made is some(newer) and newer.label == change.label and every seat: Seat {
         newer.seats.get(seat) == chart.occupant_after(change, base, seat)

@@ -50,6 +50,17 @@ test "a correction for an edition that the handheld doesn't have is ignored" {
   expect inbox.feed(corrections(2, 3) + whole(1) + corrections(2, 3)) == [edition(1)]
 }
 
+test "after a correction that doesn't fit, the chart stays, and the next one is asked for whole" {
+  var inbox = Inbox(1, Map.of_pairs([(u8(1), crowded_chart(2, provisional, 21))]))
+  expect inbox.feed(corrections(2, 3)).is_empty()
+  report = inbox.report(none)
+  expect report.edition_for(1) == 2 and report.base_for(1) is none
+
+  // A late copy of the correction costs the whole chart no progress.
+  expect inbox.feed(whole(3)[..1] + corrections(2, 3) + whole(3)[1..]) == [edition(3)]
+  expect inbox.report(none).base_for(1) == 3
+}
+
 test "a chart that's damaged on the way isn't shown, and can be sent again" {
   var inbox = Inbox(1), damaged = whole(1)
   damaged[each(0..damaged.size)].bytes[0] ^= 1
