@@ -40,6 +40,7 @@ None.
 - Stations that are left behind go after all the others, missing charts first, and each kind in the order of the stations.
 - A station is left behind once the train is over 1 km past it. Without a position, none is.
 - A transfer that's under way is finished before a newer edition of that chart is sent. If another station's chart interrupts it, it goes on afterward from where it stopped, and isn't held back for the final chart. It may start over only after a restart of either end, or if its edition is no longer among the last 32.
+- After a restore from a backup, a transfer of a higher edition than any that the server has is dropped.
 - A transfer is under way once a report has shown a block of it. So a first burst that's lost, or still on its way, may be followed by a newer edition's.
 - A whole chart replaces a correction if it takes fewer blocks, or if the handheld's edition isn't among the last 32. It also follows a correction that didn't fit the handheld's page, and takes a correction's turn. `status` says `correcting` meanwhile.
 

@@ -52,6 +52,7 @@ pub type Content =
   | idle                   // There's nothing to send.
   | probe(List<u8>)        // This is padding, which measures the signal.
   | block(Block)
+  | withdrawn(Transfer)  // Drop this transfer, whose edition a restored server doesn't have.
 
 pub type Slot = u8 where it < burst_blocks
 

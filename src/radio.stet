@@ -3,7 +3,7 @@ import net
 import shared_state
 import tasks
 import server/rules
-import /share/transfer { block_size }
+import /share/transfer { Transfer, block_size }
 import /share/wire { Content, Credential, Reply, Report, Slot, max_datagram_size }
 import ./coverage { Sample, cell_length }
 import ./dispatch
@@ -94,6 +94,8 @@ fn burst_for(
   contact: Contact,
   begun: Unfinished,
 ) -> List<Content> {
+  if withdrawn(state, handheld, contact.report) is some(lost) { return [:withdrawn(lost)] }
+
   blocks = dispatch.next_blocks(state, handheld, contact.report, begun, contact.at)
   size = shared_state.change(Sessions, (registry, _) => {
     edit link = registry.sessions.at_to_edit(handheld.credential.id)
@@ -107,6 +109,14 @@ fn burst_for(
   var burst = blocks.map(block => Content.block(block))
   burst.grow_to(size, :probe(List.filled(block_size, 0)))
   burst
+}
+
+// A handheld takes no block of a lower edition than the one that it's fetching. After a restore
+// from a backup, that may be higher than any that the server has.
+fn withdrawn(state: State, handheld: Handheld, report: Report) -> Transfer? {
+  begun = (try report.progress).transfer
+  newest = state.newest(handheld.trip, begun.stop)?.label.edition
+  if newest is some(edition) and edition >= begun.edition { none } else { begun }
 }
 
 // A datagram that can't be sent is like one that's lost: the next report asks for it again.

@@ -72,6 +72,10 @@ fn Tray.accept(edit self, block: Block) -> Bool {
   true
 }
 
+fn Tray.give_up(edit self, lost: Transfer) {
+  if @arriving?.transfer == lost { @arriving = none }
+}
+
 fn Tray.edition(self) -> Edition? { @ready?.label.edition }
 
 // A block that was delayed mustn't displace a transfer that's still of use.
@@ -211,6 +215,7 @@ pub fn Inbox.receive(edit self, reply: Reply) -> Chart? {
   match reply.content {
     :challenge(token) => if is_newest { @token = token }
     :idle | :probe(_) => {}
+    :withdrawn(lost) => if edit @trays.get(lost.stop) is some(tray) { tray.give_up(lost) }
     :block(block) => {
       @current_stop = block.transfer.stop
       while @trays.size <= @current_stop { @trays.push(Tray {}) }

@@ -75,6 +75,14 @@ test "a late block of an older edition doesn't cost a newer one its progress" {
   expect inbox.feed(whole(2)[..1] + whole(1)[..1] + whole(2)[1..]) == [edition(2)]
 }
 
+test "a withdrawn transfer makes way for a lower edition, and a late notice drops no other" {
+  var inbox = Inbox(1)
+  notice = reply(:withdrawn(whole(2)[0].transfer))
+  expect inbox.feed(whole(2)[..1]).is_empty() and inbox.receive(notice) is none
+  expect inbox.feed(whole(1)[..1]).is_empty() and inbox.receive(notice) is none
+  expect inbox.feed(whole(1)[1..]) == [edition(1)]
+}
+
 test "a report says which datagrams of the newest round were heard" {
   var inbox = Inbox(1)
   _ = inbox.receive(Reply { ..reply(:idle), round: 2, slot: 3 })
