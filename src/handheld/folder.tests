@@ -428,3 +428,43 @@ test "a save that was killed leaves no names outside earlier, once another key h
     expect count_files_naming("Monday") == 0
   }
 }
+
+// ## Several handhelds with one key
+
+// Returns the disk as it's left by a start that's killed after that many changes, if it makes them.
+fn after_start(take disk: FakeDisk, key: u8, changes: Changes) -> FakeDisk {
+  with Fs, Disk, FileInfo, FileControl = edit disk {
+    Disk.snapshot_at = changes
+    expect start_with(key)
+    Disk.at_snapshot()
+  }
+}
+
+type Changes = Int where 0 <= it <= 40
+type EditionIndex = Int where 0 <= it <= 2
+
+// One handheld's save, which may follow another's start with the right key or a wrong one.
+data Save { start: (Bool, Changes)?, edition: EditionIndex }
+
+test "whichever handheld saves what, and in any order, the page has the highest edition" (
+  saves: [Save; 4],
+) {
+  var disk = FakeDisk.new(), highest = 0
+  running = with Fs, Disk, FileInfo, FileControl = edit disk { open("charts", key_of(1)) }
+  for save in saves {
+    if save.start is some((is_right, changes)) {
+      disk = after_start(disk, if is_right { 1 } else { new_key }, changes)
+    }
+
+    with Fs, Disk, FileInfo, FileControl = edit disk {
+      _ = running.save(1, editions[save.edition]) catch Taken {
+        _ = open("charts", key_of(1)).save(1, editions[save.edition])
+      }
+
+      highest = max(highest, save.edition)
+      expect io.read_text("charts/T1.BIRCH.txt") == editions[highest].page()
+    }
+  }
+
+  with Fs, Disk, FileInfo, FileControl = edit disk { expect saved_for(1) == [editions[highest]] }
+}
