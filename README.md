@@ -31,7 +31,7 @@ The handheld reads positions from its input, in kilometers, and runs until it's 
 
 A folder serves one key at a time, and a handheld learns of a new trip only by being started with its key. Until then, it still shows the last trip's charts.
 
-Started with the same key, the handheld carries on with the editions that it has saved. It fetches none of them again, and gets their corrections as usual. A chart whose page has since been deleted or altered counts as missing, and is fetched whole.
+Started with the same key, the handheld carries on with the editions that it has saved. It fetches none of them again, and gets their corrections as usual. A chart whose page has since been deleted or altered counts as missing, and is fetched whole. If an earlier start is still running, both carry on, and neither replaces a page with a lower edition.
 
 Started with any other key, even a new one for the same trip, it first moves them into the subfolder `earlier`, replacing any of the same name there. If the folder has had that key before, it then moves that key's charts back from `earlier`, and carries on with them. That needs no signal, and is done before its first report. Files that aren't charts stay put. If it can't move a chart, either way, it says why and exits with 1, and the next start finishes the job.
 

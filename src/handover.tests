@@ -169,7 +169,7 @@ test "wherever one handheld is in its work when another starts, their charts are
     }
 
     keys = [new_key("ann"), new_key("ann", trip: "T2")]
-    operation = each(1..=100)
+    operation = each(1..=120)
     (_, second) = sim.pause_at_file_operation(
       operation,
       1m,
@@ -183,7 +183,7 @@ test "wherever one handheld is in its work when another starts, their charts are
       },
     )
 
-    if operation == 100 { expect second is none }  // So no operation was left out.
+    if operation == 120 { expect second is none }  // So no operation was left out.
     wait(10s)
     expect visible_files().count((name, _) => not name.starts_with("earlier/")) == 1
   })

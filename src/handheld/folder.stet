@@ -5,7 +5,7 @@ import codec
 import file_trees
 import io
 import sha256
-import /share/chart { Chart, Label }
+import /share/chart { Chart, Edition, Label }
 import /share/units { Name }
 import /share/wire { Credential }
 
@@ -85,11 +85,25 @@ pub fn open(path: Path, key: Credential) -> Folder {
   Folder { path, owner }
 }
 
-// Fails if another handheld has since been started on the folder, with another key.
-pub fn Folder.save(self, stop: u8, ready: Chart) {
+// Another handheld may have been started on the folder. This fails if that had another key, and
+// returns false if it had this one, and has saved a higher edition.
+pub fn Folder.save(self, stop: u8, ready: Chart) -> ignorable Bool {
   claim before belongs_to(_, _) { io.lock returned _ }
   claim before io.save(_, _) { last belongs_to(@path, @owner) returned true }
   claim before Folder.add_receipt(_, _) { last belongs_to(@path, @owner) returned true }
+
+  // The folder is checked for a higher edition once this key's charts are all back in it.
+  claim before finish_change(_, owner) {
+    owner == @owner and last belongs_to(@path, @owner) returned true
+  }
+
+  claim before Folder.has_higher_edition(_, _, _) {
+    finish_change returned _ or last io.exists(marker_file(@path)) returned false
+  }
+
+  claim before io.save(_, _) {
+    last Folder.has_higher_edition(_, stop, ready.label.edition) returned false
+  }
 
   // The old page and the new one both have receipts while one replaces the other. So a crash costs
   // neither.
@@ -106,10 +120,17 @@ pub fn Folder.save(self, stop: u8, ready: Chart) {
     file == page_file(@path, ready.label) and page == ready.page() and durable
   }
 
-  claim if succeeds { io.save returned _ }
+  claim if succeeds {
+    if result { io.save returned _ } else { Folder.has_higher_edition returned true }
+  }
+
   claim never uses files except [
     io.lock,
     belongs_to,
+    io.exists,
+    io.Folder.open_to_edit,
+    finish_change,
+    Folder.has_higher_edition,
     Folder.add_receipt,
     io.save,
     Folder.remove_other_receipts,
@@ -117,10 +138,16 @@ pub fn Folder.save(self, stop: u8, ready: Chart) {
 
   _lock = io.lock("{@path}/")
   if not belongs_to(@path, @owner) { fail Taken {} }
+
+  // A change to another key that was cut short may have put the higher edition away.
+  if io.exists(marker_file(@path)) { finish_change(io.Folder.open_to_edit(@path), @owner) }
+  if @has_higher_edition(stop, ready.label.edition) { return false }
+
   receipt = Receipt { stop, chart: ready }
   @add_receipt(receipt)
   io.save(page_file(@path, ready.label), ready.page())
   @remove_other_receipts(receipt)
+  true
 }
 
 fn page_name(label: Label) -> Text { "{label.trip}.{label.station}.txt" }
@@ -217,6 +244,21 @@ fn Folder.intact_receipt(self, folder: io.Folder, name: Str) -> Receipt? {
   receipt = try decode_receipt(@owner, folder.read("{receipts}/{name}"))
   page = folder.read(page_name(receipt.chart.label))
   if page == receipt.chart.page().bytes { receipt } else { none }
+}
+
+// Whether the stop's page is intact, and of a higher edition than that.
+fn Folder.has_higher_edition(self, stop: u8, edition: Edition) -> Bool {
+  claim never uses files except [files.read]
+
+  folder = io.Folder.open_to_read(@path)
+  for name in files_in(folder, receipts) {
+    number = name.strip_prefix("{stop}.")?.to_int() else continue
+    if number <= edition { continue }
+    receipt = decode_receipt(@owner, folder.read("{receipts}/{name}")) else continue
+    if is_page_of(folder, page_name(receipt.chart.label), receipt.chart) { return true }
+  }
+
+  false
 }
 
 // Returns none if the receipt is damaged or another key's.

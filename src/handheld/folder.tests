@@ -135,7 +135,7 @@ test "wherever the power fails in a save, the edition on the page is carried on 
     folder = open("charts", key_of(1))
     changes = each(0..=20)
     Disk.power_loss_after = changes
-    folder.save(1, edition) catch _ {
+    _ = folder.save(1, edition) catch _ {
       expect changes < 20  // So no change was left out.
     }
 
@@ -147,7 +147,7 @@ test "wherever the power fails in a save, the edition on the page is carried on 
 test "after crashes or a failing disk, the edition on the page is carried on with" {
   open("charts", key_of(1)).save(1, editions[0])
   simulate(() => sim.with_crashes(() => {
-    open("charts", key_of(1)).save(1, editions[1]) catch _ {}
+    _ = open("charts", key_of(1)).save(1, editions[1]) catch _ {}
   }))
 
   Disk.restart(Sim.below(9))
@@ -431,6 +431,24 @@ test "a save that was killed leaves no names outside earlier, once another key h
 
 // ## Several handhelds with one key
 
+test "a higher edition that can't be read isn't replaced, but one that was altered or deleted is" {
+  folder = open("charts", key_of(1))
+  folder.save(1, editions[2])
+  Fs.denied = [each("charts/T1.BIRCH.txt", "charts/.receipts/1.3")]
+  expect folder.save(1, editions[0]) fails io.Error { reason: :denied, .. }
+  Fs.denied = []
+  expect saved_for(1) == [editions[2]]
+
+  if each(true, false) {
+    io.save("charts/T1.BIRCH.txt", "")
+  } else {
+    io.remove("charts/T1.BIRCH.txt")
+  }
+
+  expect folder.save(1, editions[0])
+  expect saved_for(1) == [editions[0]]
+}
+
 // Returns the disk as it's left by a start that's killed after that many changes, if it makes them.
 fn after_start(take disk: FakeDisk, key: u8, changes: Changes) -> FakeDisk {
   with Fs, Disk, FileInfo, FileControl = edit disk {
@@ -457,8 +475,8 @@ test "whichever handheld saves what, and in any order, the page has the highest 
     }
 
     with Fs, Disk, FileInfo, FileControl = edit disk {
-      _ = running.save(1, editions[save.edition]) catch Taken {
-        _ = open("charts", key_of(1)).save(1, editions[save.edition])
+      running.save(1, editions[save.edition]) catch Taken {
+        open("charts", key_of(1)).save(1, editions[save.edition])
       }
 
       highest = max(highest, save.edition)

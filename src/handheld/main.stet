@@ -51,8 +51,7 @@ fn read_positions() {
 }
 
 fn save(charts: Folder, stop: u8, ready: Chart) {
-  charts.save(stop, ready)
-  Console.print(ready.label.heading())
+  if charts.save(stop, ready) { Console.print(ready.label.heading()) }
 }
 
 // Reports once a round. Returns if the socket stops working, as it may when the network changes.
@@ -112,7 +111,7 @@ spec fn is_last_chart_saved() -> Bool {
 }
 
 fn stay_in_touch(server: settings.Peer, key: Credential, charts: Folder) {
-  // Each chart is on disk before any report names it.
+  // Each chart, or a higher edition of it, is on disk before any report names it.
   claim before Inbox.report(_, _) { is_last_chart_saved() }
 
   // It begins with the charts that this folder still has, and no others.
