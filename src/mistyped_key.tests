@@ -5,7 +5,8 @@ import server/scenarios { count_files_containing, heal_network, host, partition,
 import /share/transfer { round_time }
 import /share/wire { Credential }
 import ./scene {
-  chart_command, expect_files, new_key, office, run_with, sample_trip, switch_on, with_server,
+  chart_command, expect_files, new_key, office, run_with, sample_trip, switch_on, visible_files,
+  with_server,
 }
 
 with scenarios
@@ -192,5 +193,56 @@ test "deleting earlier leaves no passenger's name, and the charts are then fetch
     expect_files([])
     expect fetched_with(key) == [birch_heading, cedar_heading]
     expect_files(both_shown)
+  })
+}
+
+// ## Yesterday's key as well
+
+// Runs T1 for a day, and returns its key once the handheld has saved all twelve of its charts.
+fn run_daily_trip(day: Str) -> Credential {
+  stops = List.filled_by(
+    12,
+    i => "\{\"station\":\"S{i}\",\"km\":{i},\"arrives\":\"2027-03-01T09:{10 + i}:00Z\"}",
+  )
+  crew = `"conductors":[{"name":"ann","coaches":["A"]},{"name":"bo","coaches":["B"]}]`
+  expect office("trip \{\"name\":\"T1\",\"stops\":[{stops.join(",")}],{crew}}") == "OK"
+  for i in 0..12 {
+    expect office(chart_command(1, none, ["{day} Guest {i}"]).replace("BIRCH", "S{i}")) == "OK"
+  }
+
+  key = new_key("ann")
+  for _ in 0..3 { run_with(key) }
+  expect pages_in_view().size == 12
+  key
+}
+
+fn pages_in_view() -> Map<Text, Text> {
+  var pages = visible_files()
+  pages.retain((name, _) => not name.starts_with("earlier/"))
+  pages
+}
+
+test "today's charts all come back after yesterday's key and a mistyped one" {
+  with_server(() => {
+    monday = run_daily_trip("Monday")
+    mondays_pages = pages_in_view()
+    expect office("end T1") == "OK"
+    tuesday = run_daily_trip("Tuesday")
+    tuesdays_pages = pages_in_view()
+
+    partition([host("train")])
+    for _ in 0..each(1, 2) {
+      run_with(monday)
+      expect pages_in_view() == mondays_pages
+      run_with(mistyped(tuesday))
+      expect pages_in_view().is_empty()
+    }
+
+    run_with(tuesday)
+    expect pages_in_view() == tuesdays_pages
+    expect fetched_with(tuesday).is_empty()
+
+    host("train").run_function(() => io.remove_tree("charts/earlier"))
+    expect count_files_containing("Monday", on: host("train")) == 0
   })
 }
