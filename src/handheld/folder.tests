@@ -486,3 +486,43 @@ test "whichever handheld saves what, and in any order, the page has the highest 
 
   with Fs, Disk, FileInfo, FileControl = edit disk { expect saved_for(1) == [editions[highest]] }
 }
+
+// ## Any run of keys
+
+type KeyNumber = u8 where 1 <= it <= 4
+type StopNumber = u8 where 1 <= it <= 2
+
+type Start =
+  | finished(KeyNumber, fetched: (StopNumber, EditionIndex)?)
+  | killed(KeyNumber, Changes, is_power_cut: Bool)
+
+// Keys 1 and 2 are for one day, so their pages can be alike. Each of the others has its own day.
+fn day_of(key: KeyNumber) -> Text { "Day {max(key, 2)}" }
+
+test "whatever starts come between, each key has all of its charts back" (starts: [Start; 6]) {
+  var disk = FakeDisk.new(), charts = List.filled(5, Map<u8, Chart>())
+  first = List.filled_by(3, i => Start.finished(KeyNumber(i + 1), (1, 0)))
+  last = List.filled_by(4, i => Start.finished(KeyNumber(4 - i), none))
+  for start in first + starts + last {
+    match start {
+      :killed(key, changes, is_power_cut) => {
+        disk = after_start(disk, key, changes)
+        if is_power_cut { disk.restart(changes) }
+      }
+      :finished(key, fetched) => with Fs, Disk, FileInfo, FileControl = edit disk {
+        folder = open("charts", key_of(key))
+        expect folder.saved_charts() == charts[key]
+        expect io.list_names("charts").count(name => name.ends_with(".txt")) == charts[key].size
+        if fetched is some((stop, index)) {
+          chart = chart_of(Edition(index + 1), provisional, [(7, day_of(key))], "S{stop}")
+          if folder.save(stop, chart) { charts[key][stop] = chart }
+        }
+      }
+    }
+  }
+
+  with Fs, Disk, FileInfo, FileControl = edit disk {
+    io.remove_tree("charts/earlier")
+    expect count_files_naming("Day 3") == 0 and count_files_naming("Day 4") == 0
+  }
+}
