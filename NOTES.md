@@ -16,7 +16,7 @@ None.
 10. Canceling a trip counts no track as dead.
 11. `outlook` gives a time, or says `coming`, only if by the server's own estimate that final then reaches every conductor who still needs it before its station.
 12. A correction never takes a burst that, by that estimate, a missing chart ahead needs to be in time.
-13. A start with a mistyped key, and then one with the right key, costs the conductor no chart, even with no signal. That's still so if either start is killed partway, once the handheld is started again with the right key.
+13. No run of starts with old or mistyped keys costs the conductor a chart, once the right key is used again, even with no signal. That's still so if any of those starts is killed partway.
 14. Deleting `earlier` leaves no copy of its passengers' names in the folder, hidden or not.
 15. A page never goes back to a lower edition for the same key, however many handhelds share its folder.
 
@@ -65,10 +65,10 @@ None.
 - Pages are checked when the handheld starts. One that can't be read then counts as missing, and the reason is logged.
 - A page that has been altered or deleted, or has no receipt, is no edition, so any edition replaces it. If the page of a higher edition can't be read, the save fails.
 - Two handhelds with one key both carry on. One that fetches a lower edition than the folder's saves and prints nothing, but reports what it fetched. While both run, they take turns with the server, so each is slower.
-- A start with another key fails if a file with a chart's name can't be read, or a receipt that it needs, or if `earlier` is a symbolic link.
+- A start with another key fails if a file with a chart's name can't be read, or a receipt that it needs, or a page in `earlier` whose place it would take, or if `earlier` is a symbolic link.
 - The folder changes keys only once every chart has been moved. Until then, the old key keeps those that are left.
-- A key's charts come back from `earlier` however many keys have had the folder since. If the last key has a chart of the same name, the two change places.
+- A key's charts come back from `earlier` however many keys have had the folder since.
 - A chart that comes back replaces nothing. A file, link or folder of the conductor's with its name makes the start fail, and so does a page in `earlier` that can't be read. If the folder already has this key's chart of that name, that one is kept.
 - Only a page that was intact when it was put away can come back. One that's found altered or deleted when its key returns isn't looked for again.
-- Pages in `earlier` are never cleared out. A start or a save with the folder's present key looks there only if a change of keys was cut short.
+- A page in `earlier` that couldn't come back is replaced by the next one of its name. No other is ever cleared out. A start or a save with the folder's present key looks there only if a change of keys was cut short.
 - A handheld that's still running when another key takes its folder exits with a failure at its next chart, without saving it.

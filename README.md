@@ -33,17 +33,17 @@ A folder serves one key at a time, and a handheld learns of a new trip only by b
 
 Started with the same key, the handheld carries on with the editions that it has saved. It fetches none of them again, and gets their corrections as usual. A chart whose page has since been deleted or altered counts as missing, and is fetched whole. If an earlier start is still running, both carry on, and neither replaces a page with a lower edition.
 
-Started with any other key, even a new one for the same trip, it first moves them into the subfolder `earlier`, replacing any of the same name there. If the folder has had that key before, it then moves that key's charts back from `earlier`, and carries on with them. That needs no signal, and is done before its first report. Files that aren't charts stay put. If it can't move a chart, either way, it says why and exits with 1, and the next start finishes the job.
+Started with any other key, even a new one for the same trip, it first moves them into the subfolder `earlier`. If the folder has had that key before, it then moves that key's charts back from `earlier`, and carries on with them. That needs no signal, and is done before its first report. Files that aren't charts stay put. If it can't move a chart, either way, it says why and exits with 1, and the next start finishes the job.
 
-The hidden file `.key-fingerprint` has a hash of the folder's key, and never its secret. Without that file, the charts count as another key's. The hidden subfolder `.receipts` has a copy of each chart, passengers included, to check its page against. A page without one is fetched again. When a page is put away, its receipt goes into `earlier/.receipts`, so **to be rid of old passengers' names, delete the whole of `earlier`,** and not just its pages. The hidden file `.changing-keys` is there while a change of keys is unfinished.
+The hidden file `.key-fingerprint` has a hash of the folder's key, and never its secret. Without that file, the charts count as another key's. The hidden subfolder `.receipts` has a copy of each chart, passengers included, to check its page against. A page without one is fetched again. When a page is put away, its receipt goes into `earlier/.receipts`, and so does the page if another key's later takes its name. So **to be rid of old passengers' names, delete the whole of `earlier`,** and not just its pages. The hidden file `.changing-keys` is there while a change of keys is unfinished.
 
-### If you mistyped your key
+### If you mistyped your key, or used an old one
 
 Your charts have gone from the folder, but they're safe in `earlier`. **Stop the handheld, and start it again with the right key.** They come back at once, with or without signal, and get their corrections as usual.
 
 - Don't edit or delete anything in `earlier` first. A page that has been altered stays there, and that chart has to be fetched again, which needs signal.
 - If the handheld stops and names a file that's in the way, move that file and start it again.
-- If it's switched off partway, or you mistype the key again, just start it once more with the right key.
+- If it's switched off partway, or you use more wrong keys, just start it once more with the right key.
 
 ## The office's commands
 
@@ -98,7 +98,7 @@ A restored server has forgotten the editions that were published since the backu
 - **Only the last 32 editions are kept.** A transfer starts over if its edition is dropped, so a large chart may never come while editions are very frequent and the signal is weak. A correction that's under way also starts over, as a whole chart, if the edition that it corrects is dropped.
 - **A silence during which either end restarted teaches the map nothing, except through `end`.** If that happens on every trip, the map keeps signal that's gone.
 - **A chart that's fetched replaces any file of its name,** without warning. A link or a folder of that name makes the handheld exit. A chart whose first line has been edited may count as the conductor's own file, and so stay in view on the next trip.
-- **`earlier` has one page of each name.** If two keys have charts of the same name, a start with a third leaves only the later key's to bring back. So yesterday's key, and then a mistyped one, can cost today's charts. Charts that were put away before there were receipts in `earlier` don't come back either.
+- **`earlier` grows until it's deleted,** since it keeps every key's charts. Those that were put away before there were receipts in `earlier` don't come back.
 - **Deleting `earlier` while a change of keys is unfinished** can take the receipts of pages that are still in the folder. Those then count as missing.
 - **Whoever has a key is believed.** Reports aren't limited, and one false position can count the whole line as dead for that trip.
 

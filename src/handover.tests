@@ -312,6 +312,7 @@ test "a folder shows just what its last key fetched, and the rest is in earlier"
     var depot = Depot { valid_key: new_key("ann") }
     var key = copy depot.valid_key, previous_key = copy key
     var shown = Map<Text, Text>(), earlier = Map<Text, (Credential, Text)>()
+    var put_away = Map<Text, Map<Text, Text>>()  // each key's pages, whether or not they're in view
     for shift in shifts {
       next_key = match shift.key {
         :same => copy key
@@ -323,15 +324,10 @@ test "a folder shows just what its last key fetched, and the rest is in earlier"
       if shift.published is some((station, is_final)) { depot.publish(station, is_final) }
       if next_key != key {
         previous_key = replace(edit key, next_key)
-        returning = Map.of_pairs(earlier.filter_map((name, (by, page)) => if by == key {
-          (name, page)
-        } else {
-          none
-        }))
-
+        put_away[previous_key.hex()] = shown
         earlier.retain((_, (by, _)) => by != key)
         for name, page in shown { earlier.put(name, (previous_key, page)) }
-        shown = returning
+        shown = put_away.swap_remove(key.hex()) else Map()
       }
 
       if shift.has_signal and key == depot.valid_key { shown = copy depot.pages }

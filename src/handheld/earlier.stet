@@ -4,7 +4,7 @@ part of folder
 
 const earlier_receipts = "earlier/.receipts"
 
-// Beside the receipts, a page waits there while it changes places with another key's.
+// A page is kept beside its receipt once another key's page has taken its name in `earlier`.
 type Hidden = receipt | page
 
 fn hidden_file(owner: Str, label: Label, kind: Hidden) -> Text {
@@ -18,13 +18,11 @@ fn marker_file(folder: Path) -> Path { "{folder}/{change_marker}" }
 
 // ## Putting charts away
 
-fn begin_change(folder: io.Folder, newcomer: Str) {
-  // The charts that are about to be put away mustn't replace the newcomer's.
-  for receipt in receipts_in_earlier(folder, newcomer) {
-    label = receipt.chart.label
-    name = page_name(label)
-    if is_chart(folder, name) and is_page_of(folder, "earlier/{name}", receipt.chart) {
-      folder.rename("earlier/{name}", hidden_file(newcomer, label, :page), durable: false)
+fn begin_change(folder: io.Folder) {
+  // The charts that are about to be put away mustn't replace any key's.
+  for name, receipt_files in receipts_of_visible_pages(folder) {
+    if is_chart(folder, name) and not is_same_file(folder, name, "earlier/{name}") {
+      hide_page(folder, "earlier/{name}", receipt_files)
     }
   }
 
@@ -32,17 +30,47 @@ fn begin_change(folder: io.Folder, newcomer: Str) {
   folder.save(change_marker, "")
 }
 
-// Clears the folder for the key `newcomer`.
-fn put_charts_away(folder: io.Folder, newcomer: Str) {
+// Returns the receipts in `earlier` that have no page beside them, by their page's name.
+fn receipts_of_visible_pages(folder: io.Folder) -> Map<Text, List<Text>> {
+  files = Set.of(files_in(folder, earlier_receipts))
+  var by_page = Map<Text, List<Text>>()
+  for file in files {
+    [key, trip, station, "receipt"] = file.split('.').list() else continue
+    if not files.has("{key}.{trip}.{station}.page") {
+      by_page.get_or_insert("{trip}.{station}.txt", []).push(file)
+    }
+  }
+
+  by_page
+}
+
+// Moves the page beside its receipt, if it's intact. Two keys' receipts may be for the very same
+// page, and then each gets a copy.
+fn hide_page(folder: io.Folder, page: Str, receipt_files: [Text]) {
+  var places = List<Text>()
+  for file in receipt_files {
+    owner = "{file.cut('.').0}\n"
+    receipt = decode_receipt(owner, folder.read("{earlier_receipts}/{file}")) else continue
+    if is_page_of(folder, page, receipt.chart) {
+      places.push(hidden_file(owner, receipt.chart.label, :page))
+    }
+  }
+
+  last = places.pop() else return
+  for place in places { folder.copy_file(page, place) }
+  folder.rename(page, last, durable: false)
+}
+
+// Clears the folder for another key.
+fn put_charts_away(folder: io.Folder) {
   charts = folder.list_names().filter(name => is_chart(folder, name))
   former = folder.read(owner_record).utf8_lossy() catch io.Error { reason: :missing, .. } { "" }
 
   // The receipts go first, so a page that has moved is never without one.
-  var with_receipts = Set<Text>()
   if not charts.is_empty() {
     folder.make_folders("earlier")  // If this is in the way, it's what the failure names.
     folder.make_folders(earlier_receipts)
-    with_receipts = put_receipts_away(folder, former)
+    put_receipts_away(folder, former)
     folder.sync(earlier_receipts)
   }
 
@@ -60,31 +88,16 @@ fn put_charts_away(folder: io.Folder, newcomer: Str) {
   // These also cover the moves of a start that was killed before it got this far.
   folder.sync("earlier")
   folder.sync()
-  remove_replaced_receipts(folder, with_receipts, [former.trim(), newcomer.trim()])
 }
 
-// Moves the receipts whose pages are intact, and returns the names of those pages.
-fn put_receipts_away(folder: io.Folder, owner: Str) -> Set<Text> {
-  var pages = Set<Text>()
+// Moves the receipts whose pages are intact.
+fn put_receipts_away(folder: io.Folder, owner: Str) {
   for name in files_in(folder, receipts) {
     file = "{receipts}/{name}"
     receipt = decode_receipt(owner, folder.read(file)) else continue
     label = receipt.chart.label
     if not is_page_of(folder, page_name(label), receipt.chart) { continue }
     folder.rename(file, hidden_file(owner, label, :receipt), durable: false)
-    pages.add(page_name(label))
-  }
-
-  pages
-}
-
-// These pages have replaced any older keys' pages, whose receipts would otherwise pile up.
-fn remove_replaced_receipts(folder: io.Folder, pages: Set<Text>, spared_keys: [Str]) {
-  for name in files_in(folder, earlier_receipts) {
-    [key, trip, station, _] = name.split('.').list() else continue
-    if pages.has("{trip}.{station}.txt") and not spared_keys.has(key) {
-      folder.remove("{earlier_receipts}/{name}", durable: false)
-    }
   }
 }
 
@@ -156,8 +169,8 @@ fn bring_back(folder: io.Folder, owner: Str, receipt: Receipt) {
 
   label = receipt.chart.label
   name = page_name(label)
-  waiting = hidden_file(owner, label, :page)
-  source = if is_page_of(folder, waiting, receipt.chart) { waiting } else { "earlier/{name}" }
+  hidden = hidden_file(owner, label, :page)
+  source = if is_page_of(folder, hidden, receipt.chart) { hidden } else { "earlier/{name}" }
   if not is_chart(folder, name) {
     if not is_page_of(folder, source, receipt.chart) { return }
     folder.rename_new(source, name, durable: false)

@@ -34,12 +34,12 @@ pub fn open(path: Path, key: Credential) -> Folder {
   // Charts move exactly when the folder isn't this key's, and before the key is recorded. So a
   // start that's cut short is redone.
   claim if succeeds { belongs_to returned true or put_charts_away returned _ }
-  claim before put_charts_away(_, _) { last belongs_to returned false }
+  claim before put_charts_away(_) { last belongs_to returned false }
   claim before io.save(_, _) { put_charts_away returned _ }
 
   // Charts come back only for this key, and only once the folder is its own. No start succeeds
   // while a change of keys is unfinished.
-  claim before put_charts_away(_, _) { begin_change returned _ }
+  claim before put_charts_away(_) { begin_change returned _ }
   claim before finish_change(_, owner) {
     owner == fingerprint(key) and (belongs_to returned true or io.save returned _)
   }
@@ -74,8 +74,8 @@ pub fn open(path: Path, key: Credential) -> Folder {
   owner = fingerprint(key)
   if not belongs_to(path, owner) {
     folder = io.Folder.open_to_edit(path)
-    begin_change(folder, owner)
-    put_charts_away(folder, owner)
+    begin_change(folder)
+    put_charts_away(folder)
     io.save(owner_file(path), owner)
   }
 

@@ -220,11 +220,12 @@ test "a page's receipt goes into earlier with it, and is deleted with earlier" {
   expect count_files_naming("Monday") == 0
 }
 
-test "a page that's replaced in earlier leaves no receipt behind" {
+test "a page whose name is taken in earlier is kept there once, with its receipt" {
   save_mondays()
   expect run_tuesday()
   _ = open("charts", key_of(3))
-  expect count_files_naming("Monday Passenger") == 0
+  expect io.read_text("charts/earlier/T1.BIRCH.txt") == tuesday.page()
+  expect count_files_naming("Monday Passenger") == 2
   expect count_files_naming("Monday Guest") == 2 and count_files_naming("Tuesday") == 2
 }
 
@@ -248,9 +249,19 @@ test "two keys that saved the very same page each keep it" {
   }
 }
 
+test "deleting one key's page from earlier doesn't cost another key the very same page" {
+  owner: u8 = each(1, 2)
+  for key in [3 - owner, owner] { open("charts", key_of(key)).save(1, monday) }
+  io.remove("charts/earlier/T1.BIRCH.txt")
+  open("charts", key_of(3)).save(1, tuesday)
+  _ = open("charts", key_of(4))
+  expect saved_for(owner) == [monday]
+}
+
 test "a page that has replaced a key's own in earlier doesn't come back as that key's" {
   save_mondays()
   expect run_tuesday()
+  io.remove("charts/earlier/T1.BIRCH.txt")
   _ = open("charts", key_of(3))
   expect saved_for(1) == [mondays[1]]
   expect not io.exists("charts/T1.BIRCH.txt")
