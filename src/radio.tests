@@ -1,5 +1,4 @@
 // These play a handheld by hand, against the real server.
-import json { Json }
 import time
 import server/scenarios {
   checkpoint, kill, move_clock, send_sigterm, set_disk_fault, start, udp_connect_to, wait,
@@ -10,7 +9,7 @@ import /share/samples { first_report, names_filling }
 import /share/transfer { Block, Transfer, round_time }
 import /share/units { Meters }
 import ./handheld/inbox { Inbox }
-import ./scene { chart_command, new_key, office, sample_trip, trip_with_halts, with_server }
+import ./scene { cell_rates, chart_command, new_key, office, sample_trip, trip_with_halts, with_server }
 
 with scenarios
 
@@ -432,16 +431,6 @@ test "a dead zone at the terminus is learned despite a restart or a new key" {
     expect office("map")
       == `OK [{"from_km":0.000,"to_km":6.000,"bytes_per_second":2048},`
         + `{"from_km":6.000,"to_km":10.500,"bytes_per_second":0}]`
-  })
-}
-
-data Span is Json { from_km: F64, to_km: F64, bytes_per_second: Int }
-
-// Returns the rate of each cell up to km 10, or none if it hasn't been measured.
-fn cell_rates() -> List<Int?> {
-  spans = json.decode<List<Span>>(office("map").trim_prefix("OK "))
-  List.filled_by(21, cell => {
-    spans.first_where(span => span.from_km <= F64(cell) / 2.0 < span.to_km)?.bytes_per_second
   })
 }
 

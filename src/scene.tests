@@ -1,5 +1,6 @@
 // Helpers for the tests that run the real main on a simulated network, disk and clock. A scene
 // begins on 2027-03-01, just after 09:00 UTC.
+import json { Json }
 import server/scenarios { HostProcess, close, host, wait, write_bytes }
 import /share/transfer { round_time }
 import /share/wire { Credential }
@@ -60,6 +61,16 @@ pub fn chart_command(edition: Int, final_due: Str?, passengers: [Text]) -> Text 
 
   `chart {"trip":"T1","station":"BIRCH",`
     + "\"edition\":{edition},\"status\":{status},\"seats\":[{seats.join(",")}]}"
+}
+
+data Span is Json { from_km: F64, to_km: F64, bytes_per_second: Int }
+
+// Returns the rate of each cell up to km 10, or none if it hasn't been measured.
+pub fn cell_rates() -> List<Int?> {
+  spans = json.decode<List<Span>>(office("map").trim_prefix("OK "))
+  List.filled_by(21, cell => {
+    spans.first_where(span => span.from_km <= F64(cell) / 2.0 < span.to_km)?.bytes_per_second
+  })
 }
 
 pub fn new_key(conductor: Str, trip: Str = "T1") -> Credential {

@@ -1,0 +1,80 @@
+// What the map learns of the track before the real handheld is first heard.
+import server/scenarios { HostProcess, heal_network, host, kill, partition, start, wait }
+import /share/transfer { round_time }
+import /share/units { Kilometers, Meters }
+import ./scene { cell_rates, chart_command, new_key, office, sample_trip, switch_on, with_server }
+
+with scenarios
+
+const step = 100  // meters in each round
+
+fn spend_round(handheld: HostProcess, position: Meters, has_signal: Bool) {
+  if has_signal { heal_network() } else { partition([host("train")]) }
+  handheld.type_text("{Kilometers.units(position)}\n")
+  wait(round_time)
+}
+
+// Runs trips to km 10, whose handhelds are started at `from`, and have signal from `signal_from`.
+fn run_trips(count: Int, from: Meters, signal_from: Meters, is_server_restarted: Bool = false) {
+  for _ in 0..count {
+    expect office(sample_trip) == "OK"
+    key = new_key("ann")
+    if from < signal_from { partition([host("train")]) }
+    handheld = switch_on(key)
+    for position in from..10_000 + step by step {
+      is_first_heard = 0 < signal_from - position < step
+      spend_round(
+        handheld,
+        if is_first_heard { signal_from } else { position },
+        is_first_heard or position >= signal_from,
+      )
+      if is_server_restarted and position == 6_000 {
+        kill()
+        start([])
+      }
+    }
+
+    handheld.signal(:kill)
+    expect office("end T1") == "OK"
+  }
+}
+
+fn expect_rate(from: Meters, to: Meters, rate: Int) {
+  expect cell_rates()[from / 500..to / 500].all(it => it == rate)
+}
+
+test "a dead zone at the origin is learned, and puts its station at risk" {
+  with_server(() => {
+    run_trips(8, from: 0, signal_from: 0)
+    expect_rate(0, 10_000, 2_048)
+    run_trips(8, from: 0, signal_from: 5_020)
+    expect_rate(0, 5_000, 0)
+    expect_rate(5_500, 10_000, 2_048)
+
+    trip =
+      sample_trip.replace(`"km":10`, `"km":4`).replace("09:00", "12:00").replace("09:10", "12:04")
+    for command in [trip, chart_command(1, "12:02", List.filled(150, "Asha"))] {
+      expect office(command) == "OK"
+    }
+
+    expect office("outlook T1").contains(`{"station":"BIRCH","state":"at_risk"`)
+  })
+}
+
+test "the track before a handheld's first position counts for nothing" {
+  with_server(() => {
+    run_trips(8, from: 0, signal_from: 0)
+    (from, good_until): (Meters, Meters) = each((3_000, 3_000), (5_020, 5_000))
+    run_trips(8, from, signal_from: 5_020)
+    expect_rate(0, good_until, 2_048)
+    expect_rate(good_until, 5_000, 0)
+  })
+}
+
+test "a restart of the server doesn't make the track behind the train dead" {
+  with_server(() => {
+    run_trips(8, from: 0, signal_from: 0)
+    run_trips(8, from: 0, signal_from: 0, is_server_restarted: true)
+    expect_rate(0, 10_000, 2_048)
+  })
+}
