@@ -78,3 +78,71 @@ test "a restart of the server doesn't make the track behind the train dead" {
     expect_rate(0, 10_000, 2_048)
   })
 }
+
+// ## Any departure
+
+// Places are counted in rounds from the origin, which the train leaves at round 0.
+data Departure {
+  runs_down: Bool,
+  position_from: Round,  // The handheld is on from the origin, but has no position until then.
+  dead_until: Round,
+  mishap: Mishap?,
+}
+
+type Round = Int where 0 <= it <= 30
+
+type Mishap =
+  | handheld_restarted(Round)
+  | server_down(from: Round, rounds: Round)
+  | heard_at_platform  // Its first report gets through, but only to be challenged.
+
+test "the map has silence as dead, unless the server was down in it, and no other track" (
+  departure: Departure,
+) {
+  with_server(() => {
+    run_trips(1, from: 0, signal_from: 0)
+    expect office(sample_trip) == "OK"
+    key = new_key("ann")
+    if departure.dead_until > 0 and departure.mishap != :heard_at_platform {
+      partition([host("train")])
+    }
+
+    var handheld = switch_on(key), first_placed = departure.position_from, was_server_up = true
+    wait(round_time / 2)
+    for round in 0..70 {
+      if round < departure.dead_until { partition([host("train")]) } else { heal_network() }
+      match departure.mishap {
+        some(:handheld_restarted(at)) if at == round => {
+          handheld.signal(:kill)
+          handheld = switch_on(key)
+          if round <= departure.dead_until + 2 { first_placed = max(first_placed, round) }
+        }
+        some(:server_down(from, rounds)) => {
+          if round == from { kill() }
+          if round == from + rounds { start([]) }
+          was_server_up = from > departure.dead_until + 2
+        }
+        else => {}
+      }
+
+      if round >= departure.position_from {
+        position = if departure.runs_down { 9_950 - round * step } else { 50 + round * step }
+        handheld.type_text("{Kilometers.units(position)}\n")
+      }
+
+      wait(round_time)
+    }
+
+    expect office("cancel T1") == "OK"
+    rates = cell_rates()
+    for n in 0..20 {
+      rate = rates[if departure.runs_down { 19 - n } else { n }]
+      (entered, left) = (n * 5, n * 5 + 5)
+      if left <= departure.position_from or entered > departure.dead_until + 2 {
+        expect rate == 2_048
+      } else if first_placed <= entered and left < departure.dead_until and was_server_up {
+        expect rate == 0
+      }
+    }
+  })
+}
