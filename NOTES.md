@@ -1,7 +1,7 @@
 # Notes
 
 ## Open questions
-None.
+- Should the silence before a handheld is first heard teach the map if the server restarted during it? It teaches nothing now. The server can't tell how much of that track was passed while it was down, and a restart must never make good track dead.
 
 ## Rules that must always hold
 1. A provisional chart always says that it's provisional.
@@ -19,6 +19,7 @@ None.
 13. No run of starts with old or mistyped keys costs the conductor a chart, once the right key is used again, even with no signal. That's still so if any of those starts is killed partway.
 14. Deleting `earlier` leaves no copy of its passengers' names in the folder, hidden or not.
 15. A page never goes back to a lower edition for the same key, however many handhelds share its folder.
+16. A restart of either end never makes good track dead.
 
 ## Other rules
 
@@ -26,6 +27,7 @@ None.
 - A cell's likely rate is the lower quartile of the last eight trips through it, in either direction. A trip counts once, however many handhelds it has.
 - Plans count on half the lowest rate of a cell and its two neighbors.
 - A dead zone is learned when a handheld reports a position from its far side. The lost rounds are spread evenly between the positions on either side, and rounds that were heard with no position count for nothing.
+- The silence before a handheld's first accepted report is learned in the same way, from the first position that it was given since it started. Rounds that were challenged count for nothing.
 - When a trip is ended, its route counts as dead for that trip beyond the furthest of its conductors' last positions. Each is kept to its 500 m cell, and outlasts a restart of either end and a new key.
 - A reply counts only if it's heard before the next report. So a stretch where every reply takes over 2 s shows as dead, though charts still get through it.
 - A measurement that can't be saved is logged and dropped, and charts still go out. A position that can't be saved is tried again at the next report that has one.

@@ -88,7 +88,7 @@ A restored server has forgotten the editions that were published since the backu
 
 ## The handhelds' protocol
 
-[share/wire.stet](share/wire.stet) defines the datagrams, which are all signed with the conductor's key. The first report from any address gets a small challenge. After that, each report gets a burst of up to eight blocks of 512 bytes, and the next report asks for those that are still missing. A report names only one transfer, and the server remembers any that another station's chart has interrupted. A correction has a digest of the page that it was made for, and a handheld with any other page asks for the whole chart. In each 500 m, bursts are padded to their full size until one is heard, to measure the signal. With good signal that costs about 10 KB a kilometer. While replies are arriving late, nothing is padded, and each burst waits until the one before it is through.
+[share/wire.stet](share/wire.stet) defines the datagrams, which are all signed with the conductor's key. The first report from any address gets a small challenge. After that, each report gets a burst of up to eight blocks of 512 bytes, and the next report asks for those that are still missing. A report names only one transfer, and the server remembers any that another station's chart has interrupted. Until one is accepted, a handheld's reports also give the first position that it had, so the map learns of the silence since. A correction has a digest of the page that it was made for, and a handheld with any other page asks for the whole chart. In each 500 m, bursts are padded to their full size until one is heard, to measure the signal. With good signal that costs about 10 KB a kilometer. While replies are arriving late, nothing is padded, and each burst waits until the one before it is through.
 
 ## Known limits
 
@@ -96,7 +96,8 @@ A restored server has forgotten the editions that were published since the backu
 - **The outlook doesn't count a provisional chart that's still being sent,** though that's finished before its final. On weak signal, with a train that's faster than its timetable or a final that's much smaller, a final that's `coming` can be late.
 - **After a restore, an edition number that's used again may go unnoticed.** Until a number is published that's higher than the handheld's, it keeps the page that it has, and `status` says `ready`. A final can't be followed, so one whose number is too low never reaches that handheld, unless the conductor is given a new key.
 - **Only the last 32 editions are kept.** A transfer starts over if its edition is dropped, so a large chart may never come while editions are very frequent and the signal is weak. A correction that's under way also starts over, as a whole chart, if the edition that it corrects is dropped.
-- **A silence during which either end restarted teaches the map nothing, except through `end`.** If that happens on every trip, the map keeps signal that's gone.
+- **A silence during which the server restarted teaches the map nothing, except through `end`.** If the handheld restarted, only the part from its first position after that counts. If this happens on every trip, the map keeps signal that's gone.
+- **A trip that's never heard teaches the map nothing,** even when it's ended. So a route that's silent from end to end keeps the rates that it had.
 - **A chart that's fetched replaces any file of its name,** without warning. A link or a folder of that name makes the handheld exit. A chart whose first line has been edited may count as the conductor's own file, and so stay in view on the next trip.
 - **`earlier` grows until it's deleted,** since it keeps every key's charts. Those that were put away before there were receipts in `earlier` don't come back.
 - **Deleting `earlier` while a change of keys is unfinished** can take the receipts of pages that are still in the folder. Those then count as missing.
@@ -145,7 +146,7 @@ Some gaps apply to every rule below:
 
 ### No faith in unknown signal
 - **Proved:** A 500 m stretch has a rate only if a handheld that reported from there heard a reply. The estimate expects nothing of a stretch with no rate. Canceling a trip leaves the map as it was.
-- **Only tested:** That the map learns at all, how large a rate is, and passing the measurements to the store. That `end` goes by each conductor's last position, even after a restart or a new key. That the map notices signal that's gone. It learns nothing of the track before a handheld is first heard, so a departing train never reveals a new dead zone at its origin.
+- **Only tested:** That the map learns at all, how large a rate is, and passing the measurements to the store. That `end` goes by each conductor's last position, even after a restart or a new key. That the map notices signal that's gone. That includes the track between a handheld's first position and where it's first heard, which generated departures try with restarts of either end.
 
 ### Only your own passengers
 - **Proved:** A chart or a correction has all of the seats in its key's coaches, and none in any other. The server answers only a report that's signed with a current key, and only to its sender. It sends no part of a chart until that address has answered a challenge, and none for a repeated or older report from the same start of the handheld. No office command runs until a token has been accepted.

@@ -18,12 +18,20 @@ pub data Heard { round: u32 = 0, slots: u8 = 0 }
 // Asking for these blocks acknowledges every other block before them.
 pub data Progress { transfer: Transfer, wanted: List<u16> } where wanted.size <= burst_blocks
 
+// Where a handheld set out from, which shows the silence before the server first accepts a report.
+pub data Outset {
+  position: Meters,   // the first that it was given since it started
+  round: u32,         // the last report that it had made by then, or 0
+  answered: u32 = 0,  // the rounds since that one that it has heard anything of
+}
+
 // A report says all that the handheld has, so any of them can be lost, and the server can restart.
 pub data Report {
-  boot: u32,          // chosen at random whenever the handheld starts
-  round: u32,         // counts the reports since then
-  token: u64,         // from the server's latest challenge
-  position: Meters?,  // none without a recent fix
+  boot: u32,               // chosen at random whenever the handheld starts
+  round: u32,              // counts the reports since then
+  token: u64,              // from the server's latest challenge
+  position: Meters?,       // none without a recent fix
+  outset: Outset? = none,  // none once it has had any reply but a challenge
   heard: Heard,
   // the complete edition that it has for each stop, as far as it knows of any
   ready: List<Edition?>,

@@ -27,9 +27,10 @@ test "the largest messages fit in a datagram" {
     round: most,
     token: u64.max_value(),
     position: 10_000_000,
+    outset: Outset { position: 10_000_000, round: most, answered: most },
     heard: Heard { round: most, slots: 255 },
     ready: List.filled(256, 65_535),
-    misfits: List.filled(256, 255),
+    misfits: List.filled(200, 199),  // Each takes a correction, and a trip has at most 200 stops.
     progress: Progress { transfer: block.transfer, wanted: List.filled(burst_blocks, 65_535) },
   }
 

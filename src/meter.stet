@@ -2,14 +2,14 @@
 //
 // Nothing is heard from inside a dead zone. It shows afterward, as a gap in the round numbers
 // between two positions. A handheld that's switched off counts no rounds, and so leaves no gap.
-import /share/transfer { burst_blocks }
+import /share/transfer { burst_blocks, round_time }
 import /share/units { Meters }
 import /share/wire { Heard, Report }
 import ./coverage { Sample, Tally, cell_length }
 import ./trip { Trip }
 
 data Round {
-  number: u32,
+  number: Int,
   position: Meters,
   was_full_burst: Bool = false,
   reports_since: Size = 0,  // those that have come since, with no position
@@ -19,6 +19,28 @@ data Round {
 pub type Meter { last: Round? = none, tally: Tally = Tally {} }
 
 pub fn Meter.new() -> Meter { Meter {} }
+
+// Returns a meter for a handheld's first accepted report, which will count the rounds that were
+// lost before it. If the server has started since the first of those, they may be no fault of the
+// track.
+pub fn Meter.from_outset(report: Report, uptime: Duration) -> Meter {
+  // It has no signal to credit.
+  claim result.tally == Tally {} and every heard: Heard { not result.was_answered(heard) }
+
+  outset = report.outset else return Meter()
+  rounds = Int(report.round) - outset.round - 1
+  if rounds <= outset.answered or round_time * rounds > uptime { return Meter() }
+
+  // The outset's own round and those that were challenged count for nothing, like reports that have
+  // no position.
+  Meter {
+    last: Round {
+      number: Int(outset.round) - 1,
+      position: outset.position,
+      reports_since: Int(outset.answered) + 1,
+    },
+  }
+}
 
 // Returns a sample for each cell that the train has left since the last position.
 pub fn Meter.observe(edit self, report: Report) -> List<Sample> {
@@ -75,7 +97,7 @@ pub fn Meter.observe(edit self, report: Report) -> List<Sample> {
   samples
 }
 
-pub fn Meter.last_position(self) -> Meters? { @last?.position }
+spec fn Meter.last_position(self) -> Meters? { @last?.position }
 
 spec fn Meter.cell(self) -> Int? { (try @last).position / cell_length }
 

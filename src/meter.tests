@@ -1,4 +1,5 @@
 import /share/samples { first_report }
+import /share/wire { Outset }
 
 // `slots` says which datagrams of the round before this one arrived.
 fn Meter.at(edit self, round: u32, position: Meters?, slots: u8 = 1) -> List<Sample> {
@@ -26,6 +27,22 @@ test "a gap in the rounds marks the cells between as dead, in either direction" 
     == [(0, Tally { rounds: 6 }), (1, Tally { rounds: 10 }), (2, Tally { rounds: 10 })]
   expect down.at(32, 250).map(it => (it.cell, it.tally))
     == [(3, Tally { rounds: 6 }), (2, Tally { rounds: 10 }), (1, Tally { rounds: 10 })]
+}
+
+test "the rounds that were lost since the outset count, but only if the server was up for them all" {
+  outset = Outset { position: 0, round: 0, answered: 1 }
+  report = Report { ..first_report, round: 22, position: 1_000, outset }
+  var meter = Meter.from_outset(report, uptime: 42s)
+  expect meter.observe(report).map(it => (it.cell, it.tally))
+    == [(0, Tally { rounds: 10 }), (1, Tally { rounds: 10 })]
+
+  meter = Meter.from_outset(report, uptime: 41s)
+  expect meter.observe(report).is_empty()
+}
+
+test "no outset that a handheld could send gives any track signal" (report: Report) {
+  var meter = Meter.from_outset(report, uptime: forever)
+  expect meter.observe(report).all(it => it.tally.answered == 0)
 }
 
 test "a jump in position, or a ride with no fix, says nothing of the cells between" {

@@ -79,6 +79,33 @@ test "a restart of the server doesn't make the track behind the train dead" {
   })
 }
 
+test "the silence begins at the first position, though the next comes before any report" {
+  with_server(() => {
+    expect office(sample_trip) == "OK"
+    key = new_key("ann")
+    partition([host("train")])
+    handheld = switch_on(key)
+    wait(1s)
+    handheld.type_text("0\n")
+    for position in 1_000..3_000 by step { spend_round(handheld, position, position > 2_500) }
+    expect_rate(0, 2_500, 0)
+  })
+}
+
+test "a trip teaches nothing if it's never heard, or never heard with a position" {
+  with_server(() => {
+    expect office(sample_trip) == "OK"
+    key = new_key("ann")
+    partition([host("train")])
+    handheld = switch_on(key)
+    for position in 0..2_000 by step { spend_round(handheld, position, has_signal: false) }
+    wait(20s)
+    if each(false, true) { heal_network() }
+    wait(20s)
+    expect office("end T1") == "OK" and office("map") == "OK []"
+  })
+}
+
 // ## Any departure
 
 // Places are counted in rounds from the origin, which the train leaves at round 0.

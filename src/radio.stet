@@ -15,10 +15,11 @@ data Datagram { sender: net.Peer, bytes: List<u8> }
 
 // Gives each datagram a task of its own, until it's canceled.
 pub fn serve(socket: net.Socket) {
+  started = Clock.monotonic()
   tasks.workers<Datagram>(
     limits: tasks.request_limits,
     () => next_datagram(socket),
-    datagram => answer(socket, datagram),
+    datagram => answer(socket, datagram, Clock.monotonic() - started),
   )
   if not tasks.is_canceled() { panic("the UDP socket failed") }
 }
@@ -33,7 +34,7 @@ fn next_datagram(socket: net.Socket) -> tasks.Next<Datagram> {
 }
 
 // Anything but a signed report is met with silence.
-fn answer(socket: net.Socket, datagram: Datagram) {
+fn answer(socket: net.Socket, datagram: Datagram, uptime: Duration) {
   // Only a report that was signed with a current key is answered, and with the same key.
   claim before send(_, to, signer, answered, _) {
     identical(to, datagram.sender)
@@ -72,7 +73,7 @@ fn answer(socket: net.Socket, datagram: Datagram) {
   contact = Contact { report, address: "{endpoint}", at: Clock.now() }
   admission = shared_state.change(Sessions, (registry, _) => {
     if not registry.sessions.has(credential.id) { registry.sessions.put(credential.id, Session()) }
-    registry.sessions.at_to_edit(credential.id).admit(contact)
+    registry.sessions.at_to_edit(credential.id).admit(contact, uptime)
   })
 
   match admission {

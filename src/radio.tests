@@ -9,7 +9,9 @@ import /share/samples { first_report, names_filling }
 import /share/transfer { Block, Transfer, round_time }
 import /share/units { Meters }
 import ./handheld/inbox { Inbox }
-import ./scene { cell_rates, chart_command, new_key, office, sample_trip, trip_with_halts, with_server }
+import ./scene {
+  cell_rates, chart_command, new_key, office, sample_trip, trip_with_halts, with_server,
+}
 
 with scenarios
 

@@ -32,7 +32,7 @@ pub type Admission =
   | challenged(token: u64)
   | stale
 
-pub fn Session.admit(edit self, contact: Contact) -> Admission {
+pub fn Session.admit(edit self, contact: Contact, uptime: Duration) -> Admission {
   // A report is admitted if it's new, and has the token for its own address.
   claim (result is :admitted(_, _))
     == (not (old self).has_seen(contact.report)
@@ -65,7 +65,7 @@ pub fn Session.admit(edit self, contact: Contact) -> Admission {
   // follows a dead zone.
   if earlier is none {
     @begun = Unfinished()
-    @meter = Meter()
+    @meter = Meter.from_outset(report, uptime)
     @pacer = Pacer()
   }
 
@@ -112,7 +112,7 @@ pub fn last_contact(id: List<u8>) -> (Contact, Unfinished)? {
 }
 
 pub fn last_position(id: List<u8>) -> Meters? {
-  shared_state.read(Sessions, registry => (try registry.sessions.get(id)).meter.last_position())
+  shared_state.read(Sessions, registry => (try registry.sessions.get(id)).fix?.position)
 }
 
 pub fn news(id: List<u8>) -> News {

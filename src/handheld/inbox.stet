@@ -3,7 +3,7 @@ import bytes
 import /share/chart { Chart, Edition, Seat }
 import /share/transfer { Assembly, Block, Parcel, Transfer, Update }
 import /share/units { Meters }
-import /share/wire { Heard, Progress, Reply, Report }
+import /share/wire { Heard, Outset, Progress, Reply, Report }
 
 // One station's chart. The conductor keeps the ready edition while a newer one is arriving.
 pub type Tray {
@@ -107,6 +107,8 @@ pub type Inbox {
   round: u32 = 0,
   token: u64 = 0,
   heard: Heard = Heard {},
+  outset: Outset? = none,
+  is_admitted: Bool = false,            // whether it has had any reply but a challenge
   pub readonly trays: List<Tray> = [],  // by stop
   pub readonly current_stop: u8 = 0,    // the stop that the latest block was for
 }
@@ -123,8 +125,9 @@ pub fn Inbox.new(boot: u32, saved: Map<u8, Chart> = Map()) -> Inbox {
   Inbox { boot, trays: List.filled_by(count, stop => Tray { ready: saved.get(u8(stop)) }) }
 }
 
-// Begins the next round.
-pub fn Inbox.report(edit self, position: Meters?) -> Report {
+// Begins the next round. The first position that the handheld was given may be one that no report
+// has had.
+pub fn Inbox.report(edit self, position: Meters?, first_position: Meters? = none) -> Report {
   claim identical(@trays, old @trays) and result.position == position
 
   // It names every complete chart, and no other.
@@ -138,12 +141,17 @@ pub fn Inbox.report(edit self, position: Meters?) -> Report {
     }
   }
 
+  if @outset is none and first_position is some(first) {
+    @outset = Outset { position: first, round: @round }
+  }
+
   @round += 1
   Report {
     boot: @boot,
     round: @round,
     token: @token,
     position,
+    outset: if @is_admitted { none } else { @outset },
     heard: @heard,
     ready: @trays.map(tray => tray.edition()),
     misfits: @misfits(),
@@ -208,7 +216,12 @@ pub fn Inbox.receive(edit self, reply: Reply) -> Chart? {
   }
 
   if reply.boot != @boot { return none }
-  if reply.round > @heard.round { @heard = Heard { round: reply.round } }
+  if reply.content is not :challenge(_) { @is_admitted = true }
+  if reply.round > @heard.round {
+    @heard = Heard { round: reply.round }
+    if edit @outset is some(outset) and reply.round > outset.round { outset.answered += 1 }
+  }
+
   is_newest = reply.round == @heard.round
   if is_newest { @heard.slots |= 1 << reply.slot }
 

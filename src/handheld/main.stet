@@ -23,13 +23,16 @@ data Options is cli.Cli {
   charts: cli.File,       // the folder to save charts in
 }
 
-type Receiver { latest: (Meters, MonotonicTime)? = none }
+type Receiver { first: Meters? = none, latest: (Meters, MonotonicTime)? = none }
 
-shared port Gps = Receiver { set_position, position }
+shared port Gps = Receiver { set_position, position, first_position }
 
 fn Receiver.set_position(edit self, position: Meters, now: MonotonicTime) {
+  if @first is none { @first = position }
   @latest = (position, now)
 }
+
+fn Receiver.first_position(self) -> Meters? { @first }
 
 fn Receiver.position(self, now: MonotonicTime) -> Meters? {
   (position, taken) = try @latest
@@ -82,7 +85,7 @@ fn report_on(socket: net.Socket, key: Credential, edit inbox: Inbox, charts: Fol
 
   loop {
     round_end = Clock.monotonic() + round_time
-    report = inbox.report(Gps.position(Clock.monotonic()))
+    report = inbox.report(Gps.position(Clock.monotonic()), Gps.first_position())
     if Udp.write(socket, key.seal(:report(report))) is not :sent { return }
 
     while Clock.monotonic() < round_end {
@@ -112,7 +115,7 @@ spec fn is_last_chart_saved() -> Bool {
 
 fn stay_in_touch(server: settings.Peer, key: Credential, charts: Folder) {
   // Each chart, or a higher edition of it, is on disk before any report names it.
-  claim before Inbox.report(_, _) { is_last_chart_saved() }
+  claim before Inbox.report(_, _, _) { is_last_chart_saved() }
 
   // It begins with the charts that this folder still has, and no others.
   claim before Inbox.new(_, held) {
@@ -126,7 +129,8 @@ fn stay_in_touch(server: settings.Peer, key: Credential, charts: Folder) {
     if Udp.connect(server.host, server.port) is :ok(socket) {
       report_on(socket, key, edit inbox, charts)
     } else {
-      _ = inbox.report(none)  // The round still counts, since the gap is what shows a dead zone.
+      // The round still counts, since the gap is what shows a dead zone.
+      _ = inbox.report(none, Gps.first_position())
     }
 
     if tasks.sleep(round_time) is not :woke { return }
