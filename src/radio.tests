@@ -508,6 +508,49 @@ test "a position that couldn't be saved still counts, and is saved at the next r
   })
 }
 
+// ## Trips that are ended late
+
+// Runs two trips through these places, and doesn't end them.
+fn run_stragglers(places: [Meters]) {
+  for name in ["L1", "L2"] {
+    expect office(sample_trip.replace("T1", name)) == "OK"
+    var phone = Phone { name, key: new_key("ann", trip: name) }
+    for i in 1..places.size { phone.travel(places[i - 1], places[i]) }
+  }
+}
+
+fn end_stragglers() {
+  for name in ["L1", "L2"] { expect office("end {name}") == "OK" }
+}
+
+fn has_rate_beyond(km: Int, rate: Int) -> Bool { cell_rates()[km * 2..20].all(it => it == rate) }
+
+test "trips that are ended late don't outvote the newer ones" {
+  with_server(() => {
+    run_good_trips(8)
+    places: List<Meters> = each([230, 1_980], [0, 10_000, 0])
+    run_stragglers(places)
+    run_good_trips(8)
+    end_stragglers()
+    expect has_rate_beyond(0, 2_048)
+  })
+}
+
+test "trips that are ended late count for as long as they're among the last eight" {
+  with_server(() => {
+    run_good_trips(8)
+    run_stragglers([230, 1_980])
+    run_good_trips(3)
+    restart_server()
+    end_stragglers()
+    expect has_rate_beyond(2, 0)
+    run_good_trips(3)
+    expect has_rate_beyond(2, 0)
+    run_good_trips(1)
+    expect has_rate_beyond(2, 2_048)
+  })
+}
+
 // ## Interrupted transfers
 
 // Plays one round, and returns the blocks that were sent, whether or not they arrived.
