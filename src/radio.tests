@@ -551,6 +551,102 @@ test "trips that are ended late count for as long as they're among the last eigh
   })
 }
 
+// What happens on a line of 2 km, where three trips are under way.
+type Happening =
+  | heard(Straggler, from: ShortRoute, to: ShortRoute)
+  | heard_unplaced(Straggler)
+  | good_trips(TripCount)
+  | silent_trips(TripCount)  // These are heard only at the origin.
+  | server_restart
+
+type Straggler = Int where 0 <= it <= 2
+type ShortRoute = Int where 0 <= it <= 4  // in cells
+type TripCount = Int where 1 <= it <= 7
+
+fn Happening.straggler(self) -> Straggler? {
+  match self {
+    :heard(who, _, _) | :heard_unplaced(who) => who
+    else => none
+  }
+}
+
+// Adds a trip over the 2 km from that cell, and returns its handheld.
+fn begin_short_trip(name: Text, origin: Int) -> Phone {
+  trip = sample_trip
+    .replace(`"km":0,`, "\"km\":{origin / 2}.0,")
+    .replace(`"km":10,`, "\"km\":{origin / 2 + 2},")
+  expect office(trip.replace("T1", name)) == "OK"
+  Phone { name, key: new_key("ann", trip: name) }
+}
+
+fn Phone.cross(edit self, from_cell: Int, to_cell: Int) {
+  for n in 0..=(to_cell - from_cell).abs() {
+    position = Meters((from_cell + n * (to_cell - from_cell).sign()) * 500)
+    while @round(position) == ["challenge"] {}
+  }
+}
+
+fn run_short_trip(origin: Int, cells_heard: Int) {
+  var phone = begin_short_trip("T1", origin)
+  phone.cross(origin, origin + cells_heard)
+  expect office("end T1") == "OK"
+}
+
+// Plays them on the track from that cell. Each of the three trips is ended when it's last heard, or
+// else after all the rest.
+fn play(happenings: [Happening], origin: Int, ends_late: Bool) {
+  var phones = List.filled_by(3, who => begin_short_trip("L{origin}-{who}", origin))
+  for n, happening in happenings {
+    match happening {
+      :heard(who, from, to) => phones[who].cross(origin + from, origin + to)
+      :heard_unplaced(who) => while phones[who].round() == ["challenge"] {}
+      :good_trips(count) => for _ in 0..count { run_short_trip(origin, cells_heard: 4) }
+      :silent_trips(count) => for _ in 0..count { run_short_trip(origin, cells_heard: 0) }
+      :server_restart => restart_server()
+    }
+
+    who = happening.straggler() else continue
+    if not ends_late and happenings[n + 1..].all(later => later.straggler() != who) {
+      expect office("end {phones[who].name}") == "OK"
+    }
+  }
+
+  if ends_late {
+    for phone in phones { expect office("end {phone.name}") == "OK" }
+  }
+}
+
+// Both ways of ending are played on one server, each on track of its own.
+fn expect_lateness_to_make_no_difference(happenings: [Happening]) {
+  with_server(() => {
+    play(happenings, origin: 0, ends_late: false)
+    play(happenings, origin: 10, ends_late: true)
+
+    // A difference may show only as older trips are forgotten.
+    for _ in 0..8 {
+      rates = cell_rates()
+      expect rates[..5] == rates[10..15]
+      for origin in [0, 10] { run_short_trip(origin, cells_heard: 4) }
+    }
+  })
+}
+
+test "how late its trips are ended makes no difference to the map" (happenings: [Happening; 8]) {
+  expect_lateness_to_make_no_difference(happenings)
+}
+
+// Drawn histories seldom get to these.
+test "nor does it for a trip that stood still, lost its position or turned back" {
+  happenings: List<Happening> = each(
+    [:heard(0, 0, 0), :good_trips(7), :heard(0, 0, 0), :good_trips(1), :server_restart],
+    [:heard(0, 0, 0), :good_trips(7), :heard_unplaced(0), :good_trips(1), :server_restart],
+    [:heard(0, 0, 4), :good_trips(5), :heard(0, 4, 0), :good_trips(5)],
+    [:heard(0, 0, 4), :heard(1, 0, 0), :good_trips(7), :heard(0, 4, 2), :good_trips(1)],
+  )
+
+  expect_lateness_to_make_no_difference(happenings + [:silent_trips(1)])
+}
+
 // ## Interrupted transfers
 
 // Plays one round, and returns the blocks that were sent, whether or not they arrived.
