@@ -20,6 +20,7 @@
 14. Deleting `earlier` leaves no copy of its passengers' names in the folder, hidden or not.
 15. A page never goes back to a lower edition for the same key, however many handhelds share its folder.
 16. A restart of either end never makes good track dead.
+17. How late a trip is ended makes no difference to the map that results.
 
 ## Other rules
 
@@ -29,8 +30,10 @@
 - A dead zone is learned when a handheld reports a position from its far side. The lost rounds are spread evenly between the positions on either side, and rounds that were heard with no position count for nothing.
 - The silence before a handheld's first accepted report is learned in the same way, from the first position that it was given since it started. Rounds that were challenged count for nothing.
 - When a trip is ended, its route counts as dead for that trip beyond the furthest of its conductors' last positions. Each is kept to its 500 m cell, and outlasts a restart of either end and a new key.
+- That silence takes its place among a cell's trips as of the trip's last accepted report, from any conductor, with or without a position. If the trip had measured the cell, and fewer than eight others had since, it's one more lost round of that measurement.
+- A trip that was last heard before the server began saving when, counts as last heard at that upgrade.
 - A reply counts only if it's heard before the next report. So a stretch where every reply takes over 2 s shows as dead, though charts still get through it.
-- A measurement that can't be saved is logged and dropped, and charts still go out. A position that can't be saved is tried again at the next report that has one.
+- A measurement that can't be saved is logged and dropped, and charts still go out. A position that can't be saved is tried again at the next report that has one, and the time of a report at the next report.
 
 ### Waiting and sending
 - A chart is due when the train reaches its boarding station. It's still sent after that.

@@ -58,7 +58,7 @@ Each is one line, and is answered by one line that begins with `OK` or `ERR`. An
 | `status TRIP` | Shows each conductor's last report, and the edition that they have for each station. Its state is `unpublished`, `waiting`, `sending`, `correcting` or `ready`. |
 | `outlook TRIP` | Shows how late each station's final chart may be published, and which won't be in time. See below. |
 | `map` | Shows the likely delivery rates along the line. |
-| `end TRIP` | Deletes the trip, its charts and its keys. What it taught the map is kept, and the rest of its route, beyond where it was last heard, counts as dead. |
+| `end TRIP` | Deletes the trip, its charts and its keys. What it taught the map is kept, and the rest of its route, beyond where it was last heard, counts as dead. The map is then as if the trip had been ended when it was last heard. |
 | `cancel TRIP` | Does the same for a trip that didn't run, or was cut short, but counts none of its route as dead. |
 
 The limits are 10,000 km, 10,000 trips that haven't been ended or canceled, 200 stops and 32 conductors in a trip, 32 coaches for a conductor, 2,000 seats in a chart, and 1 MiB in a line. Names have up to 24 letters, digits, dashes or underscores, and a passenger's has up to 100 bytes.

@@ -31,31 +31,56 @@ fn Tally.add(edit self, other: Tally) {
   @blocks += other.blocks
 }
 
-// All of a trip's handhelds share one pass, so that a large crew can't outvote other trips.
-pub data Pass { trip_serial: Int, tally: Tally }
-pub data History { passes: List<Pass> = [] }
+// Puts what the map is taught in order. It's a count, since the clock can be set back.
+pub type Stamp = Int
 
-pub fn History.record(edit self, trip_serial: Int, tally: Tally) {
+// All of a trip's handhelds share one pass, so that a large crew can't outvote other trips.
+pub data Pass { trip_serial: Int, tally: Tally, began: Stamp = 0 }
+
+// A trip that's ended late adds its silence as of when it was last heard. That has to be the same
+// as adding it then, so a silence displaces no pass, and twice as many passes are kept as count.
+// Any that counted then are still here, unless so many have come since that the silence doesn't.
+pub data History { passes: List<Pass> = [], silences: List<Stamp> = [] }
+
+pub fn History.record(edit self, trip_serial: Int, tally: Tally, now: Stamp) {
   claim if @has_answers() { tally.answered > 0 or (old self).has_answers() }
 
-  if edit @passes.first_where(it => it.trip_serial == trip_serial) is some(pass) {
-    pass.tally.add(tally)
-    return
+  if @find_pass(trip_serial, now) is some(at) { return @passes[at].tally.add(tally) }
+  @passes.push(Pass { trip_serial, tally, began: now })
+  if @passes.size > 2 * trips_remembered { _ = @passes.remove(0) }
+}
+
+// Counts the cell as dead for that trip. If the trip had measured it, that's one more lost round.
+pub fn History.record_silence(edit self, trip_serial: Int, last_heard: Stamp) {
+  claim if @has_answers() { (old self).has_answers() }
+
+  if @find_pass(trip_serial, last_heard) is some(at) {
+    return @passes[at].tally.add(Tally { rounds: 1 })
   }
 
-  @passes.push(Pass { trip_serial, tally })
-  if @passes.size > trips_remembered { _ = @passes.remove(0) }
+  @silences.push(last_heard)
+  @silences.sort()
+  if @silences.size > trips_remembered { _ = @silences.remove(0) }
+}
+
+// Finds the trip's pass, if it was among the last eight as of that stamp.
+fn History.find_pass(self, trip_serial: Int, as_of: Stamp) -> Size? {
+  at = try @passes.find_last_where(it => it.trip_serial == trip_serial)
+  newer = @passes[at + 1..].count(it => it.began <= as_of)
+  if newer < trips_remembered { at } else { none }
 }
 
 pub spec fn History.has_answers(self) -> Bool { @passes.any(pass => pass.tally.answered > 0) }
 
-// Returns the lower quartile, which at least three trips in four have matched.
+// Returns the lower quartile of the last eight trips, which at least three in four have matched.
 pub fn History.likely_rate(self) -> Size {
   claim if result > 0 { @has_answers() }
 
-  if @passes.is_empty() { return 0 }
-  slowest_first = @passes.sorted_by(pass => pass.tally.rate())
-  slowest_first[(@passes.size - 1) / 4].tally.rate()
+  // A silence comes after the passes that have its stamp.
+  measured = @passes.map(pass => (pass.began, pass.tally.rate()))
+  in_order = (measured + @silences.map(stamp => (stamp, Size(0)))).sorted_by(trip => trip.0)
+  slowest_first = in_order.last_items(trips_remembered).sorted_by(trip => trip.1)
+  if slowest_first.is_empty() { 0 } else { slowest_first[(slowest_first.size - 1) / 4].1 }
 }
 
 // The likely rate of each cell, from the start of the line. A cell that no trip has measured has 0,

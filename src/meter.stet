@@ -129,17 +129,13 @@ pub fn Meter.note_sent(edit self, datagrams: Size) {
 
 // No report ever comes from beyond a dead zone that lasts to the terminus. So when a trip ends, the
 // cells after the last one that was heard from count as dead.
-pub fn final_silence(trip: Trip, last_heard: Size) -> List<Sample> {
-  claim result.all(sample => sample.tally.answered == 0)
-
+pub fn final_silence(trip: Trip, last_heard: Size) -> List<Size> {
   origin = trip.origin() / cell_length
   terminus = trip.terminus() / cell_length
-  var samples = List<Sample>()
+  var cells = List<Size>()
   for cell in min(origin, terminus)..=max(origin, terminus) {
-    if (cell - last_heard).sign() == trip.direction() {
-      samples.push(Sample { cell, tally: Tally { rounds: 1 } })
-    }
+    if (cell - last_heard).sign() == trip.direction() { cells.push(cell) }
   }
 
-  samples
+  cells
 }

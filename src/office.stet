@@ -11,7 +11,7 @@ import server/rules
 import /share/chart { Chart }
 import /share/units { Name }
 import /share/wire { Credential }
-import ./coverage { cell_length }
+import ./coverage { Stamp, cell_length }
 import ./meter
 import ./overview
 import ./publication { Mistake }
@@ -101,9 +101,10 @@ fn end_trip(name: Name) -> Text {
   run = saved.run(name)
   cells = run.trip.conductors.filter_map(conductor => last_cell(saved, name, conductor.name))
   furthest = cells.max_by(cell => cell * run.trip.direction())
+  last_heard = last_report(saved, run.trip)
   database.change(rules.no_caller(), (state, _) => {
     if furthest is some(cell) and state.has_run(run) {
-      state.learn(run.serial, meter.final_silence(run.trip, cell))
+      state.learn_silence(run.serial, meter.final_silence(run.trip, cell), last_heard)
     }
 
     state.remove_trip(name)
@@ -123,9 +124,20 @@ fn last_cell(saved: State, trip: Name, conductor: Name) -> Size? {
   saved.last_cell(trip, conductor)
 }
 
+// For the same reason, a session may know of a later report than the one that was saved.
+fn last_report(saved: State, trip: Trip) -> Stamp {
+  var latest = saved.last_report(trip.name)
+  for conductor in trip.conductors {
+    handheld = saved.handheld_of(trip.name, conductor.name) else continue
+    latest = max(latest, session.last_stamp(handheld.credential.id) else continue)
+  }
+
+  latest
+}
+
 // The train didn't run the rest of its route, so its silence says nothing of the signal there.
 fn cancel_trip(name: Name) -> Text {
-  claim State.learn never called
+  claim State.learn never called and State.learn_silence never called
 
   database.change(rules.no_caller(), (state, _) => state.remove_trip(name))
   forget_revoked_sessions()

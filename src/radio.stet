@@ -70,7 +70,7 @@ fn answer(socket: net.Socket, datagram: Datagram, uptime: Duration) {
   some(:report(report)) = credential.open(datagram.bytes) else return
   endpoint = datagram.sender.endpoint() else return
 
-  contact = Contact { report, address: "{endpoint}", at: Clock.now() }
+  contact = Contact { report, address: "{endpoint}", at: Clock.now(), stamp: state.stamp }
   admission = shared_state.change(Sessions, (registry, _) => {
     if not registry.sessions.has(credential.id) { registry.sessions.put(credential.id, Session()) }
     registry.sessions.at_to_edit(credential.id).admit(contact, uptime)
@@ -142,16 +142,19 @@ fn send(
   }
 }
 
-// Saves the samples, and the conductor's cell if it has changed.
+// Saves the samples, and where and when the trip was heard. That's left out if the conductor is in
+// the same cell, and the map has learned nothing since the trip's last report.
 fn learn(saved: State, handheld: Handheld, report: Report, samples: [Sample]) {
   conductor = handheld.conductor.name
   cell: Size? = report.position.map(position => position / cell_length)
   has_moved = cell is not none and cell != saved.last_cell(handheld.trip, conductor)
-  if samples.is_empty() and not has_moved { return }
+  is_later = saved.last_report(handheld.trip) < saved.stamp
+  if samples.is_empty() and not has_moved and not is_later { return }
 
   run = saved.run_of(handheld)
   database.change(rules.no_caller(), (state, _) => {
     state.learn(run.serial, samples)
+    state.note_report(run)
     if cell is some(reached) { state.set_last_cell(run, conductor, reached) }
   }) catch e {
     Log.line("can't save a signal measurement: {e}")

@@ -511,12 +511,13 @@ test "a position that couldn't be saved still counts, and is saved at the next r
 // ## Trips that are ended late
 
 // Runs two trips through these places, and doesn't end them.
-fn run_stragglers(places: [Meters]) {
-  for name in ["L1", "L2"] {
+fn run_stragglers(places: [Meters]) -> ignorable List<Phone> {
+  ["L1", "L2"].map(name => {
     expect office(sample_trip.replace("T1", name)) == "OK"
     var phone = Phone { name, key: new_key("ann", trip: name) }
     for i in 1..places.size { phone.travel(places[i - 1], places[i]) }
-  }
+    phone
+  })
 }
 
 fn end_stragglers() {
@@ -548,6 +549,19 @@ test "trips that are ended late count for as long as they're among the last eigh
     expect has_rate_beyond(2, 0)
     run_good_trips(1)
     expect has_rate_beyond(2, 2_048)
+  })
+}
+
+test "a report that couldn't be saved still says when its trip was last heard" {
+  with_server(() => {
+    var phones = run_stragglers([0, 1_000])
+    run_good_trips(8)
+    set_disk_fault(:full)
+    for edit phone in phones { _ = phone.round(1_000) }
+    set_disk_fault(:ok)
+    wait(1m)
+    end_stragglers()
+    expect has_rate_beyond(2, 0)
   })
 }
 

@@ -7,13 +7,13 @@ import sha256
 import shared_state { SharedState, Table, Visitor }
 import /share/units { Meters }
 import /share/wire { Report }
-import ./coverage { Sample }
+import ./coverage { Sample, Stamp }
 import ./meter { Meter }
 import ./outlook { Fix, News }
 import ./pacer { Pacer }
 import ./unfinished { Unfinished }
 
-pub data Contact { report: Report, address: Text, at: Moment }
+pub data Contact { report: Report, address: Text, at: Moment, stamp: Stamp }
 
 // `nonce` changes whenever a token is first accepted, so no earlier token can be accepted again.
 pub type Session {
@@ -113,6 +113,10 @@ pub fn last_contact(id: List<u8>) -> (Contact, Unfinished)? {
 
 pub fn last_position(id: List<u8>) -> Meters? {
   shared_state.read(Sessions, registry => (try registry.sessions.get(id)).fix?.position)
+}
+
+pub fn last_stamp(id: List<u8>) -> Stamp? {
+  shared_state.read(Sessions, registry => (try registry.sessions.get(id)).last?.stamp)
 }
 
 pub fn news(id: List<u8>) -> News {

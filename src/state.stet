@@ -6,7 +6,7 @@ import /share/chart { Chart, Edition, Label }
 import /share/transfer { Parcel, block_size, burst_blocks }
 import /share/units { Name }
 import /share/wire { Credential }
-import ./coverage { History, Sample, SignalMap, cell_length }
+import ./coverage { History, Sample, SignalMap, Stamp, cell_length }
 import ./trip { Conductor, Trip, max_stops }
 
 const max_trips = 10_000
@@ -51,6 +51,9 @@ HandheldIndexes is store.Indexes<Text, Handheld> {
 // Where a conductor last gave a position. It outlasts their key, so it isn't part of Handheld.
 data LastHeard { cell: Size }
 
+// When any of a trip's conductors was last heard, with or without a position.
+data LastReport { stamp: Stamp }
+
 // A cell's likely rate is saved beside its history, since every report reads a whole line of them.
 data LikelyRate { bytes_per_second: Size }
 
@@ -62,6 +65,8 @@ pub type State {
   latest: store.Table<(Name, Int), Latest> = store.Table(),
   handhelds: store.Table<Text, Handheld, store.InMemory, HandheldIndexes> = store.Table(),
   last_heard: store.Table<(Name, Name), LastHeard> = store.Table(),  // by trip and conductor
+  last_reports: store.Table<Name, LastReport> = store.Table(),
+  pub readonly stamp: Stamp = 0,  // of the latest samples
   histories: store.Table<Int, History> = store.Table(),
   rates: store.Table<Int, LikelyRate> = store.Table(),
 }
@@ -160,12 +165,16 @@ pub fn State.add_trip(edit self, trip: Trip) fails Refusal {
   @runs.insert(trip.name, Run { serial: @last_serial, trip })
 }
 
-// Forgets the trip, its passengers, its keys and its positions.
+// Forgets the trip, its passengers, its keys, and where and when it was heard.
 pub fn State.remove_trip(edit self, trip: Name) fails Refusal {
   // Nothing of this trip is left for the next one of its name, and no other trip loses anything.
   claim succeeds == (old @runs).has(trip)
   claim if succeeds {
     @runs.row(trip) is none and @runs.differs_only_at(old @runs, trip)
+  }
+
+  claim if succeeds {
+    @last_reports.row(trip) is none and @last_reports.differs_only_at(old @last_reports, trip)
   }
 
   claim if succeeds {
@@ -198,6 +207,7 @@ pub fn State.remove_trip(edit self, trip: Name) fails Refusal {
 
   if not @runs.has(trip) { fail :no_such_trip }
   @runs.remove(trip)
+  @last_reports.remove(trip)
   _ = @editions.remove_range(:under(trip))
   _ = @latest.remove_range(:under(trip))
   _ = @last_heard.remove_range(:under(trip))
@@ -324,6 +334,14 @@ pub fn State.set_last_cell(edit self, run: Run, conductor: Name, cell: Size) {
   }
 }
 
+pub fn State.last_report(self, trip: Name) -> Stamp { @last_reports.get(trip)?.stamp else 0 }
+
+pub fn State.note_report(edit self, run: Run) {
+  if @has_run(run) {
+    @last_reports.put(run.trip.name, LastReport { stamp: @stamp })
+  }
+}
+
 // ## The signal map
 
 pub fn State.learn(edit self, trip_serial: Int, samples: [Sample]) {
@@ -333,12 +351,29 @@ pub fn State.learn(edit self, trip_serial: Int, samples: [Sample]) {
     }
   }
 
+  if not samples.is_empty() { @stamp += 1 }
   for sample in samples {
     var history = @histories.get(sample.cell) else History {}
-    history.record(trip_serial, sample.tally)
-    @rates.put(sample.cell, LikelyRate { bytes_per_second: history.likely_rate() })
-    @histories.put(sample.cell, history)
+    history.record(trip_serial, sample.tally, @stamp)
+    @put_history(sample.cell, history)
   }
+}
+
+pub fn State.learn_silence(edit self, trip_serial: Int, cells: [Size], last_heard: Stamp) {
+  claim every cell: Int {
+    if @has_answers(cell) { (old self).has_answers(cell) }
+  }
+
+  for cell in cells {
+    var history = @histories.get(cell) else History {}
+    history.record_silence(trip_serial, last_heard)
+    @put_history(cell, history)
+  }
+}
+
+fn State.put_history(edit self, cell: Size, take history: History) {
+  @rates.put(cell, LikelyRate { bytes_per_second: history.likely_rate() })
+  @histories.put(cell, history)
 }
 
 spec fn State.has_answers(self, cell: Int) -> Bool {

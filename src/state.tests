@@ -100,5 +100,7 @@ test "a position that's saved after its trip has gone isn't taken for the next t
   state.remove_trip("T1")
   if each(false, true) { state.add_trip(sample) }
   state.set_last_cell(run, "ann", 3)
-  expect state.last_cell("T1", "ann") is none
+  state.learn(run.serial, [Sample { cell: 2, tally: Tally { rounds: 1 } }])
+  state.note_report(run)
+  expect state.last_cell("T1", "ann") is none and state.last_report("T1") == 0
 }
