@@ -364,6 +364,8 @@ pub fn State.learn_silence(edit self, trip_serial: Int, cells: [Size], last_hear
     if @has_answers(cell) { (old self).has_answers(cell) }
   }
 
+  claim every cell: Int { @is_current_or_unchanged(old self, cell) }
+
   for cell in cells {
     var history = @histories.get(cell) else History {}
     history.record_silence(trip_serial, last_heard)
@@ -371,9 +373,15 @@ pub fn State.learn_silence(edit self, trip_serial: Int, cells: [Size], last_hear
   }
 }
 
-fn State.put_history(edit self, cell: Size, take history: History) {
+inline fn State.put_history(edit self, cell: Size, take history: History) {
   @rates.put(cell, LikelyRate { bytes_per_second: history.likely_rate() })
   @histories.put(cell, history)
+}
+
+spec fn State.is_current_or_unchanged(self, before: State, cell: Int) -> Bool {
+  @is_rate_current(cell)
+    or (@rates.row(cell) == before.rates.row(cell)
+      and identical(@histories.row(cell), before.histories.row(cell)))
 }
 
 spec fn State.has_answers(self, cell: Int) -> Bool {

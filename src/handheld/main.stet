@@ -84,11 +84,15 @@ fn report_on(socket: net.Socket, key: Credential, edit inbox: Inbox, charts: Fol
   }
 
   loop {
+    invariant is_last_chart_saved()
+
     round_end = Clock.monotonic() + round_time
     report = inbox.report(Gps.position(Clock.monotonic()), Gps.first_position())
     if Udp.write(socket, key.seal(:report(report))) is not :sent { return }
 
     while Clock.monotonic() < round_end {
+      invariant is_last_chart_saved()
+
       var datagram = List<u8>()
       match tasks.limit_waits(
         round_end - Clock.monotonic(),
