@@ -158,7 +158,14 @@ fn main() {
   })
 
   timed("putting them away for another key", () => { _ = folder.open("charts", phones[1].key) })
-  timed("bringing them back", () => { _ = folder.open("charts", phones[0].key) })
+  other = folder.open("charts", phones[1].key)
+  for stop in 0..stops {
+    largest.label.station = "S{stop}"
+    other.save(u8(stop), largest)
+  }
+
+  timed("putting that key's away too", () => { _ = folder.open("charts", phones[2].key) })
+  timed("bringing the first key's back", () => { _ = folder.open("charts", phones[0].key) })
   if charts.saved_charts().size != stops { panic("a chart didn't come back") }
 
   timed("ending the trip", () => { _ = ask(office, "end T") })
