@@ -19,7 +19,7 @@
 13. No run of starts with old or mistyped keys costs the conductor a chart, once the right key is used again, even with no signal. That's still so if any of those starts is killed partway.
 14. Deleting `earlier` leaves no copy of its passengers' names in the folder, hidden or not.
 15. A page never goes back to a lower edition for the same key, however many handhelds share its folder.
-16. A restart of either end never makes good track dead.
+16. A restart of either end never makes good track dead, so long as the trip is heard beyond it afterward. If it isn't, `end` can't tell that from a dead zone.
 17. How late a trip is ended makes no difference to the map that results.
 
 ## Other rules
@@ -31,7 +31,7 @@
 - The silence before a handheld's first accepted report is learned in the same way, from the first position that it was given since it started. Rounds that were challenged count for nothing.
 - When a trip is ended, its route counts as dead for that trip beyond the furthest of its conductors' last positions. Each is kept to its 500 m cell, and outlasts a restart of either end and a new key.
 - That silence takes its place among a cell's trips as of the trip's last accepted report, from any conductor, with or without a position. If the trip had measured the cell, and fewer than eight others had since, it's one more lost round of that measurement.
-- A trip that was last heard before the server began saving when, counts as last heard at that upgrade.
+- Data from an older server doesn't say when a trip was last heard. Until it's heard again, such a trip counts as last heard at the upgrade.
 - A reply counts only if it's heard before the next report. So a stretch where every reply takes over 2 s shows as dead, though charts still get through it.
 - A measurement that can't be saved is logged and dropped, and charts still go out. A position that can't be saved is tried again at the next report that has one, and the time of a report at the next report.
 

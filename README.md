@@ -94,7 +94,7 @@ A restored server has forgotten the editions that were published since the backu
 
 - **The newest edition is the one sent, however much it has grown.** On weak signal, a final chart that's far larger than its provisional one can leave the conductor with no chart at the station.
 - **The outlook doesn't count a provisional chart that's still being sent,** though that's finished before its final. On weak signal, with a train that's faster than its timetable or a final that's much smaller, a final that's `coming` can be late.
-- **After a restore, an edition number that's used again may go unnoticed.** Until a number is published that's higher than the handheld's, it keeps the page that it has, and `status` says `ready`. A final can't be followed, so one whose number is too low never reaches that handheld, unless the conductor is given a new key.
+- **After a restore, an edition number that's used again may go unnoticed.** Until a number is published that's higher than the handheld's, it keeps the page that it has, and `status` and `outlook` go by the number alone. A final can't be followed, so one whose number is too low never reaches that handheld, unless the conductor is given a new key.
 - **Only the last 32 editions are kept.** A transfer starts over if its edition is dropped, so a large chart may never come while editions are very frequent and the signal is weak. A correction that's under way also starts over, as a whole chart, if the edition that it corrects is dropped.
 - **A silence during which the server restarted teaches the map nothing, except through `end`.** If the handheld restarted, only the part from its first position after that counts. If this happens on every trip, the map keeps signal that's gone.
 - **A trip that's never heard teaches the map nothing,** even when it's ended. So a route that's silent from end to end keeps the rates that it had.
@@ -112,12 +112,13 @@ Some gaps apply to every rule below:
 - "Fits" and "has room" mean by the server's estimate, which counts each conductor's part of a chart in whole bursts. If signal fails where earlier trips had it, the train far outruns its timetable, or the final chart is much larger than the provisional one, a chart can still be late.
 
 ### A provisional chart is labeled
-- **Proved:** A page begins with PROVISIONAL or FINAL, as its edition's label says. The server sends each chart or correction with its edition's label, and the handheld saves just the chart that it received.
+- **Proved:** A page begins with PROVISIONAL or FINAL, as its edition's label says. The server sends each chart or correction with its edition's label, and the handheld saves no chart but one that it received.
 - **Only tested:** Saving what the office published as that edition. The rest of the heading.
 
 ### Corrections fit their edition
-- **Proved:** The server makes a correction only for the edition that the handheld reported. That edition accepts it, and one with another trip, station, number or status doesn't. The result is exactly the conductor's part of the newer edition.
-- **Only tested:** Choosing between a correction and a whole chart, and keeping the last 32 editions.
+- **Proved:** The server makes a correction only for the edition that the handheld reported. The chart that it was made from accepts it, and the result is exactly the conductor's part of the newer edition. One with another trip, station, number or status doesn't accept it.
+- **Checked on every correction:** That the handheld's page has the SHA-256 of the one that it was made for.
+- **Only tested:** That the same seats give the same digest, and other seats don't. That a whole chart follows a correction that didn't fit, and that a higher edition comes after any history of restores. Choosing between a correction and a whole chart, and keeping the last 32 editions.
 
 ### No waiting into lateness
 - **Proved:** The server waits for a final only if it fits between its due time and its station, and each later station's missing chart still fits too. That allows 30 s to react, and room for the earlier stations' missing charts. Whenever there's that much room it does wait, unless the chart's transfer has begun.
@@ -135,8 +136,8 @@ Some gaps apply to every rule below:
 - **Only tested:** That finals published by those times do arrive, on the generated trips. Finding each conductor's reports, telling `delivered`, `passed` and `unpublished` apart, and the names in `conductors`. That asking changes nothing.
 
 ### No partial chart is ready
-- **Proved:** A handheld's chart changes only when every block of one transfer has come, and only to a newer edition. It's then the chart that was sent. The handheld reports just the charts that it started with or has completed since, and saves each before reporting it. A page has a line for every seat of its chart, and no others.
-- **Proved of `status`:** It says `ready` exactly when the handheld reported a complete edition and none is newer, and calls that edition final only if it is. A page that's moved or deleted while the handheld runs is still `ready`.
+- **Proved:** A handheld's chart changes only when every block of one transfer has come, and only to a newer edition. It's then the chart that was sent. The handheld reports just the charts that it started with or has completed since, and saves each before reporting it, unless it finds a higher edition in the folder. A page has a line for every seat of its chart, and no others.
+- **Proved of `status`:** It says `ready` exactly when the handheld reported a complete edition and none is newer, and calls that edition final only if the server's edition of that number is. A page that's moved or deleted while the handheld runs is still `ready`.
 - **Checked at run time:** Each transfer's SHA-256.
 - **Only tested:** The wording and order of a page's lines, and its file's name. Finding each conductor's last report. That lost blocks are asked for until they come.
 
@@ -144,9 +145,13 @@ Some gaps apply to every rule below:
 - **Proved:** A handheld starts with a chart only if its page exactly matches a receipt whose checksum is this key's. Each receipt is saved before its page, and older ones are removed only afterward.
 - **Only tested:** That every intact chart is found, even after a crash or a power failure in the middle of a save. Writing and removing the receipts, and that a damaged one or another key's has the wrong checksum.
 
+### A page never goes back
+- **Proved:** A handheld writes a page only if it has just looked for a higher edition in the folder, and found none. Before it looks, it takes the folder's lock and finishes any change of keys that was cut short.
+- **Only tested:** That a higher edition is found whenever its page is intact, and that the lock keeps other handhelds out meanwhile. That two handhelds with one key both carry on.
+
 ### No faith in unknown signal
 - **Proved:** A 500 m stretch has a rate only if a handheld that reported from there heard a reply. The estimate expects nothing of a stretch with no rate. Canceling a trip leaves the map as it was.
-- **Only tested:** That the map learns at all, how large a rate is, and passing the measurements to the store. That `end` goes by each conductor's last position, even after a restart or a new key. That the map notices signal that's gone. That includes the track between a handheld's first position and where it's first heard, which generated departures try with restarts of either end.
+- **Only tested:** That the map learns at all, how large a rate is, and passing the measurements to the store. That `end` goes by each conductor's last position, even after a restart or a new key, and gives the same map however late it's used. That the map notices signal that's gone. That includes the track between a handheld's first position and where it's first heard, which generated departures try with restarts of either end.
 
 ### Only your own passengers
 - **Proved:** A chart or a correction has all of the seats in its key's coaches, and none in any other. The server answers only a report that's signed with a current key, and only to its sender. It sends no part of a chart until that address has answered a challenge, and none for a repeated or older report from the same start of the handheld. No office command runs until a token has been accepted.
@@ -157,9 +162,9 @@ Some gaps apply to every rule below:
 - **Proved:** A handheld sends no report until its folder is recorded as its key's. It puts charts away only if the record was another key's or missing, and records its own only after that has succeeded. It saves a chart only in that folder, and only after checking that the record is still its key's.
 - **Only tested:** That putting charts away moves every chart and nothing else, even with crashes and power failures. That different keys have different fingerprints, and the secret is never written. That the lock keeps two handhelds apart.
 
-### A mistyped key costs no chart
+### Wrong keys cost no chart
 - **Proved:** A page comes back only once the folder is this key's, and only if it exactly matches one of this key's receipts. It gets its own name, and replaces nothing. Its receipt follows only once the page is in the folder. A start doesn't succeed until it has tried every such receipt that it found.
-- **Only tested:** The rule itself: that the charts are put away safely, and do come back. The tests kill either start at each file operation, cut the power at each change, and fail the disk. That deleting `earlier` leaves none of its names, and that an ordinary restart takes nothing from there.
+- **Only tested:** The rule itself: that the charts are put away safely, and do come back. The tests kill a wrong start or the right one at each file operation, cut the power at each change, and fail the disk. They also draw runs of starts with four keys, any of which may be killed. That deleting `earlier` leaves none of its names, and that an ordinary restart takes nothing from there.
 
 ### What's saved
 Every change that the server makes is proved to keep these rules, which are also checked on each save. Rows that were saved before a rule was added aren't checked again.
