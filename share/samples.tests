@@ -1,8 +1,15 @@
 // Charts and messages for tests.
+import time
 import ./chart { Chart, Edition, Label, Passenger, Seat, Status }
 import ./transfer { Parcel, burst_blocks }
 import ./units { Name }
 import ./wire { Heard, Report }
+
+// Returns a time such as "09:05" or "09:04:30", on the day that a test's clock begins.
+pub fn at_time(clock: Str) -> Moment {
+  seconds = if clock.count(":") == 1 { ":00" } else { "" }
+  time.parse("2027-03-01T{clock}{seconds}Z") else panic("not a time")
+}
 
 pub const provisional: Status = :provisional(Moment.epoch())
 

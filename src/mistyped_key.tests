@@ -75,6 +75,20 @@ test "the right key brings the charts back, with no signal" {
   })
 }
 
+test "a key that's missing or malformed is refused, and the folder isn't touched" {
+  in_dead_zone(key => {
+    before = host("train").edit_disk(disk => copy disk.files)
+    digits = key.hex()
+    for setting in ["HANDHELD_KEY={digits[..79]} ", "HANDHELD_KEY=g{digits[1..]} ", ""] {
+      handheld = host("train")
+        .start_command("{setting}--server server:8090 --charts charts", program: "handheld")
+      expect handheld.wait_for_exit(10s) == 2
+      expect handheld.stderr().contains("HANDHELD_KEY has to be a key from the office")
+      expect host("train").edit_disk(disk => copy disk.files) == before
+    }
+  })
+}
+
 test "charts that come back are ready from the first report, and get their corrections" {
   in_dead_zone(key => {
     run_with(mistyped(key))

@@ -1,5 +1,6 @@
 import tasks
 import server/scenarios { power_loss, start, write_bytes }
+import ./commands { Booking, Conductor, Publication, stop, trip_command }
 import ./scene { chart_command, new_key, office, sample_trip, token, with_server }
 
 with scenarios
@@ -52,6 +53,46 @@ test "a line that isn't a command closes the connection" {
   with_server(() => {
     reply = write_bytes("office", "auth {token}\nhello\n{sample_trip}\n", 5s)
     expect reply.bytes() == "OK\nERR unknown command\n" and reply.is_closed()
+  })
+}
+
+test "a command with the wrong number of words closes the connection too" {
+  with_server(() => {
+    expect office(sample_trip) == "OK"
+    expect write_bytes("clerk", "auth {token}\n", 5s).bytes() == "OK\n"
+    reply = write_bytes("clerk", "{each("key T1", "map T1")}\ncancel T1\n", 5s)
+    expect reply.bytes() == "ERR unknown command\n" and reply.is_closed()
+    expect office("status T1").starts_with("OK")
+  })
+}
+
+test "a trip may be as large as the limits, and no larger" {
+  with_server(() => {
+    stops = List.filled_by(201, i => stop("S{i}", i))
+    expect office(trip_command("T1", stops: stops[..200])) == "OK"
+    expect office(trip_command("T2", stops)) == "ERR must have 1 to 200 stops"
+
+    crew = List.filled_by(33, i => Conductor { name: "c{i}", coaches: ["A"] })
+    expect office(trip_command("T3", conductors: crew[..32])) == "OK"
+    expect office(trip_command("T4", conductors: crew)) == "ERR must have 1 to 32 conductors"
+
+    expect office(trip_command("T".repeat(24))) == "OK"
+    expect office(trip_command("T".repeat(25))).starts_with(`ERR "name"`)
+  })
+}
+
+test "a chart may be as large as the limits, and no larger" {
+  with_server(() => {
+    expect office(sample_trip) == "OK"
+    seats = List.filled_by(2_001, i => Booking { coach: "A", seat: i + 1, name: "Asha" })
+    expect office(Publication { seats }.command()) == "ERR must have at most 2000 seats"
+    expect office(Publication { seats: seats[..2_000] }.command()) == "OK"
+
+    for edition in [0, 65_536] {
+      expect office(Publication { station: "ASH", edition }.command()).starts_with(`ERR "edition"`)
+    }
+
+    expect office(Publication { station: "ASH", edition: 65_535 }.command()) == "OK"
   })
 }
 

@@ -79,6 +79,28 @@ test "a restart of the server doesn't make the track behind the train dead" {
   })
 }
 
+test "the silence before a handheld is first heard is dead, unless the server restarted in it" {
+  is_restarted = each(false, true)
+  with_server(() => {
+    expect office(sample_trip) == "OK"
+    key = new_key("ann")
+    wait(1m)
+    partition([host("train")])
+    handheld = switch_on(key)
+    for position in 0..=3_000 by step {
+      if is_restarted and position == 1_000 {
+        kill()
+        start([])
+      }
+
+      spend_round(handheld, position, has_signal: position >= 2_000)
+    }
+
+    expect office("cancel T1") == "OK"
+    expect cell_rates()[..4].all(rate => rate == if is_restarted { none } else { 0 })
+  })
+}
+
 test "the silence begins at the first position, though the next comes before any report" {
   with_server(() => {
     expect office(sample_trip) == "OK"

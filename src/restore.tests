@@ -76,6 +76,29 @@ test "an edition that was half fetched before a restore doesn't keep out a lower
   })
 }
 
+test "a final whose number is too low reaches the handheld only with a new key" {
+  with_server(() => {
+    expect office(sample_trip) == "OK"
+    key = new_key("ann")
+    _ = publish(1, "09:05", [])
+    backup = back_up()
+    empty_seats = List.filled(6, copy vacant)
+    fifth = publish(5, "09:05", empty_seats + ["Bo Lind"])
+    handheld = fetch(key, bursts: 1)
+    expect page_of("BIRCH") == fifth
+
+    backup.restore()
+    final = publish(2, none, empty_seats + ["Cy Moss"])
+    wait(8s)
+    expect page_of("BIRCH") == fifth
+    expect office("status T1").contains(`"state":"ready","has":{"provisional":5}`)
+
+    handheld.signal(:kill)
+    _ = fetch(new_key("ann"), bursts: 1)
+    expect page_of("BIRCH") == final
+  })
+}
+
 test "with no restore, each change of one seat comes as a correction" {
   with_server(() => {
     expect office(sample_trip) == "OK"
