@@ -34,6 +34,9 @@ fn Tally.add(edit self, other: Tally) {
 // Puts what the map is taught in order. It's a count, since the clock can be set back.
 pub type Stamp = Int
 
+// The cells at the end of a route that a trip was never heard from, and when it fell silent.
+pub data Silence { cells: List<Size>, since: Stamp }
+
 // All of a trip's handhelds share one pass, so that a large crew can't outvote other trips.
 pub data Pass { trip_serial: Int, tally: Tally, began: Stamp = 0 }
 
@@ -51,14 +54,14 @@ pub fn History.record(edit self, trip_serial: Int, tally: Tally, now: Stamp) {
 }
 
 // Counts the cell as dead for that trip. If the trip had measured it, that's one more lost round.
-pub fn History.record_silence(edit self, trip_serial: Int, last_heard: Stamp) {
+pub fn History.record_silence(edit self, trip_serial: Int, since: Stamp) {
   claim if @has_answers() { (old self).has_answers() }
 
-  if @find_pass(trip_serial, last_heard) is some(at) {
+  if @find_pass(trip_serial, since) is some(at) {
     return @passes[at].tally.add(Tally { rounds: 1 })
   }
 
-  @silences.push(last_heard)
+  @silences.push(since)
   @silences.sort()
   if @silences.size > trips_remembered { _ = @silences.remove(0) }
 }

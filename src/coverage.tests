@@ -50,7 +50,7 @@ fn tally_of(blocks: Blocks) -> Tally { Tally { rounds: 2, answered: 2, bursts: 1
 test "a silence that's recorded late gives the rates that it would have at once" (
   lessons: [Lesson; 16],
 ) {
-  var prompt = History {}, late = History {}, now = 0, last_heard = Map<Regular, Stamp>()
+  var prompt = History {}, late = History {}, now = 0, last_stamps = Map<Regular, Stamp>()
   for n, lesson in lessons {
     passes: List<(Int, Tally)> = match lesson {
       :measured(trip, blocks) => [(trip, tally_of(blocks))]
@@ -66,11 +66,11 @@ test "a silence that's recorded late gives the rates that it would have at once"
 
     if lesson.regular() is some(trip) and lessons[n + 1..].all(it => it.regular() != trip) {
       prompt.record_silence(trip, now)
-      last_heard[trip] = now
+      last_stamps[trip] = now
     }
   }
 
-  for (trip, stamp) in last_heard.map((trip, stamp) => (trip, stamp)).sorted() {
+  for (trip, stamp) in last_stamps.map((trip, stamp) => (trip, stamp)).sorted() {
     late.record_silence(trip, stamp)
   }
 
@@ -83,7 +83,7 @@ test "a silence that's recorded late gives the rates that it would have at once"
 
 test "a silence follows the passes that were saved before there were stamps" {
   var history = History { passes: List.filled_by(8, i => Pass { trip_serial: i, tally: clear }) }
-  for trip in [8, 9] { history.record_silence(trip, last_heard: 0) }
+  for trip in [8, 9] { history.record_silence(trip, since: 0) }
   for now in 1..=7 {
     expect history.likely_rate() == 0
     history.record(9 + now, clear, now)

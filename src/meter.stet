@@ -6,7 +6,6 @@ import /share/transfer { burst_blocks, round_time }
 import /share/units { Meters }
 import /share/wire { Heard, Report }
 import ./coverage { Sample, Tally, cell_length }
-import ./trip { Trip }
 
 data Round {
   number: Int,
@@ -125,17 +124,4 @@ pub fn Meter.needs_probe(self) -> Bool { @last?.reports_since == 0 and @tally.bu
 
 pub fn Meter.note_sent(edit self, datagrams: Size) {
   if edit @last is some(round) { round.was_full_burst = datagrams == burst_blocks }
-}
-
-// No report ever comes from beyond a dead zone that lasts to the terminus. So when a trip ends, the
-// cells after the last one that was heard from count as dead.
-pub fn final_silence(trip: Trip, last_heard: Size) -> List<Size> {
-  origin = trip.origin() / cell_length
-  terminus = trip.terminus() / cell_length
-  var cells = List<Size>()
-  for cell in min(origin, terminus)..=max(origin, terminus) {
-    if (cell - last_heard).sign() == trip.direction() { cells.push(cell) }
-  }
-
-  cells
 }

@@ -11,8 +11,7 @@ import server/rules
 import /share/chart { Chart }
 import /share/units { Name }
 import /share/wire { Credential }
-import ./coverage { Stamp, cell_length }
-import ./meter
+import ./last_heard
 import ./overview
 import ./publication { Mistake }
 import ./session { Sessions }
@@ -99,40 +98,14 @@ fn add_trip(trip: Trip) -> Text {
 fn end_trip(name: Name) -> Text {
   saved = database.state()
   run = saved.run(name)
-  cells = run.trip.conductors.filter_map(conductor => last_cell(saved, name, conductor.name))
-  furthest = cells.max_by(cell => cell * run.trip.direction())
-  last_heard = last_report(saved, run.trip)
+  silence = last_heard.final_silence(saved, run.trip)
   database.change(rules.no_caller(), (state, _) => {
-    if furthest is some(cell) and state.has_run(run) {
-      state.learn_silence(run.serial, meter.final_silence(run.trip, cell), last_heard)
-    }
-
+    if silence is some(unheard) and state.has_run(run) { state.learn_silence(run.serial, unheard) }
     state.remove_trip(name)
   })
 
   forget_revoked_sessions()
   "OK"
-}
-
-// A session's position comes first, since saving it may have failed.
-fn last_cell(saved: State, trip: Name, conductor: Name) -> Size? {
-  if saved.handheld_of(trip, conductor) is some(handheld)
-      and session.last_position(handheld.credential.id) is some(position) {
-    return position / cell_length
-  }
-
-  saved.last_cell(trip, conductor)
-}
-
-// For the same reason, a session may know of a later report than the one that was saved.
-fn last_report(saved: State, trip: Trip) -> Stamp {
-  var latest = saved.last_report(trip.name)
-  for conductor in trip.conductors {
-    handheld = saved.handheld_of(trip.name, conductor.name) else continue
-    latest = max(latest, session.last_stamp(handheld.credential.id) else continue)
-  }
-
-  latest
 }
 
 // The train didn't run the rest of its route, so its silence says nothing of the signal there.

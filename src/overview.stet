@@ -47,16 +47,16 @@ data ConductorStatus is Json {
 // A chart counts as delivered only when the handheld has said so, and not when it has been sent.
 pub fn trip_status(state: State, trip: Name) -> Text {
   claim before conductor_status(_, handheld, contact, _) {
-    last session.last_contact(id) returned some(latest)
+    last session.latest(id) returned some(latest)
       and id == handheld.credential.id
-      and latest.0 == contact
+      and latest.contact == contact
   }
 
   json.encode(state.run(trip).trip.conductors.map(conductor => {
     unheard = ConductorStatus { conductor: conductor.name }
     handheld = state.handheld_of(trip, conductor.name) else return unheard
-    (contact, begun) = session.last_contact(handheld.credential.id) else return unheard
-    conductor_status(state, handheld, contact, begun)
+    latest = session.latest(handheld.credential.id) else return unheard
+    conductor_status(state, handheld, latest.contact, latest.begun)
   }))
 }
 
@@ -110,7 +110,8 @@ pub fn trip_outlook(state: State, name: Name, now: Moment) -> Text {
   trip = state.run(name).trip
   news = trip.conductors.map(conductor => {
     handheld = state.handheld_of(name, conductor.name) else return News {}
-    session.news(handheld.credential.id)
+    latest = session.latest(handheld.credential.id) else return News {}
+    News { report: latest.contact.report, fix: latest.fix }
   })
 
   json.encode(outlook.of_trip(state, trip, news, now).map(entry => StationOutlook {

@@ -5,8 +5,9 @@ import tasks
 import server/rules
 import /share/transfer { Transfer, block_size }
 import /share/wire { Content, Credential, Reply, Report, Slot, max_datagram_size }
-import ./coverage { Sample, cell_length }
+import ./coverage { Sample }
 import ./dispatch
+import ./last_heard
 import ./session { Contact, Session, Sessions }
 import ./state { Handheld, State, database }
 import ./unfinished { Unfinished }
@@ -84,7 +85,7 @@ fn answer(socket: net.Socket, datagram: Datagram, uptime: Duration) {
       send(socket, datagram.sender, credential, report, burst)
 
       // This comes last, so that no chart waits for the disk.
-      learn(state, handheld, report, samples)
+      save_report(state, handheld, report, samples)
     }
   }
 }
@@ -142,20 +143,14 @@ fn send(
   }
 }
 
-// Saves the samples, and where and when the trip was heard. That's left out if the conductor is in
-// the same cell, and the map has learned nothing since the trip's last report.
-fn learn(saved: State, handheld: Handheld, report: Report, samples: [Sample]) {
-  conductor = handheld.conductor.name
-  cell: Size? = report.position.map(position => position / cell_length)
-  has_moved = cell is not none and cell != saved.last_cell(handheld.trip, conductor)
-  is_later = saved.last_report(handheld.trip) < saved.stamp
-  if samples.is_empty() and not has_moved and not is_later { return }
+// Saves what the report teaches the map, and where and when its trip was heard, in one change.
+fn save_report(saved: State, handheld: Handheld, report: Report, samples: [Sample]) {
+  if samples.is_empty() and last_heard.is_up_to_date(saved, handheld, report) { return }
 
   run = saved.run_of(handheld)
   database.change(rules.no_caller(), (state, _) => {
     state.learn(run.serial, samples)
-    state.note_report(run)
-    if cell is some(reached) { state.set_last_cell(run, conductor, reached) }
+    last_heard.note(edit state, run, handheld.conductor.name, report)
   }) catch e {
     Log.line("can't save a signal measurement: {e}")
   }

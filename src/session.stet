@@ -5,14 +5,14 @@
 import bytes
 import sha256
 import shared_state { SharedState, Table, Visitor }
-import /share/units { Meters }
 import /share/wire { Report }
 import ./coverage { Sample, Stamp }
 import ./meter { Meter }
-import ./outlook { Fix, News }
+import ./outlook { Fix }
 import ./pacer { Pacer }
 import ./unfinished { Unfinished }
 
+// A report as it arrived. `stamp` is the map's at that time.
 pub data Contact { report: Report, address: Text, at: Moment, stamp: Stamp }
 
 // `nonce` changes whenever a token is first accepted, so no earlier token can be accepted again.
@@ -103,25 +103,15 @@ pub fn new_registry() -> SharedState<Registry> {
   shared_state.new(Registry {}, Registry.visit_tables)
 }
 
-pub fn last_contact(id: List<u8>) -> (Contact, Unfinished)? {
+// What a handheld's admitted reports have said. The fix may be from an earlier one than the
+// contact.
+pub data Snapshot { contact: Contact, fix: Fix?, begun: Unfinished }
+
+// Returns none if no report has been admitted with that key since the server started.
+pub fn latest(id: List<u8>) -> Snapshot? {
   shared_state.read(Sessions, registry => {
     session = registry.sessions.get(id) else return none
     contact = session.last else return none
-    (copy contact, copy session.begun)
-  })
-}
-
-pub fn last_position(id: List<u8>) -> Meters? {
-  shared_state.read(Sessions, registry => (try registry.sessions.get(id)).fix?.position)
-}
-
-pub fn last_stamp(id: List<u8>) -> Stamp? {
-  shared_state.read(Sessions, registry => (try registry.sessions.get(id)).last?.stamp)
-}
-
-pub fn news(id: List<u8>) -> News {
-  shared_state.read(Sessions, registry => {
-    session = registry.sessions.get(id) else return News {}
-    News { report: session.last?.report, fix: session.fix }
+    Snapshot { contact, fix: session.fix, begun: session.begun }
   })
 }

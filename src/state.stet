@@ -6,7 +6,7 @@ import /share/chart { Chart, Edition, Label }
 import /share/transfer { Parcel, block_size, burst_blocks }
 import /share/units { Name }
 import /share/wire { Credential }
-import ./coverage { History, Sample, SignalMap, Stamp, cell_length }
+import ./coverage { History, Sample, SignalMap, Silence, Stamp, cell_length }
 import ./trip { Conductor, Trip, max_stops }
 
 const max_trips = 10_000
@@ -49,10 +49,10 @@ HandheldIndexes is store.Indexes<Text, Handheld> {
 }
 
 // Where a conductor last gave a position. It outlasts their key, so it isn't part of Handheld.
-data LastHeard { cell: Size }
+data LastCell { cell: Size }
 
 // When any of a trip's conductors was last heard, with or without a position.
-data LastReport { stamp: Stamp }
+data LastStamp { stamp: Stamp }
 
 // A cell's likely rate is saved beside its history, since every report reads a whole line of them.
 data LikelyRate { bytes_per_second: Size }
@@ -64,14 +64,14 @@ pub type State {
   editions: store.Table<(Name, Int, Edition), Chart> = store.Table(),
   latest: store.Table<(Name, Int), Latest> = store.Table(),
   handhelds: store.Table<Text, Handheld, store.InMemory, HandheldIndexes> = store.Table(),
-  last_heard: store.Table<(Name, Name), LastHeard> = store.Table(),  // by trip and conductor
-  last_reports: store.Table<Name, LastReport> = store.Table(),
+  last_cells: store.Table<(Name, Name), LastCell> = store.Table(),  // by trip and conductor
+  last_stamps: store.Table<Name, LastStamp> = store.Table(),
   pub readonly stamp: Stamp = 0,  // of the latest samples
   histories: store.Table<Int, History> = store.Table(),
   rates: store.Table<Int, LikelyRate> = store.Table(),
 }
 
-pub State is store.Tables
+pub State is store.Tables { last_cells as "last_heard", last_stamps as "last_reports" }
 
 pub fn State.new() -> State { State {} }
 
@@ -174,7 +174,7 @@ pub fn State.remove_trip(edit self, trip: Name) fails Refusal {
   }
 
   claim if succeeds {
-    @last_reports.row(trip) is none and @last_reports.differs_only_at(old @last_reports, trip)
+    @last_stamps.row(trip) is none and @last_stamps.differs_only_at(old @last_stamps, trip)
   }
 
   claim if succeeds {
@@ -191,7 +191,7 @@ pub fn State.remove_trip(edit self, trip: Name) fails Refusal {
 
   claim if succeeds {
     every key: (Name, Name) {
-      @last_heard.row(key) == if key.0 == trip { none } else { (old @last_heard).row(key) }
+      @last_cells.row(key) == if key.0 == trip { none } else { (old @last_cells).row(key) }
     }
   }
 
@@ -207,10 +207,10 @@ pub fn State.remove_trip(edit self, trip: Name) fails Refusal {
 
   if not @runs.has(trip) { fail :no_such_trip }
   @runs.remove(trip)
-  @last_reports.remove(trip)
+  @last_stamps.remove(trip)
   _ = @editions.remove_range(:under(trip))
   _ = @latest.remove_range(:under(trip))
-  _ = @last_heard.remove_range(:under(trip))
+  _ = @last_cells.remove_range(:under(trip))
 
   ids = @handhelds.all_with_key(it => it.trip, trip).keys()
   prove every id: Text { ids.has(id) == (@handhelds.row(id)?.trip == trip) }
@@ -324,22 +324,22 @@ pub fn State.issue_key(edit self, trip: Name, name: Str, credential: Credential)
   @handhelds.insert(codec.hex(credential.id), Handheld { trip, conductor, credential })
 }
 
+// ## Where and when a trip was last heard
+
 pub fn State.last_cell(self, trip: Name, conductor: Name) -> Size? {
-  @last_heard.get((trip, conductor))?.cell
+  @last_cells.get((trip, conductor))?.cell
 }
 
 pub fn State.set_last_cell(edit self, run: Run, conductor: Name, cell: Size) {
   if @has_run(run) {
-    @last_heard.put((run.trip.name, conductor), LastHeard { cell })
+    @last_cells.put((run.trip.name, conductor), LastCell { cell })
   }
 }
 
-pub fn State.last_report(self, trip: Name) -> Stamp { @last_reports.get(trip)?.stamp else 0 }
+pub fn State.last_stamp(self, trip: Name) -> Stamp { @last_stamps.get(trip)?.stamp else 0 }
 
-pub fn State.note_report(edit self, run: Run) {
-  if @has_run(run) {
-    @last_reports.put(run.trip.name, LastReport { stamp: @stamp })
-  }
+pub fn State.set_last_stamp(edit self, run: Run, stamp: Stamp) {
+  if @has_run(run) { @last_stamps.put(run.trip.name, LastStamp { stamp }) }
 }
 
 // ## The signal map
@@ -359,16 +359,16 @@ pub fn State.learn(edit self, trip_serial: Int, samples: [Sample]) {
   }
 }
 
-pub fn State.learn_silence(edit self, trip_serial: Int, cells: [Size], last_heard: Stamp) {
+pub fn State.learn_silence(edit self, trip_serial: Int, silence: Silence) {
   claim every cell: Int {
     if @has_answers(cell) { (old self).has_answers(cell) }
   }
 
   claim every cell: Int { @is_current_or_unchanged(old self, cell) }
 
-  for cell in cells {
+  for cell in silence.cells {
     var history = @histories.get(cell) else History {}
-    history.record_silence(trip_serial, last_heard)
+    history.record_silence(trip_serial, silence.since)
     @put_history(cell, history)
   }
 }

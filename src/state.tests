@@ -101,6 +101,6 @@ test "a position that's saved after its trip has gone isn't taken for the next t
   if each(false, true) { state.add_trip(sample) }
   state.set_last_cell(run, "ann", 3)
   state.learn(run.serial, [Sample { cell: 2, tally: Tally { rounds: 1 } }])
-  state.note_report(run)
-  expect state.last_cell("T1", "ann") is none and state.last_report("T1") == 0
+  state.set_last_stamp(run, state.stamp)
+  expect state.last_cell("T1", "ann") is none and state.last_stamp("T1") == 0
 }
