@@ -7,15 +7,21 @@ import /share/units { Meters }
 import /share/wire { Heard, Report }
 import ./coverage { Sample, Tally, cell_length }
 
-data Round {
-  number: Int,
+// The last position that's known, and the last round that had begun by then.
+data Mark {
   position: Meters,
-  was_full_burst: Bool = false,
-  reports_since: Size = 0,  // those that have come since, with no position
+  round: u32,
+  unplaced: Size = 0,  // the rounds since then that got through, but gave the meter no position
 }
 
-// `last` is the latest round that had a position, and `tally` is for its cell.
-pub type Meter { last: Round? = none, tally: Tally = Tally {} }
+// The answer to a report that had a position. The next report says how much of it was heard.
+data Burst { round: u32, is_full: Bool = false }
+
+pub type Meter {
+  mark: Mark? = none,
+  burst: Burst? = none,     // none unless the latest report had a position
+  tally: Tally = Tally {},  // for the mark's cell
+}
 
 pub fn Meter.new() -> Meter { Meter {} }
 
@@ -30,15 +36,8 @@ pub fn Meter.from_outset(report: Report, uptime: Duration) -> Meter {
   rounds = Int(report.round) - outset.round - 1
   if rounds <= outset.answered or round_time * rounds > uptime { return Meter() }
 
-  // The outset's own round and those that were challenged count for nothing, like reports that have
-  // no position.
-  Meter {
-    last: Round {
-      number: Int(outset.round) - 1,
-      position: outset.position,
-      reports_since: Int(outset.answered) + 1,
-    },
-  }
+  // The rounds that were answered were only challenged.
+  Meter { mark: Mark { position: outset.position, round: outset.round, unplaced: outset.answered } }
 }
 
 // Returns a sample for each cell that the train has left since the last position.
@@ -58,15 +57,19 @@ pub fn Meter.observe(edit self, report: Report) -> List<Sample> {
   claim @last_position()
     == if report.position is none { (old self).last_position() } else { report.position }
 
-  previous = copy @last
-  @last = match (report.position, previous) {
-    (some(position), _) => Round { number: report.round, position }
-    (none, some(last)) => Round { ..last, reports_since: last.reports_since + 1 }
+  // Only the reply to this very report can count at the next one, and only if it had a position.
+  claim @burst == if report.position is none { none } else { Burst { round: report.round } }
+
+  previous = copy @mark
+  @mark = match (report.position, previous) {
+    (some(position), _) => Mark { position, round: report.round }
+    (none, some(last)) => Mark { ..last, unplaced: last.unplaced + 1 }
     (none, none) => none
   }
 
+  sent = replace(edit @burst, report.position.map(_ => Burst { round: report.round }))
   last = previous else return []
-  if last.reports_since == 0 { @count_round(last, report.heard) }
+  if sent is some(burst) { @count_round(burst, report.heard) }
 
   var samples = List<Sample>(), cell = last.position / cell_length
   position = report.position else {
@@ -75,7 +78,7 @@ pub fn Meter.observe(edit self, report: Report) -> List<Sample> {
   }
 
   // The lost rounds are spread evenly over the way between the two positions.
-  lost = Int(report.round) - last.number - 1 - last.reports_since
+  lost = Int(report.round) - last.round - 1 - last.unplaced
   traveled = position - last.position
   var placed = 0
   while cell != position / cell_length {
@@ -96,19 +99,19 @@ pub fn Meter.observe(edit self, report: Report) -> List<Sample> {
   samples
 }
 
-spec fn Meter.last_position(self) -> Meters? { @last?.position }
+spec fn Meter.last_position(self) -> Meters? { @mark?.position }
 
-spec fn Meter.cell(self) -> Int? { (try @last).position / cell_length }
+spec fn Meter.cell(self) -> Int? { (try @mark).position / cell_length }
 
 spec fn Meter.was_answered(self, heard: Heard) -> Bool {
-  @last?.reports_since == 0 and @last?.number == heard.round and heard.slots != 0
+  @burst?.round == heard.round and heard.slots != 0
 }
 
-fn Meter.count_round(edit self, round: Round, heard: Heard) {
+fn Meter.count_round(edit self, burst: Burst, heard: Heard) {
   @tally.rounds += 1
-  if heard.round != round.number or heard.slots == 0 { return }
+  if heard.round != burst.round or heard.slots == 0 { return }
   @tally.answered += 1
-  if round.was_full_burst {
+  if burst.is_full {
     @tally.bursts += 1
     @tally.blocks += heard.slots.count_ones()
   }
@@ -120,8 +123,8 @@ fn Meter.leave(edit self, cell: Size, edit samples: List<Sample>) {
 }
 
 // One small reply doesn't show how much the signal can carry, so each cell gets a full burst.
-pub fn Meter.needs_probe(self) -> Bool { @last?.reports_since == 0 and @tally.bursts == 0 }
+pub fn Meter.needs_probe(self) -> Bool { @burst is not none and @tally.bursts == 0 }
 
 pub fn Meter.note_sent(edit self, datagrams: Size) {
-  if edit @last is some(round) { round.was_full_burst = datagrams == burst_blocks }
+  if edit @burst is some(burst) { burst.is_full = datagrams == burst_blocks }
 }
