@@ -2,27 +2,13 @@
 // deleting `earlier` deletes every copy of its passengers' names.
 part of folder
 
-const earlier_receipts = "earlier/.receipts"
-
-// A page is kept beside its receipt once another key's page has taken its name in `earlier`.
-type Hidden = receipt | page
-
-fn hidden_file(owner: Str, label: Label, kind: Hidden) -> Text {
-  "{earlier_receipts}/{owner.trim()}.{label.trip}.{label.station}.{kind.name}"
-}
-
-// This file is there from before the first move of a change of keys until after the last.
-const change_marker = ".changing-keys"
-
-fn marker_file(folder: Path) -> Path { "{folder}/{change_marker}" }
-
 // ## Putting charts away
 
 fn begin_change(folder: io.Folder) {
   // The charts that are about to be put away mustn't replace any key's.
-  for name, receipt_files in receipts_of_visible_pages(folder) {
-    if is_chart(folder, name) and not is_same_file(folder, name, "earlier/{name}") {
-      hide_page(folder, "earlier/{name}", receipt_files)
+  for name, claimants in receipts_of_visible_pages(folder) {
+    if is_chart(folder, name) and not is_same_file(folder, name, in_earlier(name)) {
+      hide_page(folder, in_earlier(name), claimants)
     }
   }
 
@@ -31,13 +17,12 @@ fn begin_change(folder: io.Folder) {
 }
 
 // Returns the receipts in `earlier` that have no page beside them, by their page's name.
-fn receipts_of_visible_pages(folder: io.Folder) -> Map<Text, List<Text>> {
-  files = Set.of(files_in(folder, earlier_receipts))
-  var by_page = Map<Text, List<Text>>()
+fn receipts_of_visible_pages(folder: io.Folder) -> Map<Text, List<Hidden>> {
+  files = Set.of(hidden_files(folder))
+  var by_page = Map<Text, List<Hidden>>()
   for file in files {
-    [key, trip, station, "receipt"] = file.split('.').list() else continue
-    if not files.has("{key}.{trip}.{station}.page") {
-      by_page.get_or_insert("{trip}.{station}.txt", []).push(file)
+    if file.kind is :receipt and not files.has(Hidden { ..file, kind: :page }) {
+      by_page.get_or_insert(file.page_name(), []).push(file)
     }
   }
 
@@ -46,13 +31,12 @@ fn receipts_of_visible_pages(folder: io.Folder) -> Map<Text, List<Text>> {
 
 // Moves the page beside its receipt, if it's intact. Two keys' receipts may be for the very same
 // page, and then each gets a copy.
-fn hide_page(folder: io.Folder, page: Str, receipt_files: [Text]) {
+fn hide_page(folder: io.Folder, page: Str, claimants: [Hidden]) {
   var places = List<Text>()
-  for file in receipt_files {
-    owner = "{file.cut('.').0}\n"
-    receipt = decode_receipt(owner, folder.read("{earlier_receipts}/{file}")) else continue
+  for claimant in claimants {
+    receipt = decode_receipt(claimant.owner, folder.read(claimant.file())) else continue
     if is_page_of(folder, page, receipt.chart) {
-      places.push(hidden_file(owner, receipt.chart.label, :page))
+      places.push(hidden_file(claimant.owner, receipt.chart.label, :page))
     }
   }
 
@@ -64,7 +48,11 @@ fn hide_page(folder: io.Folder, page: Str, receipt_files: [Text]) {
 // Clears the folder for another key.
 fn put_charts_away(folder: io.Folder) {
   charts = folder.list_names().filter(name => is_chart(folder, name))
-  former = folder.read(owner_record).utf8_lossy() catch io.Error { reason: :missing, .. } { "" }
+  former = Fingerprint.from_record(
+    folder.read(owner_record)
+  ) catch io.Error { reason: :missing, .. } {
+    nobody
+  }
 
   // The receipts go first, so a page that has moved is never without one.
   if not charts.is_empty() {
@@ -81,7 +69,7 @@ fn put_charts_away(folder: io.Folder) {
 
   folder.remove_tree(receipts)
   for name in charts {
-    folder.rename(name, "earlier/{name}", durable: false)
+    folder.rename(name, in_earlier(name), durable: false)
     folder.remove(name, durable: false)  // A rename does nothing if both names link to one file.
   }
 
@@ -91,7 +79,7 @@ fn put_charts_away(folder: io.Folder) {
 }
 
 // Moves the receipts whose pages are intact.
-fn put_receipts_away(folder: io.Folder, owner: Str) {
+fn put_receipts_away(folder: io.Folder, owner: Fingerprint) {
   for name in files_in(folder, receipts) {
     file = "{receipts}/{name}"
     receipt = decode_receipt(owner, folder.read(file)) else continue
@@ -104,7 +92,7 @@ fn put_receipts_away(folder: io.Folder, owner: Str) {
 // ## Bringing charts back
 
 // The folder has to be this key's by now.
-fn finish_change(folder: io.Folder, owner: Str) {
+fn finish_change(folder: io.Folder, owner: Fingerprint) {
   // Only this key's receipts are used.
   claim before receipts_in_earlier(_, key) { key == owner }
   claim before bring_back(_, _, receipt) {
@@ -127,16 +115,19 @@ fn finish_change(folder: io.Folder, owner: Str) {
 }
 
 // The receipts that are left are for pages that were altered or deleted.
-fn remove_leftovers(folder: io.Folder, owner: Str) {
+fn remove_leftovers(folder: io.Folder, owner: Fingerprint) {
   // The start that moved the others may have been killed before its syncs.
   folder.sync(receipts)
   folder.sync(earlier_receipts) catch io.Error { reason: :not_folder | :link, .. } {}
 
-  for file in files_of(folder, owner) { folder.remove(file) }
+  for name in files_in(folder, earlier_receipts) {
+    if is_named_for(name, owner) { folder.remove("{earlier_receipts}/{name}") }
+  }
+
   folder.remove(change_marker)
 }
 
-fn bring_back(folder: io.Folder, owner: Str, receipt: Receipt) {
+fn bring_back(folder: io.Folder, owner: Fingerprint, receipt: Receipt) {
   // A page moves only if it's exactly the receipt's, under its own name, and replaces nothing.
   claim before io.Folder.rename_new(_, from, to, _, _) {
     to == page_name(receipt.chart.label) and was_just_found(from, receipt.chart)
@@ -170,7 +161,7 @@ fn bring_back(folder: io.Folder, owner: Str, receipt: Receipt) {
   label = receipt.chart.label
   name = page_name(label)
   hidden = hidden_file(owner, label, :page)
-  source = if is_page_of(folder, hidden, receipt.chart) { hidden } else { "earlier/{name}" }
+  source = if is_page_of(folder, hidden, receipt.chart) { hidden } else { in_earlier(name) }
   if not is_chart(folder, name) {
     if not is_page_of(folder, source, receipt.chart) { return }
     folder.rename_new(source, name, durable: false)
@@ -193,7 +184,7 @@ spec fn was_just_found(file: Str, chart: Chart) -> Bool {
 
 // ## Looking at the files
 
-fn receipts_in_earlier(folder: io.Folder, owner: Str) -> List<Receipt> {
+fn receipts_in_earlier(folder: io.Folder, owner: Fingerprint) -> List<Receipt> {
   claim if succeeds {
     every receipt in result {
       any io.Folder.read(_, _, _) returned saved {
@@ -204,16 +195,13 @@ fn receipts_in_earlier(folder: io.Folder, owner: Str) -> List<Receipt> {
     }
   }
 
-  files_of(folder, owner)
-    .filter(file => file.ends_with(".receipt"))
-    .filter_map(file => decode_receipt(owner, folder.read(file)))
+  hidden_files(folder)
+    .filter(hidden => hidden.owner == owner and hidden.kind is :receipt)
+    .filter_map(hidden => decode_receipt(owner, folder.read(hidden.file())))
 }
 
-// Returns the paths of one key's hidden files in `earlier`.
-fn files_of(folder: io.Folder, owner: Str) -> List<Text> {
-  files_in(folder, earlier_receipts)
-    .filter(name => name.starts_with("{owner.trim()}."))
-    .map(name => "{earlier_receipts}/{name}")
+fn hidden_files(folder: io.Folder) -> List<Hidden> {
+  files_in(folder, earlier_receipts).filter_map(name => Hidden.from_name(name))
 }
 
 fn is_same_file(folder: io.Folder, first: Str, second: Str) -> Bool {

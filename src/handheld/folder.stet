@@ -9,17 +9,15 @@ import /share/chart { Chart, Edition, Label }
 import /share/units { Name }
 import /share/wire { Credential }
 
-part earlier
+part layout, earlier
 
 // Only `open` makes one, so no chart can be saved beside another key's.
-pub type Folder { path: Path, owner: Text }
+pub type Folder { path: Path, owner: Fingerprint }
 
 // A page doesn't have all that a report or a correction needs, so each has a receipt that does.
 data Receipt { stop: u8, chart: Chart }
 Receipt is Bytes { is_saved = true }
 
-const owner_record = ".key-fingerprint"
-const receipts = ".receipts"  // the hidden subfolder that the receipts are in
 const checksum_size = 32
 
 pub data Taken {}
@@ -54,7 +52,10 @@ pub fn open(path: Path, key: Credential) -> Folder {
   }
 
   claim before io.Folder.open_to_edit(opened) { opened == path }
-  claim before io.save(file, owner) { file == owner_file(path) and owner == fingerprint(key) }
+  claim before io.save(file, record) {
+    file == owner_file(path) and record == fingerprint(key).record()
+  }
+
   claim if succeeds { belongs_to returned true or io.save returned _ }
   claim if succeeds { result.path == path and result.owner == fingerprint(key) }
   claim never uses files except [
@@ -76,7 +77,7 @@ pub fn open(path: Path, key: Credential) -> Folder {
     folder = io.Folder.open_to_edit(path)
     begin_change(folder)
     put_charts_away(folder)
-    io.save(owner_file(path), owner)
+    io.save(owner_file(path), owner.record())
   }
 
   // This may also be a change to another key that was cut short, with some of these charts away.
@@ -150,18 +151,10 @@ pub fn Folder.save(self, stop: u8, ready: Chart) -> ignorable Bool {
   true
 }
 
-fn page_name(label: Label) -> Text { "{label.trip}.{label.station}.txt" }
-fn page_file(folder: Path, label: Label) -> Path { "{folder}/{page_name(label)}" }
-
-// This tells keys apart, and doesn't give away their secrets.
-fn fingerprint(key: Credential) -> Text { codec.hex(sha256.sha256(key.id + key.secret)) + "\n" }
-
-fn owner_file(folder: Path) -> Path { "{folder}/{owner_record}" }
-
-fn belongs_to(folder: Path, owner: Str) -> Bool {
+fn belongs_to(folder: Path, owner: Fingerprint) -> Bool {
   claim if succeeds {
     result == any io.read(file, _) returned recorded {
-      file == owner_file(folder) and recorded == owner.bytes
+      file == owner_file(folder) and recorded == owner.record().bytes
     }
   }
 
@@ -174,7 +167,7 @@ fn belongs_to(folder: Path, owner: Str) -> Bool {
   claim never uses files except [files.read]
 
   recorded = io.read(owner_file(folder)) catch io.Error { reason: :missing, .. } { return false }
-  recorded == owner.bytes
+  recorded == owner.record().bytes
 }
 
 // A conductor's own file may be named like a chart, so its heading has to agree with its name.
@@ -252,7 +245,7 @@ fn Folder.has_higher_edition(self, stop: u8, edition: Edition) -> Bool {
 
   folder = io.Folder.open_to_read(@path)
   for name in files_in(folder, receipts) {
-    number = name.strip_prefix("{stop}.")?.to_int() else continue
+    number = edition_in(name, stop) else continue
     if number <= edition { continue }
     receipt = decode_receipt(@owner, folder.read("{receipts}/{name}")) else continue
     if is_page_of(folder, page_name(receipt.chart.label), receipt.chart) { return true }
@@ -262,7 +255,7 @@ fn Folder.has_higher_edition(self, stop: u8, edition: Edition) -> Bool {
 }
 
 // Returns none if the receipt is damaged or another key's.
-fn decode_receipt(owner: Str, saved: [u8]) -> Receipt? {
+fn decode_receipt(owner: Fingerprint, saved: [u8]) -> Receipt? {
   if saved.size < checksum_size { return none }
   contents = saved[checksum_size..]
   if saved[..checksum_size] != checksum(owner, contents) { return none }
@@ -289,9 +282,7 @@ fn Folder.remove_other_receipts(self, kept: Receipt) {
   }
 }
 
-fn Receipt.name(self) -> Text { "{@stop}.{@chart.label.edition}" }
-
 // With the key's fingerprint in it, no other key's receipt passes.
-fn checksum(owner: Str, contents: [u8]) -> List<u8> {
-  copy sha256.sha256(concat([owner, contents]))[..]
+fn checksum(owner: Fingerprint, contents: [u8]) -> List<u8> {
+  copy sha256.sha256(concat([owner.record(), contents]))[..]
 }

@@ -23,6 +23,20 @@ test "any chart that can be saved is kept for its own key, and moved for another
   expect io.read_text("charts/earlier/{name_of(chart)}") == chart.page()
 }
 
+// Folders that older handhelds wrote have these names, and this record.
+test "a chart's files are named as they always were, in view, put away and hidden" {
+  hex = codec.hex(sha256.sha256(List.filled(40, u8(1))))
+  open("charts", key_of(1)).save(1, monday)
+  expect io.read_text("charts/.key-fingerprint") == "{hex}\n"
+  receipt = io.read("charts/.receipts/1.1")
+  expect receipt[..32] == sha256.sha256(concat(["{hex}\n", receipt[32..]]))[..]
+
+  open("charts", key_of(2)).save(1, tuesday)
+  expect io.list_names("charts/earlier/.receipts") == ["{hex}.T1.BIRCH.receipt"]
+  _ = open("charts", key_of(3))
+  expect io.read_text("charts/earlier/.receipts/{hex}.T1.BIRCH.page") == monday.page()
+}
+
 const monday = chart_of(1, :final, [(7, "Monday Passenger")])
 
 test "a chart that's already linked into earlier is still moved" {
