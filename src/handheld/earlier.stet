@@ -34,10 +34,8 @@ fn receipts_of_visible_pages(folder: io.Folder) -> Map<Text, List<Hidden>> {
 fn hide_page(folder: io.Folder, page: Str, claimants: [Hidden]) {
   var places = List<Text>()
   for claimant in claimants {
-    receipt = decode_receipt(claimant.owner, folder.read(claimant.file())) else continue
-    if is_page_of(folder, page, receipt.chart) {
-      places.push(hidden_file(claimant.owner, receipt.chart.label, :page))
-    }
+    receipt = intact_receipt(folder, claimant.owner, claimant.file(), page) else continue
+    places.push(hidden_file(claimant.owner, receipt.chart.label, :page))
   }
 
   last = places.pop() else return
@@ -82,10 +80,8 @@ fn put_charts_away(folder: io.Folder) {
 fn put_receipts_away(folder: io.Folder, owner: Fingerprint) {
   for name in files_in(folder, receipts) {
     file = "{receipts}/{name}"
-    receipt = decode_receipt(owner, folder.read(file)) else continue
-    label = receipt.chart.label
-    if not is_page_of(folder, page_name(label), receipt.chart) { continue }
-    folder.rename(file, hidden_file(owner, label, :receipt), durable: false)
+    receipt = intact_receipt(folder, owner, file) else continue
+    folder.rename(file, hidden_file(owner, receipt.chart.label, :receipt), durable: false)
   }
 }
 
@@ -186,18 +182,12 @@ spec fn was_just_found(file: Str, chart: Chart) -> Bool {
 
 fn receipts_in_earlier(folder: io.Folder, owner: Fingerprint) -> List<Receipt> {
   claim if succeeds {
-    every receipt in result {
-      any io.Folder.read(_, _, _) returned saved {
-        saved.size >= checksum_size
-          and saved[..checksum_size] == checksum(owner, saved[checksum_size..])
-          and identical(bytes.try_decode<Receipt>(saved[checksum_size..]), some(receipt))
-      }
-    }
+    every receipt in result { was_read_for(owner, receipt) }
   }
 
   hidden_files(folder)
     .filter(hidden => hidden.owner == owner and hidden.kind is :receipt)
-    .filter_map(hidden => decode_receipt(owner, folder.read(hidden.file())))
+    .filter_map(hidden => read_receipt(folder, owner, hidden.file()))
 }
 
 fn hidden_files(folder: io.Folder) -> List<Hidden> {
@@ -206,17 +196,6 @@ fn hidden_files(folder: io.Folder) -> List<Hidden> {
 
 fn is_same_file(folder: io.Folder, first: Str, second: Str) -> Bool {
   folder.stat(first) is some(one) and folder.stat(second) is some(other) and one.is_same_file(other)
-}
-
-// A file that can't be read is a failure, since it may be intact.
-fn is_page_of(folder: io.Folder, file: Str, chart: Chart) -> Bool {
-  claim if succeeds {
-    result == any io.Folder.read(_, name, _) returned page {
-      name == file and page == chart.page().bytes
-    }
-  }
-
-  folder.stat(file)?.kind is some(:file) and folder.read(file) == chart.page().bytes
 }
 
 // Returns the names of the files in a subfolder. There are none unless it's really a folder.

@@ -9,16 +9,10 @@ import /share/chart { Chart, Edition, Label }
 import /share/units { Name }
 import /share/wire { Credential }
 
-part layout, earlier
+part layout, receipt, earlier
 
 // Only `open` makes one, so no chart can be saved beside another key's.
 pub type Folder { path: Path, owner: Fingerprint }
-
-// A page doesn't have all that a report or a correction needs, so each has a receipt that does.
-data Receipt { stop: u8, chart: Chart }
-Receipt is Bytes { is_saved = true }
-
-const checksum_size = 32
 
 pub data Taken {}
 
@@ -183,19 +177,19 @@ fn is_chart(folder: io.Folder, name: Str) -> Bool {
   })
 }
 
-// ## Receipts
+// ## The charts that it has
 
 // Returns the chart for each stop whose page is still as this key saved it.
 pub fn Folder.saved_charts(self) -> Map<u8, Chart> {
   claim if succeeds {
     every stop, chart in result {
-      any Folder.intact_receipt(_, _, _) returned found {
+      any Folder.receipt_to_resume(_, _, _) returned found {
         found is some(receipt) and receipt.stop == stop and identical(receipt.chart, chart)
       }
     }
   }
 
-  claim before Folder.intact_receipt(checker, _, _) {
+  claim before Folder.receipt_to_resume(checker, _, _) {
     identical(checker, self) and io.lock returned _
   }
 
@@ -207,7 +201,7 @@ pub fn Folder.saved_charts(self) -> Map<u8, Chart> {
   var charts = Map<u8, Chart>()
   names = folder.list_names(receipts) catch io.Error { reason: :missing, .. } { return charts }
   for name in names {
-    found = @intact_receipt(folder, name) catch e {
+    found = @receipt_to_resume(folder, name) catch e {
       if e.reason is not :missing { Log.line("a saved chart counts as missing: {e}") }
       continue
     }
@@ -218,27 +212,6 @@ pub fn Folder.saved_charts(self) -> Map<u8, Chart> {
   charts
 }
 
-// Returns none if the receipt is damaged or another key's, or if the page isn't its chart's.
-fn Folder.intact_receipt(self, folder: io.Folder, name: Str) -> Receipt? {
-  claim if succeeds and result is some(receipt) {
-    last io.Folder.read(_, file, _) returned page
-      and file == page_name(receipt.chart.label)
-      and page == receipt.chart.page().bytes
-  }
-
-  claim if succeeds and result is some(receipt) {
-    any io.Folder.read(_, _, _) returned saved {
-      saved.size >= checksum_size
-        and saved[..checksum_size] == checksum(@owner, saved[checksum_size..])
-        and identical(bytes.try_decode<Receipt>(saved[checksum_size..]), some(receipt))
-    }
-  }
-
-  receipt = try decode_receipt(@owner, folder.read("{receipts}/{name}"))
-  page = folder.read(page_name(receipt.chart.label))
-  if page == receipt.chart.page().bytes { receipt } else { none }
-}
-
 // Whether the stop's page is intact, and of a higher edition than that.
 fn Folder.has_higher_edition(self, stop: u8, edition: Edition) -> Bool {
   claim never uses files except [files.read]
@@ -247,42 +220,8 @@ fn Folder.has_higher_edition(self, stop: u8, edition: Edition) -> Bool {
   for name in files_in(folder, receipts) {
     number = edition_in(name, stop) else continue
     if number <= edition { continue }
-    receipt = decode_receipt(@owner, folder.read("{receipts}/{name}")) else continue
-    if is_page_of(folder, page_name(receipt.chart.label), receipt.chart) { return true }
+    if intact_receipt(folder, @owner, "{receipts}/{name}") is not none { return true }
   }
 
   false
-}
-
-// Returns none if the receipt is damaged or another key's.
-fn decode_receipt(owner: Fingerprint, saved: [u8]) -> Receipt? {
-  if saved.size < checksum_size { return none }
-  contents = saved[checksum_size..]
-  if saved[..checksum_size] != checksum(owner, contents) { return none }
-  bytes.try_decode<Receipt>(contents)
-}
-
-fn Folder.add_receipt(self, receipt: Receipt) {
-  claim before io.Folder.open_to_edit(opened) { opened == @path }
-  claim never uses files except [io.Folder.open_to_edit, io.Folder.make_folders, io.Folder.save]
-
-  folder = io.Folder.open_to_edit(@path)
-  contents = bytes.encode(receipt)
-  folder.make_folders(receipts)
-  folder.save("{receipts}/{receipt.name()}", checksum(@owner, contents) + contents)
-}
-
-// Removes those of the same stop's other editions.
-fn Folder.remove_other_receipts(self, kept: Receipt) {
-  folder = io.Folder.open_to_edit(@path).subfolder(receipts)
-  for name in folder.list_names() {
-    if name.starts_with("{kept.stop}.") and name != kept.name() {
-      folder.remove(name, durable: false)
-    }
-  }
-}
-
-// With the key's fingerprint in it, no other key's receipt passes.
-fn checksum(owner: Fingerprint, contents: [u8]) -> List<u8> {
-  copy sha256.sha256(concat([owner.record(), contents]))[..]
 }

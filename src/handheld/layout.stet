@@ -45,10 +45,10 @@ fn page_file(folder: Path, label: Label) -> Path { "{folder}/{page_name(label)}"
 
 fn Receipt.name(self) -> Text { "{@stop}.{@chart.label.edition}" }
 
+fn is_receipt_of(name: Str, stop: u8) -> Bool { name.starts_with("{stop}.") }
+
 // Returns none unless that's the name of one of the stop's receipts.
-fn edition_in(receipt_name: Str, stop: u8) -> Int? {
-  receipt_name.strip_prefix("{stop}.")?.to_int()
-}
+fn edition_in(name: Str, stop: u8) -> Int? { name.strip_prefix("{stop}.")?.to_int() }
 
 // ## In `earlier`
 
