@@ -1,23 +1,35 @@
 // The subfolder `earlier`, where the other keys' charts are. A page's receipt is kept there too, so
 // deleting `earlier` deletes every copy of its passengers' names.
+//
+// `open` changes the folder's key in these steps, and holds its lock throughout:
+//
+// 1. `make_room` hides each page in `earlier` whose name is about to be taken.
+// 2. `begin_change` writes the marker.
+// 3. `put_charts_away` moves the old key's receipts into `earlier`, and then its pages.
+// 4. The new key is recorded, and from then on the folder is its own.
+// 5. `finish_change` brings back each of the new key's pages, followed by its receipt. It then
+//    removes that key's leftovers in `earlier`, and last of all the marker.
+//
+// A start may be cut short anywhere. The next one begins again at step 1 if its key isn't the
+// recorded one. If it is, and the marker is there, it does step 5, as does a save. That also undoes
+// as much of step 3 as was done.
 part of folder
 
-// ## Putting charts away
+// ## Making room
 
-fn begin_change(folder: io.Folder) {
-  // The charts that are about to be put away mustn't replace any key's.
-  for name, claimants in receipts_of_visible_pages(folder) {
+// This needs no marker, since it takes nothing out of view, and a page comes back from either place
+// in `earlier`. It goes before the marker so that, if `earlier` can't be read, the present key's
+// next start doesn't have to read it too.
+fn make_room(folder: io.Folder) {
+  for name, claimants in receipts_of_unhidden_pages(folder) {
     if is_chart(folder, name) and not is_same_file(folder, name, in_earlier(name)) {
       hide_page(folder, in_earlier(name), claimants)
     }
   }
-
-  // This comes last, so an `earlier` that can't be read doesn't stop the present key as well.
-  folder.save(change_marker, "")
 }
 
 // Returns the receipts in `earlier` that have no page beside them, by their page's name.
-fn receipts_of_visible_pages(folder: io.Folder) -> Map<Text, List<Hidden>> {
+fn receipts_of_unhidden_pages(folder: io.Folder) -> Map<Text, List<Hidden>> {
   files = Set.of(hidden_files(folder))
   var by_page = Map<Text, List<Hidden>>()
   for file in files {
@@ -43,14 +55,16 @@ fn hide_page(folder: io.Folder, page: Str, claimants: [Hidden]) {
   folder.rename(page, last, durable: false)
 }
 
+// ## Putting charts away
+
+// The marker is there from before anything leaves view until the owner's charts are all back.
+fn begin_change(folder: io.Folder) { folder.save(change_marker, "") }
+
 // Clears the folder for another key.
 fn put_charts_away(folder: io.Folder) {
   charts = folder.list_names().filter(name => is_chart(folder, name))
-  former = Fingerprint.from_record(
-    folder.read(owner_record)
-  ) catch io.Error { reason: :missing, .. } {
-    nobody
-  }
+  record = folder.read(owner_record) catch io.Error { reason: :missing, .. } { [] }
+  former = Fingerprint.from_record(record)
 
   // The receipts go first, so a page that has moved is never without one.
   if not charts.is_empty() {

@@ -1,5 +1,8 @@
 // The conductor's folder of charts, which serves one key at a time. A trip's name is used again, so
 // a page can't say which day it's for. A hidden file says which key fetched the folder's pages.
+//
+// layout.stet says where a page and its receipt can be, and earlier.stet gives the steps of a
+// change of keys.
 import bytes { Bytes }
 import codec
 import file_trees
@@ -29,9 +32,12 @@ pub fn open(path: Path, key: Credential) -> Folder {
   claim before put_charts_away(_) { last belongs_to returned false }
   claim before io.save(_, _) { put_charts_away returned _ }
 
+  // Nothing leaves view until `earlier` has room for it, and the marker has been written.
+  claim before begin_change(_) { make_room returned _ }
+  claim before put_charts_away(_) { begin_change returned _ }
+
   // Charts come back only for this key, and only once the folder is its own. No start succeeds
   // while a change of keys is unfinished.
-  claim before put_charts_away(_) { begin_change returned _ }
   claim before finish_change(_, owner) {
     owner == fingerprint(key) and (belongs_to returned true or io.save returned _)
   }
@@ -57,6 +63,7 @@ pub fn open(path: Path, key: Credential) -> Folder {
     io.lock,
     belongs_to,
     io.Folder.open_to_edit,
+    make_room,
     begin_change,
     put_charts_away,
     io.save,
@@ -69,6 +76,7 @@ pub fn open(path: Path, key: Credential) -> Folder {
   owner = fingerprint(key)
   if not belongs_to(path, owner) {
     folder = io.Folder.open_to_edit(path)
+    make_room(folder)
     begin_change(folder)
     put_charts_away(folder)
     io.save(owner_file(path), owner.record())
