@@ -2,38 +2,13 @@
 import /share/chart { Chart, Label, Passenger, Seat, Status }
 import /share/samples { chart_filling, chart_of, crowded_chart }
 import /share/units { Kilometers, Meters, Name }
-import /share/wire { Content, Credential, Reply }
-import ./coverage { Sample, Tally }
+import /share/wire { Content, Reply }
 import ./handheld/inbox { Inbox }
 import ./meter { Meter }
-import ./trip { Conductor, Stop, Trip }
+import ./railway { ann, anns_handheld, give_signal, minute, sample_line, stop_at }
+import ./trip { Stop, Trip }
 
-const ann = Handheld {
-  trip: "T1",
-  conductor: Conductor { name: "ann", coaches: ["A"] },
-  credential: Credential { id: List.filled(8, 0), secret: List.filled(32, 0) },
-}
-
-fn minute(n: Int) -> Moment { Moment.epoch() + 1m * n }
 fn due(n: Int) -> Status { :provisional(minute(n)) }
-
-fn stop_at(station: Name, km: Int) -> Stop {
-  Stop { station, km: Kilometers.units(km * 1_000), arrives: minute(km), departs: none }
-}
-
-// The train does a kilometer a minute. An earlier trip had signal for the first `signal_km`.
-fn railway(signal_km: Size) -> State {
-  var state = State.new()
-  state.add_trip(Trip {
-    name: "T1",
-    stops: [stop_at("ASH", 0), stop_at("BIRCH", 20), stop_at("CEDAR", 30)],
-    conductors: [ann.conductor, Conductor { name: "bo", coaches: ["B"] }],
-  })
-
-  tally = Tally { rounds: 15, answered: 15, bursts: 1, blocks: 8 }
-  state.learn(0, List.filled_by(signal_km * 2, cell => Sample { cell, tally }))
-  state
-}
 
 // No transfer is interrupted here, so each report names all that have begun.
 fn begun_in(report: Report) -> Unfinished {
@@ -43,11 +18,11 @@ fn begun_in(report: Report) -> Unfinished {
 }
 
 fn blocks_for(state: State, report: Report, now: Moment) -> List<Block> {
-  next_blocks(state, ann, report, begun_in(report), now)
+  next_blocks(state, anns_handheld, report, begun_in(report), now)
 }
 
 fn standings_for(state: State, report: Report, now: Moment) -> List<Standing> {
-  standings(state, ann, report, begun_in(report), now)
+  standings(state, anns_handheld, report, begun_in(report), now)
 }
 
 // Plays one round at that kilometer and minute. Returns the charts that it made ready.
@@ -67,7 +42,7 @@ fn relabeled(whole: Chart, edition: Edition, status: Status, station: Name = "BI
 }
 
 test "it waits for a final chart that's due while there's signal, and then sends only that" {
-  var state = railway(signal_km: 10), inbox = Inbox(1)
+  var state = sample_line(signal_km: 10), inbox = Inbox(1)
   state.publish(crowded_chart(1, due(5), 10))
   expect exchange(state, edit inbox, 1).is_empty()
   state.publish(crowded_chart(2, :final, 10))
@@ -75,33 +50,33 @@ test "it waits for a final chart that's due while there's signal, and then sends
 }
 
 test "it sends the provisional chart at once if the final is due in a dead or unknown stretch" {
-  var state = railway(signal_km: each(0, 10)), inbox = Inbox(1)
+  var state = sample_line(signal_km: each(0, 10)), inbox = Inbox(1)
   state.publish(crowded_chart(1, due(12), 10))
   expect exchange(state, edit inbox, 1) == [crowded_chart(1, due(12), 10)]
 }
 
 test "it stops waiting for an overdue final chart before the signal ends" {
-  var state = railway(signal_km: 10), inbox = Inbox(1)
+  var state = sample_line(signal_km: 10), inbox = Inbox(1)
   state.publish(crowded_chart(1, due(5), 10))
   expect exchange(state, edit inbox, 8).is_empty()
   expect exchange(state, edit inbox, 9).size == 1
 }
 
 test "it doesn't wait when it doesn't know where the train is" {
-  var state = railway(signal_km: 30), inbox = Inbox(1)
+  var state = sample_line(signal_km: 30), inbox = Inbox(1)
   state.publish(crowded_chart(1, due(5), 10))
   expect standings_for(state, inbox.report(none), minute(1))
     == [:unpublished, :sending, :unpublished]
 }
 
 test "a chart is still sent after its station" {
-  var state = railway(signal_km: 30), inbox = Inbox(1)
+  var state = sample_line(signal_km: 30), inbox = Inbox(1)
   state.publish(crowded_chart(1, due(25), 10))
   expect exchange(state, edit inbox, 21).size == 1
 }
 
 test "a small change to a large chart takes one block, unless its base has been dropped" {
-  var state = railway(signal_km: 0), inbox = Inbox(1)
+  var state = sample_line(signal_km: 0), inbox = Inbox(1)
   first = crowded_chart(1, due(12), 80)
   state.publish(first)
   expect exchange(state, edit inbox, 1) == [first]
@@ -114,7 +89,7 @@ test "a small change to a large chart takes one block, unless its base has been 
 }
 
 test "a transfer finishes even though a new edition comes out in every round" {
-  var state = railway(signal_km: 0), inbox = Inbox(1), charts = List<Chart>()
+  var state = sample_line(signal_km: 0), inbox = Inbox(1), charts = List<Chart>()
   for number in 1..=4 {
     state.publish(crowded_chart(Edition(number), due(12), 300))
     charts.append(exchange(state, edit inbox, 1))
@@ -124,7 +99,7 @@ test "a transfer finishes even though a new edition comes out in every round" {
 }
 
 test "a correction that has begun gives way to a whole chart once its base is dropped" {
-  var state = railway(signal_km: 0), inbox = Inbox(1)
+  var state = sample_line(signal_km: 0), inbox = Inbox(1)
   state.publish(crowded_chart(1, due(12), 0))
   _ = exchange(state, edit inbox, 1)
   state.publish(crowded_chart(2, due(12), 200))
@@ -136,7 +111,7 @@ test "a correction that has begun gives way to a whole chart once its base is dr
 }
 
 test "on an unknown line, a later station's missing chart goes before a correction" {
-  var state = railway(signal_km: 0), inbox = Inbox(1)
+  var state = sample_line(signal_km: 0), inbox = Inbox(1)
   first = crowded_chart(1, due(12), 10)
   state.publish(first)
   _ = exchange(state, edit inbox, 1)
@@ -147,7 +122,7 @@ test "on an unknown line, a later station's missing chart goes before a correcti
 }
 
 test "another coach's passengers are in neither a chart nor its correction" {
-  var state = railway(signal_km: 0), inbox = Inbox(1)
+  var state = sample_line(signal_km: 0), inbox = Inbox(1)
   for number in 1..=2 {
     own = crowded_chart(Edition(number), due(12), 3)
     var whole = copy own
@@ -166,15 +141,10 @@ test "a train that's up to 1 km past its platform still has time to wait for the
       Stop { ..stop_at("ASH", origin), arrives: minute(0), departs: minute(20) },
       Stop { ..stop_at("BIRCH", 20 - origin), arrives: minute(40) },
     ],
-    conductors: [ann.conductor],
+    conductors: [ann],
   })
 
-  tally = Tally { rounds: 15, answered: 15, bursts: 1, blocks: 8 }
-  state.learn(0, List.filled_by(12, i => Sample {
-    cell: if origin == 0 { i } else { 39 - i },
-    tally,
-  }))
-
+  give_signal(edit state, List.filled_by(12, i => if origin == 0 { i } else { 39 - i }))
   state.publish(crowded_chart(1, due(15), 150))
 
   past = each(0, 1, 200, 1_000, 1_001)
@@ -208,7 +178,7 @@ fn Bookings.chart(self, label: Label, has_others: Bool) -> Chart {
 
 // Publishes an edition at each kilometer up to the dead zone. Returns what Ann is sent there.
 fn bursts_for_ann(editions: [Bookings], has_others: Bool) -> List<List<Block>> {
-  var state = railway(signal_km: 10), inbox = Inbox(1), bursts = List<List<Block>>()
+  var state = sample_line(signal_km: 10), inbox = Inbox(1), bursts = List<List<Block>>()
   for i, bookings in editions {
     km = 7 + i
     label = Label { trip: "T1", station: "BIRCH", edition: Edition(i + 1), status: due(5) }
@@ -241,7 +211,7 @@ test "a correction goes first only if a later station's missing chart can spare 
   (bursts, position, signal_km, first): (Size, Meters?, Size, Int) =
     each((6, 5_000, 6, 1), (7, 5_000, 6, 2), (6, none, 6, 2), (6, 5_000, 0, 2))
 
-  var state = railway(signal_km), inbox = Inbox(1)
+  var state = sample_line(signal_km), inbox = Inbox(1)
   outdate(edit state, edit inbox, "BIRCH")
   state.publish(chart_filling(bursts, 1, :final, "CEDAR"))
   served = serve_all(state, edit inbox, position, minute(5))
@@ -249,7 +219,7 @@ test "a correction goes first only if a later station's missing chart can spare 
 }
 
 test "a long correction gives way as soon as the missing chart has nothing left to spare" {
-  var state = railway(signal_km: 6), inbox = Inbox(1), served = List<Int>()
+  var state = sample_line(signal_km: 6), inbox = Inbox(1), served = List<Int>()
   state.publish(crowded_chart(1, due(12), 0))
   _ = exchange(state, edit inbox, 1)
   state.publish(chart_filling(5, 2, :final, "BIRCH"))
@@ -263,16 +233,15 @@ test "a long correction gives way as soon as the missing chart has nothing left 
 }
 
 test "a missing chart goes before a later station's correction, however much room there is" {
-  var state = railway(signal_km: 30), inbox = Inbox(1)
+  var state = sample_line(signal_km: 30), inbox = Inbox(1)
   outdate(edit state, edit inbox, "CEDAR")
   state.publish(crowded_chart(1, :final, 10))
   expect serve_all(state, edit inbox, 1_000, minute(1)) == [1, 2]
 }
 
 test "a correction isn't held back by a chart that's awaited, even with no burst to spare" {
-  var state = railway(signal_km: 0), inbox = Inbox(1)
-  tally = Tally { rounds: 15, answered: 15, bursts: 1, blocks: 8 }
-  state.learn(0, List.filled_by(3, i => Sample { cell: 50 + i, tally }))
+  var state = sample_line(signal_km: 0), inbox = Inbox(1)
+  give_signal(edit state, [50, 51, 52])
   outdate(edit state, edit inbox, "BIRCH")
   state.publish(chart_filling(7, 1, due(15), "CEDAR"))
   expect standings_for(state, inbox.report(5_000), minute(5))[2] is :waiting
@@ -282,10 +251,8 @@ test "a correction isn't held back by a chart that's awaited, even with no burst
 test "the next station's correction goes before far stations' charts that have signal to come" {
   var state = State.new(), inbox = Inbox(1)
   stops = List.filled_by(25, i => stop_at("S{i}", i * 20))
-  state.add_trip(Trip { name: "T1", stops, conductors: [ann.conductor] })
-  tally = Tally { rounds: 15, answered: 15, bursts: 1, blocks: 8 }
-  samples = List.filled_by(120, cell => Sample { cell, tally })
-  state.learn(0, samples.filter(it => not 12 <= it.cell < 40))
+  state.add_trip(Trip { name: "T1", stops, conductors: [ann] })
+  give_signal(edit state, List.filled_by(120, cell => cell).filter(cell => not 12 <= cell < 40))
 
   state.publish(relabeled(crowded_chart(1, due(10), 150), 1, due(10), "S1"))
   _ = serve_all(state, edit inbox, none, minute(0))
@@ -336,25 +303,24 @@ fn Midway.first_ahead(self) -> Int {
   @nearest + if @offset.has_left { 1 } else { 0 }
 }
 
-fn Midway.railway(self) -> State {
+fn Midway.line(self) -> State {
   var state = State.new()
   stops = List.filled_by(@charts.size, i => Stop {
     ..stop_at("S{i}", i * 10),
     km: Kilometers.units(@place(i * 10_000)),
   })
 
-  state.add_trip(Trip { name: "T1", stops, conductors: [ann.conductor] })
+  state.add_trip(Trip { name: "T1", stops, conductors: [ann] })
 
-  tally = Tally { rounds: 15, answered: 15, bursts: 1, blocks: 8 }
   cell = @position() / 500 - if @runs_down { @signal - 2 } else { 1 }
-  state.learn(0, List.filled_by(@signal, i => Sample { cell: cell + i, tally }))
+  give_signal(edit state, List.filled_by(@signal, i => cell + i))
   state
 }
 
 // Publishes the charts from stop `first` on. Returns the stop that each burst is then for, until
 // there's nothing more to send.
 fn Midway.stops_served(self, first: Int) -> List<Int> {
-  var state = @railway(), inbox = Inbox(1)
+  var state = @line(), inbox = Inbox(1)
   now = minute(@nearest * 10) + 1s * max(@offset.meters, 0) * 60 / 1_000
   for stop in first..@charts.size {
     if @has_first_editions {
@@ -399,7 +365,7 @@ test "stations that the train has left get their charts, at no cost to those ahe
 }
 
 test "a missing chart goes after a later correction once its station is left behind" {
-  var state = railway(signal_km: 6), inbox = Inbox(1)
+  var state = sample_line(signal_km: 6), inbox = Inbox(1)
   first = crowded_chart(1, due(25), 10)
   state.publish(relabeled(first, 1, due(25), "CEDAR"))
   expect serve_all(state, edit inbox, none, minute(0)) == [2]
@@ -411,7 +377,7 @@ test "a missing chart goes after a later correction once its station is left beh
 }
 
 test "among the stations that are left behind, missing charts go first" {
-  var state = railway(signal_km: 6), inbox = Inbox(1)
+  var state = sample_line(signal_km: 6), inbox = Inbox(1)
   first = crowded_chart(1, due(12), 10)
   state.publish(relabeled(first, 1, due(0), "ASH"))
   expect serve_all(state, edit inbox, none, minute(0)) == [0]
@@ -469,7 +435,7 @@ test "on a line that's as it was, a chart that was waited for is there by its st
   published: Minute?,
   delay: Minute,
 ) {
-  var state = railway(signal_km: 0), scout = Inbox(1), inbox = Inbox(1)
+  var state = sample_line(signal_km: 0), scout = Inbox(1), inbox = Inbox(1)
   _ = ride(edit state, edit scout, zones, 0s, none)
   state.publish(crowded_chart(1, due(promised), 200))
   if ride(edit state, edit inbox, zones, 1m * delay, published.map(n => minute(n))) {
@@ -478,7 +444,7 @@ test "on a line that's as it was, a chart that was waited for is there by its st
 }
 
 test "weak signal that's enough for a small chart isn't waited on for a large one" {
-  var state = railway(signal_km: 0), inbox = Inbox(1)
+  var state = sample_line(signal_km: 0), inbox = Inbox(1)
   _ = ride(edit state, edit inbox, [Zone { slots: 1, period: 3 }; 16], 0s, none)
   (passengers, expected) = each((10, Standing.waiting), (500, Standing.sending))
   state.publish(crowded_chart(1, due(15), u16(passengers)))

@@ -4,13 +4,14 @@ import /share/chart { Chart, Edition, Label, Passenger, Seat, Status }
 import /share/samples { crowded_chart }
 import /share/transfer { burst_blocks, round_time }
 import /share/units { Kilometers, Meters, Name }
-import /share/wire { Content, Credential, Reply }
+import /share/wire { Content, Reply }
 import ./dispatch
 import ./handheld/inbox { Inbox }
 import ./meter { Meter }
 import ./outlook { Fix, News }
-import ./state { Handheld, State }
-import ./trip { Conductor, Stop, Trip }
+import ./railway { ann, anns_handheld, bo, minute }
+import ./state { State }
+import ./trip { Stop, Trip }
 import ./unfinished { Unfinished }
 
 // A zone passes one report in `period`, and the first `slots` datagrams of each burst. Zones are
@@ -61,14 +62,6 @@ data Journey { runs_down: Bool, scout_ran_down: Bool, delay: Minute, legs: [Leg;
 const stations: List<Name> = ["ASH", "BIRCH", "CEDAR", "DEAN"]
 const positions: List<Meters> = [200, 4_900, 7_750, 12_900]
 
-const ann = Handheld {
-  trip: "T1",
-  conductor: Conductor { name: "ann", coaches: ["A"] },
-  credential: Credential { id: List.filled(8, 0), secret: List.filled(32, 0) },
-}
-
-fn minute(n: Int) -> Moment { Moment.epoch() + 1m * n }
-
 fn Journey.timetable(self) -> Trip {
   route = if @runs_down { positions.reversed() } else { copy positions }
   var stops = List<Stop>(), arrives = minute(0)
@@ -81,7 +74,7 @@ fn Journey.timetable(self) -> Trip {
     }
   }
 
-  Trip { name: "T1", stops, conductors: [ann.conductor, Conductor { name: "bo", coaches: ["B"] }] }
+  Trip { name: "T1", stops, conductors: [ann, bo] }
 }
 
 // Ann's part of the chart at the end of a leg. Edition 2 is the final one.
@@ -130,7 +123,7 @@ fn Rider.publish_as_planned(self, edit state: State) {
 // The office asks in every round. A fast train brings the times forward, so it publishes when one
 // might be gone by the next round. Bo never reports, and is left out.
 fn Rider.publish_at_last_chance(edit self, edit state: State) {
-  trip = Trip { ..@journey.timetable(), conductors: [ann.conductor] }
+  trip = Trip { ..@journey.timetable(), conductors: [ann] }
   for i, entry in outlook.of_trip(state, trip, [@news], @now) {
     if entry.prospect is :open(publish_by) and publish_by <= @now + round_time * 2 {
       @journey.publish(edit state, i, 2)
@@ -149,12 +142,12 @@ fn Rider.round(edit self, edit state: State, position: Meters, zone: Zone) {
   state.learn(if @is_scout { 1 } else { 2 }, @meter.observe(report))
   @begun.observe(report)
   @news = News { report, fix: Fix { position, at: @now } }
-  for stop, standing in dispatch.standings(state, ann, report, @begun, @now) {
+  for stop, standing in dispatch.standings(state, anns_handheld, report, @begun, @now) {
     if standing is :waiting { @was_awaited[stop - 1] = true }
   }
 
-  var burst =
-    dispatch.next_blocks(state, ann, report, @begun, @now).map(block => Content.block(block))
+  var burst = dispatch.next_blocks(state, anns_handheld, report, @begun, @now)
+    .map(block => Content.block(block))
   if @meter.needs_probe() { burst.grow_to(burst_blocks, :idle) } else { burst.grow_to(1, :idle) }
   @meter.note_sent(burst.size)
   for slot, content in burst.first_items(burst_blocks - zone.lost_slots) {

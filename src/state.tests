@@ -1,19 +1,7 @@
 // These break each rule in `State.rules` on purpose, which the commands never do.
 import /share/samples { chart_of, provisional }
-import /share/units { Kilometers }
 import ./coverage { Tally }
-import ./trip { Stop }
-
-fn stop_at(station: Name, km: Int) -> Stop {
-  Stop {
-    station,
-    km: Kilometers.units(km * 1_000),
-    arrives: Moment.epoch() + 1m * km,
-    departs: none,
-  }
-}
-
-const ann = Conductor { name: "ann", coaches: ["A"] }
+import ./railway { ann, stop_at }
 
 const sample = Trip {
   name: "T1",
