@@ -2,10 +2,10 @@
 import /share/chart { Chart, Label, Passenger, Seat, Status }
 import /share/samples { chart_filling, chart_of, crowded_chart }
 import /share/units { Kilometers, Meters, Name }
-import /share/wire { Content, Reply }
+import /share/wire { Reply }
 import ./handheld/inbox { Inbox }
-import ./meter { Meter }
 import ./railway { ann, anns_handheld, give_signal, minute, sample_line, stop_at }
+import ./rider { Rider, Zone, zone_at }
 import ./trip { Stop, Trip }
 
 fn due(n: Int) -> Status { :provisional(minute(n)) }
@@ -388,42 +388,27 @@ test "among the stations that are left behind, missing charts go first" {
 
 // ## Patchy signal
 
-// A zone passes one report in `period`, and the first `slots` datagrams of each burst. Zones are
-// 1.3 km long, so their edges fall inside cells.
-data Zone { slots: Slots, period: Period }
-type Slots = Int where 0 <= it <= 8
-type Period = Int where 1 <= it <= 3
 type Minute = Int where 0 <= it <= 25
 
 // Rides to BIRCH, adding to the signal map. Returns whether the server ever chose to wait.
 fn ride(
   edit state: State,
-  edit inbox: Inbox,
+  edit rider: Rider,
   zones: [Zone],
   delay: Duration,
   final_at: Moment?,
 ) -> Bool {
-  var meter = Meter(), has_waited = false, unpublished = final_at
-  for round in 0..600 {
-    position = round * 20_000 / 600
-    now = minute(0) + delay + 2s * round
+  var has_waited = false, unpublished = final_at
+  for n in 0..600 {
+    position = n * 20_000 / 600
+    now = minute(0) + delay + 2s * n
     if unpublished is some(time) and time <= now {
       state.publish(crowded_chart(2, :final, 200))
       unpublished = none
     }
 
-    zone = zones[position / 1_300]
-    report = inbox.report(position)
-    if zone.slots == 0 or round % zone.period != 0 { continue }
-    state.learn(1, meter.observe(report))
-    if standings_for(state, report, now)[1] is :waiting { has_waited = true }
-
-    var burst = blocks_for(state, report, now).map(block => Content.block(block))
-    burst.grow_to(if meter.needs_probe() { burst_blocks } else { 1 }, :idle)
-    meter.note_sent(burst.size)
-    for slot, content in burst.first_items(zone.slots) {
-      _ = inbox.receive(Reply { boot: 1, round: report.round, slot: u8(slot), content })
-    }
+    round = rider.round(edit state, position, now, zone_at(zones, position)) else continue
+    if round.standings[1] is :waiting { has_waited = true }
   }
 
   has_waited
@@ -435,18 +420,18 @@ test "on a line that's as it was, a chart that was waited for is there by its st
   published: Minute?,
   delay: Minute,
 ) {
-  var state = sample_line(signal_km: 0), scout = Inbox(1), inbox = Inbox(1)
+  var state = sample_line(signal_km: 0), scout = Rider(1), rider = Rider(2)
   _ = ride(edit state, edit scout, zones, 0s, none)
   state.publish(crowded_chart(1, due(promised), 200))
-  if ride(edit state, edit inbox, zones, 1m * delay, published.map(n => minute(n))) {
-    expect inbox.report(none).edition_for(1) is not none
+  if ride(edit state, edit rider, zones, 1m * delay, published.map(n => minute(n))) {
+    expect rider.inbox.report(none).edition_for(1) is not none
   }
 }
 
 test "weak signal that's enough for a small chart isn't waited on for a large one" {
-  var state = sample_line(signal_km: 0), inbox = Inbox(1)
-  _ = ride(edit state, edit inbox, [Zone { slots: 1, period: 3 }; 16], 0s, none)
+  var state = sample_line(signal_km: 0), rider = Rider(1)
+  _ = ride(edit state, edit rider, [Zone { lost_slots: 7, period: 3 }; 16], 0s, none)
   (passengers, expected) = each((10, Standing.waiting), (500, Standing.sending))
   state.publish(crowded_chart(1, due(15), u16(passengers)))
-  expect standings_for(state, inbox.report(1_000), minute(1))[1] == expected
+  expect standings_for(state, rider.inbox.report(1_000), minute(1))[1] == expected
 }

@@ -2,27 +2,13 @@
 // A scout maps a line with patchy signal, and then a train with three charts to fetch runs on it.
 import /share/chart { Chart, Edition, Label, Passenger, Seat, Status }
 import /share/samples { crowded_chart }
-import /share/transfer { burst_blocks, round_time }
+import /share/transfer { round_time }
 import /share/units { Kilometers, Meters, Name }
-import /share/wire { Content, Reply }
-import ./dispatch
-import ./handheld/inbox { Inbox }
-import ./meter { Meter }
 import ./outlook { Fix, News }
-import ./railway { ann, anns_handheld, bo, minute }
+import ./railway { ann, bo, minute }
+import ./rider { Rider, Zone, clear, dead, zone_at }
 import ./state { State }
 import ./trip { Stop, Trip }
-import ./unfinished { Unfinished }
-
-// A zone passes one report in `period`, and the first `slots` datagrams of each burst. Zones are
-// 1.3 km long, so their edges fall inside cells.
-data Zone { lost_slots: Slots, period: Period }
-type Slots = Int where 0 <= it <= 8
-type Period = Int where 1 <= it <= 3
-
-const zone_length = 1_300
-const clear = Zone { lost_slots: 0, period: 1 }
-const dead = Zone { lost_slots: 8, period: 1 }
 
 // The way to one station, and that station's chart.
 data Leg {
@@ -93,14 +79,11 @@ fn Journey.publish(self, edit state: State, leg: Int, edition: Edition) {
 }
 
 // One handheld on one journey. Each list has an item for each leg's chart.
-type Rider {
+type Ride {
   journey: Journey,
   now: Moment,
-  is_scout: Bool = false,
+  rider: Rider,
   heeds_outlook: Bool = false,  // whether the office publishes each final as late as it's told to
-  inbox: Inbox = Inbox(1),
-  meter: Meter = Meter(),
-  begun: Unfinished = Unfinished(),
   news: News = News {},
   was_awaited: [Bool; 3] = [false; 3],
   was_promised: [Bool; 3] = [false; 3],
@@ -109,9 +92,9 @@ type Rider {
   at_station: [Edition?; 3] = [none; 3],
 }
 
-fn Rider.chart(self, leg: Int) -> Chart? { copy (try @inbox.trays.get(leg + 1)).ready }
+fn Ride.chart(self, leg: Int) -> Chart? { copy (try @rider.inbox.trays.get(leg + 1)).ready }
 
-fn Rider.publish_as_planned(self, edit state: State) {
+fn Ride.publish_as_planned(self, edit state: State) {
   for i, leg in @journey.legs {
     is_provisional = state.newest("T1", i + 1)?.label.edition == 1
     if is_provisional and leg.published is some(time) and minute(time) <= @now {
@@ -122,7 +105,7 @@ fn Rider.publish_as_planned(self, edit state: State) {
 
 // The office asks in every round. A fast train brings the times forward, so it publishes when one
 // might be gone by the next round. Bo never reports, and is left out.
-fn Rider.publish_at_last_chance(edit self, edit state: State) {
+fn Ride.publish_at_last_chance(edit self, edit state: State) {
   trip = Trip { ..@journey.timetable(), conductors: [ann] }
   for i, entry in outlook.of_trip(state, trip, [@news], @now) {
     if entry.prospect is :open(publish_by) and publish_by <= @now + round_time * 2 {
@@ -133,82 +116,72 @@ fn Rider.publish_at_last_chance(edit self, edit state: State) {
   }
 }
 
-fn Rider.round(edit self, edit state: State, position: Meters, zone: Zone) {
+fn Ride.round(edit self, edit state: State, position: Meters, zone: Zone) {
   @now += round_time
   if @heeds_outlook { @publish_at_last_chance(edit state) } else { @publish_as_planned(edit state) }
 
-  report = @inbox.report(position)
-  if zone.lost_slots == burst_blocks or Int(report.round) % zone.period != 0 { return }
-  state.learn(if @is_scout { 1 } else { 2 }, @meter.observe(report))
-  @begun.observe(report)
-  @news = News { report, fix: Fix { position, at: @now } }
-  for stop, standing in dispatch.standings(state, anns_handheld, report, @begun, @now) {
+  round = @rider.round(edit state, position, @now, zone) else return
+  @news = News { report: round.report, fix: Fix { position, at: @now } }
+  for stop, standing in round.standings {
     if standing is :waiting { @was_awaited[stop - 1] = true }
   }
 
-  var burst = dispatch.next_blocks(state, anns_handheld, report, @begun, @now)
-    .map(block => Content.block(block))
-  if @meter.needs_probe() { burst.grow_to(burst_blocks, :idle) } else { burst.grow_to(1, :idle) }
-  @meter.note_sent(burst.size)
-  for slot, content in burst.first_items(burst_blocks - zone.lost_slots) {
-    reply = Reply { boot: 1, round: report.round, slot: u8(slot), content }
-    if content is :block(block) { @has_begun[block.transfer.stop - 1] = true }
-    if @inbox.receive(reply) is some(shown) {
-      leg = (stations.find(shown.label.station) else panic("no such station")) - 1
-      expect shown == @journey.own_chart(leg, shown.label.edition)
-    }
+  for block in round.arrived { @has_begun[block.transfer.stop - 1] = true }
+  for shown in round.completed {
+    leg = (stations.find(shown.label.station) else panic("no such station")) - 1
+    expect shown == @journey.own_chart(leg, shown.label.edition)
   }
 }
 
 // The train never leaves a stop early, and otherwise pays no heed to the timetable.
-fn Rider.ride(edit self, edit state: State, zones: [Zone]) {
+fn Ride.travel(edit self, edit state: State, zones: [Zone]) {
   stops = @journey.timetable().stops
   for i, leg in copy @journey.legs {
     (from, to) = (stops[i].position(), stops[i + 1].position())
-    while @now < stops[i].departure() { @round(edit state, from, zones[from / zone_length]) }
+    while @now < stops[i].departure() { @round(edit state, from, zone_at(zones, from)) }
 
     step = leg.planned_speed.meters_per_round * leg.pace.percent / 100
     for n in 0..(to - from).abs().ceil_div(step) {
       position = from + n * step * (to - from).sign()
-      @round(edit state, position, zones[position / zone_length])
+      @round(edit state, position, zone_at(zones, position))
     }
 
     @at_station[i] = @chart(i)?.label.edition
   }
 }
 
-fn run(journey: Journey, zones: [Zone], heeds_outlook: Bool = false) -> (State, Rider) {
+fn run(journey: Journey, zones: [Zone], heeds_outlook: Bool = false) -> (State, Ride) {
   var state = State.new()
   state.add_trip(journey.timetable())
-  var scout = Rider {
+  var scout = Ride {
     journey: Journey { ..journey, runs_down: journey.scout_ran_down },
     now: minute(0),
-    is_scout: true,
+    rider: Rider(1),
   }
 
-  scout.ride(edit state, zones)
+  scout.travel(edit state, zones)
 
   for leg in 0..journey.legs.size { journey.publish(edit state, leg, 1) }
-  var rider = Rider { journey, now: minute(journey.delay), heeds_outlook }
-  rider.ride(edit state, zones)
-  (state, rider)
+  var ride = Ride { journey, now: minute(journey.delay), rider: Rider(2), heeds_outlook }
+  ride.travel(edit state, zones)
+  (state, ride)
 }
 
 test "waiting for one chart makes neither it nor a later one late, and all are right in the end" (
   journey: Journey,
   zones: [Zone; 10],
 ) {
-  var (state, rider) = run(journey, zones)
+  var (state, ride) = run(journey, zones)
   for leg in 0..journey.legs.size {
-    if rider.was_awaited[..leg + 1].has(true) { expect rider.at_station[leg] is not none }
+    if ride.was_awaited[..leg + 1].has(true) { expect ride.at_station[leg] is not none }
   }
 
   // At the terminus there's signal, and time for the last final chart to come.
-  rider.now = max(rider.now, minute(12))
+  ride.now = max(ride.now, minute(12))
   terminus = journey.timetable().terminus()
-  for _ in 0..30 { rider.round(edit state, terminus, clear) }
+  for _ in 0..30 { ride.round(edit state, terminus, clear) }
   for i, leg in journey.legs {
-    expect rider.chart(i) == journey.own_chart(i, if leg.published is none { 1 } else { 2 })
+    expect ride.chart(i) == journey.own_chart(i, if leg.published is none { 1 } else { 2 })
   }
 }
 
@@ -226,21 +199,21 @@ test "charts that are awaited to the last chance all beat the dead zone, either 
   runs_down = each(false, true)
   zones = List.filled(3, clear) + List.filled(7, dead)
   journey = Journey { runs_down, scout_ran_down: not runs_down, delay: 0, legs: [leg; 3] }
-  (_, rider) = run(journey, if runs_down { zones.reversed() } else { zones })
-  expect rider.was_awaited == [true; 3] and rider.at_station.all(edition => edition is not none)
+  (_, ride) = run(journey, if runs_down { zones.reversed() } else { zones })
+  expect ride.was_awaited == [true; 3] and ride.at_station.all(edition => edition is not none)
 }
 
 test "a final that's published as late as the outlook allows is there by its station" (
   journey: Journey,
   zones: [Zone; 10],
 ) {
-  (_, rider) = run(journey, zones, heeds_outlook: true)
+  (_, ride) = run(journey, zones, heeds_outlook: true)
 
   // The outlook doesn't count a provisional chart that has to be finished first. The signal that
   // plans hold back covers either that or a fast train, but not both.
-  is_overdrawn = rider.has_doubled_up and journey.legs.any(leg => leg.pace.percent > 100)
+  is_overdrawn = ride.has_doubled_up and journey.legs.any(leg => leg.pace.percent > 100)
   for leg in 0..journey.legs.size {
-    if rider.was_promised[leg] and not is_overdrawn { expect rider.at_station[leg] == 2 }
+    if ride.was_promised[leg] and not is_overdrawn { expect ride.at_station[leg] == 2 }
   }
 }
 
@@ -258,6 +231,6 @@ test "the office can use all of the outlook's times at once, just before a dead 
   runs_down = each(false, true)
   zones = List.filled(3, clear) + List.filled(7, dead)
   journey = Journey { runs_down, scout_ran_down: not runs_down, delay: 0, legs: [leg; 3] }
-  (_, rider) = run(journey, if runs_down { zones.reversed() } else { zones }, heeds_outlook: true)
-  expect rider.was_promised == [true; 3] and rider.at_station.all(edition => edition == 2)
+  (_, ride) = run(journey, if runs_down { zones.reversed() } else { zones }, heeds_outlook: true)
+  expect ride.was_promised == [true; 3] and ride.at_station.all(edition => edition == 2)
 }
