@@ -5,8 +5,8 @@ import sim
 import server/scenarios { count_writes_containing, heal_network, host, partition, wait }
 import /share/wire { Credential }
 import ./scene {
-  chart_command, expect_files, new_key, office, run_with, sample_trip, switch_on, visible_files,
-  with_server,
+  chart_command, expect_files, expected_heading, expected_page, new_key, office, run_with,
+  sample_trip, switch_on, visible_files, with_server,
 }
 
 with scenarios
@@ -18,18 +18,14 @@ fn cut_power() {
 
 fn publish_final(passenger: Str) { expect office(chart_command(1, none, [passenger])) == "OK" }
 
-fn final_page(passenger: Str) -> Text {
-  "FINAL chart for BIRCH, trip T1, edition 1\nA 1\t{passenger}\tto ELM\n"
-}
-
 // Ends T1, adds it again and returns its new key.
 fn next_day() -> Credential {
   for command in ["end T1", sample_trip] { expect office(command) == "OK" }
   new_key("ann")
 }
 
-const monday = final_page("Monday Passenger")
-const tuesday = final_page("Tuesday Passenger")
+const monday = expected_page("BIRCH", 1, true, ["Monday Passenger"])
+const tuesday = expected_page("BIRCH", 1, true, ["Tuesday Passenger"])
 
 // The scene gets Monday's key, once the handheld has saved Monday's page and stopped.
 fn after_monday(scene: fn(Credential)) {
@@ -96,7 +92,7 @@ test "yesterday's key, used by mistake, changes places with today's and back aga
 
 test "pages with no record of their key are moved, and the conductor's own files stay" {
   with_server(() => {
-    cedar = "PROVISIONAL chart for CEDAR, trip T2, edition 3 (corrections to follow)\n"
+    cedar = expected_heading("CEDAR", 3, is_final: false, trip: "T2")
     own: List<(Text, Text)> = [
       ("shopping.txt", "milk"),
       ("my.notes.txt", "milk"),
@@ -296,14 +292,7 @@ fn Depot.publish(edit self, at: Station, is_final: Bool) {
   edition = @charts_published
   command = chart_command(edition, if is_final { none } else { "09:05" }, ["Guest"])
   expect office(command.replace("T1", @trip).replace("BIRCH", station)) == "OK"
-  subject = "chart for {station}, trip {@trip}, edition {edition}"
-  heading = if is_final {
-    "FINAL {subject}"
-  } else {
-    "PROVISIONAL {subject} (corrections to follow)"
-  }
-
-  @pages.put(name, "{heading}\nA 1\tGuest\tto ELM\n")
+  @pages.put(name, expected_page(station, edition, is_final, ["Guest"], @trip))
 }
 
 test "a folder shows just what its last key fetched, and the rest is in earlier" (shifts: Shifts) {

@@ -3,7 +3,8 @@
 import io
 import server/scenarios { HostProcess, heal_network, host, partition, power_loss, start, wait }
 import ./scene {
-  chart_command, new_key, office, sample_trip, switch_on, trip_with_halts, with_server,
+  chart_command, expected_heading, expected_page, new_key, office, page_of, sample_trip, switch_on,
+  trip_with_halts, with_server,
 }
 
 with scenarios
@@ -38,12 +39,8 @@ fn on_second_trip(scene: fn(HostProcess)) {
   })
 }
 
-const provisional_heading =
-  "PROVISIONAL chart for BIRCH, trip T1, edition 1 (corrections to follow)\n"
-
-const final_heading = "FINAL chart for BIRCH, trip T1, edition 2\n"
-
-fn saved_page() -> Text? { host("train").read_file("charts/T1.BIRCH.txt") }
+const provisional_heading = expected_heading("BIRCH", 1, is_final: false)
+const final_heading = expected_heading("BIRCH", 2, is_final: true)
 
 test "on a line it doesn't know, the server sends the provisional chart at once" {
   with_server(() => {
@@ -53,7 +50,7 @@ test "on a line it doesn't know, the server sends the provisional chart at once"
 
     handheld = switch_on(new_key("ann"))
     ride(handheld, 0, 1, has_signal: true)
-    expect saved_page() == provisional_heading + "A 1\tAsha\tto ELM\n"
+    expect page_of("BIRCH") == expected_page("BIRCH", 1, false, ["Asha"])
   })
 }
 
@@ -77,10 +74,10 @@ test "if the final is due in the dead zone, the provisional goes now and is corr
     ride(handheld, 5, 7, has_signal: false)
     expect office(chart_command(2, none, ["Ben"])) == "OK"
     ride(handheld, 7, 10, has_signal: false)
-    expect saved_page() == provisional_heading + "A 1\tAsha\tto ELM\nA 2\tChen\tto ELM\n"
+    expect page_of("BIRCH") == expected_page("BIRCH", 1, false, ["Asha", "Chen"])
 
     ride(handheld, 10, 11, has_signal: true)
-    expect saved_page() == final_heading + "A 1\tBen\tto ELM\n"
+    expect page_of("BIRCH") == expected_page("BIRCH", 2, true, ["Ben"])
   })
 }
 
@@ -88,9 +85,9 @@ test "if the final never comes, a large provisional chart still beats the dead z
   on_second_trip(handheld => {
     expect office(chart_command(1, "09:13", List.filled(500, "A passenger's name"))) == "OK"
     ride(handheld, 1, 2, has_signal: true)
-    expect saved_page() is none
+    expect page_of("BIRCH") is none
     ride(handheld, 2, 5, has_signal: true)
-    expect saved_page()?.lines().size == 501
+    expect page_of("BIRCH")?.lines().size == 501
   })
 }
 
@@ -137,7 +134,7 @@ test "a restart doesn't spend the last of the signal on stations that are behind
     second = switch_on(key)
     ride(second, 7, 8, has_signal: true)
     ride(second, 8, 10, has_signal: false)
-    expect saved_page() == final_heading + "A 1\tBen\tto ELM\n"
+    expect page_of("BIRCH") == expected_page("BIRCH", 2, true, ["Ben"])
   })
 }
 

@@ -5,8 +5,8 @@ import server/scenarios { count_files_containing, heal_network, host, partition,
 import /share/transfer { round_time }
 import /share/wire { Credential }
 import ./scene {
-  chart_command, expect_files, new_key, office, run_with, sample_trip, switch_on, visible_files,
-  with_server,
+  chart_command, expect_files, expected_heading, expected_page, new_key, office, run_with,
+  sample_trip, switch_on, visible_files, with_server,
 }
 
 with scenarios
@@ -14,15 +14,10 @@ with scenarios
 // A whole chart of these takes two bursts, and a correction of one seat takes one.
 const crowd: List<Text> = List.filled_by(150, i => "Passenger {i + 1} of the morning train")
 
-fn page(heading: Str, passengers: [Text]) -> Text {
-  "{heading}\n"
-    + List.filled_by(passengers.size, i => "A {i + 1}\t{passengers[i]}\tto ELM\n").join("")
-}
-
-const birch_heading = "FINAL chart for BIRCH, trip T1, edition 1"
-const cedar_heading = "PROVISIONAL chart for CEDAR, trip T1, edition 1 (corrections to follow)"
-const birch = page(birch_heading, crowd)
-const cedar = page(cedar_heading, crowd)
+const birch_heading = expected_heading("BIRCH", 1, is_final: true)
+const cedar_heading = expected_heading("CEDAR", 1, is_final: false)
+const birch = expected_page("BIRCH", 1, true, crowd)
+const cedar = expected_page("CEDAR", 1, false, crowd)
 
 const both_shown: List<(Text, Text)> = [("T1.BIRCH.txt", birch), ("T1.CEDAR.txt", cedar)]
 
@@ -58,12 +53,12 @@ fn mistyped(key: Credential, at: Size = 40) -> Credential {
 }
 
 // Runs the handheld with signal, and returns the headings of the charts that it fetched.
-fn fetched_with(key: Credential) -> List<Text> {
+fn fetched_with(key: Credential) -> Text {
   heal_network()
   handheld = switch_on(key)
   wait(20s)
   handheld.signal(:kill)
-  handheld.stdout().lines().map(line => copy line)
+  handheld.stdout()
 }
 
 test "the right key brings the charts back, with no signal" {
@@ -105,7 +100,7 @@ test "charts that come back are ready from the first report, and get their corre
     passengers: List<Text> = ["Ben"] + crowd[1..]
     publish_cedar(2, none, passengers)
     wait(round_time)  // That's too short for a whole chart.
-    corrected = page("FINAL chart for CEDAR, trip T1, edition 2", passengers)
+    corrected = expected_page("CEDAR", 2, true, passengers)
     expect_files([("T1.BIRCH.txt", birch), ("T1.CEDAR.txt", corrected)])
   })
 }
@@ -135,7 +130,7 @@ test "a page that was altered or deleted in earlier is fetched whole, and no oth
 
     run_with(key)
     expect_files(left + [("T1.CEDAR.txt", cedar)])
-    expect fetched_with(key) == [birch_heading]
+    expect fetched_with(key) == birch_heading
     expect_files(left + both_shown)
   })
 }
@@ -205,7 +200,7 @@ test "deleting earlier leaves no passenger's name, and the charts are then fetch
     expect count_files_containing("Passenger", on: host("train")) == 0
     run_with(key)
     expect_files([])
-    expect fetched_with(key) == [birch_heading, cedar_heading]
+    expect fetched_with(key) == birch_heading + cedar_heading
     expect_files(both_shown)
   })
 }

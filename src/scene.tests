@@ -120,14 +120,22 @@ pub fn fetch(key: Credential, bursts: Int) -> HostProcess {
 pub fn page_file(station: Str) -> Text { "charts/T1.{station}.txt" }
 pub fn page_of(station: Str) -> Text? { host("train").read_file(page_file(station)) }
 
-pub fn expected_page(station: Str, edition: Int, is_final: Bool, passengers: [Text]) -> Text {
-  subject = "chart for {station}, trip T1, edition {edition}"
-  var page = if is_final {
-    "FINAL {subject}\n"
-  } else {
-    "PROVISIONAL {subject} (corrections to follow)\n"
-  }
+// The handheld prints this when it saves a chart. It's spelled out here, and not taken from the
+// program, as is the rest of the page.
+pub fn expected_heading(station: Str, edition: Int, is_final: Bool, trip: Str = "T1") -> Text {
+  subject = "chart for {station}, trip {trip}, edition {edition}"
+  if is_final { "FINAL {subject}\n" } else { "PROVISIONAL {subject} (corrections to follow)\n" }
+}
 
+// Ann's page, for the chart that `chart_command` makes of these passengers.
+pub fn expected_page(
+  station: Str,
+  edition: Int,
+  is_final: Bool,
+  passengers: [Text],
+  trip: Str = "T1",
+) -> Text {
+  var page = expected_heading(station, edition, is_final, trip)
   for i, name in passengers {
     if name != vacant { page.add("A {i + 1}\t{name}\tto ELM\n") }
   }
