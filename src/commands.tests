@@ -20,6 +20,7 @@ pub fn stop(station: Str, km: Int, arrives: Str? = none) -> Stop {
 
 pub const ash = stop("ASH", 0)
 pub const birch = stop("BIRCH", 10)
+pub const cedar = stop("CEDAR", 20)
 pub const ann = Conductor { name: "ann", coaches: ["A"] }
 pub const bo = Conductor { name: "bo", coaches: ["B"] }
 
@@ -31,6 +32,14 @@ pub fn trip_command(
   "trip {json.encode(Trip { name, stops, conductors })}"
 }
 
+pub const sample_trip = trip_command()
+pub const trip_to_cedar = trip_command(stops: [ash, birch, cedar])
+
+// The sample trip, with up to nine halts on the way. H1 is at km 1, H2 at km 2, and so on.
+pub fn trip_with_halts(count: Size) -> Text {
+  trip_command(stops: [ash] + List.filled_by(count, i => stop("H{i + 1}", i + 1)) + [birch])
+}
+
 // ## Charts
 
 pub data Booking { coach: Text, seat: Int, name: Text, to: Text = "ELM" }
@@ -39,9 +48,31 @@ pub data Publication is Json {
   trip: Text = "T1",
   station: Text = "BIRCH",
   edition: Int = 1,
-  status: Text? = "final",
+  status: Text = "final",
   final_due: Moment? = none,
   seats: List<Booking> = [],
 }
 
 pub fn Publication.command(self) -> Text { "chart {json.encode(self)}" }
+
+// In a list of passengers, this leaves a seat empty.
+pub const vacant = ""
+
+// Publishes a chart with these passengers in coach A, and Zed in coach B. It's final unless it has
+// a time, such as "09:05", when the final one is due.
+pub fn chart_command(
+  edition: Int,
+  final_due: Str?,
+  passengers: [Text],
+  station: Str = "BIRCH",
+  trip: Str = "T1",
+) -> Text {
+  var seats: List<Booking> = [Booking { coach: "B", seat: 1, name: "Zed" }]
+  for i, name in passengers {
+    if name != vacant { seats.push(Booking { coach: "A", seat: i + 1, name }) }
+  }
+
+  status = if final_due is none { "final" } else { "provisional" }
+  due = final_due.map(clock => at_time(clock))
+  Publication { trip, station, edition, status, final_due: due, seats }.command()
+}

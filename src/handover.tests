@@ -4,9 +4,10 @@ import io
 import sim
 import server/scenarios { count_writes_containing, heal_network, host, partition, wait }
 import /share/wire { Credential }
+import ./commands { ash, birch, chart_command, sample_trip, trip_command }
 import ./scene {
-  chart_command, expect_files, expected_heading, expected_page, new_key, office, run_with,
-  sample_trip, switch_on, visible_files, with_server,
+  expect_files, expected_heading, expected_page, new_key, office, run_with, switch_on,
+  visible_files, with_server,
 }
 
 with scenarios
@@ -143,7 +144,7 @@ test "a handheld that can't move a chart says why, and the next start finishes t
 
 test "a handheld that was left running adds no chart to a folder that another key has taken" {
   with_server(() => {
-    for command in [sample_trip, sample_trip.replace("T1", "T2")] { expect office(command) == "OK" }
+    for command in [sample_trip, trip_command("T2")] { expect office(command) == "OK" }
     left_running = switch_on(new_key("ann"))
     wait(10s)
     _ = switch_on(new_key("ann", trip: "T2"))
@@ -159,9 +160,9 @@ test "a handheld that was left running adds no chart to a folder that another ke
 
 test "wherever one handheld is in its work when another starts, their charts are never mixed" {
   with_server(() => {
-    chart = chart_command(1, none, ["Asha"])
-    for command in [sample_trip, chart] {
-      expect office(command) == "OK" and office(command.replace("T1", "T2")) == "OK"
+    for trip in ["T1", "T2"] {
+      expect office(trip_command(trip)) == "OK"
+      expect office(chart_command(1, none, ["Asha"], trip: trip)) == "OK"
     }
 
     keys = [new_key("ann"), new_key("ann", trip: "T2")]
@@ -279,7 +280,7 @@ fn Depot.begin_trip(edit self, name: TripName) -> Credential {
   expect office("end {@trip}") == "OK"
   @trip = name.name.upper_ascii()
   @pages.clear()
-  expect office(sample_trip.replace("T1", @trip)) == "OK"
+  expect office(trip_command(@trip)) == "OK"
   @issue_key()
 }
 
@@ -290,8 +291,8 @@ fn Depot.publish(edit self, at: Station, is_final: Bool) {
 
   @charts_published += 1
   edition = @charts_published
-  command = chart_command(edition, if is_final { none } else { "09:05" }, ["Guest"])
-  expect office(command.replace("T1", @trip).replace("BIRCH", station)) == "OK"
+  command = chart_command(edition, if is_final { none } else { "09:05" }, ["Guest"], station, @trip)
+  expect office(command) == "OK"
   @pages.put(name, expected_page(station, edition, is_final, ["Guest"], @trip))
 }
 

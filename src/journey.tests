@@ -2,10 +2,8 @@
 // leaves ASH at 09:00 and reaches BIRCH, 10 km on, at 09:10.
 import io
 import server/scenarios { HostProcess, heal_network, host, partition, power_loss, start, wait }
-import ./scene {
-  chart_command, expected_heading, expected_page, new_key, office, page_of, sample_trip, switch_on,
-  trip_with_halts, with_server,
-}
+import ./commands { chart_command, sample_trip, stop, trip_command, trip_with_halts }
+import ./scene { expected_heading, expected_page, new_key, office, page_of, switch_on, with_server }
 
 with scenarios
 
@@ -32,7 +30,8 @@ fn on_second_trip(scene: fn(HostProcess)) {
 
     power_loss()
     start([])
-    expect office(sample_trip.replace("09:10", "09:21").replace("09:00", "09:11")) == "OK"
+    expect office(trip_command(stops: [stop("ASH", 0, "09:11"), stop("BIRCH", 10, "09:21")]))
+      == "OK"
     second = switch_on(new_key("ann"))
     ride(second, 0, 1, has_signal: true)
     scene(second)
@@ -120,8 +119,8 @@ test "signal that's lost all the way to the terminus leaves the map when the tri
 test "a restart doesn't spend the last of the signal on stations that are behind the train" {
   with_server(() => {
     expect office(trip_with_halts(5)) == "OK"
-    crowded = chart_command(1, none, List.filled(1_000, "A passenger's name"))
-    for i in 1..=5 { expect office(crowded.replace("BIRCH", "H{i}")) == "OK" }
+    crowd: List<Text> = List.filled(1_000, "A passenger's name")
+    for i in 1..=5 { expect office(chart_command(1, none, crowd, "H{i}")) == "OK" }
 
     key = new_key("ann")
     first = switch_on(key)

@@ -4,9 +4,10 @@ import sim
 import server/scenarios { count_files_containing, heal_network, host, partition, wait }
 import /share/transfer { round_time }
 import /share/wire { Credential }
+import ./commands { chart_command, stop, trip_command, trip_to_cedar }
 import ./scene {
-  chart_command, expect_files, expected_heading, expected_page, new_key, office, run_with,
-  sample_trip, switch_on, visible_files, with_server,
+  expect_files, expected_heading, expected_page, new_key, office, run_with, switch_on,
+  visible_files, with_server,
 }
 
 with scenarios
@@ -27,14 +28,13 @@ const both_away: List<(Text, Text)> = [
 ]
 
 fn publish_cedar(edition: Int, final_due: Str?, passengers: [Text]) {
-  expect office(chart_command(edition, final_due, passengers).replace("BIRCH", "CEDAR")) == "OK"
+  expect office(chart_command(edition, final_due, passengers, "CEDAR")) == "OK"
 }
 
 // The scene gets the right key, once the handheld has saved both charts, stopped and lost signal.
 fn in_dead_zone(scene: fn(Credential)) {
   with_server(() => {
-    last_stop = `,{"station":"CEDAR","km":20,"arrives":"2027-03-01T09:20:00Z"}],"conductors"`
-    expect office(sample_trip.replace(`],"conductors"`, last_stop)) == "OK"
+    expect office(trip_to_cedar) == "OK"
     expect office(chart_command(1, none, crowd)) == "OK"
     publish_cedar(1, "09:15", crowd)
     key = new_key("ann")
@@ -209,14 +209,10 @@ test "deleting earlier leaves no passenger's name, and the charts are then fetch
 
 // Runs T1 for a day, and returns its key once the handheld has saved all twelve of its charts.
 fn run_daily_trip(day: Str) -> Credential {
-  stops = List.filled_by(
-    12,
-    i => "\{\"station\":\"S{i}\",\"km\":{i},\"arrives\":\"2027-03-01T09:{10 + i}:00Z\"}",
-  )
-  crew = `"conductors":[{"name":"ann","coaches":["A"]},{"name":"bo","coaches":["B"]}]`
-  expect office("trip \{\"name\":\"T1\",\"stops\":[{stops.join(",")}],{crew}}") == "OK"
+  stops = List.filled_by(12, i => stop("S{i}", i, "09:{10 + i}"))
+  expect office(trip_command(stops: stops)) == "OK"
   for i in 0..12 {
-    expect office(chart_command(1, none, ["{day} Guest {i}"]).replace("BIRCH", "S{i}")) == "OK"
+    expect office(chart_command(1, none, ["{day} Guest {i}"], "S{i}")) == "OK"
   }
 
   key = new_key("ann")

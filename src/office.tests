@@ -1,29 +1,37 @@
 import tasks
 import server/scenarios { power_loss, start, write_bytes }
-import ./commands { Booking, Conductor, Publication, stop, trip_command }
-import ./scene { chart_command, new_key, office, sample_trip, token, with_server }
+import /share/samples { at_time }
+import ./commands {
+  Booking, Conductor, Publication, Stop, ann, ash, birch, bo, chart_command, sample_trip, stop,
+  trip_command,
+}
+import ./scene { new_key, office, token, with_server }
 
 with scenarios
+
+const other_crews_trip = trip_command(conductors: [Conductor { ..ann, name: "cy" }, bo])
 
 test "a trip is kept through a power failure, and can be sent twice" {
   with_server(() => {
     expect office(sample_trip) == "OK"
     power_loss()
     start([])
-    expect office(sample_trip.replace("ann", "cy")) == "ERR a different trip has that name"
+    expect office(other_crews_trip) == "ERR a different trip has that name"
     expect office(sample_trip) == "OK"
   })
 }
 
 test "a trip that makes no sense is refused" {
   with_server(() => {
-    expect office(sample_trip.replace("BIRCH", "ASH")) == "ERR a station is listed twice"
-    expect office(sample_trip.replace("bo", "ann")) == "ERR a conductor is listed twice"
-    expect office(sample_trip.replace(`"km":10`, `"km":0`))
+    expect office(trip_command(stops: [ash, stop("ASH", 10)])) == "ERR a station is listed twice"
+    expect office(trip_command(conductors: [ann, Conductor { ..bo, name: "ann" }]))
+      == "ERR a conductor is listed twice"
+    expect office(trip_command(stops: [ash, Stop { ..birch, km: 0 }]))
       == "ERR the stops must run one way along the line"
-    expect office(sample_trip.replace("09:10", "09:00"))
+    expect office(trip_command(stops: [ash, stop("BIRCH", 10, "09:00")]))
       == "ERR each stop must be reached after the one before it is left"
-    expect office(sample_trip.replace(`"km":10`, `"km":-1`)).starts_with(`ERR "stops[1].km"`)
+    expect office(trip_command(stops: [ash, Stop { ..birch, km: -1 }]))
+      .starts_with(`ERR "stops[1].km"`)
   })
 }
 
@@ -35,8 +43,8 @@ test "a stop's halt counts when the timetable is checked" {
       ("08:59", "can't depart before it arrives"),
     )
 
-    halt = "\"km\":0,\"departs\":\"2027-03-01T{departs}:00Z\""
-    expect office(sample_trip.replace(`"km":0`, halt)).ends_with(reply)
+    halt = Stop { ..ash, departs: at_time(departs) }
+    expect office(trip_command(stops: [halt, birch])).ends_with(reply)
   })
 }
 
@@ -45,7 +53,7 @@ test "nothing runs without the office's token" {
     first_line = each("auth wrong", "auth ", sample_trip)
     reply = write_bytes("stranger", "{first_line}\n{sample_trip}\n", 5s)
     expect reply.bytes() == "ERR not signed in\n" and reply.is_closed()
-    expect office(sample_trip.replace("ann", "cy")) == "OK"
+    expect office(other_crews_trip) == "OK"
   })
 }
 
@@ -119,17 +127,28 @@ test "editions only move forward, and stop at the final one" {
 
 test "a chart that makes no sense is refused" {
   with_server(() => {
-    command = chart_command(1, none, ["Asha"])
-    expect office(command) == "ERR there's no such trip"
+    asha = Booking { coach: "A", seat: 1, name: "Asha" }
+    chart = Publication { seats: [asha] }
+    expect office(chart.command()) == "ERR there's no such trip"
     expect office(sample_trip) == "OK"
-    expect office(command.replace("BIRCH", "OAK")) == "ERR the trip doesn't stop there"
-    expect office(command.replace(`"B"`, `"A"`)) == "ERR a seat is listed twice"
-    expect office(command.replace(`"B"`, `"C"`)) == "ERR a seat is in a coach that has no conductor"
-    expect office(command.replace("final", "provisional"))
-      == "ERR a provisional chart needs a final_due"
-    expect office(chart_command(1, "09:05", []).replace("provisional", "final"))
-      == "ERR a final chart has no final_due"
-    expect office(command.replace(`"status":"final",`, "")).starts_with(`ERR "status"`)
+    for (mistaken, reply) in [
+      (Publication { ..chart, station: "OAK" }, "ERR the trip doesn't stop there"),
+      (
+        Publication { seats: [Booking { ..asha, name: "Zed" }, asha] },
+        "ERR a seat is listed twice",
+      ),
+      (
+        Publication { seats: [Booking { ..asha, coach: "C" }, asha] },
+        "ERR a seat is in a coach that has no conductor",
+      ),
+      (Publication { ..chart, status: "provisional" }, "ERR a provisional chart needs a final_due"),
+      (Publication { ..chart, final_due: at_time("09:05") }, "ERR a final chart has no final_due"),
+    ] {
+      expect office(mistaken.command()) == reply
+    }
+
+    no_status = `chart {"trip":"T1","station":"BIRCH","edition":1,"seats":[]}`
+    expect office(no_status).starts_with(`ERR "status"`)
   })
 }
 

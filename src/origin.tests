@@ -2,7 +2,8 @@
 import server/scenarios { HostProcess, heal_network, host, kill, partition, start, wait }
 import /share/transfer { round_time }
 import /share/units { Kilometers, Meters }
-import ./scene { cell_rates, chart_command, new_key, office, sample_trip, switch_on, with_server }
+import ./commands { chart_command, sample_trip, stop, trip_command }
+import ./scene { cell_rates, new_key, office, switch_on, with_server }
 
 with scenarios
 
@@ -51,8 +52,7 @@ test "a dead zone at the origin is learned, and puts its station at risk" {
     expect_rate(0, 5_000, 0)
     expect_rate(5_500, 10_000, 2_048)
 
-    trip =
-      sample_trip.replace(`"km":10`, `"km":4`).replace("09:00", "12:00").replace("09:10", "12:04")
+    trip = trip_command(stops: [stop("ASH", 0, "12:00"), stop("BIRCH", 4, "12:04")])
     for command in [trip, chart_command(1, "12:02", List.filled(150, "Asha"))] {
       expect office(command) == "OK"
     }

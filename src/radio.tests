@@ -1,17 +1,18 @@
 // These play a handheld by hand, against the real server.
-import time
 import server/scenarios {
   checkpoint, kill, move_clock, send_sigterm, set_disk_fault, start, udp_connect_to, wait,
   write_bytes,
 }
 import /share/chart { Edition }
-import /share/samples { first_report, names_filling }
+import /share/samples { at_time, first_report, names_filling }
 import /share/transfer { Block, Transfer, round_time }
 import /share/units { Meters }
 import ./handheld/inbox { Inbox }
-import ./scene {
-  cell_rates, chart_command, new_key, office, sample_trip, trip_with_halts, with_server,
+import ./commands {
+  Conductor, Stop, ann, ash, birch, bo, chart_command, sample_trip, stop, trip_command,
+  trip_to_cedar, trip_with_halts,
 }
+import ./scene { cell_rates, new_key, office, with_server }
 
 with scenarios
 
@@ -348,8 +349,7 @@ test "a canceled trip is gone for good, and leaves the map as it was" {
     run_good_trips(3)
     map = office("map")
     expect map == `OK [{"from_km":0.000,"to_km":10.000,"bytes_per_second":2048}]`
-    trip = sample_trip.replace("T1", "T4")
-    for command in [trip, chart_command(1, none, ["Asha"]).replace("T1", "T4")] {
+    for command in [trip_command("T4"), chart_command(1, none, ["Asha"], trip: "T4")] {
       expect office(command) == "OK"
     }
 
@@ -363,7 +363,8 @@ test "a canceled trip is gone for good, and leaves the map as it was" {
       expect office(command) == "ERR there's no such trip"
     }
 
-    for command in [trip.replace("bo", "cy"), chart_command(1, "09:05", []).replace("T1", "T4")] {
+    namesake = trip_command("T4", conductors: [ann, Conductor { ..bo, name: "cy" }])
+    for command in [namesake, chart_command(1, "09:05", [], trip: "T4")] {
       expect office(command) == "OK"
     }
 
@@ -448,7 +449,7 @@ test "whatever restarts, ending a trip kills just the cells beyond its crew's la
   runs_down: Bool,
 ) {
   with_server(() => {
-    reversed = sample_trip.replace(`"km":0`, `"km":10.0`).replace(`"km":10,`, `"km":0,`)
+    reversed = trip_command(stops: [Stop { ..ash, km: 10 }, Stop { ..birch, km: 0 }])
     trip = if runs_down { reversed } else { copy sample_trip }
     expect office(trip) == "OK"
     var phones = [greeted_phone("ann"), greeted_phone("bo")], last_cells = Map<Int, Int>()
@@ -513,7 +514,7 @@ test "a position that couldn't be saved still counts, and is saved at the next r
 // Runs two trips through these places, and doesn't end them.
 fn run_stragglers(places: [Meters]) -> ignorable List<Phone> {
   ["L1", "L2"].map(name => {
-    expect office(sample_trip.replace("T1", name)) == "OK"
+    expect office(trip_command(name)) == "OK"
     var phone = Phone { name, key: new_key("ann", trip: name) }
     for i in 1..places.size { phone.travel(places[i - 1], places[i]) }
     phone
@@ -586,10 +587,8 @@ fn Happening.straggler(self) -> Straggler? {
 
 // Adds a trip over the 2 km from that cell, and returns its handheld.
 fn begin_short_trip(name: Text, origin: Int) -> Phone {
-  trip = sample_trip
-    .replace(`"km":0,`, "\"km\":{origin / 2}.0,")
-    .replace(`"km":10,`, "\"km\":{origin / 2 + 2},")
-  expect office(trip.replace("T1", name)) == "OK"
+  stops: List<Stop> = [Stop { ..ash, km: origin / 2 }, Stop { ..birch, km: origin / 2 + 2 }]
+  expect office(trip_command(name, stops)) == "OK"
   Phone { name, key: new_key("ann", trip: name) }
 }
 
@@ -679,14 +678,9 @@ fn Phone.fetch(edit self, position: Meters?, arrives: fn(Block) -> Bool) -> List
 }
 
 fn publish(station: Str, edition: Int, final_due: Str?, seats: Size) {
-  command = chart_command(edition, final_due, List.filled(seats, "A passenger's name"))
-  expect office(command.replace("BIRCH", station)) == "OK"
+  command = chart_command(edition, final_due, List.filled(seats, "A passenger's name"), station)
+  expect office(command) == "OK"
 }
-
-const trip_to_cedar = sample_trip.replace(
-  `}],"conductors"`,
-  `},{"station":"CEDAR","km":20,"arrives":"2027-03-01T09:20:00Z"}],"conductors"`,
-)
 
 test "an interrupted transfer goes on from where it stopped, and is then corrected" {
   with_server(() => {
@@ -701,7 +695,7 @@ test "an interrupted transfer goes on from where it stopped, and is then correct
 
     publish("CEDAR", 2, "09:05", 1_001)
     publish("BIRCH", 1, "09:05", 10)
-    expect phone.fetch(0, _ => true) is [birch] and birch.transfer.stop == 1
+    expect phone.fetch(0, _ => true) is [other] and other.transfer.stop == 1
     expect phone.fetch(0, _ => true).map(it => (it.transfer, it.index))
       == last.map(it => (it.transfer, it.index))
     expect phone.fetch(0, _ => true) is [change] and change.transfer.base == 1
@@ -800,19 +794,12 @@ fn Ledger.fetch_all(edit self, edit phone: Phone, position: Meters?) {
 
 // ## The outlook
 
-const long_trip = `trip {"name":"T1","stops":[`
-  + `{"station":"ASH","km":0,"arrives":"2027-03-01T09:00:00Z"},`
-  + `{"station":"BIRCH","km":20,"arrives":"2027-03-01T09:20:00Z"},`
-  + `{"station":"CEDAR","km":30,"arrives":"2027-03-01T09:30:00Z"}],`
-  + `"conductors":[{"name":"ann","coaches":["A"]},{"name":"bo","coaches":["B"]}]}`
-
-const trip_for_ann = long_trip.replace(`["A"]},{"name":"bo","coaches":["B"]}`, `["A","B"]}`)
+const long_route: List<Stop> = [ash, stop("BIRCH", 20), stop("CEDAR", 30)]
+const long_trip = trip_command(stops: long_route)
+const trip_for_ann = trip_command("T1", long_route, [Conductor { ..ann, coaches: ["A", "B"] }])
 
 // The clock moves by whole milliseconds, and mustn't stop short of the second.
-fn set_clock(clock: Str) {
-  wanted = time.parse("2027-03-01T{clock}Z") else panic("not a time")
-  move_clock(wanted - Clock.now().round_down(1ms))
-}
+fn set_clock(clock: Str) { move_clock(at_time(clock) - Clock.now().round_down(1ms)) }
 
 // The scene begins at 08:40, on a line whose signal ends at km 6. BIRCH has a provisional chart of
 // two bursts.

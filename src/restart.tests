@@ -2,9 +2,10 @@
 import io
 import server/scenarios { becomes_true, consistently, heal_network, host, partition, wait }
 import /share/transfer { round_time }
+import ./commands { ash, birch, chart_command, sample_trip, trip_with_halts }
 import ./scene {
-  chart_command, expected_page, fetch, new_key, office, page_file, page_of, sample_trip, switch_on,
-  trip_with_halts, with_server,
+  expected_heading, expected_page, fetch, new_key, office, page_file, page_of, switch_on,
+  with_server,
 }
 
 with scenarios
@@ -19,13 +20,12 @@ fn delete_page(station: Str) {
 test "a restarted handheld fetches only the chart that it doesn't have" {
   with_server(() => {
     expect office(trip_with_halts(5)) == "OK"
-    command = chart_command(1, none, crowd)
-    for i in 1..=5 { expect office(command.replace("BIRCH", "H{i}")) == "OK" }
+    for i in 1..=5 { expect office(chart_command(1, none, crowd, "H{i}")) == "OK" }
     key = new_key("ann")
     fetch(key, bursts: 15).signal(:kill)
 
-    expect office(command) == "OK"
-    expect fetch(key, bursts: 3).stdout() == "FINAL chart for BIRCH, trip T1, edition 1\n"
+    expect office(chart_command(1, none, crowd)) == "OK"
+    expect fetch(key, bursts: 3).stdout() == expected_heading("BIRCH", 1, is_final: true)
     for station in ["H1", "H2", "H3", "H4", "H5", "BIRCH"] {
       expect page_of(station) == expected_page(station, 1, true, crowd)
     }
@@ -140,8 +140,8 @@ test "a restarted handheld has just the editions whose pages are as its key left
           :published(at) => {
             station = at.name.upper_ascii()
             newest[station] = (newest.get(station) else 0) + 1
-            command = chart_command(newest[station], "09:05", passengers_of(newest[station]))
-            expect office(command.replace("BIRCH", station)) == "OK"
+            passengers = passengers_of(newest[station])
+            expect office(chart_command(newest[station], "09:05", passengers, station)) == "OK"
           }
           :deleted(at) => {
             delete_page(at.name.upper_ascii())

@@ -2,10 +2,8 @@
 // editions.
 import server/scenarios { becomes_true, kill, main_host, start, wait }
 import /share/transfer { round_time }
-import ./scene {
-  chart_command, expected_page, fetch, new_key, office, page_of, sample_trip, switch_on, vacant,
-  with_server,
-}
+import ./commands { chart_command, sample_trip, vacant }
+import ./scene { expected_page, fetch, new_key, office, page_of, switch_on, with_server }
 
 with scenarios
 

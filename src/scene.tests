@@ -4,26 +4,11 @@ import json { Json }
 import server/scenarios { HostProcess, close, host, wait, write_bytes }
 import /share/transfer { round_time }
 import /share/wire { Credential }
+import ./commands { vacant }
 import ./handheld/main as handheld
 import ./main
 
 pub const token = "0123456789abcdef0123456789abcdef"
-
-// The train does a kilometer a minute.
-pub const sample_trip = `trip {"name":"T1","stops":[`
-  + `{"station":"ASH","km":0,"arrives":"2027-03-01T09:00:00Z"},`
-  + `{"station":"BIRCH","km":10,"arrives":"2027-03-01T09:10:00Z"}],`
-  + `"conductors":[{"name":"ann","coaches":["A"]},{"name":"bo","coaches":["B"]}]}`
-
-// The same trip, with up to nine halts on the way. H1 is at km 1, H2 at km 2, and so on.
-pub fn trip_with_halts(count: Size) -> Text {
-  halts = List.filled_by(
-    count,
-    i => "\{\"station\":\"H{i + 1}\",\"km\":{i + 1},\"arrives\":\"2027-03-01T09:0{i + 1}:00Z\"},",
-  )
-  birch = `{"station":"BIRCH"`
-  sample_trip.replace(birch, halts.join("") + birch)
-}
 
 pub fn with_server(scene: fn()) {
   scenarios.run(
@@ -39,28 +24,6 @@ pub fn office(command: Str, connection: Str = "office") -> Text {
   reply = write_bytes(connection, "auth {token}\n{command}\n", 10s).bytes().utf8_lossy()
   close(connection)
   reply.trim_prefix("OK\n").trim_end()
-}
-
-// In a list of passengers, this leaves a seat empty.
-pub const vacant = ""
-
-// The command that publishes BIRCH's chart, with these passengers in coach A, and Zed in coach B.
-// The chart is final unless it has a time, such as "09:05", when the final one is due.
-pub fn chart_command(edition: Int, final_due: Str?, passengers: [Text]) -> Text {
-  status = if final_due is some(due) {
-    "\"provisional\",\"final_due\":\"2027-03-01T{due}:00Z\""
-  } else {
-    `"final"`
-  }
-
-  var seats: List<Text> = [`{"coach":"B","seat":1,"name":"Zed","to":"ELM"}`]
-  for i, name in passengers {
-    if name == vacant { continue }
-    seats.push("\{\"coach\":\"A\",\"seat\":{i + 1},\"name\":\"{name}\",\"to\":\"ELM\"}")
-  }
-
-  `chart {"trip":"T1","station":"BIRCH",`
-    + "\"edition\":{edition},\"status\":{status},\"seats\":[{seats.join(",")}]}"
 }
 
 data Span is Json { from_km: F64, to_km: F64, bytes_per_second: Int }

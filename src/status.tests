@@ -1,5 +1,5 @@
 // What the office is shown of each conductor's handheld.
-import server/scenarios { becomes_true, host, kill, start, wait }
+import server/scenarios { becomes_true, kill, start, wait }
 import ./commands { Booking, Conductor, Publication, ann, bo, trip_command }
 import ./scene { fetch, new_key, office, page_of, run_with, switch_on, with_server }
 
