@@ -1,4 +1,5 @@
 // These play a handheld by hand, against the real server.
+import tasks
 import server/scenarios {
   checkpoint, kill, move_clock, send_sigterm, set_disk_fault, start, udp_connect_to, wait,
   write_bytes,
@@ -7,7 +8,8 @@ import /share/chart { Edition }
 import /share/samples { at_time, first_report, names_filling }
 import /share/transfer { Block, Transfer, round_time }
 import /share/units { Meters }
-import ./handheld/inbox { Inbox }
+import /share/wire { Credential, Reply }
+import /src/handheld/inbox { Inbox }
 import ./commands {
   Conductor, Stop, ann, ash, birch, bo, chart_command, sample_trip, stop, trip_command,
   trip_to_cedar, trip_with_halts,

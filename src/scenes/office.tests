@@ -1,3 +1,4 @@
+// The office's connection, and the trips, charts and keys that it takes or refuses.
 import tasks
 import server/scenarios { power_loss, start, write_bytes }
 import /share/samples { at_time }

@@ -4,9 +4,9 @@ import json { Json }
 import server/scenarios { HostProcess, close, host, wait, write_bytes }
 import /share/transfer { round_time }
 import /share/wire { Credential }
+import /src/handheld/main as handheld
+import /src/main
 import ./commands { vacant }
-import ./handheld/main as handheld
-import ./main
 
 pub const token = "0123456789abcdef0123456789abcdef"
 
