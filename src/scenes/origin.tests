@@ -1,11 +1,25 @@
 // What the map learns of the track before the real handheld is first heard.
-import server/scenarios { HostProcess, heal_network, host, kill, partition, start, wait }
+import server/scenarios {
+  HostProcess, heal_network, host, kill, partition, set_disk_fault, start, wait,
+}
 import /share/transfer { round_time }
 import /share/units { Kilometers, Meters }
 import ./commands { chart_command, sample_trip, stop, trip_command }
-import ./scene { cell_rates, new_key, office, switch_on, with_server }
+import ./phone { greeted_phone }
+import ./scene { cell_rates, new_key, office, switch_on, with_chart, with_server }
 
 with scenarios
+
+test "each cell is probed once, and a full disk doesn't hold up a chart" {
+  with_chart(() => {
+    var phone = greeted_phone("ann")
+    expect phone.round(100).join(" ") == "block" + " probe".repeat(7)
+    expect phone.round(200) == ["idle"]
+    expect office(chart_command(2, none, ["Ben"])) == "OK"
+    set_disk_fault(:full)
+    expect phone.round(600).size == 8 and phone.passengers() == ["Ben"]
+  })
+}
 
 const step = 100  // meters in each round
 

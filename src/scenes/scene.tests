@@ -1,12 +1,12 @@
 // Helpers for the tests that run the real main on a simulated network, disk and clock. A scene
 // begins on 2027-03-01, just after 09:00 UTC.
 import json { Json }
-import server/scenarios { HostProcess, close, host, wait, write_bytes }
+import server/scenarios { HostProcess, close, host, kill, start, wait, write_bytes }
 import /share/transfer { round_time }
 import /share/wire { Credential }
 import /src/handheld/main as handheld
 import /src/main
-import ./commands { vacant }
+import ./commands { chart_command, sample_trip, vacant }
 
 pub const token = "0123456789abcdef0123456789abcdef"
 
@@ -17,6 +17,22 @@ pub fn with_server(scene: fn()) {
     other_programs: _ => handheld.main(),
     scene,
   )
+}
+
+// The scene begins with the sample trip, and a provisional chart for BIRCH.
+pub fn with_chart(scene: fn()) {
+  with_server(() => {
+    for command in [sample_trip, chart_command(1, "09:05", ["Asha"])] {
+      expect office(command) == "OK"
+    }
+
+    scene()
+  })
+}
+
+pub fn restart_server() {
+  kill()
+  start([])
 }
 
 // Signs in on a new connection, sends one command and returns its reply.

@@ -1,7 +1,8 @@
 // What the office is shown of each conductor's handheld.
 import server/scenarios { becomes_true, kill, start, wait }
-import ./commands { Booking, Conductor, Publication, ann, bo, trip_command }
-import ./scene { fetch, new_key, office, page_of, run_with, switch_on, with_server }
+import ./commands { Booking, Conductor, Publication, ann, bo, chart_command, trip_command }
+import ./phone { greeted_phone }
+import ./scene { fetch, new_key, office, page_of, run_with, switch_on, with_chart, with_server }
 
 with scenarios
 
@@ -62,5 +63,26 @@ test "after the server restarts, nothing is shown of a conductor until their nex
     expect office("status T1") == `OK [{"conductor":"ann","charts":[]}]`
     _ = switch_on(key)
     expect becomes_true(5s, () => office("status T1").contains(ready))
+  })
+}
+
+test "the office sees a chart as ready only once the handheld has acknowledged all of it" {
+  with_chart(() => {
+    var phone = greeted_phone("ann")
+    expect office("status T1")
+      == `OK [{"conductor":"ann","charts":[]},{"conductor":"bo","charts":[]}]`
+    expect office(chart_command(2, "09:05", List.filled(200, "Asha"))) == "OK"
+    for _ in 0..2 {
+      expect phone.round().has("block")
+      expect office("status T1").contains(`{"station":"BIRCH","state":"sending"}`)
+    }
+
+    expect phone.round() == ["idle"]
+    expect office("status T1").contains(`"state":"ready","has":{"provisional":2}}`)
+    expect office(chart_command(3, none, ["Ben"])) == "OK"
+    expect phone.round() == ["block"]
+    expect office("status T1").contains(`"state":"correcting","has":{"provisional":2}}`)
+    expect phone.round() == ["idle"]
+    expect office("status T1").contains(`"state":"ready","has":{"final":3}}`)
   })
 }
