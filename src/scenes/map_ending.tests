@@ -5,9 +5,28 @@ import /share/units { Meters }
 import /src/handheld/inbox { Inbox }
 import ./commands { Conductor, Stop, ann, ash, birch, bo, chart_command, sample_trip, trip_command }
 import ./phone { Break, OnRoute, Phone, greeted_phone, run_good_trips }
-import ./scene { cell_rates, new_key, office, restart_server, with_server }
+import ./scene { cell_rates, new_key, office, on_second_trip, restart_server, ride, with_server }
 
 with scenarios
+
+test "signal that's lost all the way to the terminus leaves the map when the trip ends" {
+  on_second_trip(handheld => {
+    ride(handheld, 1, 3, has_signal: true)
+    ride(handheld, 3, 10, has_signal: false)
+    expect office("end T1") == "OK"
+    expect office("map").contains(`{"from_km":3.000,"to_km":10.500,"bytes_per_second":0}`)
+  })
+}
+
+test "a dead zone to the terminus is learned even if the last report had no position" {
+  on_second_trip(handheld => {
+    ride(handheld, 1, 3, has_signal: true)
+    wait(20s)  // The position is lost first.
+    ride(handheld, 3, 10, has_signal: false)
+    expect office("end T1") == "OK"
+    expect office("map").contains(`{"from_km":3.000,"to_km":10.500,"bytes_per_second":0}`)
+  })
+}
 
 // One report, made a kilometer further on than the one before.
 data Call { is_from_ann: Bool, has_position: Bool }

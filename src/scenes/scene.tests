@@ -1,14 +1,18 @@
 // Helpers for the tests that run the real main on a simulated network, disk and clock. A scene
 // begins on 2027-03-01, just after 09:00 UTC.
 import json { Json }
-import server/scenarios { HostProcess, close, host, kill, start, wait, write_bytes }
+import server/scenarios {
+  HostProcess, close, heal_network, host, kill, partition, power_loss, start, wait, write_bytes,
+}
 import /share/transfer { round_time }
 import /share/wire { Credential }
 import /src/handheld/main as handheld
 import /src/main
-import ./commands { chart_command, sample_trip, vacant }
+import ./commands { chart_command, sample_trip, stop, trip_command, vacant }
 
 pub const token = "0123456789abcdef0123456789abcdef"
+
+// ## The server and the office
 
 pub fn with_server(scene: fn()) {
   scenarios.run(
@@ -56,6 +60,8 @@ pub fn new_key(conductor: Str, trip: Str = "T1") -> Credential {
   Credential.from_hex(office("key {trip} {conductor}").trim_prefix("OK "))
     else panic("no key was issued")
 }
+
+// ## The real handheld
 
 // Starts the real handheld on the machine "train", with its charts in the folder "charts".
 pub fn switch_on(key: Credential) -> HostProcess {
@@ -120,4 +126,37 @@ pub fn expected_page(
   }
 
   page
+}
+
+// ## Whole journeys
+
+// Runs at a kilometer a minute, with or without signal.
+pub fn ride(handheld: HostProcess, from_km: Int, to_km: Int, has_signal: Bool) {
+  if has_signal { heal_network() } else { partition([host("train")]) }
+  for tenth in from_km * 10..to_km * 10 {
+    handheld.type_text("{tenth / 10}.{tenth % 10}\n")
+    wait(6s)
+  }
+}
+
+// A first trip finds no signal from 5 km to 10 km. After a power failure, a second one leaves at
+// 09:11, and the scene gets its handheld.
+pub fn on_second_trip(scene: fn(HostProcess)) {
+  with_server(() => {
+    expect office(sample_trip) == "OK"
+    first = switch_on(new_key("ann"))
+    ride(first, 0, 5, has_signal: true)
+    ride(first, 5, 10, has_signal: false)
+    ride(first, 10, 11, has_signal: true)
+    first.signal(:kill)
+    expect office("end T1") == "OK"
+
+    power_loss()
+    start([])
+    expect office(trip_command(stops: [stop("ASH", 0, "09:11"), stop("BIRCH", 10, "09:21")]))
+      == "OK"
+    second = switch_on(new_key("ann"))
+    ride(second, 0, 1, has_signal: true)
+    scene(second)
+  })
 }

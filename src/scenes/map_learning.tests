@@ -1,4 +1,4 @@
-// What the map learns of the track before the real handheld is first heard.
+// What the map learns from a trip's reports. map_ending.tests has what `end` adds to that.
 import server/scenarios {
   HostProcess, heal_network, host, kill, partition, set_disk_fault, start, wait,
 }
@@ -6,7 +6,9 @@ import /share/transfer { round_time }
 import /share/units { Kilometers, Meters }
 import ./commands { chart_command, sample_trip, stop, trip_command }
 import ./phone { greeted_phone }
-import ./scene { cell_rates, new_key, office, switch_on, with_chart, with_server }
+import ./scene {
+  cell_rates, new_key, office, on_second_trip, ride, switch_on, with_chart, with_server,
+}
 
 with scenarios
 
@@ -20,6 +22,28 @@ test "each cell is probed once, and a full disk doesn't hold up a chart" {
     expect phone.round(600).size == 8 and phone.passengers() == ["Ben"]
   })
 }
+
+test "the map shows the dead zone that the first trip found" {
+  on_second_trip(_ => {
+    map = office("map")
+    expect map.contains(`"to_km":4.500,"bytes_per_second":2048}`)
+    expect map.contains(`{"from_km":5.000,"to_km":10.000,"bytes_per_second":0}`)
+  })
+}
+
+test "a dead zone is learned even if the signal comes back before the position does" {
+  on_second_trip(handheld => {
+    ride(handheld, 1, 2, has_signal: true)
+    ride(handheld, 2, 3, has_signal: false)
+    wait(1m)  // A tunnel, with neither signal nor position.
+    heal_network()
+    wait(4s)
+    ride(handheld, 4, 5, has_signal: true)
+    expect office("map").contains(`{"from_km":2.000,"to_km":4.000,"bytes_per_second":0}`)
+  })
+}
+
+// ## Before a handheld is first heard
 
 const step = 100  // meters in each round
 
