@@ -1,4 +1,4 @@
-// The real handheld, started with a mistyped key and then with the right one.
+// The real handheld, started with a mistyped or old key and then with the right one.
 import io
 import sim
 import server/scenarios { count_files_containing, heal_network, host, partition, wait }

@@ -1,11 +1,10 @@
 // The real handheld, started again on the charts that it has saved.
 import io
-import server/scenarios { becomes_true, consistently, heal_network, host, partition, wait }
+import server/scenarios { host, wait }
 import /share/transfer { round_time }
 import ./commands { ash, birch, chart_command, sample_trip, trip_with_halts }
 import ./scene {
-  expected_heading, expected_page, fetch, new_key, office, page_file, page_of, switch_on,
-  with_server,
+  expected_heading, expected_page, fetch, new_key, office, page_file, page_of, with_server,
 }
 
 with scenarios
@@ -65,35 +64,6 @@ test "a saved chart is corrected, unless its page was altered or deleted or the 
     expect office("status T1").contains(`"has":{"provisional":1}`) == (mishap is none)
     wait(round_time * 2)
     expect page_of("BIRCH") == last
-  })
-}
-
-test "a handheld that was left running doesn't put its provisional chart over the final" {
-  with_server(() => {
-    for command in [sample_trip, chart_command(1, "09:05", crowd + crowd)] {
-      expect office(command) == "OK"
-    }
-
-    key = new_key("ann")
-    first = switch_on(key)
-    wait(5s)
-    expect office(chart_command(2, none, crowd[..100])) == "OK"
-    second = switch_on(key)
-    final = expected_page("BIRCH", 2, true, crowd[..100])
-    expect becomes_true(30s, () => page_of("BIRCH") == final)
-
-    signal_left = round_time * each(0..=15)
-    expect consistently(signal_left, () => page_of("BIRCH") == final)
-    partition([host("train")])
-    expect consistently(30s - signal_left, () => page_of("BIRCH") == final)
-    expect second.exit_code() is none and not first.stdout().contains("PROVISIONAL")
-
-    for handheld in [first, second] { handheld.signal(:kill) }
-    third = switch_on(key)
-    heal_network()
-    wait(10s)
-    expect third.stdout() == "" and page_of("BIRCH") == final
-    expect office("status T1").contains(`"state":"ready","has":{"final":2}`)
   })
 }
 

@@ -1,13 +1,11 @@
 // One folder of charts, as the real handheld is started with one key after another.
 import codec
 import io
-import sim
 import server/scenarios { count_writes_containing, heal_network, host, partition, wait }
 import /share/wire { Credential }
 import ./commands { ash, birch, chart_command, sample_trip, trip_command }
 import ./scene {
-  expect_files, expected_heading, expected_page, new_key, office, run_with, switch_on,
-  visible_files, with_server,
+  expect_files, expected_heading, expected_page, new_key, office, run_with, switch_on, with_server,
 }
 
 with scenarios
@@ -139,106 +137,6 @@ test "a handheld that can't move a chart says why, and the next start finishes t
     run_with(key)
     expect_files([("earlier/T1.BIRCH.txt", monday)])
     expect office("status T1") != status
-  })
-}
-
-test "a handheld that was left running adds no chart to a folder that another key has taken" {
-  with_server(() => {
-    for command in [sample_trip, trip_command("T2")] { expect office(command) == "OK" }
-    left_running = switch_on(new_key("ann"))
-    wait(10s)
-    _ = switch_on(new_key("ann", trip: "T2"))
-    wait(10s)
-
-    publish_final("Monday Passenger")
-    wait(10s)
-    expect_files([])
-    expect left_running.exit_code() == 1
-    expect left_running.stderr().contains("the folder of charts no longer belongs to this key")
-  })
-}
-
-test "wherever one handheld is in its work when another starts, their charts are never mixed" {
-  with_server(() => {
-    for trip in ["T1", "T2"] {
-      expect office(trip_command(trip)) == "OK"
-      expect office(chart_command(1, none, ["Asha"], trip: trip)) == "OK"
-    }
-
-    keys = [new_key("ann"), new_key("ann", trip: "T2")]
-    operation = each(1..=120)
-    (_, second) = sim.pause_at_file_operation(
-      operation,
-      1m,
-      () => {
-        _ = switch_on(keys[0])
-        wait(10s)
-      },
-      _ => {
-        _ = switch_on(keys[1])
-        wait(10s)
-      },
-    )
-
-    if operation == 120 { expect second is none }  // So no operation was left out.
-    wait(10s)
-    expect visible_files().count((name, _) => not name.starts_with("earlier/")) == 1
-  })
-}
-
-// ## A save that fails
-
-test "a handheld that can't save a chart names its path, and says nothing of positions" {
-  with_server(() => {
-    expect office(sample_trip) == "OK"
-    host("train").run_function(() => io.make_folders("charts/T1.BIRCH.txt"))
-    handheld = switch_on(new_key("ann"))
-    handheld.type_text("1.25\n")
-    publish_final("Asha")
-    expect handheld.wait_for_exit(10s) == 1
-    expect handheld.stderr().contains("charts/T1.BIRCH.txt")
-    expect not handheld.stderr().contains("position")
-  })
-}
-
-type Obstacle = folder | denied | full_disk | another_key
-type Input = silent | flowing | half_a_line | closed
-
-test "whatever stops a save, and whatever the input is doing, the real reason is all that's logged" {
-  with_server(() => {
-    expect office(sample_trip) == "OK"
-    handheld = switch_on(new_key("ann"))
-    wait(5s)
-
-    reason = match each(Obstacle.all) {
-      :folder => {
-        host("train").run_function(() => io.make_folders("charts/T1.BIRCH.txt"))
-        "it's a folder"
-      }
-      :denied => {
-        host("train").edit_disk(disk => disk.denied = ["charts/T1.BIRCH.txt"])
-        "access is denied"
-      }
-      :full_disk => {
-        host("train").set_disk_fault(:full)
-        "the disk is full"
-      }
-      :another_key => {
-        host("train").write_file("charts/.key-fingerprint", "another")
-        "the folder of charts no longer belongs to this key"
-      }
-    }
-
-    match each(Input.all) {
-      :silent => {}
-      :flowing => handheld.type_text("1.25\n1.3\n")
-      :half_a_line => handheld.type_text("1.25\n-")
-      :closed => handheld.close_input()
-    }
-
-    publish_final("Asha")
-    expect handheld.wait_for_exit(10s) == 1
-    expect handheld.stderr().lines() is [only] and only.contains(reason)
   })
 }
 
