@@ -43,19 +43,19 @@ pub fn standings(
   claim every stop, standing in result {
     standing == standing_at(
       stations(state, handheld, report, begun),
-      outlook_for(state, handheld, report, now),
+      forecast_for(state, handheld, report, now),
       now,
       stop,
     )
   }
 
   trip = state.run_of(handheld).trip
-  outlook = outlook_for(state, handheld, report, now)
+  way = forecast_for(state, handheld, report, now)
   spec route = stations(state, handheld, report, begun)
   var all = List<Standing>(), lacking = List<Size>(), needs = List<Need>()
   for stop in 0..trip.stops.size {
     invariant all.size == stop and every done in 0..stop { all[done] == route[done].standing }
-    invariant are_needs(route, outlook, stop, lacking, needs)
+    invariant are_needs(route, way, stop, lacking, needs)
 
     match (state.newest(handheld.trip, stop), report.edition_for(stop)) {
       (none, _) => all.push(:unpublished)
@@ -70,7 +70,7 @@ pub fn standings(
         // their room.
         is_ahead = not trip.is_left_behind(stop, report.position)
         needs.push(Need {
-          stretches: outlook.before_stop[stop],
+          stretches: way.before_stop[stop],
           bytes: if is_ahead { newest.bytes_for(handheld.conductor.name) } else { 0 },
           final_due: if newest.label.status is :provisional(due) and is_ahead and not has_begun {
             due
@@ -83,17 +83,16 @@ pub fn standings(
   }
 
   prove every i in 0..needs.size {
-    plan.has_room_to_wait(outlook.ahead, needs, i, now)
-      == has_room_to_wait(route, outlook, now, lacking[i])
+    plan.has_room_to_wait(way.ahead, needs, i, now) == has_room_to_wait(route, way, now, lacking[i])
   } by {
-    needs_have_the_same_room(route, outlook, now, lacking, needs, i)
+    needs_have_the_same_room(route, way, now, lacking, needs, i)
   }
 
-  for i, decision in plan.decide(outlook.ahead, needs, now) {
+  for i, decision in plan.decide(way.ahead, needs, now) {
     invariant every stop, standing in all {
       standing
         == if rank(route, stop) < i {
-          standing_at(route, outlook, now, stop)
+          standing_at(route, way, now, stop)
         } else {
           route[stop].standing
         }
@@ -105,7 +104,7 @@ pub fn standings(
   all
 }
 
-fn outlook_for(state: State, handheld: Handheld, report: Report, now: Moment) -> Forecast {
+fn forecast_for(state: State, handheld: Handheld, report: Report, now: Moment) -> Forecast {
   // The claims on `standings` call this too, so they wouldn't notice a slip here.
   spec own = state.run_of(handheld).trip
   claim identical(result, forecast.of_trip(own, state.signal_along(own), report.position, now))
@@ -128,9 +127,9 @@ pub fn next_blocks(
   spec standing = standings(state, handheld, report, begun, now)
   spec own = state.run_of(handheld).trip
   spec route = stations(state, handheld, report, begun)
-  spec outlook = outlook_for(state, handheld, report, now)
+  spec way = forecast_for(state, handheld, report, now)
   claim every block in result {
-    is_next(own, report.position, standing, route, outlook, block.transfer.stop)
+    is_next(own, report.position, standing, route, way, block.transfer.stop)
   }
 
   // No signal goes to a station that's behind the train while one ahead has a use for it.
@@ -149,7 +148,7 @@ pub fn next_blocks(
       every stop in 0..standing.size {
         if standing[stop] is :sending and not own.is_left_behind(stop, report.position) {
           burst_blocks * block_size + bytes_before(route, stop + 1)
-            <= way_to(outlook, stop).sum(it => it.bytes)
+            <= way_to(way, stop).sum(it => it.bytes)
         }
       }
     }
@@ -207,7 +206,7 @@ fn next_stop(
       report.position,
       standing,
       stations(state, handheld, report, begun),
-      outlook_for(state, handheld, report, now),
+      forecast_for(state, handheld, report, now),
       stop,
     )
   }
@@ -235,14 +234,14 @@ fn has_burst_to_spare(
   stop: Size,
 ) -> Bool {
   spec route = stations(state, handheld, report, begun)
-  claim result == spares_a_burst(route, outlook_for(state, handheld, report, now), stop)
+  claim result == spares_a_burst(route, forecast_for(state, handheld, report, now), stop)
 
   trip = state.run_of(handheld).trip
-  outlook = outlook_for(state, handheld, report, now)
+  way = forecast_for(state, handheld, report, now)
   var needed = burst_blocks * block_size
   for other in 0..trip.stops.size {
     invariant needed == burst_blocks * block_size + bytes_before(route, other)
-    invariant every later in stop + 1..other { can_spare_a_burst(route, outlook, later) }
+    invariant every later in stop + 1..other { can_spare_a_burst(route, way, later) }
 
     if report.edition_for(other) is not none { continue }
     newest = state.newest(handheld.trip, other) else continue
@@ -250,7 +249,7 @@ fn has_burst_to_spare(
       needed += newest.bytes_for(handheld.conductor.name)
     }
 
-    at_station = outlook.ahead.first_items(outlook.before_stop[other]).sum(it => it.bytes)
+    at_station = way.ahead.first_items(way.before_stop[other]).sum(it => it.bytes)
     if other > stop and needed > at_station { return false }
   }
 
@@ -364,7 +363,7 @@ spec fn is_next(
   position: Meters?,
   all: [Standing],
   route: [Station],
-  outlook: Forecast,
+  way: Forecast,
   stop: Size,
 ) -> Bool {
   stop < all.size and all[stop] is :sending | :correcting and every other in 0..all.size {
@@ -376,27 +375,27 @@ spec fn is_next(
       } else if trip.is_left_behind(stop, position) {
         all[stop] is :sending
       } else if all[stop] is :correcting {
-        stop < other and spares_a_burst(route, outlook, stop)
+        stop < other and spares_a_burst(route, way, stop)
       } else {
         stop < other or any first in 0..=other {
           all[first] is :correcting
             and not trip.is_left_behind(first, position)
-            and not spares_a_burst(route, outlook, first)
+            and not spares_a_burst(route, way, first)
         }
       }
     }
   }
 }
 
-spec fn spares_a_burst(route: [Station], outlook: Forecast, stop: Int) -> Bool {
-  every later in stop + 1..route.size { can_spare_a_burst(route, outlook, later) }
+spec fn spares_a_burst(route: [Station], way: Forecast, stop: Int) -> Bool {
+  every later in stop + 1..route.size { can_spare_a_burst(route, way, later) }
 }
 
 // A missing chart has to fit before its station, after one burst and the missing charts before it.
-spec fn can_spare_a_burst(route: [Station], outlook: Forecast, stop: Int) -> Bool {
+spec fn can_spare_a_burst(route: [Station], way: Forecast, stop: Int) -> Bool {
   route[stop].standing is not :sending
     or burst_blocks * block_size + bytes_before(route, stop + 1)
-      <= way_to(outlook, stop).sum(it => it.bytes)
+      <= way_to(way, stop).sum(it => it.bytes)
 }
 
 // One station's chart, as it would stand for a handheld if nothing were ever waited for.
@@ -435,24 +434,24 @@ spec fn station(
   }
 }
 
-spec fn standing_at(route: [Station], outlook: Forecast, now: Moment, stop: Int) -> Standing {
-  if has_room_to_wait(route, outlook, now, stop) { :waiting } else { route[stop].standing }
+spec fn standing_at(route: [Station], way: Forecast, now: Moment, stop: Int) -> Standing {
+  if has_room_to_wait(route, way, now, stop) { :waiting } else { route[stop].standing }
 }
 
-spec fn has_room_to_wait(route: [Station], outlook: Forecast, now: Moment, stop: Int) -> Bool {
+spec fn has_room_to_wait(route: [Station], way: Forecast, now: Moment, stop: Int) -> Bool {
   if route[stop].standing is not :sending { return false }
   due = route[stop].final_due else return false
   earlier = bytes_before(route, stop)
-  start = max(plan.gone_by(outlook.ahead, max(due, now) + plan.reaction_time), earlier)
+  start = max(plan.gone_by(way.ahead, max(due, now) + plan.reaction_time), earlier)
   every later in stop..route.size {
     if route[later].standing is :sending {
-      start + bytes_before(route, later + 1) - earlier <= way_to(outlook, later).sum(it => it.bytes)
+      start + bytes_before(route, later + 1) - earlier <= way_to(way, later).sum(it => it.bytes)
     }
   }
 }
 
-spec fn way_to(outlook: Forecast, stop: Int) -> [Stretch] {
-  outlook.ahead.first_items(outlook.before_stop[stop])
+spec fn way_to(way: Forecast, stop: Int) -> [Stretch] {
+  way.ahead.first_items(way.before_stop[stop])
 }
 
 spec fn bytes_before(route: [Station], stop: Int) -> Int { route[..stop].sum(it => it.bytes) }
@@ -468,7 +467,7 @@ pub proof fn waiting_is_never_late(
   awaited: Size,
   later: Size,
 ) {
-  require outlook_for(state, handheld, report, now) returns _
+  require forecast_for(state, handheld, report, now) returns _
   require awaited <= later < standings(state, handheld, report, begun, now).size
   require standings(state, handheld, report, begun, now)[awaited] is :waiting
   require standings(state, handheld, report, begun, now)[later] is :waiting | :sending
@@ -480,14 +479,14 @@ pub proof fn waiting_is_never_late(
   claim state.newest(handheld.trip, awaited)?.label.status is some(:provisional(due))
     and stations(state, handheld, report, begun)[awaited..later + 1].sum(it => it.bytes)
       <= plan.delivered_from(
-        way_to(outlook_for(state, handheld, report, now), later),
+        way_to(forecast_for(state, handheld, report, now), later),
         max(due, now),
       )
 
   route = stations(state, handheld, report, begun)
-  outlook = outlook_for(state, handheld, report, now)
-  prove has_room_to_wait(route, outlook, now, awaited)
+  way = forecast_for(state, handheld, report, now)
+  prove has_room_to_wait(route, way, now, awaited)
   prove route[later].standing is :sending
-  room_is_enough(route, outlook, now, awaited, later)
-  room_is_enough(route, outlook, now, awaited, awaited)
+  room_is_enough(route, way, now, awaited, later)
+  room_is_enough(route, way, now, awaited, awaited)
 }

@@ -166,11 +166,11 @@ pub proof fn only_signal_on_the_way_counts(
 ) {
   require trip.is_in_order(), stop < trip.stops.size
 
-  claim if of_trip(trip, map, position, now) returns outlook {
-    every k in 0..outlook.before_stop[stop] {
-      position * trip.direction() <= outlook.places[k].from
-        and outlook.places[k].to <= trip.along(stop)
-        and (outlook.ahead[k].bytes == 0 or map.rate(outlook.places[k].cell) > 0)
+  claim if of_trip(trip, map, position, now) returns way {
+    every k in 0..way.before_stop[stop] {
+      position * trip.direction() <= way.places[k].from
+        and way.places[k].to <= trip.along(stop)
+        and (way.ahead[k].bytes == 0 or map.rate(way.places[k].cell) > 0)
     }
   }
 
@@ -189,11 +189,9 @@ proof fn stops_are_passed_in_turn(trip: Trip, stop: Size) {
 pub proof fn stretches_are_in_turn(trip: Trip, map: SignalMap, position: Meters, now: Moment) {
   require trip.is_in_order()
 
-  claim if of_trip(trip, map, position, now) returns outlook { plan.are_in_turn(outlook.ahead) }
+  claim if of_trip(trip, map, position, now) returns way { plan.are_in_turn(way.ahead) }
 
-  if of_trip(trip, map, position, now) returns outlook {
-    prove every k in 1..outlook.ahead.size {
-      outlook.ahead[k - 1].entered <= outlook.ahead[k].entered
-    }
+  if of_trip(trip, map, position, now) returns way {
+    prove every k in 1..way.ahead.size { way.ahead[k - 1].entered <= way.ahead[k].entered }
   }
 }
