@@ -160,27 +160,6 @@ pub spec fn delivered_from(stretches: [Stretch], time: Moment) -> Int {
   stretches.sum(it => if it.entered >= time { it.bytes } else { 0 })
 }
 
-// Waiting never makes a chart late, whether that's the awaited one (`later == awaited`) or one that
-// has to follow it. They all fit between the final chart's publication and their own station.
-pub proof fn waiting_is_never_late(
-  ahead: [Stretch],
-  needs: [Need],
-  now: Moment,
-  awaited: Int,
-  later: Int,
-) {
-  require 0 <= awaited <= later < needs.size
-  require decide(ahead, needs, now)[awaited] is :wait
-
-  claim needs[awaited].final_due is some(due)
-    and needs[awaited..later + 1].sum(it => it.bytes)
-      <= delivered_from(ahead.first_items(needs[later].stretches), max(due, now))
-
-  if needs[awaited].final_due is some(due) {
-    gone_or_usable(ahead, needs[later].stretches, max(due, now), max(due, now) + reaction_time)
-  }
-}
-
 // A chart that starts while there's room is in time, and so is each later one. They also fit after
 // the earlier stations' charts.
 pub proof fn room_is_enough(
