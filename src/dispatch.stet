@@ -67,13 +67,10 @@ pub fn standings(
         all.push(:sending)
         lacking.push(stop)
         has_begun = begun.at(stop) is not none
-
-        // A chart for a station that's behind the train goes after the others, so it takes none of
-        // their room.
         is_ahead = not trip.is_left_behind(stop, report.position)
         needs.push(Need {
           stretches: way.before_stop[stop],
-          bytes: if is_ahead { newest.bytes_for(handheld.conductor.name) } else { 0 },
+          bytes: newest.room_for(handheld.conductor.name, trip, stop, report.position),
           final_due: if newest.label.status is :provisional(due) and is_ahead and not has_begun {
             due
           } else {
@@ -247,10 +244,7 @@ fn has_burst_to_spare(
 
     if report.edition_for(other) is not none { continue }
     newest = state.newest(handheld.trip, other) else continue
-    if not trip.is_left_behind(other, report.position) {
-      needed += newest.bytes_for(handheld.conductor.name)
-    }
-
+    needed += newest.room_for(handheld.conductor.name, trip, other, report.position)
     at_station = way.ahead.first_items(way.before_stop[other]).sum(it => it.bytes)
     if other > stop and needed > at_station { return false }
   }

@@ -173,9 +173,8 @@ fn needs_of(state: State, trip: Trip, conductor: Name, news: News, way: Forecast
   position = last_fix(trip, news).position
   List.filled_by(trip.stops.size, stop => {
     bytes: Size = if state.newest(trip.name, stop) is some(newest)
-        and not has_final(news, stop, newest)
-        and not trip.is_left_behind(stop, position) {
-      newest.bytes_for(conductor)
+        and not has_final(news, stop, newest) {
+      newest.room_for(conductor, trip, stop, position)
     } else {
       0
     }

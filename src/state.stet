@@ -4,7 +4,7 @@ import server/saved_state
 import server/store
 import /share/chart { Chart, Edition, Label }
 import /share/transfer { Parcel, block_size, burst_blocks }
-import /share/units { Name }
+import /share/units { Meters, Name }
 import /share/wire { Credential }
 import ./coverage { History, Sample, SignalMap, Silence, Stamp, cell_length }
 import ./trip { Conductor, Trip, max_stops }
@@ -35,8 +35,11 @@ pub data Latest {
   block_counts: Map<Name, u16>,  // the size of each conductor's part
 }
 
-// A burst carries only one chart, so a short one uses up a whole round.
-pub fn Latest.bytes_for(self, conductor: Name) -> Size {
+// The room that a conductor's part of that stop's chart takes on the way ahead. A burst carries
+// only one chart, so a short one uses up a whole round. A chart for a station that's left behind
+// goes after the others, so it takes none of their room.
+pub fn Latest.room_for(self, conductor: Name, trip: Trip, stop: Int, position: Meters?) -> Size {
+  if trip.is_left_behind(stop, position) { return 0 }
   Int(@block_counts[conductor]).round_up(burst_blocks) * block_size
 }
 
