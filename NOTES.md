@@ -6,13 +6,13 @@
 3. A chart with a part missing is never shown or reported as ready. After a restart, a handheld reports an edition only if that edition's whole page is in its folder, fetched with this key.
 4. A page never goes back to a lower edition for the same key, however many handhelds share its folder.
 5. A conductor gets the passengers of their own coaches only, and a stranger gets nothing.
-6. The server never waits for a final chart, or gives a burst to a correction, when by its own estimate that would make a missing chart ahead late.
+6. The server never waits for a final chart when its own estimate says that the chart would then be late. Nor does a correction take a burst that, by that estimate, a missing chart ahead needs to be in time.
 7. `outlook` gives a time, or says `coming`, only if by that estimate the final then reaches every conductor who still needs it before its station.
 8. The server never counts on signal where no earlier trip found any.
 9. Canceling a trip counts no track as dead. Nor does a restart of either end make good track dead, so long as the trip is heard beyond it afterward. If it isn't, `end` can't tell that from a dead zone.
 10. How late a trip is ended makes no difference to the map that results.
 11. A folder shows only the charts fetched with the key that it was last started with, so no other trip's chart is among them.
-12. Starting a handheld with the right key never costs it a chart, even with no signal. That's so after any run of starts with old or mistyped keys, and if any start is killed partway.
+12. Restarting a handheld with the same key never costs it a chart, even with no signal. Nor does any run of starts with old or mistyped keys, once the right key is used again, even if any of those starts is killed partway.
 13. Deleting `earlier` leaves no copy of its passengers' names in the folder, hidden or not.
 
 ## Other rules

@@ -74,3 +74,5 @@ HANDHELD_KEY=$value "$BIN/handheld" --server "127.0.0.1:$PORT" --charts charts <
 await '^FINAL' second.out
 [ "$(echo charts/*)" = 'charts/T1.BIRCH.txt charts/earlier' ]
 diff -r --exclude '.*' before charts/earlier
+
+ask 'end T1'
